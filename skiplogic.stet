@@ -1,0 +1,3 @@
+// Checks completed answers against a form's branching instructions.
+
+pub module
