@@ -1,0 +1,100 @@
+// A history in the model has a slot for each of three steps.
+type History = List<Int?>
+type Small = Int where 0 <= it <= 4
+type Step = Int where 0 <= it <= 2
+
+// Describes the histories that have an answer in each span that's given, and no other answers.
+type Block { spans: [(Small, Small)?; 3] }
+
+fn Diagram.add_blocks(edit self, blocks: [Block]) -> Id {
+  var all = no_histories
+  for block in blocks {
+    var set = empty_history
+    for step, ends in block.spans {
+      if ends is some((low, high)) { set = @extend(set, step, Span { low, high }) }
+    }
+
+    all = @union(all, set)
+  }
+
+  all
+}
+
+fn Block.has(self, history: History) -> Bool {
+  every step in 0..3 {
+    match (@spans[step], history[step]) {
+      (some((low, high)), some(answer)) => low <= answer <= high
+      (none, none) => true
+      else => false
+    }
+  }
+}
+
+fn Diagram.histories(self, set: Id) -> Set<History> {
+  if set == no_histories { return Set() }
+  if set == empty_history { return Set.of([List<Int?>.filled(3, none)]) }
+
+  node = @nodes[set]
+  var all = @histories(node.others)
+  for earlier in @histories(node.earlier) {
+    for answer in node.span.low..=node.span.high {
+      var history = copy earlier
+      history[node.step] = answer
+      all.add(history)
+    }
+  }
+
+  all
+}
+
+fn histories_of(blocks: [Block]) -> Set<History> {
+  slots: List<Int?> = [none, 0, 1, 2, 3, 4]
+  var all = Set<History>()
+  for a in slots {
+    for b in slots {
+      for c in slots {
+        if blocks.any(block => block.has([a, b, c])) { all.add([a, b, c]) }
+      }
+    }
+  }
+
+  all
+}
+
+test "a union has the histories of its parts" (blocks: List<Block>) {
+  var diagram = Diagram.new()
+  set = diagram.add_blocks(blocks)
+  expect diagram.histories(set) == histories_of(blocks)
+}
+
+test "a set has one id, however it was built" (blocks: List<Block>) {
+  var diagram = Diagram.new()
+  forward = diagram.add_blocks(blocks)
+  expect diagram.add_blocks(blocks.reversed()) == forward
+}
+
+test "a split sorts histories by one answer" (
+  blocks: List<Block>,
+  step: Step,
+  low: Small,
+  high: Small,
+) {
+  var diagram = Diagram.new()
+  set = diagram.add_blocks(blocks)
+  (inside, outside) = diagram.split(set, step, Span { low, high })
+
+  all = histories_of(blocks)
+  wanted = all.filter(history => history[step] is some(answer) and low <= answer <= high)
+  expect diagram.histories(inside) == wanted
+  expect diagram.histories(outside) == all.difference(wanted)
+  expect diagram.union(inside, outside) == set
+}
+
+test "a span can reach both ends of Int" {
+  var diagram = Diagram.new()
+  set = diagram.extend(empty_history, 0, Span { low: Int.min_value(), high: Int.max_value() })
+  end = each(Int.min_value(), Int.max_value())
+  (inside, outside) = diagram.split(set, 0, Span { low: end, high: end })
+  expect diagram.histories(inside) == Set.of<History>([[end, none, none]])
+  expect diagram.union(inside, outside) == set
+}
