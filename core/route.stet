@@ -1,0 +1,96 @@
+// Follows every possible route through a list of questions and forward jumps.
+//
+// All the routes are followed together, in one pass. Each step has the set of histories that arrive
+// at it, so a missing answer that's tested twice is taken the same way both times.
+import ./diagram { Diagram, Id, Span, empty_history, no_histories }
+
+// A route takes any one of the answers that a question is open to. If it was answered, there's only
+// one.
+pub data Ask { answers: Span, may_be_blank: Bool = false } where answers.low <= answers.high
+
+pub data Jump { when: Test, to: Size }
+
+pub type Step = ask(Ask) | jump(Jump)
+
+// `answer_in` is false on a route that skipped that step, or left it blank.
+pub type Test = answer_in(Size, Span) | opposite(Test) | all(List<Test>)
+
+// Whether some possible route goes from a step to the next one, and whether some jumps further.
+pub data Exits { continues: Bool, jumps: Bool }
+
+// Whether every possible route passes through a step, or none does, or only some.
+pub type Presence = on_route | off_route | unknown
+
+// Returns the ways out of each step that some route takes. A jump has to go to a later step, or to
+// `steps.size`, which is the end.
+pub fn trace(steps: [Step]) -> List<Exits> {
+  var diagram = Diagram.new(), exits = List<Exits>()
+  var arrivals = List.filled(steps.size + 1, no_histories)
+  arrivals[0] = empty_history
+
+  for at, step in steps {
+    (continuing, jumping) = depart(edit diagram, arrivals[at], at, step)
+    arrivals[at + 1] = diagram.union(arrivals[at + 1], continuing)
+    if step is :jump(jump) {
+      arrivals[jump.to] = diagram.union(arrivals[jump.to], jumping)
+    }
+
+    exits.push(Exits { continues: continuing != no_histories, jumps: jumping != no_histories })
+  }
+
+  exits
+}
+
+// Returns the histories that go on to the next step, and those that jump further.
+fn depart(edit diagram: Diagram, arrived: Id, at: Size, step: Step) -> (Id, Id) {
+  match step {
+    :ask(ask) => {
+      answered = diagram.extend(arrived, at, ask.answers)
+      (if ask.may_be_blank { diagram.union(answered, arrived) } else { answered }, no_histories)
+    }
+    :jump(jump) => {
+      if jump.to == at + 1 { return (arrived, no_histories) }
+      (passing, failing) = split(edit diagram, arrived, jump.when)
+      (failing, passing)
+    }
+  }
+}
+
+// Returns the histories that pass a test, and those that don't.
+fn split(edit diagram: Diagram, set: Id, test: Test) -> (Id, Id) {
+  match test {
+    :answer_in(step, span) => diagram.split(set, step, span)
+    :opposite(inner) => {
+      (passing, failing) = split(edit diagram, set, inner)
+      (failing, passing)
+    }
+    :all(parts) => {
+      var passing = set, failing = no_histories
+      for part in parts {
+        (kept, dropped) = split(edit diagram, passing, part)
+        passing = kept
+        failing = diagram.union(failing, dropped)
+      }
+
+      (passing, failing)
+    }
+  }
+}
+
+// A route that misses a step has to jump over it, so the exits are enough to tell.
+pub fn presences(steps: [Step], exits: [Exits]) -> List<Presence> {
+  var found = List<Presence>(), furthest_landing = 0
+  for at, step in steps {
+    is_reached = exits[at].continues or exits[at].jumps
+    found.push(presence(is_reached, is_jumped_over: furthest_landing > at))
+    if step is :jump(jump) and exits[at].jumps { furthest_landing = max(furthest_landing, jump.to) }
+  }
+
+  found
+}
+
+table presence(is_reached: Bool, is_jumped_over: Bool) -> Presence {
+  false | _     => :off_route
+  true  | false => :on_route
+  true  | true  => :unknown
+}

@@ -1,0 +1,88 @@
+import random { Rng }
+
+const yes = Span { low: 0, high: 0 }
+const no = Span { low: 1, high: 1 }
+const either = Span { low: 0, high: 1 }
+
+fn ask(answers: Span) -> Step { :ask(Ask { answers }) }
+
+fn jump_if(step: Size, span: Span, to: Size) -> Step {
+  :jump(Jump { when: :answer_in(step, span), to })
+}
+
+fn presences_of(steps: [Step]) -> List<Presence> { presences(steps, trace(steps)) }
+
+expect presences_of([]) == []
+
+test "a step that may be jumped over is unknown, and the routes meet again after it" {
+  (answers, expected) =
+    each((yes, Presence.on_route), (no, Presence.off_route), (either, Presence.unknown))
+  steps = [ask(answers), jump_if(0, no, to: 3), ask(either), ask(either)]
+  expect presences_of(steps) == [:on_route, :on_route, expected, :on_route]
+}
+
+test "a missing answer that's tested twice is the same both times" {
+  steps = [ask(either), jump_if(0, no, to: 4), jump_if(0, yes, to: 4), ask(either), ask(either)]
+  expect presences_of(steps)[3..] == [:off_route, :on_route]
+}
+
+// Follows each route by itself. A route has the steps that it visited, with their answers.
+fn all_routes(steps: [Step], at: Int, route: Map<Int, Int?>) -> List<Map<Int, Int?>> {
+  step = steps.get(at) else return [route]
+  var answers: List<Int?> = [none], next = at + 1
+  match step {
+    :ask(open) => {
+      if not open.may_be_blank { answers.clear() }
+      for answer in open.answers.low..=open.answers.high { answers.push(answer) }
+    }
+    :jump(jump) => if model_passes(jump.when, route) { next = jump.to }
+  }
+
+  answers.flat_map(answer => {
+    var longer = copy route
+    longer[at] = answer
+    all_routes(steps, next, longer)
+  })
+}
+
+fn model_passes(test: Test, route: Map<Int, Int?>) -> Bool {
+  match test {
+    :answer_in(step, span) => route.get(step) is some(some(n)) and span.low <= n <= span.high
+    :opposite(inner) => not model_passes(inner, route)
+    :all(parts) => parts.all(part => model_passes(part, route))
+  }
+}
+
+fn random_span(edit rng: Rng) -> Span {
+  low = rng.below(3)
+  Span { low, high: rng.between(low, 2) }
+}
+
+fn random_test(edit rng: Rng, at: Int) -> Test {
+  match rng.below(6) {
+    0 => :opposite(random_test(edit rng, at))
+    1 => :all(List.filled_by(rng.below(4), _ => random_test(edit rng, at)))
+    else => :answer_in(rng.below(at), random_span(edit rng))
+  }
+}
+
+fn random_steps(edit rng: Rng) -> List<Step> {
+  size = rng.below(13)
+  List.filled_by(size, at => if at == 0 or rng.chance(0.55) {
+    Step.ask(Ask { answers: random_span(edit rng), may_be_blank: rng.chance(0.2) })
+  } else {
+    Step.jump(Jump { when: random_test(edit rng, at), to: rng.between(at + 1, size) })
+  })
+}
+
+test "following all routes together agrees with following each by itself" {
+  for seed in 0..2000 {
+    var rng = random.new(seed)
+    steps = random_steps(edit rng)
+    routes = all_routes(steps, 0, Map())
+    for at, found in presences_of(steps) {
+      expect (found == :on_route) == routes.all(route => route.has(at))
+      expect (found == :off_route) == routes.all(route => not route.has(at))
+    }
+  }
+}
