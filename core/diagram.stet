@@ -22,17 +22,22 @@ pub const empty_history: Id = 1
 data Node { step: Int, span: Span, earlier: Id, others: Id }
 
 pub type Diagram {
+  // For each step, the last step at which its answer is needed.
+  pub readonly last_uses: List<Int>,
   nodes: List<Node>,
+  // For each set, the last step at which all of its answers are needed.
+  expiries: List<Int>,
   ids: Map<Node, Id> = Map(),
   // Without these results, a shared node would be visited once for each path to it.
   unions: Map<(Id, Id), Id> = Map(),
   splits: Map<(Id, Int, Span), (Id, Id)> = Map(),
+  forgotten: Map<(Id, Int), Id> = Map(),
 }
 
-pub fn Diagram.new() -> Diagram {
+pub fn Diagram.new(take last_uses: List<Int>) -> Diagram {
   // Stands for the two constant sets, which come before every step.
   leaf = Node { step: -1, span: Span { low: 0, high: 0 }, earlier: 0, others: 0 }
-  Diagram { nodes: [leaf, leaf] }
+  Diagram { last_uses, nodes: [leaf, leaf], expiries: List.filled(2, Int.max_value()) }
 }
 
 // Follows each history in the set with each answer in the span. They all have to end before `step`.
@@ -117,6 +122,25 @@ fn Diagram.keep_above(edit self, node: Node, limit: Int, others: Id) -> Id {
   @make(Node { ..node, span: Span { low: limit + 1, high: node.span.high }, others })
 }
 
+// Drops from each history the answers that aren't needed from step `now` on. Histories that
+// differed only in those become one.
+pub fn Diagram.forget(edit self, set: Id, now: Size) -> Id {
+  if @expiries[set] >= now { return set }
+  if @forgotten.get((set, now)) is some(known) { return known }
+
+  node = @nodes[set]
+  earlier = @forget(node.earlier, now)
+  others = @forget(node.others, now)
+  shorter = if @last_uses[node.step] >= now {
+    @make(Node { ..node, earlier, others })
+  } else {
+    @union(earlier, others)
+  }
+
+  @forgotten[(set, now)] = shorter
+  shorter
+}
+
 // Returns the id of a node's set. Equal sets get the same id, which is what keeps a diagram small.
 fn Diagram.make(edit self, node: Node) -> Id {
   if node.earlier == no_histories or node.span.low > node.span.high { return node.others }
@@ -126,6 +150,9 @@ fn Diagram.make(edit self, node: Node) -> Id {
 
   id = @nodes.size
   @nodes.push(joined)
+  @expiries.push(
+    min(@last_uses[joined.step], min(@expiries[joined.earlier], @expiries[joined.others]))
+  )
   @ids[joined] = id
   id
 }

@@ -62,13 +62,13 @@ fn histories_of(blocks: [Block]) -> Set<History> {
 }
 
 test "a union has the histories of its parts" (blocks: List<Block>) {
-  var diagram = Diagram.new()
+  var diagram = Diagram.new([2, 2, 2])
   set = diagram.add_blocks(blocks)
   expect diagram.histories(set) == histories_of(blocks)
 }
 
 test "a set has one id, however it was built" (blocks: List<Block>) {
-  var diagram = Diagram.new()
+  var diagram = Diagram.new([2, 2, 2])
   forward = diagram.add_blocks(blocks)
   expect diagram.add_blocks(blocks.reversed()) == forward
 }
@@ -79,7 +79,7 @@ test "a split sorts histories by one answer" (
   low: Small,
   high: Small,
 ) {
-  var diagram = Diagram.new()
+  var diagram = Diagram.new([2, 2, 2])
   set = diagram.add_blocks(blocks)
   (inside, outside) = diagram.split(set, step, Span { low, high })
 
@@ -90,8 +90,24 @@ test "a split sorts histories by one answer" (
   expect diagram.union(inside, outside) == set
 }
 
+test "forgetting blanks the answers that aren't needed" (
+  blocks: List<Block>,
+  last_uses: [Small; 3],
+  now: Small,
+) {
+  var diagram = Diagram.new(last_uses.map(last => Int(last)))
+  set = diagram.add_blocks(blocks)
+  shorter = diagram.forget(set, now)
+
+  expected = histories_of(blocks).map(history => {
+    List<Int?>.filled_by(3, step => if last_uses[step] >= now { history[step] } else { none })
+  })
+
+  expect diagram.histories(shorter) == Set.of(expected)
+}
+
 test "a span can reach both ends of Int" {
-  var diagram = Diagram.new()
+  var diagram = Diagram.new([2, 2, 2])
   set = diagram.extend(empty_history, 0, Span { low: Int.min_value(), high: Int.max_value() })
   end = each(Int.min_value(), Int.max_value())
   (inside, outside) = diagram.split(set, 0, Span { low: end, high: end })

@@ -24,27 +24,51 @@ pub type Presence = on_route | off_route | unknown
 // Returns the ways out of each step that some route takes. A jump has to go to a later step, or to
 // `steps.size`, which is the end.
 pub fn trace(steps: [Step]) -> List<Exits> {
-  var diagram = Diagram.new(), exits = List<Exits>()
+  var diagram = Diagram.new(last_uses(steps)), exits = List<Exits>()
   var arrivals = List.filled(steps.size + 1, no_histories)
   arrivals[0] = empty_history
 
   for at, step in steps {
     (continuing, jumping) = depart(edit diagram, arrivals[at], at, step)
-    arrivals[at + 1] = diagram.union(arrivals[at + 1], continuing)
-    if step is :jump(jump) {
-      arrivals[jump.to] = diagram.union(arrivals[jump.to], jumping)
-    }
-
+    send(edit diagram, edit arrivals, continuing, at + 1)
+    if step is :jump(jump) { send(edit diagram, edit arrivals, jumping, jump.to) }
     exits.push(Exits { continues: continuing != no_histories, jumps: jumping != no_histories })
   }
 
   exits
 }
 
+// Returns the position of the last jump that tests each step, or -1 if none does.
+fn last_uses(steps: [Step]) -> List<Int> {
+  var found = List.filled(steps.size, -1)
+  for at, step in steps {
+    if step is :jump(jump) {
+      for tested in jump.when.tested_steps() { found[tested] = at }
+    }
+  }
+
+  found
+}
+
+pub fn Test.tested_steps(self) -> List<Size> {
+  match self {
+    :answer_in(step, _) => [step]
+    :opposite(inner) => inner.tested_steps()
+    :all(parts) => parts.flat_map(part => part.tested_steps())
+  }
+}
+
+// Forgetting is what lets routes merge once their differences no longer matter.
+fn send(edit diagram: Diagram, edit arrivals: List<Id>, set: Id, to: Size) {
+  needed = diagram.forget(set, to)
+  arrivals[to] = diagram.union(arrivals[to], needed)
+}
+
 // Returns the histories that go on to the next step, and those that jump further.
 fn depart(edit diagram: Diagram, arrived: Id, at: Size, step: Step) -> (Id, Id) {
   match step {
     :ask(ask) => {
+      if diagram.last_uses[at] <= at { return (arrived, no_histories) }
       answered = diagram.extend(arrived, at, ask.answers)
       (if ask.may_be_blank { diagram.union(answered, arrived) } else { answered }, no_histories)
     }

@@ -26,6 +26,22 @@ test "a missing answer that's tested twice is the same both times" {
   expect presences_of(steps)[3..] == [:off_route, :on_route]
 }
 
+// Every answer is missing, so there are more than 2^200 routes.
+test "many screening questions can each open a later module that has its own exit" {
+  count = 200
+  end = count * 4 + 1
+  var steps = List.filled(count, ask(either))
+  for screener in 0..count {
+    at = steps.size
+    steps.extend([jump_if(screener, no, to: at + 3), ask(either), jump_if(at + 1, no, to: end - 1)])
+  }
+
+  steps.push(ask(either))
+  found = presences_of(steps)
+  expect found[count + 1..end - 1].all(each_step => each_step == :unknown)
+  expect found[end - 1] == :on_route
+}
+
 // Follows each route by itself. A route has the steps that it visited, with their answers.
 fn all_routes(steps: [Step], at: Int, route: Map<Int, Int?>) -> List<Map<Int, Int?>> {
   step = steps.get(at) else return [route]
