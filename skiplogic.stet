@@ -1,3 +1,49 @@
 // Checks completed answers against a form's branching instructions.
 
 pub module
+
+import ./core/items
+import ./core/outline
+
+pub type Item = items.Item
+pub type Question = items.Question
+pub type Kind = items.Kind
+pub type Condition = items.Condition
+pub type Target = items.Target
+pub type FormError = outline.FormError
+
+// A form whose instructions can all be followed.
+pub type Form { entries: List<outline.Entry> }
+
+// Takes the questions, jumps and sections in the order in which they're printed.
+pub fn Form.new(contents: [Item]) -> Form fails FormError {
+  Form { entries: outline.outline(contents) }
+}
+
+// A question whose answer is "yes" or "no".
+pub fn yes_no(id: Str, is_required: Bool = true) -> Item { choice(id, ["yes", "no"], is_required) }
+
+// A question whose answer is exactly one of the choices.
+pub fn choice(id: Str, take choices: List<Text>, is_required: Bool = true) -> Item {
+  :question(Question { id, kind: :choice(choices), is_required })
+}
+
+// A question whose answer is a whole number from low to high, including both.
+pub fn number(id: Str, low: Int, high: Int, is_required: Bool = true) -> Item {
+  :question(Question { id, kind: :number(low, high), is_required })
+}
+
+// A question that takes any answer, and that no condition can test.
+pub fn text(id: Str, is_required: Bool = true) -> Item {
+  :question(Question { id, kind: :text, is_required })
+}
+
+// An instruction such as "if no, go to section five". A route that's taken a jump doesn't see the
+// instructions that it jumped over, so of several in a row, the first that applies wins.
+pub fn jump_if(take condition: Condition, take target: Target) -> Item { :jump(condition, target) }
+
+// An instruction that every route which reaches it follows.
+pub fn jump(take target: Target) -> Item { jump_if(:all_of([]), target) }
+
+// Gives a name to some items, so that a jump can go to them or past them.
+pub fn section(id: Str, take contents: List<Item>) -> Item { :section(id, contents) }

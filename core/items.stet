@@ -1,0 +1,49 @@
+// What a form's author writes. Questions and sections are named by ids, which share one namespace.
+import unicode
+
+pub type Item = question(Question) | jump(Condition, Target) | section(Text, List<Item>)
+
+pub data Question { id: Text, kind: Kind, is_required: Bool }
+
+// A number is a whole one, and its range includes both ends. No condition can test a text.
+pub type Kind = choice(List<Text>) | number(Int, Int) | text
+
+// A test names an earlier question. It's false on a route that skipped that question.
+pub type Condition =
+  | equals(Text, Text)
+  | one_of(Text, List<Text>)
+  | between(Text, Int, Int)
+  | at_least(Text, Int)
+  | at_most(Text, Int)
+  | all_of(List<Condition>)
+  | any_of(List<Condition>)
+  | none_of(List<Condition>)
+
+pub type Target =
+  // A question, or the start of a section.
+  | to(Text)
+  // Whatever follows a question or a section.
+  | past(Text)
+  | end
+
+// Routes are traced on numbers, so each answer that a question allows has a code. This returns the
+// lowest and the highest.
+internal fn Kind.codes(self) -> (Int, Int) {
+  match self {
+    :choice(choices) => (0, choices.size - 1)
+    :number(low, high) => (low, high)
+    :text => (0, 0)
+  }
+}
+
+// Returns none if the answer isn't allowed. Space around it is ignored.
+internal fn Kind.code_of(self, answer: Str) -> Int? {
+  trimmed = unicode.trim(answer)
+  match self {
+    :choice(choices) => choices.find_where(choice => unicode.trim(choice) == trimmed)
+    :number(low, high) => if trimmed.to_int() is some(n) and low <= n <= high { n } else { none }
+    :text => 0
+  }
+}
+
+internal fn is_blank(answer: Str) -> Bool { unicode.trim(answer).is_empty() }

@@ -1,0 +1,146 @@
+// Checks a form's items, and turns them into a flat list in which positions take the place of ids.
+import unicode
+import ./diagram { Span }
+import ./items { Condition, Item, Question, Target, is_blank }
+import ./route { Jump, Test }
+
+pub type Entry = question(Question) | jump(Jump)
+
+// Each case holds the id that's at fault.
+pub type FormError =
+  | duplicate_id(Text)
+  | unknown_id(Text)
+  | no_possible_answer(Text)
+  | blank_or_duplicate_choice(Text)
+  | backward_jump(Text)
+  | not_an_earlier_question(Text)
+  | unsuitable_test(Text)
+
+pub FormError is Shown {
+  fn text(self) -> Text {
+    match self {
+      :duplicate_id(id) => "the id {id} is used twice"
+      :unknown_id(id) => "no question or section has the id {id}"
+      :no_possible_answer(id) => "{id} has no choices, or an empty range"
+      :blank_or_duplicate_choice(id) => "{id} has a blank choice, or the same choice twice"
+      :backward_jump(id) => "a jump to {id} doesn't go forward"
+      :not_an_earlier_question(id) => "{id} is tested, but isn't an earlier question"
+      :unsuitable_test(id) => "{id} is tested for an answer that it can't have, or is free text"
+    }
+  }
+}
+
+pub fn outline(items: [Item]) -> List<Entry> fails FormError {
+  var draft = Draft {}
+  draft.add_all(items)
+
+  var entries = List<Entry>()
+  for at, line in draft.lines { entries.push(draft.resolve(line, at)) }
+  entries
+}
+
+// A jump names what comes after it, so all the items are listed before any id is looked up.
+type Draft { lines: List<Line> = [], extents: Map<Text, Extent> = Map() }
+
+type Line = question(Question) | jump(Condition, Target)
+
+// The lines of a question or a section, from `start` up to but not including `end`.
+type Extent { start: Size, end: Size, is_question: Bool }
+
+fn Draft.add_all(edit self, items: [Item]) fails FormError {
+  for item in items {
+    start = @lines.size
+    match item {
+      :question(question) => {
+        check_kind(question)
+        @lines.push(:question(question))
+        @declare(question.id, start, is_question: true)
+      }
+      :jump(condition, target) => @lines.push(:jump(condition, target))
+      :section(id, inner) => {
+        @add_all(inner)
+        @declare(id, start, is_question: false)
+      }
+    }
+  }
+}
+
+// Gives an id to the lines from `start` on.
+fn Draft.declare(edit self, id: Str, start: Size, is_question: Bool) {
+  if @extents.has(id) { fail FormError.duplicate_id(id) }
+  @extents[id] = Extent { start, end: @lines.size, is_question }
+}
+
+fn check_kind(question: Question) {
+  (low, high) = question.kind.codes()
+  if low > high { fail FormError.no_possible_answer(question.id) }
+
+  // Nobody could give such a choice, but a missing answer would be traced as if they might.
+  :choice(choices) = question.kind else return
+  distinct = Set<Text>.of(choices.map(choice => Text(unicode.trim(choice))))
+  if distinct.size < choices.size or choices.any(choice => is_blank(choice)) {
+    fail FormError.blank_or_duplicate_choice(question.id)
+  }
+}
+
+fn Draft.resolve(self, line: Line, at: Size) -> Entry {
+  match line {
+    :question(question) => :question(question)
+    :jump(condition, target) => :jump(Jump { when: @test(condition, at), to: @landing(target, at) })
+  }
+}
+
+fn Draft.find(self, id: Str) -> Extent { @extents.get(id) else fail FormError.unknown_id(id) }
+
+fn Draft.landing(self, target: Target, from: Size) -> Size {
+  (id, position) = match target {
+    :to(id) => (id, @find(id).start)
+    :past(id) => (id, @find(id).end)
+    :end => return @lines.size
+  }
+
+  if position <= from { fail FormError.backward_jump(id) }
+  position
+}
+
+fn Draft.test(self, condition: Condition, at: Size) -> Test fails FormError {
+  match condition {
+    :equals(id, answer) => @answer_test(id, answer, at)
+    :one_of(id, answers) => {
+      if answers.is_empty() { fail FormError.unsuitable_test(id) }
+      :opposite(none_of(answers.map(answer => @answer_test(id, answer, at))))
+    }
+    :between(id, low, high) => @range_test(id, Span { low, high }, at)
+    :at_least(id, low) => @range_test(id, Span { low, high: Int.max_value() }, at)
+    :at_most(id, high) => @range_test(id, Span { low: Int.min_value(), high }, at)
+    :all_of(parts) => :all(parts.map(part => @test(part, at)))
+    :any_of(parts) => :opposite(none_of(parts.map(part => @test(part, at))))
+    :none_of(parts) => none_of(parts.map(part => @test(part, at)))
+  }
+}
+
+fn none_of(tests: [Test]) -> Test { :all(tests.map(test => Test.opposite(test))) }
+
+// A test that nothing can pass is refused, since a misspelled choice would silently never jump.
+fn Draft.answer_test(self, id: Str, answer: Str, at: Size) -> Test {
+  (position, question) = @earlier_question(id, at)
+  if question.kind is :text { fail FormError.unsuitable_test(id) }
+  code = question.kind.code_of(answer) else fail FormError.unsuitable_test(id)
+  :answer_in(position, Span { low: code, high: code })
+}
+
+fn Draft.range_test(self, id: Str, span: Span, at: Size) -> Test {
+  (position, question) = @earlier_question(id, at)
+  :number(low, high) = question.kind else fail FormError.unsuitable_test(id)
+  if max(low, span.low) > min(high, span.high) { fail FormError.unsuitable_test(id) }
+  :answer_in(position, span)
+}
+
+fn Draft.earlier_question(self, id: Str, at: Size) -> (Size, read Question) {
+  extent = @find(id)
+  if extent.is_question and extent.start < at and @lines[extent.start] is :question(question) {
+    return (extent.start, question)
+  }
+
+  fail FormError.not_an_earlier_question(id)
+}

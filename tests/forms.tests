@@ -1,0 +1,50 @@
+// Which descriptions of a form are refused.
+import skiplogic { Condition, Form, choice, jump, jump_if, number, section, text, yes_no }
+
+test "a form may be empty, or have an empty section" {
+  _ = Form([])
+  _ = Form([jump(:to("nothing")), section("nothing", [])])
+}
+
+test "questions and sections can't share an id" {
+  expect Form([text("a"), yes_no("a")]) fails :duplicate_id("a")
+  expect Form([section("a", [text("a")])]) fails :duplicate_id("a")
+}
+
+test "a question needs answers that can be told apart" {
+  expect Form([choice("a", [])]) fails :no_possible_answer("a")
+  expect Form([number("a", 2, 1)]) fails :no_possible_answer("a")
+  expect Form([
+    choice("a", ["red", each("red", " red", "", " ")]),
+  ]) fails :blank_or_duplicate_choice("a")
+}
+
+test "a jump has to go forward, to something that exists" {
+  expect Form([jump(:to("b"))]) fails :unknown_id("b")
+  expect Form([text("a"), jump(:to("a"))]) fails :backward_jump("a")
+  expect Form([text("a"), jump(:past("a"))]) fails :backward_jump("a")
+  expect Form([section("a", [jump(:to("a"))])]) fails :backward_jump("a")
+  _ = Form([section("a", [jump(:past("a"))])])
+}
+
+test "a condition can only test an earlier question" {
+  stop = jump_if(:any_of([:equals("a", "no")]), :end)
+  expect Form([stop]) fails :unknown_id("a")
+  expect Form([stop, yes_no("a")]) fails :not_an_earlier_question("a")
+  expect Form([section("a", [yes_no("b")]), stop]) fails :not_an_earlier_question("a")
+}
+
+test "a test has to suit its question" {
+  (question, condition) = each(
+    (yes_no("a"), Condition.equals("a", "No")),
+    (yes_no("a"), Condition.one_of("a", ["no", "maybe"])),
+    (yes_no("a"), Condition.one_of("a", [])),
+    (yes_no("a"), Condition.at_least("a", 0)),
+    (number("a", 0, 9), Condition.equals("a", "10")),
+    (number("a", 0, 9), Condition.at_least("a", 10)),
+    (number("a", 0, 9), Condition.between("a", 5, 4)),
+    (text("a"), Condition.equals("a", "no")),
+  )
+
+  expect Form([question, jump_if(condition, :end)]) fails :unsuitable_test("a")
+}
