@@ -2,8 +2,11 @@
 
 pub module
 
+import ./core/answers
 import ./core/items
+import ./core/layout
 import ./core/outline
+import ./core/report
 
 pub type Item = items.Item
 pub type Question = items.Question
@@ -11,6 +14,10 @@ pub type Kind = items.Kind
 pub type Condition = items.Condition
 pub type Target = items.Target
 pub type FormError = outline.FormError
+pub type Answers = answers.Answers
+pub type AnswerError = answers.AnswerError
+pub type Report = report.Report
+pub type Status = report.Status
 
 // A form whose instructions can all be followed.
 pub type Form { entries: List<outline.Entry> }
@@ -18,6 +25,11 @@ pub type Form { entries: List<outline.Entry> }
 // Takes the questions, jumps and sections in the order in which they're printed.
 pub fn Form.new(contents: [Item]) -> Form fails FormError {
   Form { entries: outline.outline(contents) }
+}
+
+// Traces every route that the answers leave possible, and classifies each question.
+pub fn Form.check(self, completed: Answers) -> Report fails AnswerError {
+  report.report_on(layout.lay_out(@entries, completed))
 }
 
 // A question whose answer is "yes" or "no".
