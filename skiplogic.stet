@@ -11,11 +11,13 @@ import ./core/report
 pub type Item = items.Item
 pub type Question = items.Question
 pub type Kind = items.Kind
+pub type Repeat = items.Repeat
 pub type Condition = items.Condition
 pub type Target = items.Target
 pub type FormError = outline.FormError
 pub type Answers = answers.Answers
 pub type AnswerError = answers.AnswerError
+pub type Place = answers.Place
 pub type Report = report.Report
 pub type Status = report.Status
 
@@ -59,3 +61,8 @@ pub fn jump(take target: Target) -> Item { jump_if(:all_of([]), target) }
 
 // Gives a name to some items, so that a jump can go to them or past them.
 pub fn section(id: Str, take contents: List<Item>) -> Item { :section(id, contents) }
+
+// A section that's filled in several times, such as once for each person. It may contain others.
+pub fn repeated(id: Str, take repeat: Repeat, take contents: List<Item>) -> Item {
+  :repeated(id, repeat, contents)
+}

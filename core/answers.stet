@@ -1,14 +1,29 @@
 // What a respondent wrote on one form.
 
-pub type Answers { values: List<(Text, Text)> }
+// One question in one repetition. `repetition` has a number, counted from 1, for each repeated
+// section around the question, with the outermost first.
+pub data Place { id: Text, repetition: List<Int> = [] }
+
+// Prints as `age`, or as `age[2]` in a second repetition.
+pub Place is Shown {
+  fn text(self) -> Text { @id + @repetition.map(number => "[{number}]").join("") }
+}
+
+// The answers to a whole form, or to one repetition of a section.
+pub type Answers { values: List<(Text, Text)>, repetitions: Map<Text, List<Answers>> = Map() }
 
 // Each case says where the fault is. None holds the answer itself, which may be private.
-pub type AnswerError = no_such_question(Text) | answered_twice(Text) | not_allowed(Text)
+pub type AnswerError =
+  | no_such_question(Place)
+  | no_such_repeated_section(Place)
+  | answered_twice(Place)
+  | not_allowed(Place)
 
 pub AnswerError is Shown {
   fn text(self) -> Text {
     match self {
       :no_such_question(place) => "the form has no question {place}"
+      :no_such_repeated_section(place) => "the form has no repeated section {place}"
       :answered_twice(place) => "{place} has two answers"
       :not_allowed(place) => "the answer to {place} isn't one that it allows"
     }
@@ -20,24 +35,35 @@ pub fn Answers.new(take values: List<(Text, Text)> = []) -> Answers { Answers { 
 
 pub fn Answers.add(edit self, question: Str, answer: Str) { @values.push((question, answer)) }
 
+// Adds the next repetition of a section. It counts as one even if it's all blank.
+pub fn Answers.add_repetition(edit self, section: Str, take repetition: Answers) {
+  @repetitions.get_or_insert(section, []).push(repetition)
+}
+
 // The answers that no question has taken yet. Any that are left at the end would be ignored, so
 // they're an error.
-internal type Unread { values: Map<Str, Str> }
+internal type Unread { values: Map<Str, Str>, repetitions: Map<Str, [Answers]> }
 
-internal fn Answers.unread(self) -> Unread {
-  var values = Map<Str, Str>()
-  for (question, answer) in @values {
-    if values.has(question) { fail AnswerError.answered_twice(question) }
-    values[question] = answer
+internal fn Answers.unread(self, repetition: [Int]) -> Unread {
+  var unread = Unread { values: Map(), repetitions: Map() }
+  for (id, answer) in @values {
+    if unread.values.has(id) { fail AnswerError.answered_twice(Place { id, repetition }) }
+    unread.values[id] = answer
   }
 
-  Unread { values }
+  for id, given in @repetitions { unread.repetitions[id] = given }
+  unread
 }
 
-internal fn Unread.take_answer(edit self, question: Str) -> Text? {
-  try @values.swap_remove(question)
+internal fn Unread.take_answer(edit self, question: Str) -> Str? { @values.swap_remove(question) }
+
+internal fn Unread.take_repetitions(edit self, section: Str) -> [Answers] {
+  @repetitions.swap_remove(section) else []
 }
 
-internal fn Unread.finish(self) {
-  for question, _ in @values { fail AnswerError.no_such_question(question) }
+internal fn Unread.finish(self, repetition: [Int]) {
+  for id, _ in @values { fail AnswerError.no_such_question(Place { id, repetition }) }
+  for id, _ in @repetitions {
+    fail AnswerError.no_such_repeated_section(Place { id, repetition })
+  }
 }

@@ -1,14 +1,25 @@
 // What a form's author writes. Questions and sections are named by ids, which share one namespace.
 import unicode
 
-pub type Item = question(Question) | jump(Condition, Target) | section(Text, List<Item>)
+pub type Item =
+  | question(Question)
+  | jump(Condition, Target)
+  | section(Text, List<Item>)
+  | repeated(Text, Repeat, List<Item>)
 
 pub data Question { id: Text, kind: Kind, is_required: Bool }
 
 // A number is a whole one, and its range includes both ends. No condition can test a text.
 pub type Kind = choice(List<Text>) | number(Int, Int) | text
 
-// A test names an earlier question. It's false on a route that skipped that question.
+// How often a section is repeated.
+pub type Repeat =
+  | times(Size)
+  // Once for each repetition in the answers, but at least this often.
+  | at_least(Size)
+
+// A test names an earlier question. It's false on a route that skipped that question. A question
+// of a repeated section can only be tested inside that section, and means the same repetition.
 pub type Condition =
   | equals(Text, Text)
   | one_of(Text, List<Text>)
@@ -24,6 +35,8 @@ pub type Target =
   | to(Text)
   // Whatever follows a question or a section.
   | past(Text)
+  // The end of this repetition of a section that the jump is in.
+  | next_repetition(Text)
   | end
 
 // Routes are traced on numbers, so each answer that a question allows has a code. This returns the

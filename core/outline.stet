@@ -1,10 +1,16 @@
 // Checks a form's items, and turns them into a flat list in which positions take the place of ids.
 import unicode
 import ./diagram { Span }
-import ./items { Condition, Item, Question, Target, is_blank }
+import ./items { Condition, Item, Question, Repeat, Target, is_blank }
 import ./route { Jump, Test }
 
-pub type Entry = question(Question) | jump(Jump)
+// A repeated section's entries lie between a `repeated` and a `close`. A jump that lands on the
+// `close` ends one repetition.
+pub type Entry = question(Question) | jump(Jump) | repeated(Section) | close
+
+pub data Section { id: Text, rule: Rule, close: Size }
+
+pub type Rule = times(Size) | at_least(Size)
 
 // Each case holds the id that's at fault.
 pub type FormError =
@@ -13,6 +19,8 @@ pub type FormError =
   | no_possible_answer(Text)
   | blank_or_duplicate_choice(Text)
   | backward_jump(Text)
+  | inside_another_repetition(Text)
+  | not_an_enclosing_repetition(Text)
   | not_an_earlier_question(Text)
   | unsuitable_test(Text)
 
@@ -24,6 +32,10 @@ pub FormError is Shown {
       :no_possible_answer(id) => "{id} has no choices, or an empty range"
       :blank_or_duplicate_choice(id) => "{id} has a blank choice, or the same choice twice"
       :backward_jump(id) => "a jump to {id} doesn't go forward"
+      :inside_another_repetition(id) =>
+        "{id} is named from outside the repeated section that it's in"
+      :not_an_enclosing_repetition(id) =>
+        "a jump to the next {id} isn't inside that repeated section"
       :not_an_earlier_question(id) => "{id} is tested, but isn't an earlier question"
       :unsuitable_test(id) => "{id} is tested for an answer that it can't have, or is free text"
     }
@@ -32,7 +44,7 @@ pub FormError is Shown {
 
 pub fn outline(items: [Item]) -> List<Entry> fails FormError {
   var draft = Draft {}
-  draft.add_all(items)
+  draft.add_all(items, scope: none)
 
   var entries = List<Entry>()
   for at, line in draft.lines { entries.push(draft.resolve(line, at)) }
@@ -42,33 +54,44 @@ pub fn outline(items: [Item]) -> List<Entry> fails FormError {
 // A jump names what comes after it, so all the items are listed before any id is looked up.
 type Draft { lines: List<Line> = [], extents: Map<Text, Extent> = Map() }
 
-type Line = question(Question) | jump(Condition, Target)
+type Line = question(Question) | jump(Condition, Target) | repeated(Text, Repeat) | close
 
-// The lines of a question or a section, from `start` up to but not including `end`.
-type Extent { start: Size, end: Size, is_question: Bool }
+// The lines of a question or a section, from `start` up to but not including `end`. Its `scope` is
+// the innermost repeated section around it.
+type Extent { start: Size, end: Size, role: Role, scope: Text? }
 
-fn Draft.add_all(edit self, items: [Item]) fails FormError {
+type Role = question | section | repeated
+
+fn Extent.encloses(self, at: Size) -> Bool { @start < at < @end }
+
+fn Draft.add_all(edit self, items: [Item], scope: Str?) fails FormError {
   for item in items {
     start = @lines.size
     match item {
       :question(question) => {
         check_kind(question)
         @lines.push(:question(question))
-        @declare(question.id, start, is_question: true)
+        @declare(question.id, start, :question, scope)
       }
       :jump(condition, target) => @lines.push(:jump(condition, target))
       :section(id, inner) => {
-        @add_all(inner)
-        @declare(id, start, is_question: false)
+        @add_all(inner, scope)
+        @declare(id, start, :section, scope)
+      }
+      :repeated(id, repeat, inner) => {
+        @lines.push(:repeated(id, repeat))
+        @add_all(inner, scope: id)
+        @lines.push(:close)
+        @declare(id, start, :repeated, scope)
       }
     }
   }
 }
 
 // Gives an id to the lines from `start` on.
-fn Draft.declare(edit self, id: Str, start: Size, is_question: Bool) {
+fn Draft.declare(edit self, id: Str, start: Size, role: Role, scope: Str?) {
   if @extents.has(id) { fail FormError.duplicate_id(id) }
-  @extents[id] = Extent { start, end: @lines.size, is_question }
+  @extents[id] = Extent { start, end: @lines.size, role, scope }
 }
 
 fn check_kind(question: Question) {
@@ -87,15 +110,41 @@ fn Draft.resolve(self, line: Line, at: Size) -> Entry {
   match line {
     :question(question) => :question(question)
     :jump(condition, target) => :jump(Jump { when: @test(condition, at), to: @landing(target, at) })
+    :repeated(id, repeat) =>
+      :repeated(Section { id, rule: rule_of(repeat), close: @find(id, at).end - 1 })
+    :close => :close
   }
 }
 
-fn Draft.find(self, id: Str) -> Extent { @extents.get(id) else fail FormError.unknown_id(id) }
+fn rule_of(repeat: Repeat) -> Rule {
+  match repeat {
+    :times(count) => :times(count)
+    :at_least(count) => :at_least(count)
+  }
+}
+
+// From outside a repeated section, an id in it wouldn't say which repetition is meant.
+fn Draft.find(self, id: Str, from: Size) -> read Extent {
+  extent = @extents.get(id) else fail FormError.unknown_id(id)
+  if extent.scope is some(section) and not @extents[section].encloses(from) {
+    fail FormError.inside_another_repetition(id)
+  }
+
+  extent
+}
 
 fn Draft.landing(self, target: Target, from: Size) -> Size {
   (id, position) = match target {
-    :to(id) => (id, @find(id).start)
-    :past(id) => (id, @find(id).end)
+    :to(id) => (id, @find(id, from).start)
+    :past(id) => (id, @find(id, from).end)
+    :next_repetition(id) => {
+      extent = @find(id, from)
+      if extent.role != :repeated or not extent.encloses(from) {
+        fail FormError.not_an_enclosing_repetition(id)
+      }
+
+      (id, extent.end - 1)
+    }
     :end => return @lines.size
   }
 
@@ -137,8 +186,10 @@ fn Draft.range_test(self, id: Str, span: Span, at: Size) -> Test {
 }
 
 fn Draft.earlier_question(self, id: Str, at: Size) -> (Size, read Question) {
-  extent = @find(id)
-  if extent.is_question and extent.start < at and @lines[extent.start] is :question(question) {
+  extent = @find(id, at)
+  if extent.role == :question
+      and extent.start < at
+      and @lines[extent.start] is :question(question) {
     return (extent.start, question)
   }
 

@@ -1,4 +1,5 @@
 // Classifies each question by whether it's on the route, and whether it was answered.
+import ./answers { Place }
 import ./layout { Layout }
 import ./route { Presence, presences, trace }
 
@@ -15,15 +16,17 @@ pub type Status =
   | uncertain
 
 pub data Report {
-  // Every question, in the form's order.
-  statuses: Map<Text, Status>,
+  // Every question in every repetition, in the form's order.
+  statuses: Map<Place, Status>,
 }
 
-// Returns none if the report has no such question.
-pub fn Report.status(self, question: Str) -> Status? { @statuses.get(question) }
+// Returns none if the report has no such question, or no such repetition.
+pub fn Report.status(self, id: Str, repetition: [Int] = []) -> Status? {
+  @statuses.get(Place { id, repetition })
+}
 
 // Returns the questions that have a status, in the form's order.
-pub fn Report.places(self, status: Status) -> List<Text> {
+pub fn Report.places(self, status: Status) -> List<Place> {
   @statuses.filter_map((place, found) => if found == status { place } else { none })
 }
 
@@ -34,7 +37,7 @@ pub fn Report.has_errors(self) -> Bool {
 
 pub fn report_on(layout: Layout) -> Report {
   found = presences(layout.steps, trace(layout.steps))
-  var statuses = Map<Text, Status>()
+  var statuses = Map<Place, Status>()
   for slot in layout.slots {
     statuses[slot.place] = classify(found[slot.step], slot.is_given, slot.is_required)
   }

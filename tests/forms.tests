@@ -1,5 +1,5 @@
 // Which descriptions of a form are refused.
-import skiplogic { Condition, Form, choice, jump, jump_if, number, section, text, yes_no }
+import skiplogic { Condition, Form, choice, jump, jump_if, number, repeated, section, text, yes_no }
 
 test "a form may be empty, or have an empty section" {
   _ = Form([])
@@ -47,4 +47,21 @@ test "a test has to suit its question" {
   )
 
   expect Form([question, jump_if(condition, :end)]) fails :unsuitable_test("a")
+}
+
+test "nothing in a repeated section can be named from outside it" {
+  people = repeated("people", :times(2), [yes_no("adult")])
+  test_adult = jump_if(:equals("adult", "no"), :end)
+  expect Form([jump(:to("adult")), people]) fails :inside_another_repetition("adult")
+  expect Form([people, test_adult]) fails :inside_another_repetition("adult")
+  expect Form([people, repeated("pets", :times(2), [test_adult])]) fails :inside_another_repetition(
+    "adult"
+  )
+}
+
+test "a jump to the next repetition has to be inside that section" {
+  next = jump(:next_repetition("a"))
+  expect Form([next, repeated("a", :times(2), [])]) fails :not_an_enclosing_repetition("a")
+  expect Form([section("a", [text("b"), next, text("c")])]) fails :not_an_enclosing_repetition("a")
+  expect Form([repeated("a", :times(2), [jump(:to("a"))])]) fails :backward_jump("a")
 }

@@ -1,4 +1,4 @@
-import skiplogic { Report, Status }
+import skiplogic { Answers, Report, Status }
 
 table word(status: Status) -> Str {
   :answered         => "ok"
@@ -11,4 +11,9 @@ table word(status: Status) -> Str {
 // A whole report on one line, as in "works:ok hours:missing".
 pub fn summary(report: Report) -> Text {
   report.statuses.map((place, status) => "{place}:{word(status)}").join(" ")
+}
+
+pub fn with_repetitions(take answers: Answers, section: Str, repetitions: [Answers]) -> Answers {
+  for repetition in repetitions { answers.add_repetition(section, repetition) }
+  answers
 }

@@ -1,6 +1,6 @@
 // How questions are classified in forms that have no repeated sections.
 import skiplogic {
-  Answers, Condition, Form, Item, choice, jump, jump_if, number, section, text, yes_no,
+  Answers, Condition, Form, Item, Place, choice, jump, jump_if, number, section, text, yes_no,
 }
 import ./helpers { summary }
 
@@ -24,7 +24,7 @@ test "answers that follow the instructions have no errors" {
 
 test "a blank question on the route is wrongly missing" {
   report = work_form().check(Answers([("works", "no"), ("doctor", each("", " \t", "\u{a0}"))]))
-  expect report.places(:wrongly_missing) == ["doctor"] and report.has_errors()
+  expect report.places(:wrongly_missing) == [Place { id: "doctor" }] and report.has_errors()
   expect report.status("works") == :answered and report.status("health") is none
 }
 
@@ -128,9 +128,13 @@ test "a blank optional question is no fault, and may take any branch or none" {
 
 test "answers that don't fit the form are refused" {
   form = Form([yes_no("works"), jump(:end), number("hours", 0, 168)])
-  expect form.check(Answers([("wroks", "no")])) fails :no_such_question("wroks")
-  expect form.check(Answers([("works", "no"), ("works", "yes")])) fails :answered_twice("works")
-  expect form.check(Answers([("works", "maybe")])) fails :not_allowed("works")
+  expect form.check(Answers([("wroks", "no")])) fails :no_such_question(Place { id: "wroks", .. })
+  expect form.check(Answers([("works", "no"), ("works", "yes")])) fails :answered_twice(Place {
+    id: "works",
+    ..,
+  })
+
+  expect form.check(Answers([("works", "maybe")])) fails :not_allowed(Place { id: "works", .. })
   hours = each("169", "-1", "7.5", "many", "99999999999999999999")
-  expect form.check(Answers([("hours", hours)])) fails :not_allowed("hours")
+  expect form.check(Answers([("hours", hours)])) fails :not_allowed(Place { id: "hours", .. })
 }

@@ -1,0 +1,84 @@
+// How questions are classified in repeated sections.
+import skiplogic { Answers, Form, Place, Repeat, Target, jump_if, number, repeated, text, yes_no }
+import ./helpers { summary, with_repetitions }
+
+// Each room that isn't safe takes the jump.
+fn inspection(repeat: Repeat, if_unsafe: Target) -> Form {
+  Form([
+    repeated("rooms", repeat, [
+      yes_no("safe"),
+      jump_if(:equals("safe", "no"), if_unsafe),
+      text("tag"),
+    ]),
+    text("signed"),
+  ])
+}
+
+fn rooms(safe: [Str]) -> Answers {
+  with_repetitions(Answers(), "rooms", safe.map(answer => Answers([("safe", answer)])))
+}
+
+test "each repetition is steered by its own answers" {
+  report = inspection(:at_least(0), :next_repetition("rooms")).check(rooms(["no", "yes", ""]))
+  expect summary(report)
+    == "safe[1]:ok tag[1]:skipped safe[2]:ok tag[2]:missing safe[3]:missing tag[3]:? signed:missing"
+  expect report.status("tag", [2]) == :wrongly_missing
+  expect report.status("tag") is none and report.status("tag", [4]) is none
+}
+
+test "a jump out of a section skips its later repetitions" {
+  form = inspection(:at_least(0), each(Target.past("rooms"), Target.to("signed")))
+  expect summary(form.check(rooms(["no", "yes"])))
+    == "safe[1]:ok tag[1]:skipped safe[2]:extra tag[2]:skipped signed:missing"
+  expect summary(form.check(rooms(["", "no"])))
+    == "safe[1]:missing tag[1]:? safe[2]:? tag[2]:skipped signed:missing"
+}
+
+test "a repetition that's owed is missing" {
+  form = inspection(each(Repeat.times(2), Repeat.at_least(2)), :next_repetition("rooms"))
+  expect summary(form.check(rooms(["no"])))
+    == "safe[1]:ok tag[1]:skipped safe[2]:missing tag[2]:? signed:missing"
+}
+
+test "a repetition too many is off the route, and doesn't steer" {
+  expect summary(inspection(:times(1), :end).check(rooms(["yes", "no"])))
+    == "safe[1]:ok tag[1]:missing safe[2]:extra tag[2]:skipped signed:missing"
+}
+
+fn household() -> Form {
+  Form([
+    repeated("people", :at_least(0), [
+      number("age", 0, 120),
+      repeated("jobs", :at_least(0), [
+        jump_if(:at_most("age", 15), :next_repetition("people")),
+        text("title"),
+      ]),
+    ]),
+  ])
+}
+
+fn person(age: Str, jobs: [Answers]) -> Answers {
+  with_repetitions(Answers([("age", age)]), "jobs", jobs)
+}
+
+test "an inner repetition reads the answers of the one that it's in" {
+  cook = Answers([("title", "cook")])
+  people = [person("9", [cook]), person("40", [cook, Answers()])]
+  expect summary(household().check(with_repetitions(Answers(), "people", people)))
+    == "age[1]:ok title[1][1]:extra age[2]:ok title[2][1]:ok title[2][2]:missing"
+}
+
+test "an answer in the wrong place is refused" {
+  expect household().check(Answers([("age", "9")])) fails :no_such_question(Place { id: "age", .. })
+  expect household().check(person("9", [Answers()])) fails :no_such_question(_)
+  expect household()
+    .check(with_repetitions(Answers(), "jobs", [Answers()])) fails :no_such_repeated_section(Place {
+      id: "jobs",
+      ..,
+    })
+
+  people = [person("9", []), person("40", [Answers([("age", "40")])])]
+  expect household().check(with_repetitions(Answers(), "people", people)) fails :no_such_question(
+    Place { id: "age", repetition: [2, 1] }
+  )
+}
