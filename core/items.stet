@@ -17,6 +17,10 @@ pub type Repeat =
   | times(Size)
   // Once for each repetition in the answers, but at least this often.
   | at_least(Size)
+  // As often as the answer to an earlier number question. On a route that skipped it, that's 0.
+  | counted_by(Text)
+  // Once, and then again each time that a repetition ends with the condition false.
+  | until(Condition)
 
 // A test names an earlier question. It's false on a route that skipped that question. A question
 // of a repeated section can only be tested inside that section, and means the same repetition.

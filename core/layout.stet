@@ -7,7 +7,14 @@ import ./outline { Entry, Rule, Section }
 import ./route { Ask, Jump, Step, Test }
 
 // A question that has to be classified.
-pub data Slot { place: Place, step: Size, is_required: Bool, is_given: Bool }
+pub data Slot {
+  place: Place,
+  step: Size,
+  is_required: Bool,
+  is_given: Bool,
+  // If its repetition exists only on routes that call for it, this is that repetition's first step.
+  entrance: Size?,
+}
 
 pub data Layout { steps: List<Step>, slots: List<Slot> }
 
@@ -30,6 +37,7 @@ type Builder {
   // For each entry, the jumps that will land on its next step.
   open_jumps: List<List<Size>>,
   repetition: List<Int> = [],
+  entrance: Size? = none,
   steps: List<Step> = [],
   slots: List<Slot> = [],
 }
@@ -67,7 +75,14 @@ fn Builder.add_question(edit self, at: Size, question: Question, answer: Str?) {
 
   step = @steps.size
   @latest_steps[at] = step
-  @slots.push(Slot { place, step, is_required: question.is_required, is_given: code is not none })
+  @slots.push(Slot {
+    place,
+    step,
+    is_required: question.is_required,
+    is_given: code is not none,
+    entrance: @entrance,
+  })
+
   @steps.push(:ask(possible_answers(question, code)))
 }
 
@@ -103,18 +118,39 @@ fn renumbered(test: Test, steps: [Size]) -> Test {
 
 fn Builder.add_section(edit self, at: Size, section: Section, given: [Answers]) fails AnswerError {
   blank = Answers()
-  for done in 0..max(given.size, least_repetitions(section.rule)) {
+  outer_entrance = @entrance
+  existing = max(given.size, fixed_repetitions(section.rule))
+  for done in 0..max(existing, @repetitions_to_trace(section.rule, given.size)) {
     if stop_test(section.rule, done) is some(test) { @add_jump(test, section.close + 1) }
+    if done >= existing { @entrance = @steps.size }
 
     @repetition.push(done + 1)
     @add_entries(at + 1, section.close, given.get(done) else blank)
     _ = @repetition.pop()
   }
+
+  @entrance = outer_entrance
 }
 
-fn least_repetitions(rule: Rule) -> Size {
+// How many repetitions the form has, whatever the answers are.
+fn fixed_repetitions(rule: Rule) -> Size {
   match rule {
     :times(count) | :at_least(count) => count
+    :counted_by(_) | :until(_) => 0
+  }
+}
+
+// How many repetitions the routes may call for. Where that isn't known, one blank repetition stands
+// for any number of them, since they could all end in the same ways.
+fn Builder.repetitions_to_trace(self, rule: Rule, given: Size) -> Int {
+  match rule {
+    :times(count) | :at_least(count) => count
+    :counted_by(entry) => {
+      :ask(count) = @steps[@latest_steps[entry]] else panic("a count is a question")
+      known = max(given, count.answers.low)
+      if known < count.answers.high { known + 1 } else { count.answers.high }
+    }
+    :until(_) => given + 1
   }
 }
 
@@ -123,5 +159,8 @@ fn stop_test(rule: Rule, done: Size) -> Test? {
   match rule {
     :times(count) => if done == count { Test.all([]) } else { none }
     :at_least(_) => none
+    :counted_by(entry) =>
+      :opposite(:answer_in(entry, Span { low: done + 1, high: Int.max_value() }))
+    :until(test) => if done > 0 { test } else { none }
   }
 }

@@ -10,7 +10,8 @@ pub type Entry = question(Question) | jump(Jump) | repeated(Section) | close
 
 pub data Section { id: Text, rule: Rule, close: Size }
 
-pub type Rule = times(Size) | at_least(Size)
+// `counted_by` has the position of its question.
+pub type Rule = times(Size) | at_least(Size) | counted_by(Size) | until(Test)
 
 // Each case holds the id that's at fault.
 pub type FormError =
@@ -23,6 +24,7 @@ pub type FormError =
   | not_an_enclosing_repetition(Text)
   | not_an_earlier_question(Text)
   | unsuitable_test(Text)
+  | not_a_count(Text)
 
 pub FormError is Shown {
   fn text(self) -> Text {
@@ -36,8 +38,9 @@ pub FormError is Shown {
         "{id} is named from outside the repeated section that it's in"
       :not_an_enclosing_repetition(id) =>
         "a jump to the next {id} isn't inside that repeated section"
-      :not_an_earlier_question(id) => "{id} is tested, but isn't an earlier question"
+      :not_an_earlier_question(id) => "{id} steers the route, but isn't an earlier question"
       :unsuitable_test(id) => "{id} is tested for an answer that it can't have, or is free text"
+      :not_a_count(id) => "{id} counts repetitions, so it has to be a number that can't be negative"
     }
   }
 }
@@ -110,16 +113,25 @@ fn Draft.resolve(self, line: Line, at: Size) -> Entry {
   match line {
     :question(question) => :question(question)
     :jump(condition, target) => :jump(Jump { when: @test(condition, at), to: @landing(target, at) })
-    :repeated(id, repeat) =>
-      :repeated(Section { id, rule: rule_of(repeat), close: @find(id, at).end - 1 })
+    :repeated(id, repeat) => {
+      close = @find(id, at).end - 1
+      :repeated(Section { id, rule: @rule(repeat, at, close), close })
+    }
     :close => :close
   }
 }
 
-fn rule_of(repeat: Repeat) -> Rule {
+// A count is read before the section, and a condition at the end of each repetition.
+fn Draft.rule(self, repeat: Repeat, start: Size, close: Size) -> Rule {
   match repeat {
     :times(count) => :times(count)
     :at_least(count) => :at_least(count)
+    :counted_by(id) => {
+      (position, question) = @earlier_question(id, start)
+      if not (question.kind is :number(low, _) and low >= 0) { fail FormError.not_a_count(id) }
+      :counted_by(position)
+    }
+    :until(condition) => :until(@test(condition, close))
   }
 }
 

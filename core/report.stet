@@ -39,6 +39,7 @@ pub fn report_on(layout: Layout) -> Report {
   found = presences(layout.steps, trace(layout.steps))
   var statuses = Map<Place, Status>()
   for slot in layout.slots {
+    if slot.entrance is some(entrance) and found[entrance] == :off_route { continue }
     statuses[slot.place] = classify(found[slot.step], slot.is_given, slot.is_required)
   }
 

@@ -65,3 +65,12 @@ test "a jump to the next repetition has to be inside that section" {
   expect Form([section("a", [text("b"), next, text("c")])]) fails :not_an_enclosing_repetition("a")
   expect Form([repeated("a", :times(2), [jump(:to("a"))])]) fails :backward_jump("a")
 }
+
+test "a count is an earlier number that can't be negative" {
+  people = repeated("people", :counted_by("size"), [])
+  expect Form([each(number("size", -1, 9), yes_no("size")), people]) fails :not_a_count("size")
+  expect Form([people, number("size", 0, 9)]) fails :not_an_earlier_question("size")
+  expect Form([
+    repeated("people", :counted_by("size"), [number("size", 0, 9)]),
+  ]) fails :inside_another_repetition("size")
+}

@@ -82,3 +82,51 @@ test "an answer in the wrong place is refused" {
     Place { id: "age", repetition: [2, 1] }
   )
 }
+
+fn family(least: Int) -> Form {
+  Form([
+    yes_no("parent"),
+    jump_if(:equals("parent", "no"), :to("children")),
+    number("count", least, 30),
+    repeated("children", :counted_by("count"), [text("name")]),
+  ])
+}
+
+fn children(parent: Str, count: Str, names: [Str]) -> Answers {
+  rows = names.map(name => Answers([("name", name)]))
+  with_repetitions(Answers([("parent", parent), ("count", count)]), "children", rows)
+}
+
+test "a count says how many repetitions are on the route" {
+  expect summary(family(0).check(children("yes", "3", ["Al"])))
+    == "parent:ok count:ok name[1]:ok name[2]:missing name[3]:missing"
+  expect summary(family(0).check(children("yes", "1", ["Al", "Bo"])))
+    == "parent:ok count:ok name[1]:ok name[2]:extra"
+  expect summary(family(0).check(children("yes", "0", []))) == "parent:ok count:ok"
+}
+
+test "a missing count may be anything in its range" {
+  expect summary(family(0).check(children("yes", "", ["Al"])))
+    == "parent:ok count:missing name[1]:? name[2]:?"
+  expect summary(family(2).check(children("yes", "", ["Al"])))
+    == "parent:ok count:missing name[1]:ok name[2]:missing name[3]:?"
+}
+
+test "a count that's off the route calls for no repetitions" {
+  expect summary(family(0).check(children("no", each("1", "30"), ["Al"])))
+    == "parent:ok count:extra name[1]:extra"
+}
+
+fn jobs(more: [Str]) -> Text {
+  form = Form([repeated("jobs", :until(:equals("more", "no")), [yes_no("more")]), text("pay")])
+  rows = more.map(answer => Answers([("more", answer)]))
+  summary(form.check(with_repetitions(Answers(), "jobs", rows)))
+}
+
+test "a section repeats until its condition holds" {
+  expect jobs([]) == "more[1]:missing pay:missing"
+  expect jobs(["no"]) == "more[1]:ok pay:missing"
+  expect jobs(["yes"]) == "more[1]:ok more[2]:missing pay:missing"
+  expect jobs([""]) == "more[1]:missing more[2]:? pay:missing"
+  expect jobs(["no", "no"]) == "more[1]:ok more[2]:extra pay:missing"
+}
