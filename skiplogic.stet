@@ -19,6 +19,7 @@ pub type Answers = answers.Answers
 pub type AnswerError = answers.AnswerError
 pub type Place = answers.Place
 pub type Report = report.Report
+pub type Fork = report.Fork
 pub type Status = report.Status
 
 // A form whose instructions can all be followed.

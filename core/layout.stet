@@ -2,21 +2,23 @@
 // repetition of a section gets its own copy of the section's steps.
 import ./answers { AnswerError, Answers, Place }
 import ./diagram { Span }
-import ./items { Question, is_blank }
+import ./items { Question, Target, is_blank }
 import ./outline { Entry, Rule, Section }
 import ./route { Ask, Jump, Step, Test }
 
 // A question that has to be classified.
 pub data Slot {
   place: Place,
-  step: Size,
   is_required: Bool,
   is_given: Bool,
   // If its repetition exists only on routes that call for it, this is that repetition's first step.
   entrance: Size?,
 }
 
-pub data Layout { steps: List<Step>, slots: List<Slot> }
+// What a step stands for on the form.
+pub type Label = question(Slot) | jump(Target)
+
+pub data Layout { steps: List<Step>, labels: List<Label> } where steps.size == labels.size
 
 pub fn lay_out(entries: [Entry], answers: Answers) -> Layout fails AnswerError {
   var builder = Builder {
@@ -26,7 +28,7 @@ pub fn lay_out(entries: [Entry], answers: Answers) -> Layout fails AnswerError {
   }
 
   builder.add_entries(0, entries.size, answers)
-  Layout { steps: take builder.steps, slots: take builder.slots }
+  Layout { steps: take builder.steps, labels: take builder.labels }
 }
 
 type Builder {
@@ -39,7 +41,7 @@ type Builder {
   repetition: List<Int> = [],
   entrance: Size? = none,
   steps: List<Step> = [],
-  slots: List<Slot> = [],
+  labels: List<Label> = [],
 }
 
 // Adds the whole form, or one repetition of a section.
@@ -50,7 +52,7 @@ fn Builder.add_entries(edit self, start: Size, end: Size, answers: Answers) fail
     @land_jumps(at)
     match entries[at] {
       :question(question) => @add_question(at, question, unread.take_answer(question.id))
-      :jump(jump) => @add_jump(jump.when, jump.to)
+      :jump(jump, target) => @add_jump(jump.when, jump.to, target)
       :repeated(section) => {
         @add_section(at, section, unread.take_repetitions(section.id))
         at = section.close
@@ -73,16 +75,15 @@ fn Builder.add_question(edit self, at: Size, question: Question, answer: Str?) {
     none
   }
 
-  step = @steps.size
-  @latest_steps[at] = step
-  @slots.push(Slot {
+  slot = Slot {
     place,
-    step,
     is_required: question.is_required,
     is_given: code is not none,
     entrance: @entrance,
-  })
+  }
 
+  @latest_steps[at] = @steps.size
+  @labels.push(:question(slot))
   @steps.push(:ask(possible_answers(question, code)))
 }
 
@@ -95,8 +96,9 @@ fn possible_answers(question: Question, given: Int?) -> Ask {
 }
 
 // Takes a test and a landing in terms of entries. The step to land on is filled in once it's known.
-fn Builder.add_jump(edit self, when: Test, landing: Size) {
+fn Builder.add_jump(edit self, when: Test, landing: Size, take target: Target) {
   @open_jumps[landing].push(@steps.size)
+  @labels.push(:jump(target))
   @steps.push(:jump(Jump { when: renumbered(when, @latest_steps), to: 0 }))
 }
 
@@ -120,8 +122,9 @@ fn Builder.add_section(edit self, at: Size, section: Section, given: [Answers]) 
   blank = Answers()
   outer_entrance = @entrance
   existing = max(given.size, fixed_repetitions(section.rule))
-  for done in 0..max(existing, @repetitions_to_trace(section.rule, given.size)) {
-    if stop_test(section.rule, done) is some(test) { @add_jump(test, section.close + 1) }
+  total = max(existing, @repetitions_to_trace(section.rule, given.size))
+  for done in 0..total {
+    if stop_test(section.rule, done) is some(test) { @add_exit(section, test) }
     if done >= existing { @entrance = @steps.size }
 
     @repetition.push(done + 1)
@@ -130,6 +133,17 @@ fn Builder.add_section(edit self, at: Size, section: Section, given: [Answers]) 
   }
 
   @entrance = outer_entrance
+
+  // Every route leaves here. Those that would repeat again leave by the second jump, so that the
+  // first is a fork if it isn't known whether there should be more.
+  if stop_test(section.rule, total) is some(test) {
+    @add_exit(section, test)
+    @add_exit(section, :all([]))
+  }
+}
+
+fn Builder.add_exit(edit self, section: Section, when: Test) {
+  @add_jump(when, section.close + 1, :past(section.id))
 }
 
 // How many repetitions the form has, whatever the answers are.

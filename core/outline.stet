@@ -6,7 +6,7 @@ import ./route { Jump, Test }
 
 // A repeated section's entries lie between a `repeated` and a `close`. A jump that lands on the
 // `close` ends one repetition.
-pub type Entry = question(Question) | jump(Jump) | repeated(Section) | close
+pub type Entry = question(Question) | jump(Jump, Target) | repeated(Section) | close
 
 pub data Section { id: Text, rule: Rule, close: Size }
 
@@ -112,7 +112,9 @@ fn check_kind(question: Question) {
 fn Draft.resolve(self, line: Line, at: Size) -> Entry {
   match line {
     :question(question) => :question(question)
-    :jump(condition, target) => :jump(Jump { when: @test(condition, at), to: @landing(target, at) })
+    :jump(condition, target) => {
+      :jump(Jump { when: @test(condition, at), to: @landing(target, at) }, target)
+    }
     :repeated(id, repeat) => {
       close = @find(id, at).end - 1
       :repeated(Section { id, rule: @rule(repeat, at, close), close })

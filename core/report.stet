@@ -1,7 +1,8 @@
 // Classifies each question by whether it's on the route, and whether it was answered.
 import ./answers { Place }
+import ./items { Target }
 import ./layout { Layout }
-import ./route { Presence, presences, trace }
+import ./route { Presence, Step, presences, trace }
 
 pub type Status =
   // It has an answer, and every possible route asks it.
@@ -15,9 +16,20 @@ pub type Status =
   // It's required or has an answer, and some possible routes ask it but others don't.
   | uncertain
 
+// A place where the route can't be known: some possible routes take a jump, and others carry on.
+// The choice of whether to repeat a section counts as a jump past it.
+pub data Fork {
+  // The last question of the report that comes before the jump.
+  after: Place,
+  target: Target,
+  // The questions that the jump tests which are blank, or may be off the route.
+  unknowns: List<Place>,
+}
+
 pub data Report {
   // Every question in every repetition, in the form's order.
   statuses: Map<Place, Status>,
+  forks: List<Fork>,
 }
 
 // Returns none if the report has no such question, or no such repetition.
@@ -36,14 +48,43 @@ pub fn Report.has_errors(self) -> Bool {
 }
 
 pub fn report_on(layout: Layout) -> Report {
-  found = presences(layout.steps, trace(layout.steps))
-  var statuses = Map<Place, Status>()
-  for slot in layout.slots {
-    if slot.entrance is some(entrance) and found[entrance] == :off_route { continue }
-    statuses[slot.place] = classify(found[slot.step], slot.is_given, slot.is_required)
+  exits = trace(layout.steps)
+  found = presences(layout.steps, exits)
+  var statuses = Map<Place, Status>(), forks = List<Fork>(), latest: read Place? = none
+  for at, label in layout.labels {
+    match label {
+      :question(slot) => {
+        if slot.entrance is some(entrance) and found[entrance] == :off_route { continue }
+        statuses[slot.place] = classify(found[at], slot.is_given, slot.is_required)
+        latest = slot.place
+      }
+      :jump(target) => if exits[at].continues and exits[at].jumps {
+        after = latest else panic("routes can only differ after a question")
+        forks.push(Fork { after, target, unknowns: unknowns(layout, found, layout.steps[at]) })
+      }
+    }
   }
 
-  Report { statuses }
+  Report { statuses, forks }
+}
+
+fn unknowns(layout: Layout, found: [Presence], fork: Step) -> List<Place> {
+  :jump(jump) = fork else panic("a fork is a jump")
+  var tested = jump.when.tested_steps()
+  tested.sort()
+  tested.dedup()
+  tested.filter_map(at => {
+    :question(slot) = layout.labels[at] else panic("only questions are tested")
+    if is_unknown(found[at], slot.is_given) { slot.place } else { none }
+  })
+}
+
+// Whether a test of a question may come out differently on different routes.
+table is_unknown(presence: Presence, is_given: Bool) -> Bool {
+  :off_route | _     => false
+  :on_route  | true  => false
+  :on_route  | false => true
+  :unknown   | _     => true
 }
 
 table classify(presence: Presence, is_given: Bool, is_required: Bool) -> Status {

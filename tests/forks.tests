@@ -1,0 +1,52 @@
+// The places where the route can't be known.
+import skiplogic { Answers, Fork, Form, Place, jump_if, number, repeated, text, yes_no }
+import ./helpers { with_repetitions }
+
+fn at(id: Str, repetition: [Int] = []) -> Place { Place { id, repetition } }
+
+fn work_form() -> Form {
+  Form([
+    yes_no("works"),
+    jump_if(:equals("works", "no"), :to("age")),
+    yes_no("nights"),
+    number("age", 0, 120),
+    jump_if(:any_of([:at_most("age", 17), :at_least("age", 65), :equals("nights", "no")]), :end),
+    text("sleep"),
+  ])
+}
+
+test "there's no fork if the answers on the route decide every jump" {
+  expect work_form().check(Answers([("works", "no"), ("age", "30")])).forks == []
+  expect work_form().check(Answers([("works", "yes"), ("nights", "no")])).forks == []
+}
+
+test "a fork names its blank questions once, and not those that are off the route" {
+  expect work_form().check(Answers([("works", "no")])).forks
+    == [Fork { after: at("age"), target: :end, unknowns: [at("age")] }]
+}
+
+test "an answer that may be off the route makes a fork" {
+  expect work_form().check(Answers([("nights", "no"), ("age", "30")])).forks == [
+    Fork { after: at("works"), target: :to("age"), unknowns: [at("works")] },
+    Fork { after: at("age"), target: :end, unknowns: [at("nights")] },
+  ]
+}
+
+test "a jump that skips nothing is no fork" {
+  form = Form([yes_no("a"), jump_if(:equals("a", "no"), :to("b")), text("b")])
+  expect form.check(Answers()).forks == []
+}
+
+test "a missing count makes a fork wherever the section could end" {
+  form = Form([number("count", 1, 9), repeated("pets", :counted_by("count"), [text("name")])])
+  forks = form.check(with_repetitions(Answers(), "pets", [Answers([("name", "Rex")])])).forks
+  expect forks.map(fork => fork.after) == [at("name", [1]), at("name", [2])]
+  expect forks.all(fork => fork.target == :past("pets") and fork.unknowns == [at("count")])
+  expect form.check(Answers([("count", "2")])).forks == []
+}
+
+test "nobody knows whether a missing repetition was the last" {
+  form = Form([repeated("jobs", :until(:equals("more", "no")), [yes_no("more")])])
+  expect form.check(Answers()).forks
+    == [Fork { after: at("more", [1]), target: :past("jobs"), unknowns: [at("more", [1])] }]
+}
