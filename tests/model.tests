@@ -1,0 +1,247 @@
+// Compares the package with a slow model, which reads a form the way that a respondent would, once
+// for each way of filling in the blanks.
+import random { Rng }
+import skiplogic { Condition, Form, Item, Place, Question, Repeat, Status, Target }
+import ./samples { Sheet, allowed_answers, random_items }
+
+// One respondent partway through the form.
+type Reader {
+  // The questions that they were asked, and the repetitions that they began.
+  seen: Set<Place> = Set(),
+  known: Map<Text, Text> = Map(),
+  // While they're following a jump, they skip everything until they get here.
+  heading: Target? = none,
+}
+
+// Samples that have more routes than this take the model too long.
+const max_readers = 200
+data TooManyRoutes {}
+
+fn advance(readers: [Reader], step: fn(Reader) -> List<Reader> fails TooManyRoutes) -> List<Reader>
+    fails TooManyRoutes {
+  var all = List<Reader>()
+  for reader in readers {
+    all.append(step(reader))
+    if all.size > max_readers { fail TooManyRoutes {} }
+  }
+
+  all
+}
+
+fn read_items(items: [Item], sheet: Sheet, path: [Int], take readers: List<Reader>) -> List<Reader>
+    fails TooManyRoutes {
+  for item in items {
+    readers = advance(readers, reader => read_item(item, sheet, path, reader))
+  }
+
+  readers
+}
+
+fn read_item(item: Item, sheet: Sheet, path: [Int], take reader: Reader) -> List<Reader>
+    fails TooManyRoutes {
+  id = match item {
+    :question(question) => question.id
+    :section(id, _) | :repeated(id, _, _) => id
+    :jump(condition, target) => {
+      if reader.heading is none and holds(condition, reader) { reader.heading = target }
+      return [reader]
+    }
+  }
+
+  reader.arrive(:to(id))
+  var readers: List<Reader> = match item {
+    :section(_, inner) => read_items(inner, sheet, path, [reader])
+    :question(question) if reader.heading is none => ask(question, sheet, path, reader)
+    :repeated(_, repeat, inner) =>
+      read_repetitions(id, repeat, inner, sheet.rows.get(id) else [], path, reader, done: 0)
+    else => [reader]
+  }
+
+  for edit each_reader in readers { each_reader.arrive(:past(id)) }
+  readers
+}
+
+fn Reader.arrive(edit self, here: Target) {
+  if @heading == here { @heading = none }
+}
+
+fn ask(question: Question, sheet: Sheet, path: [Int], take reader: Reader) -> List<Reader> {
+  reader.seen.add(Place { id: question.id, repetition: path })
+  if sheet.values.get(question.id) is some(answer) { return [reader.knowing(question.id, answer)] }
+
+  var readers = allowed_answers(question).map(answer => reader.knowing(question.id, answer))
+  if not question.is_required { readers.push(reader) }
+  readers
+}
+
+fn Reader.knowing(take self, id: Str, answer: Str) -> Reader {
+  @known[id] = answer
+  self
+}
+
+fn Reader.number(self, id: Str) -> Int? { (try @known.get(id)).to_int() }
+
+fn read_repetitions(
+  id: Str,
+  repeat: Repeat,
+  items: [Item],
+  rows: [Sheet],
+  path: [Int],
+  take reader: Reader,
+  done: Int,
+) -> List<Reader> fails TooManyRoutes {
+  goes_on = match repeat {
+    :times(count) => done < count
+    :at_least(count) => done < max(count, rows.size)
+    :counted_by(question) => done < (reader.number(question) else 0)
+    // The package traces just one blank repetition, so a second shows whether that's enough.
+    :until(_) => done < rows.size + 2
+  }
+
+  if reader.heading is not none or not goes_on { return [reader] }
+
+  inner_path = path + [done + 1]
+  reader.seen.add(Place { id, repetition: inner_path })
+  advance(read_items(items, rows.get(done) else Sheet {}, inner_path, [reader]), ended => {
+    var next = copy ended
+    next.arrive(:next_repetition(id))
+    is_last = repeat is :until(condition) and holds(condition, next)
+    next.known = reader.known
+    if is_last {
+      [next]
+    } else {
+      read_repetitions(id, repeat, items, rows, path, next, done + 1)
+    }
+  })
+}
+
+fn holds(condition: Condition, reader: Reader) -> Bool {
+  match condition {
+    :equals(id, answer) => reader.known.get(id) == answer
+    :one_of(id, answers) => answers.any(answer => reader.known.get(id) == answer)
+    :between(id, low, high) => reader.number(id) is some(n) and low <= n <= high
+    :at_least(id, low) => reader.number(id) is some(n) and n >= low
+    :at_most(id, high) => reader.number(id) is some(n) and n <= high
+    :all_of(parts) => parts.all(part => holds(part, reader))
+    :any_of(parts) => parts.any(part => holds(part, reader))
+    :none_of(parts) => not parts.any(part => holds(part, reader))
+  }
+}
+
+// Lists what a report should say, given everyone who got to the end of the form.
+type Marker {
+  readers: List<Reader>,
+  statuses: List<(Place, Status)> = [],
+  // For each number question, the lowest that it could be, and whether it's blank.
+  counts: Map<Text, (Int, Bool)> = Map(),
+}
+
+fn Marker.mark(edit self, items: [Item], sheet: Sheet, path: [Int]) {
+  for item in items {
+    match item {
+      :question(question) => {
+        place = Place { id: question.id, repetition: path }
+        is_given = sheet.values.has(question.id)
+        @statuses.push((place, @status(place, is_given, question.is_required)))
+        if question.kind is :number(low, _) { @counts[question.id] = (low, not is_given) }
+      }
+      :jump(_, _) => {}
+      :section(_, inner) => @mark(inner, sheet, path)
+      :repeated(id, repeat, inner) => {
+        rows = sheet.rows.get(id) else []
+        var done = 0
+        while @is_listed(Place { id, repetition: path + [done + 1] }, repeat, done, rows.size) {
+          @mark(inner, rows.get(done) else Sheet {}, path + [done + 1])
+          done += 1
+        }
+      }
+    }
+  }
+}
+
+fn Marker.is_listed(self, repetition: Place, repeat: Repeat, done: Int, given: Int) -> Bool {
+  if done < given { return true }
+  is_begun = @readers.any(reader => reader.seen.has(repetition))
+  match repeat {
+    :times(count) | :at_least(count) => done < count
+    :counted_by(id) => {
+      (low, is_blank) = @counts[id]
+      is_begun and (not is_blank or done <= max(given, low))
+    }
+    :until(_) => is_begun and done == given
+  }
+}
+
+fn Marker.status(self, place: Place, is_given: Bool, is_required: Bool) -> Status {
+  asked = @readers.count(reader => reader.seen.has(place))
+  if not is_given and (not is_required or asked == 0) { return :rightly_skipped }
+  if asked == 0 { return :wrongly_answered }
+  if asked < @readers.size { return :uncertain }
+  if is_given { :answered } else { :wrongly_missing }
+}
+
+fn sample(seed: Int) -> (List<Item>, Sheet) {
+  var rng = random.new(seed), sheet = Sheet {}
+  items = random_items(edit rng)
+  sheet.fill_in(edit rng, items)
+  (items, sheet)
+}
+
+test "a report lists the model's questions in order, each with the model's status" {
+  set_time_limit(120s)
+  var compared = 0, tally = Map<Status, Int>()
+  for seed in 0..3000 {
+    (items, sheet) = sample(seed)
+    readers = read_items(items, sheet, [], [Reader {}]) catch TooManyRoutes {} { continue }
+    var marker = Marker { readers }
+    marker.mark(items, sheet, [])
+
+    report = Form(items).check(sheet.answers())
+    expect report.statuses.map((place, status) => (place, status)) == marker.statuses
+    if report.forks.is_empty() { expect report.places(:uncertain) == [] }
+    if readers.size == 1 { expect report.forks == [] }
+
+    compared += 1
+    for (_, status) in marker.statuses { tally.increment(status) }
+  }
+
+  // The samples have to reach every status, and few may be too large for the model.
+  expect compared > 2700 and Status.all.all(status => tally[status] > 1000)
+}
+
+// Gives another answer, or none, to each question that was wrongly answered.
+fn Sheet.change_strays(edit self, edit rng: Rng, strays: [Place], path: [Int]) {
+  for id in @values.keys() {
+    if not strays.has(Place { id, repetition: path }) { continue }
+    others: List<Text> = if @values[id].to_int() is none {
+      ["", "yes", "no"]
+    } else {
+      ["", "1", "2", "3"]
+    }
+
+    @values[id] = others[rng.below(others.size)]
+  }
+
+  for id in @rows.keys() {
+    for at, edit row in @rows[id] { row.change_strays(edit rng, strays, path + [at + 1]) }
+  }
+}
+
+test "changing the answers that are off the route changes nothing else" {
+  set_time_limit(120s)
+  for seed in 0..3000 {
+    (items, sheet) = sample(seed)
+    form = Form(items)
+    before = form.check(sheet.answers())
+    strays = before.places(:wrongly_answered)
+
+    var rng = random.new(seed), changed = copy sheet
+    changed.change_strays(edit rng, strays, [])
+    after = form.check(changed.answers())
+
+    expect after.statuses.keys() == before.statuses.keys() and after.forks == before.forks
+    for place, status in after.statuses {
+      expect status == before.statuses[place] or (strays.has(place) and status == :rightly_skipped)
+    }
+  }
+}
