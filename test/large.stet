@@ -1,0 +1,67 @@
+// Checks forms that are far larger than real ones, most with too many routes to follow one by one.
+import random
+import skiplogic { Answers, Form, Item, Report, jump_if, number, repeated, section, text, yes_no }
+
+fn if_no(question: Str, target: Str) -> Item { jump_if(:equals(question, "no"), :past(target)) }
+
+fn timed(name: Str, items: [Item], answers: Answers) -> Report {
+  start = Clock.monotonic()
+  report = Form(items).check(answers)
+  Console.print("{name}: {report.statuses.size} questions in {(Clock.monotonic() - start).ms()} ms")
+  report
+}
+
+fn confirm(is_right: Bool) {
+  if not is_right { panic("the last report is wrong") }
+}
+
+// Jumps that cross each other at random, with every answer missing.
+fn tangle(size: Size) {
+  var rng = random.new(1), items = List<Item>()
+  for n in 0..size {
+    items.extend([yes_no("q{n}"), if_no("q{n}", "q{rng.between(n + 1, size)}")])
+  }
+
+  items.extend([text("q{size}"), text("signed")])
+  report = timed("tangle", items, Answers())
+  confirm(report.places(:uncertain).size == size and report.status("signed") == :wrongly_missing)
+}
+
+// Screening questions, each of which opens a module after all of them have been asked.
+fn screeners(size: Size, answer: Str) {
+  var items = List.filled_by(size, n => yes_no("has{n}")), answers = Answers()
+  for n in 0..size {
+    answers.add("has{n}", answer)
+    items.push(section("module{n}", [
+      if_no("has{n}", "module{n}"),
+      yes_no("bad{n}"),
+      jump_if(:equals("bad{n}", "yes"), :end),
+    ]))
+  }
+
+  report = timed("screeners", items, answers)
+  confirm(report.places(if answer == "no" { :rightly_skipped } else { :uncertain }).size == size)
+}
+
+// Two sections that share a count, which may be missing.
+fn roster(size: Size, count: Str) {
+  items = [
+    number("count", 0, size),
+    repeated("people", :counted_by("count"), [yes_no("works"), if_no("works", "job"), text("job")]),
+    repeated("incomes", :counted_by("count"), [text("income")]),
+  ]
+
+  var answers = Answers([("count", count)])
+  for _ in 0..size {
+    answers.add_repetition("people", Answers([("works", "yes"), ("job", "cook")]))
+  }
+
+  report = timed("roster", items, answers)
+  confirm(report.places(if count == "" { :uncertain } else { :answered }).size == 2 * size + 1)
+}
+
+fn main() {
+  tangle(100_000)
+  for answer in ["no", ""] { screeners(500, answer) }
+  for count in ["100000", ""] { roster(100_000, count) }
+}
