@@ -4,7 +4,7 @@ import ./answers { AnswerError, Answers, Place }
 import ./diagram { Span }
 import ./items { Question, Target, is_blank }
 import ./outline { Entry, Rule, Section }
-import ./route { Ask, Jump, Step, Test }
+import ./steps { Ask, Jump, Step, Test }
 
 // A question that has to be classified.
 pub data Slot {

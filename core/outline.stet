@@ -2,7 +2,7 @@
 import unicode
 import ./diagram { Span }
 import ./items { Condition, Item, Question, Repeat, Target, is_blank }
-import ./route { Jump, Test }
+import ./steps { Jump, Test }
 
 // A repeated section's entries lie between a `repeated` and a `close`. A jump that lands on the
 // `close` ends one repetition.

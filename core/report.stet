@@ -2,7 +2,8 @@
 import ./answers { Place }
 import ./items { Target }
 import ./layout { Layout }
-import ./route { Presence, Step, presences, trace }
+import ./route { Presence, presences, trace }
+import ./steps { Step }
 
 pub type Status =
   // It has an answer, and every possible route asks it.

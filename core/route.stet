@@ -2,18 +2,8 @@
 //
 // All the routes are followed together, in one pass. Each step has the set of histories that arrive
 // at it, so a missing answer that's tested twice is taken the same way both times.
-import ./diagram { Diagram, Id, Span, empty_history, no_histories }
-
-// A route takes any one of the answers that a question is open to. If it was answered, there's only
-// one.
-pub data Ask { answers: Span, may_be_blank: Bool = false } where answers.low <= answers.high
-
-pub data Jump { when: Test, to: Size }
-
-pub type Step = ask(Ask) | jump(Jump)
-
-// `answer_in` is false on a route that skipped that step, or left it blank.
-pub type Test = answer_in(Size, Span) | opposite(Test) | all(List<Test>)
+import ./diagram { Diagram, Id, empty_history, no_histories }
+import ./steps { Step, Test }
 
 // Whether some possible route goes from a step to the next one, and whether some jumps further.
 pub data Exits { continues: Bool, jumps: Bool }
@@ -48,14 +38,6 @@ fn last_uses(steps: [Step]) -> List<Int> {
   }
 
   found
-}
-
-pub fn Test.tested_steps(self) -> List<Size> {
-  match self {
-    :answer_in(step, _) => [step]
-    :opposite(inner) => inner.tested_steps()
-    :all(parts) => parts.flat_map(part => part.tested_steps())
-  }
 }
 
 // Forgetting is what lets routes merge once their differences no longer matter.
