@@ -1,8 +1,9 @@
-// Sets of histories. A history is the answers that one route has collected, in the order of its
-// steps, with each answer coded as a number.
+// Sets of histories. A history is the answers that one route has collected. Each is coded as a
+// number, and belongs to a numbered variable.
 //
 // Thirty missing yes-or-no answers make a billion histories, so a set is stored as a decision
-// diagram: histories that begin alike share nodes, and one node covers a whole span of answers.
+// diagram: histories that are partly alike share nodes, and one node covers a whole span of
+// answers.
 
 // The numbers from low to high, including both. It's empty if low is greater.
 pub data Span { low: Int, high: Int }
@@ -17,32 +18,46 @@ pub const no_histories: Id = 0
 // The set that has just the history with no answers.
 pub const empty_history: Id = 1
 
-// The set of each history in `earlier` followed by each answer in `span` at `step`, together with
-// the histories in `others`. Those end in a lower answer at the same step, or at an earlier step.
-data Node { step: Int, span: Span, earlier: Id, others: Id }
+// The set of each history in `rest` with each answer in `span` added for `variable`, together with
+// the histories in `others`. Those in `rest` have only lower variables, and those in `others` may
+// also have a lower answer for the same one.
+data Node { variable: Int, span: Span, rest: Id, others: Id }
 
 pub type Diagram {
-  // For each step, the last step at which its answer is needed.
-  pub readonly last_uses: List<Int>,
+  // For each variable, the last step at which its answer is needed.
+  last_uses: List<Int>,
   nodes: List<Node>,
   // For each set, the last step at which all of its answers are needed.
   expiries: List<Int>,
   ids: Map<Node, Id> = Map(),
   // Without these results, a shared node would be visited once for each path to it.
+  extensions: Map<(Id, Int, Span), Id> = Map(),
   unions: Map<(Id, Id), Id> = Map(),
   splits: Map<(Id, Int, Span), (Id, Id)> = Map(),
   forgotten: Map<(Id, Int), Id> = Map(),
 }
 
 pub fn Diagram.new(take last_uses: List<Int>) -> Diagram {
-  // Stands for the two constant sets, which come before every step.
-  leaf = Node { step: -1, span: Span { low: 0, high: 0 }, earlier: 0, others: 0 }
+  // Stands for the two constant sets, and is below every variable.
+  leaf = Node { variable: -1, span: Span { low: 0, high: 0 }, rest: 0, others: 0 }
   Diagram { last_uses, nodes: [leaf, leaf], expiries: List.filled(2, Int.max_value()) }
 }
 
-// Follows each history in the set with each answer in the span. They all have to end before `step`.
-pub fn Diagram.extend(edit self, set: Id, step: Size, span: Span) -> Id {
-  @make(Node { step, span, earlier: set, others: no_histories })
+// Adds each answer in the span to each history in the set. None of them may have that variable yet.
+pub fn Diagram.extend(edit self, set: Id, variable: Size, span: Span) -> Id {
+  node = @nodes[set]
+  if node.variable < variable {
+    return @make(Node { variable, span, rest: set, others: no_histories })
+  }
+
+  if node.variable == variable { panic("a route answers a question only once") }
+  if @extensions.get((set, variable, span)) is some(known) { return known }
+
+  rest = @extend(node.rest, variable, span)
+  others = @extend(node.others, variable, span)
+  longer = @make(Node { ..node, rest, others })
+  @extensions[(set, variable, span)] = longer
+  longer
 }
 
 pub fn Diagram.union(edit self, a: Id, b: Id) -> Id {
@@ -50,53 +65,59 @@ pub fn Diagram.union(edit self, a: Id, b: Id) -> Id {
   if b == no_histories { return a }
   if @unions.get((a, b)) is some(known) { return known }
 
-  (step, span) = top_slice(@nodes[a], @nodes[b])
-  (earlier_a, others_a) = @peel(a, step, span)
-  (earlier_b, others_b) = @peel(b, step, span)
-  earlier = @union(earlier_a, earlier_b)
+  (variable, span) = top_slice(@nodes[a], @nodes[b])
+  (rest_a, others_a) = @peel(a, variable, span)
+  (rest_b, others_b) = @peel(b, variable, span)
+  rest = @union(rest_a, rest_b)
   others = @union(others_a, others_b)
-  both = @make(Node { step, span, earlier, others })
+  both = @make(Node { variable, span, rest, others })
   @unions[(a, b)] = both
   both
 }
 
-// Returns the latest step of two nodes, and the run of its highest answers that each node has
+// Returns the highest variable of two nodes, and the run of its highest answers that each node has
 // either all of or none of.
 fn top_slice(a: Node, b: Node) -> (Int, Span) {
-  (first, second) = if (a.step, a.span.high) >= (b.step, b.span.high) { (a, b) } else { (b, a) }
-  if second.step < first.step { return (first.step, first.span) }
+  (first, second) = if (a.variable, a.span.high) >= (b.variable, b.span.high) {
+    (a, b)
+  } else {
+    (b, a)
+  }
+
+  if second.variable < first.variable { return (first.variable, first.span) }
 
   high = first.span.high
   boundary = if second.span.high < high { second.span.high + 1 } else { second.span.low }
-  (first.step, Span { low: max(first.span.low, boundary), high })
+  (first.variable, Span { low: max(first.span.low, boundary), high })
 }
 
-// Takes a top slice off a set. Returns the histories that came before it, and the rest of the set.
-fn Diagram.peel(edit self, set: Id, step: Int, slice: Span) -> (Id, Id) {
+// Takes a top slice off a set. Returns the rest of the histories that were in it, and what's left
+// of the set.
+fn Diagram.peel(edit self, set: Id, variable: Int, slice: Span) -> (Id, Id) {
   node = @nodes[set]
-  if node.step != step or node.span.high != slice.high { return (no_histories, set) }
+  if node.variable != variable or node.span.high != slice.high { return (no_histories, set) }
 
-  (node.earlier, @keep_below(node, slice.low, node.others))
+  (node.rest, @keep_below(node, slice.low, node.others))
 }
 
-// Returns the histories whose answer at `step` is in the span, and then all the others, which
-// include those with no answer there.
-pub fn Diagram.split(edit self, set: Id, step: Size, span: Span) -> (Id, Id) {
+// Returns the histories whose answer for `variable` is in the span, and then all the others, which
+// include those with no answer for it.
+pub fn Diagram.split(edit self, set: Id, variable: Size, span: Span) -> (Id, Id) {
   node = @nodes[set]
-  if node.step < step { return (no_histories, set) }
-  if @splits.get((set, step, span)) is some(known) { return known }
+  if node.variable < variable { return (no_histories, set) }
+  if @splits.get((set, variable, span)) is some(known) { return known }
 
-  (others_in, others_out) = @split(node.others, step, span)
-  halves = if node.step == step {
+  (others_in, others_out) = @split(node.others, variable, span)
+  halves = if node.variable == variable {
     @split_answers(node, span, others_in, others_out)
   } else {
-    (earlier_in, earlier_out) = @split(node.earlier, step, span)
-    inside = @make(Node { ..node, earlier: earlier_in, others: others_in })
-    outside = @make(Node { ..node, earlier: earlier_out, others: others_out })
+    (rest_in, rest_out) = @split(node.rest, variable, span)
+    inside = @make(Node { ..node, rest: rest_in, others: others_in })
+    outside = @make(Node { ..node, rest: rest_out, others: others_out })
     (inside, outside)
   }
 
-  @splits[(set, step, span)] = halves
+  @splits[(set, variable, span)] = halves
   halves
 }
 
@@ -129,12 +150,12 @@ pub fn Diagram.forget(edit self, set: Id, now: Size) -> Id {
   if @forgotten.get((set, now)) is some(known) { return known }
 
   node = @nodes[set]
-  earlier = @forget(node.earlier, now)
+  rest = @forget(node.rest, now)
   others = @forget(node.others, now)
-  shorter = if @last_uses[node.step] >= now {
-    @make(Node { ..node, earlier, others })
+  shorter = if @last_uses[node.variable] >= now {
+    @make(Node { ..node, rest, others })
   } else {
-    @union(earlier, others)
+    @union(rest, others)
   }
 
   @forgotten[(set, now)] = shorter
@@ -143,7 +164,7 @@ pub fn Diagram.forget(edit self, set: Id, now: Size) -> Id {
 
 // Returns the id of a node's set. Equal sets get the same id, which is what keeps a diagram small.
 fn Diagram.make(edit self, node: Node) -> Id {
-  if node.earlier == no_histories or node.span.low > node.span.high { return node.others }
+  if node.rest == no_histories or node.span.low > node.span.high { return node.others }
 
   joined = join_neighbor(node, @nodes[node.others])
   if @ids.get(joined) is some(known) { return known }
@@ -151,16 +172,16 @@ fn Diagram.make(edit self, node: Node) -> Id {
   id = @nodes.size
   @nodes.push(joined)
   @expiries.push(
-    min(@last_uses[joined.step], min(@expiries[joined.earlier], @expiries[joined.others]))
+    min(@last_uses[joined.variable], min(@expiries[joined.rest], @expiries[joined.others]))
   )
   @ids[joined] = id
   id
 }
 
-// Makes one node of two whose spans touch, if they have the same earlier histories.
+// Makes one node of two whose spans touch, if the rest of their histories are the same.
 fn join_neighbor(node: Node, next: Node) -> Node {
   touches = next.span.high < node.span.low and next.span.high + 1 == node.span.low
-  if next.step != node.step or next.earlier != node.earlier or not touches { return node }
+  if next.variable != node.variable or next.rest != node.rest or not touches { return node }
 
   Node { ..node, span: Span { low: next.span.low, high: node.span.high }, others: next.others }
 }

@@ -1,7 +1,7 @@
-// A history in the model has a slot for each of three steps.
+// A history in the model has a slot for each of three variables.
 type History = List<Int?>
 type Small = Int where 0 <= it <= 4
-type Step = Int where 0 <= it <= 2
+type Variable = Int where 0 <= it <= 2
 
 // Describes the histories that have an answer in each span that's given, and no other answers.
 type Block { spans: [(Small, Small)?; 3] }
@@ -10,8 +10,8 @@ fn Diagram.add_blocks(edit self, blocks: [Block]) -> Id {
   var all = no_histories
   for block in blocks {
     var set = empty_history
-    for step, ends in block.spans {
-      if ends is some((low, high)) { set = @extend(set, step, Span { low, high }) }
+    for variable, ends in block.spans {
+      if ends is some((low, high)) { set = @extend(set, variable, Span { low, high }) }
     }
 
     all = @union(all, set)
@@ -21,8 +21,8 @@ fn Diagram.add_blocks(edit self, blocks: [Block]) -> Id {
 }
 
 fn Block.has(self, history: History) -> Bool {
-  every step in 0..3 {
-    match (@spans[step], history[step]) {
+  every variable in 0..3 {
+    match (@spans[variable], history[variable]) {
       (some((low, high)), some(answer)) => low <= answer <= high
       (none, none) => true
       else => false
@@ -36,10 +36,10 @@ fn Diagram.histories(self, set: Id) -> Set<History> {
 
   node = @nodes[set]
   var all = @histories(node.others)
-  for earlier in @histories(node.earlier) {
+  for rest in @histories(node.rest) {
     for answer in node.span.low..=node.span.high {
-      var history = copy earlier
-      history[node.step] = answer
+      var history = copy rest
+      history[node.variable] = answer
       all.add(history)
     }
   }
@@ -73,18 +73,34 @@ test "a set has one id, however it was built" (blocks: List<Block>) {
   expect diagram.add_blocks(blocks.reversed()) == forward
 }
 
+test "answers can be added in any order" (
+  blocks: List<Block>,
+  variable: Variable,
+  low: Small,
+  high: Small,
+) {
+  var diagram = Diagram.new([2, 2, 2]), without = copy blocks, with_span = copy blocks
+  for edit block in without { block.spans[variable] = none }
+  for edit block in with_span { block.spans[variable] = (low, high) }
+
+  set = diagram.add_blocks(without)
+  longer = diagram.extend(set, variable, Span { low, high })
+  expect diagram.histories(longer) == histories_of(with_span)
+  expect longer == diagram.add_blocks(with_span)
+}
+
 test "a split sorts histories by one answer" (
   blocks: List<Block>,
-  step: Step,
+  variable: Variable,
   low: Small,
   high: Small,
 ) {
   var diagram = Diagram.new([2, 2, 2])
   set = diagram.add_blocks(blocks)
-  (inside, outside) = diagram.split(set, step, Span { low, high })
+  (inside, outside) = diagram.split(set, variable, Span { low, high })
 
   all = histories_of(blocks)
-  wanted = all.filter(history => history[step] is some(answer) and low <= answer <= high)
+  wanted = all.filter(history => history[variable] is some(answer) and low <= answer <= high)
   expect diagram.histories(inside) == wanted
   expect diagram.histories(outside) == all.difference(wanted)
   expect diagram.union(inside, outside) == set
@@ -100,7 +116,11 @@ test "forgetting blanks the answers that aren't needed" (
   shorter = diagram.forget(set, now)
 
   expected = histories_of(blocks).map(history => {
-    List<Int?>.filled_by(3, step => if last_uses[step] >= now { history[step] } else { none })
+    List<Int?>.filled_by(3, variable => if last_uses[variable] >= now {
+      history[variable]
+    } else {
+      none
+    })
   })
 
   expect diagram.histories(shorter) == Set.of(expected)

@@ -4,6 +4,7 @@
 // at it, so a missing answer that's tested twice is taken the same way both times.
 import ./diagram { Diagram, Id, empty_history, no_histories }
 import ./steps { Step, Test }
+import ./variables { Variables, choose_variables }
 
 // Whether some possible route goes from a step to the next one, and whether some jumps further.
 pub data Exits { continues: Bool, jumps: Bool }
@@ -14,22 +15,36 @@ pub type Presence = on_route | off_route | unknown
 // Returns the ways out of each step that some route takes. A jump has to go to a later step, or to
 // `steps.size`, which is the end.
 pub fn trace(steps: [Step]) -> List<Exits> {
-  var diagram = Diagram.new(last_uses(steps)), exits = List<Exits>()
-  var arrivals = List.filled(steps.size + 1, no_histories)
-  arrivals[0] = empty_history
-
+  var tracer = Tracer(steps), exits = List<Exits>()
   for at, step in steps {
-    (continuing, jumping) = depart(edit diagram, arrivals[at], at, step)
-    send(edit diagram, edit arrivals, continuing, at + 1)
-    if step is :jump(jump) { send(edit diagram, edit arrivals, jumping, jump.to) }
+    (continuing, jumping) = tracer.depart(at, step)
+    tracer.send(continuing, at + 1)
+    if step is :jump(jump) { tracer.send(jumping, jump.to) }
     exits.push(Exits { continues: continuing != no_histories, jumps: jumping != no_histories })
   }
 
   exits
 }
 
+type Tracer {
+  last_uses: List<Int>,
+  variables: Variables,
+  diagram: Diagram,
+  // For each step, and for the end, the histories of the routes that have been sent there.
+  arrivals: List<Id>,
+}
+
+fn Tracer.new(steps: [Step]) -> Tracer {
+  last_uses = find_last_uses(steps)
+  variables = choose_variables(steps, last_uses)
+  diagram = Diagram.new(variables.steps.map(step => last_uses[step]))
+  var arrivals = List.filled(steps.size + 1, no_histories)
+  arrivals[0] = empty_history
+  Tracer { last_uses, variables, diagram, arrivals }
+}
+
 // Returns the position of the last jump that tests each step, or -1 if none does.
-fn last_uses(steps: [Step]) -> List<Int> {
+fn find_last_uses(steps: [Step]) -> List<Int> {
   var found = List.filled(steps.size, -1)
   for at, step in steps {
     if step is :jump(jump) {
@@ -41,41 +56,42 @@ fn last_uses(steps: [Step]) -> List<Int> {
 }
 
 // Forgetting is what lets routes merge once their differences no longer matter.
-fn send(edit diagram: Diagram, edit arrivals: List<Id>, set: Id, to: Size) {
-  needed = diagram.forget(set, to)
-  arrivals[to] = diagram.union(arrivals[to], needed)
+fn Tracer.send(edit self, set: Id, to: Size) {
+  needed = @diagram.forget(set, to)
+  @arrivals[to] = @diagram.union(@arrivals[to], needed)
 }
 
 // Returns the histories that go on to the next step, and those that jump further.
-fn depart(edit diagram: Diagram, arrived: Id, at: Size, step: Step) -> (Id, Id) {
+fn Tracer.depart(edit self, at: Size, step: Step) -> (Id, Id) {
+  arrived = @arrivals[at]
   match step {
     :ask(ask) => {
-      if diagram.last_uses[at] <= at { return (arrived, no_histories) }
-      answered = diagram.extend(arrived, at, ask.answers)
-      (if ask.may_be_blank { diagram.union(answered, arrived) } else { answered }, no_histories)
+      if @last_uses[at] <= at { return (arrived, no_histories) }
+      answered = @diagram.extend(arrived, @variables.of_step[at], ask.answers)
+      (if ask.may_be_blank { @diagram.union(answered, arrived) } else { answered }, no_histories)
     }
     :jump(jump) => {
       if jump.to == at + 1 { return (arrived, no_histories) }
-      (passing, failing) = split(edit diagram, arrived, jump.when)
+      (passing, failing) = @split(arrived, jump.when)
       (failing, passing)
     }
   }
 }
 
 // Returns the histories that pass a test, and those that don't.
-fn split(edit diagram: Diagram, set: Id, test: Test) -> (Id, Id) {
+fn Tracer.split(edit self, set: Id, test: Test) -> (Id, Id) {
   match test {
-    :answer_in(step, span) => diagram.split(set, step, span)
+    :answer_in(step, span) => @diagram.split(set, @variables.of_step[step], span)
     :opposite(inner) => {
-      (passing, failing) = split(edit diagram, set, inner)
+      (passing, failing) = @split(set, inner)
       (failing, passing)
     }
     :all(parts) => {
       var passing = set, failing = no_histories
       for part in parts {
-        (kept, dropped) = split(edit diagram, passing, part)
+        (kept, dropped) = @split(passing, part)
         passing = kept
-        failing = diagram.union(failing, dropped)
+        failing = @diagram.union(failing, dropped)
       }
 
       (passing, failing)

@@ -43,6 +43,29 @@ fn screeners(size: Size, answer: Str) {
   confirm(report.places(if answer == "no" { :rightly_skipped } else { :uncertain }).size == size)
 }
 
+// A grid of brands. Each block asks about every brand, depending on the blocks before it.
+fn grid(size: Size) {
+  var items = List.filled_by(size, n => yes_no("knows{n}"))
+  for n in 0..size {
+    items.extend([if_no("knows{n}", "tried{n}"), yes_no("tried{n}")])
+  }
+
+  for n in 0..size {
+    items.extend([
+      jump_if(:none_of([:equals("tried{n}", "yes")]), :past("buys{n}")),
+      yes_no("buys{n}"),
+    ])
+  }
+
+  for block in ["knows", "tried", "buys"] {
+    for n in 0..size {
+      items.extend([if_no("{block}{n}", "why_{block}{n}"), text("why_{block}{n}")])
+    }
+  }
+
+  confirm(timed("grid", items, Answers()).places(:uncertain).size == 5 * size)
+}
+
 // Two sections that share a count, which may be missing.
 fn roster(size: Size, count: Str) {
   items = [
@@ -62,6 +85,7 @@ fn roster(size: Size, count: Str) {
 
 fn main() {
   tangle(100_000)
+  grid(100)
   for answer in ["no", ""] { screeners(500, answer) }
   for count in ["100000", ""] { roster(100_000, count) }
 }
