@@ -4,11 +4,10 @@
 // Thirty missing yes-or-no answers make a billion histories, so a set is stored as a decision
 // diagram: histories that are partly alike share nodes, and one node covers a whole span of
 // answers.
+import ../proofs/shapes as theory { Shape, is_extension, is_forgetting, is_split, is_union }
 
 // The numbers from low to high, including both. It's empty if low is greater.
 pub data Span { low: Int, high: Int }
-
-pub fn Span.has(self, number: Int) -> Bool { @low <= number <= @high }
 
 // Names a set in a Diagram.
 pub type Id = Size
@@ -25,8 +24,10 @@ data Node { variable: Int, span: Span, rest: Id, others: Id }
 
 pub type Diagram {
   // For each variable, the last step at which its answer is needed.
-  last_uses: List<Int>,
+  pub readonly last_uses: List<Int>,
   nodes: List<Node>,
+  // What each set means.
+  pub readonly shapes: ProofOnly<List<Shape>>,
   // For each set, the last step at which all of its answers are needed.
   expiries: List<Int>,
   ids: Map<Node, Id> = Map(),
@@ -36,31 +37,106 @@ pub type Diagram {
   splits: Map<(Id, Int, Span), (Id, Id)> = Map(),
   forgotten: Map<(Id, Int), Id> = Map(),
 }
+  claim @shapes.size == @nodes.size and @expiries.size == @nodes.size and @nodes.size >= 2
+  claim @shapes[0] is :nothing and @shapes[1] is :just_empty
+  claim @nodes[0].variable == -1 and @nodes[1].variable == -1
+  claim every id in 2..@nodes.size {
+    @nodes[id].rest < id and @nodes[id].others < id and @shapes[id] == shape_of(@nodes[id], @shapes)
+  }
+  claim every shape in @shapes { shape.is_tidy() }
+  claim every id, shape in @shapes { shape.is_all_needed(@last_uses, @expiries[id]) }
+  claim every node, id in @ids { 2 <= id < @nodes.size and @nodes[id] == node }
+  claim every (set, variable, span), longer in @extensions {
+    max(set, longer) < @shapes.size and is_extension(@shapes[longer], @shapes[set], variable, span)
+  }
+  claim every (a, b), both in @unions {
+    max(max(a, b), both) < @shapes.size and is_union(@shapes[both], @shapes[a], @shapes[b])
+  }
+  claim every (set, variable, span), (inside, outside) in @splits {
+    max(set, max(inside, outside)) < @shapes.size
+      and is_split(@shapes[inside], @shapes[outside], @shapes[set], variable, span)
+  }
+  claim every (set, now), shorter in @forgotten {
+    max(set, shorter) < @shapes.size
+      and is_forgetting(@shapes[shorter], @shapes[set], @last_uses, now)
+  }
+  // An id keeps its meaning.
+  claim every method {
+    (old @shapes).is_prefix_of(@shapes) and @last_uses == old @last_uses
+  }
+
+spec fn shape_of(node: Node, shapes: [Shape]) -> Shape {
+  :node(
+    node.variable,
+    node.span,
+    shapes.get(node.rest) else :nothing,
+    shapes.get(node.others) else :nothing,
+  )
+}
+
+// Whether a node's sets exist, and have the variables that its own may be put above.
+spec fn Diagram.can_make(self, node: Node) -> Bool {
+  node.rest < @shapes.size
+    and node.others < @shapes.size
+    and @shapes[node.rest].top() < node.variable
+    and @shapes[node.others].top() <= node.variable
+}
+
+// Whether a set has just the histories that a node describes.
+spec fn Diagram.is_set_of(self, set: Id, node: Node) -> Bool {
+  set < @shapes.size
+    and @shapes[set].top() <= node.variable
+    and theory.is_same(@shapes[set], shape_of(node, @shapes))
+}
 
 pub fn Diagram.new(take last_uses: List<Int>) -> Diagram {
+  claim result.last_uses == old last_uses
+
   // Stands for the two constant sets, and is below every variable.
   leaf = Node { variable: -1, span: Span { low: 0, high: 0 }, rest: 0, others: 0 }
-  Diagram { last_uses, nodes: [leaf, leaf], expiries: List.filled(2, Int.max_value()) }
+  Diagram {
+    last_uses,
+    nodes: [leaf, leaf],
+    shapes: proof_only([:nothing, :just_empty]),
+    expiries: List.filled(2, Int.max_value()),
+  }
 }
 
 // Adds each answer in the span to each history in the set. None of them may have that variable yet.
 pub fn Diagram.extend(edit self, set: Id, variable: Size, span: Span) -> Id {
+  require set < @nodes.size
+  claim result < @shapes.size and is_extension(@shapes[result], @shapes[set], variable, span)
+
   node = @nodes[set]
   if node.variable < variable {
-    return @make(Node { variable, span, rest: set, others: no_histories })
+    on_top = @make(Node { variable, span, rest: set, others: no_histories })
+    proof theory.extends_on_top(@shapes[on_top], @shapes[set], variable, span)
+    return on_top
   }
 
   if node.variable == variable { panic("a route answers a question only once") }
   if @extensions.get((set, variable, span)) is some(known) { return known }
 
+  // allow(may-not-terminate): a node's parts have lower ids than it does.
   rest = @extend(node.rest, variable, span)
   others = @extend(node.others, variable, span)
   longer = @make(Node { ..node, rest, others })
+  proof theory.extends_below(
+    @shapes[longer],
+    @shapes[set],
+    @shapes[rest],
+    @shapes[others],
+    variable,
+    span,
+  )
   @extensions[(set, variable, span)] = longer
   longer
 }
 
 pub fn Diagram.union(edit self, a: Id, b: Id) -> Id {
+  require a < @nodes.size, b < @nodes.size
+  claim result < @shapes.size and is_union(@shapes[result], @shapes[a], @shapes[b])
+
   if a == no_histories or a == b { return b }
   if b == no_histories { return a }
   if @unions.get((a, b)) is some(known) { return known }
@@ -68,6 +144,8 @@ pub fn Diagram.union(edit self, a: Id, b: Id) -> Id {
   (variable, span) = top_slice(@nodes[a], @nodes[b])
   (rest_a, others_a) = @peel(a, variable, span)
   (rest_b, others_b) = @peel(b, variable, span)
+
+  // allow(may-not-terminate): each call has fewer variables, or fewer answers for the highest one.
   rest = @union(rest_a, rest_b)
   others = @union(others_a, others_b)
   both = @make(Node { variable, span, rest, others })
@@ -94,6 +172,16 @@ fn top_slice(a: Node, b: Node) -> (Int, Span) {
 // Takes a top slice off a set. Returns the rest of the histories that were in it, and what's left
 // of the set.
 fn Diagram.peel(edit self, set: Id, variable: Int, slice: Span) -> (Id, Id) {
+  proved require set < @shapes.size
+    and variable >= max(@nodes[set].variable, 0)
+    and slice.low <= slice.high
+  proved require if @nodes[set].variable == variable and @nodes[set].span.high == slice.high {
+    @nodes[set].span.low <= slice.low
+  }
+
+  spec parts = Node { variable, span: slice, rest: result.0, others: result.1 }
+  claim @can_make(parts) and @is_set_of(set, parts)
+
   node = @nodes[set]
   if node.variable != variable or node.span.high != slice.high { return (no_histories, set) }
 
@@ -103,10 +191,19 @@ fn Diagram.peel(edit self, set: Id, variable: Int, slice: Span) -> (Id, Id) {
 // Returns the histories whose answer for `variable` is in the span, and then all the others, which
 // include those with no answer for it.
 pub fn Diagram.split(edit self, set: Id, variable: Size, span: Span) -> (Id, Id) {
+  require set < @nodes.size
+  claim result.0 < @shapes.size and result.1 < @shapes.size
+  claim is_split(@shapes[result.0], @shapes[result.1], @shapes[set], variable, span)
+
   node = @nodes[set]
-  if node.variable < variable { return (no_histories, set) }
+  if node.variable < variable {
+    proof theory.splits_above(@shapes[set], variable, span)
+    return (no_histories, set)
+  }
+
   if @splits.get((set, variable, span)) is some(known) { return known }
 
+  // allow(may-not-terminate): a node's parts have lower ids than it does.
   (others_in, others_out) = @split(node.others, variable, span)
   halves = if node.variable == variable {
     @split_answers(node, span, others_in, others_out)
@@ -123,6 +220,17 @@ pub fn Diagram.split(edit self, set: Id, variable: Size, span: Span) -> (Id, Id)
 
 // Shares out a node's own answers between the two halves of its `others`.
 fn Diagram.split_answers(edit self, node: Node, span: Span, inside: Id, outside: Id) -> (Id, Id) {
+  proved require @can_make(node) and inside < @shapes.size and outside < @shapes.size
+  proved require is_split(
+    @shapes[inside],
+    @shapes[outside],
+    @shapes[node.others],
+    node.variable,
+    span,
+  )
+  claim result.0 < @shapes.size and result.1 < @shapes.size
+  claim is_split(@shapes[result.0], @shapes[result.1], shape_of(node, @shapes), node.variable, span)
+
   shared = Span { low: max(node.span.low, span.low), high: min(node.span.high, span.high) }
   if shared.low > shared.high { return (inside, @make(Node { ..node, others: outside })) }
 
@@ -133,12 +241,26 @@ fn Diagram.split_answers(edit self, node: Node, span: Span, inside: Id, outside:
 
 // Adds to `others` the part of a node whose answers are under the limit.
 fn Diagram.keep_below(edit self, node: Node, limit: Int, others: Id) -> Id {
+  proved require @can_make(Node { ..node, others })
+  claim if limit <= node.span.low {
+    result == others
+  } else {
+    @is_set_of(result, Node { ..node, span: Span { low: node.span.low, high: limit - 1 }, others })
+  }
+
   if limit <= node.span.low { return others }
   @make(Node { ..node, span: Span { low: node.span.low, high: limit - 1 }, others })
 }
 
 // Adds to `others` the part of a node whose answers are over the limit.
 fn Diagram.keep_above(edit self, node: Node, limit: Int, others: Id) -> Id {
+  proved require @can_make(Node { ..node, others })
+  claim if limit >= node.span.high {
+    result == others
+  } else {
+    @is_set_of(result, Node { ..node, span: Span { low: limit + 1, high: node.span.high }, others })
+  }
+
   if limit >= node.span.high { return others }
   @make(Node { ..node, span: Span { low: limit + 1, high: node.span.high }, others })
 }
@@ -146,10 +268,19 @@ fn Diagram.keep_above(edit self, node: Node, limit: Int, others: Id) -> Id {
 // Drops from each history the answers that aren't needed from step `now` on. Histories that
 // differed only in those become one.
 pub fn Diagram.forget(edit self, set: Id, now: Size) -> Id {
-  if @expiries[set] >= now { return set }
+  require set < @nodes.size
+  claim result < @shapes.size and is_forgetting(@shapes[result], @shapes[set], @last_uses, now)
+
+  if @expiries[set] >= now {
+    proof theory.forgets_nothing(@shapes[set], @last_uses, now, @expiries[set])
+    return set
+  }
+
   if @forgotten.get((set, now)) is some(known) { return known }
 
   node = @nodes[set]
+
+  // allow(may-not-terminate): a node's parts have lower ids than it does.
   rest = @forget(node.rest, now)
   others = @forget(node.others, now)
   shorter = if @last_uses[node.variable] >= now {
@@ -164,6 +295,9 @@ pub fn Diagram.forget(edit self, set: Id, now: Size) -> Id {
 
 // Returns the id of a node's set. Equal sets get the same id, which is what keeps a diagram small.
 fn Diagram.make(edit self, node: Node) -> Id {
+  proved require @can_make(node)
+  claim @is_set_of(result, node)
+
   if node.rest == no_histories or node.span.low > node.span.high { return node.others }
 
   joined = join_neighbor(node, @nodes[node.others])
@@ -171,6 +305,7 @@ fn Diagram.make(edit self, node: Node) -> Id {
 
   id = @nodes.size
   @nodes.push(joined)
+  @shapes = proof_only(@shapes + [shape_of(joined, @shapes)])
   @expiries.push(
     min(@last_uses[joined.variable], min(@expiries[joined.rest], @expiries[joined.others]))
   )

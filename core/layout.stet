@@ -54,6 +54,7 @@ fn Builder.add_entries(edit self, start: Size, end: Size, answers: Answers) fail
       :question(question) => @add_question(at, question, unread.take_answer(question.id))
       :jump(jump, target) => @add_jump(jump.when, jump.to, target)
       :repeated(section) => {
+        // allow(may-not-terminate): it goes only as deep as the form's sections are nested.
         @add_section(at, section, unread.take_repetitions(section.id))
         at = section.close
       }
