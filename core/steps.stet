@@ -13,9 +13,97 @@ pub type Step = ask(Ask) | jump(Jump)
 pub type Test = answer_in(Size, Span) | opposite(Test) | all(List<Test>)
 
 pub fn Test.tested_steps(self) -> List<Size> {
+  claim every step: Size {
+    if @mentions(step) { result.has(step) }
+  }
+
   match self {
     :answer_in(step, _) => [step]
     :opposite(inner) => inner.tested_steps()
     :all(parts) => parts.flat_map(part => part.tested_steps())
+  }
+}
+
+pub spec fn Test.mentions(self, wanted: Int) -> Bool {
+  match self {
+    :answer_in(step, _) => step == wanted
+    :opposite(inner) => inner.mentions(wanted)
+    :all(parts) => any part in parts { part.mentions(wanted) }
+  }
+}
+
+// The rest of this file says what a route is, for claims to use.
+
+// A route, or the beginning of one. A visit has the path before it, a step, and the answer there.
+pub spec type Path = start | visit(Path, Int, Int?)
+
+pub spec fn Path.visits(self, step: Int) -> Bool {
+  self is :visit(before, at, _) and (at == step or before.visits(step))
+}
+
+// Only the steps that a path has visited have answers on it.
+pub spec fn Path.answer(self, step: Int) -> Int? {
+  :visit(before, at, answer) = self else return none
+  if at == step and answer is not none { answer } else { before.answer(step) }
+}
+
+pub spec fn Path.passes(self, test: Test) -> Bool {
+  match test {
+    :answer_in(step, span) => @answer(step) is some(answer) and span.low <= answer <= span.high
+    :opposite(inner) => not @passes(inner)
+    :all(parts) => every part in parts { @passes(part) }
+  }
+}
+
+// The step that a path has to visit next.
+pub spec fn Path.next(self, steps: [Step]) -> Int {
+  :visit(before, at, _) = self else return 0
+  if steps.get(at) is some(:jump(jump)) and before.passes(jump.when) { jump.to } else { at + 1 }
+}
+
+pub spec fn Step.allows(self, answer: Int?) -> Bool {
+  :ask(ask) = self else return answer is none
+  if answer is some(code) { ask.answers.low <= code <= ask.answers.high } else { ask.may_be_blank }
+}
+
+// It has followed every instruction, and gave each question an answer that's open to it.
+pub spec fn Path.is_possible(self, steps: [Step]) -> Bool {
+  :visit(before, at, answer) = self else return true
+  before.is_possible(steps)
+    and at == before.next(steps)
+    and 0 <= at < steps.size
+    and steps[at].allows(answer)
+}
+
+pub spec fn Path.is_route(self, steps: [Step]) -> Bool {
+  @is_possible(steps) and @next(steps) == steps.size
+}
+
+pub spec fn every_route_visits(steps: [Step], step: Int) -> Bool {
+  every path: Path {
+    if path.is_route(steps) { path.visits(step) }
+  }
+}
+
+pub spec fn no_route_visits(steps: [Step], step: Int) -> Bool {
+  every path: Path {
+    if path.is_route(steps) { not path.visits(step) }
+  }
+}
+
+// Whether some possible path goes straight from one step to another.
+pub spec fn can_move(steps: [Step], from: Int, to: Int) -> Bool {
+  any path: Path {
+    path.is_possible(steps) and path.last() == from and path.next(steps) == to
+  }
+}
+
+pub spec fn Path.last(self) -> Int {
+  if self is :visit(_, at, _) { at } else { -1 }
+}
+
+pub spec fn goes_forward(steps: [Step]) -> Bool {
+  every at, step in steps {
+    if step is :jump(jump) { at < jump.to <= steps.size }
   }
 }

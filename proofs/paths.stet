@@ -1,0 +1,122 @@
+// Why the moves that are possible between steps say which routes visit a step.
+import ../core/steps { Path, Step, can_move, every_route_visits, goes_forward, no_route_visits }
+
+pub proof fn moves_forward(steps: [Step], path: Path) {
+  require goes_forward(steps), path.is_possible(steps)
+  claim -1 <= path.last() < path.next(steps) <= steps.size
+}
+
+pub proof fn nothing_ahead(steps: [Step], path: Path, step: Int) {
+  require goes_forward(steps), path.is_possible(steps), step > path.last()
+  claim not path.visits(step) and path.answer(step) is none
+
+  if path is :visit(before, _, _) {
+    moves_forward(steps, before)
+    nothing_ahead(steps, before, step)
+  }
+}
+
+// Carries a path on to the end, giving each question its lowest answer.
+spec fn completed(steps: [Step], path: Path, left: Int) -> Path {
+  decreases left
+
+  at = path.next(steps)
+  if left <= 0 or not 0 <= at < steps.size { return path }
+  answer: Int? = if steps[at] is :ask(ask) { ask.answers.low } else { none }
+  completed(steps, :visit(path, at, answer), left - 1)
+}
+
+proof fn completes(steps: [Step], path: Path, left: Int, step: Int) {
+  require goes_forward(steps), path.is_possible(steps), left >= steps.size - path.next(steps)
+  claim completed(steps, path, left).is_route(steps)
+  claim if step < path.next(steps) {
+    completed(steps, path, left).visits(step) == path.visits(step)
+  }
+
+  decreases left
+
+  moves_forward(steps, path)
+  at = path.next(steps)
+  if at < steps.size {
+    answer: Int? = if steps[at] is :ask(ask) { ask.answers.low } else { none }
+    moves_forward(steps, :visit(path, at, answer))
+    completes(steps, :visit(path, at, answer), left - 1, step)
+  }
+}
+
+// The beginning of a path, up to its last move from `step` or before.
+spec fn up_to(path: Path, step: Int) -> Path {
+  if path is :visit(before, at, _) and at > step { up_to(before, step) } else { path }
+}
+
+proof fn crosses(steps: [Step], path: Path, step: Int) {
+  require goes_forward(steps), path.is_possible(steps), 0 <= step < path.next(steps)
+  claim up_to(path, step).is_possible(steps)
+  claim 0 <= up_to(path, step).last() <= step < up_to(path, step).next(steps)
+  claim path.visits(step) == (up_to(path, step).last() == step)
+
+  if path is :visit(before, at, _) {
+    if at > step { crosses(steps, before, step) }
+    if at < step { nothing_ahead(steps, path, step) }
+  }
+}
+
+pub spec fn can_leave(steps: [Step], step: Int) -> Bool {
+  any to in step + 1..=steps.size { can_move(steps, step, to) }
+}
+
+pub spec fn can_jump_over(steps: [Step], step: Int) -> Bool {
+  any from in 0..step {
+    any to in step + 1..=steps.size { can_move(steps, from, to) }
+  }
+}
+
+pub proof fn visited_if_left(steps: [Step], step: Int) {
+  require goes_forward(steps), 0 <= step < steps.size
+  claim no_route_visits(steps, step) == not can_leave(steps, step)
+
+  prove every path: Path {
+    if path.is_route(steps) and path.visits(step) { can_leave(steps, step) }
+  } by {
+    crosses(steps, path, step)
+    moves_forward(steps, up_to(path, step))
+    prove can_move(steps, step, up_to(path, step).next(steps))
+  }
+
+  prove every path: Path {
+    if path.is_possible(steps) and path.last() == step { not no_route_visits(steps, step) }
+  } by {
+    moves_forward(steps, path)
+    completes(steps, path, steps.size, step)
+  }
+}
+
+pub proof fn missed_if_jumped_over(steps: [Step], step: Int) {
+  require goes_forward(steps), 0 <= step < steps.size
+  claim every_route_visits(steps, step) == not can_jump_over(steps, step)
+
+  prove every path: Path {
+    if path.is_route(steps) and not path.visits(step) { can_jump_over(steps, step) }
+  } by {
+    crosses(steps, path, step)
+    moves_forward(steps, up_to(path, step))
+    prove can_move(steps, up_to(path, step).last(), up_to(path, step).next(steps))
+  }
+
+  prove every path: Path {
+    if path.is_possible(steps) and path.last() < step < path.next(steps) {
+      not every_route_visits(steps, step)
+    }
+  } by {
+    nothing_ahead(steps, path, step)
+    completes(steps, path, steps.size, step)
+  }
+}
+
+// Without a route, a step would be on all of them and on none.
+pub proof fn has_a_route(steps: [Step], step: Int) {
+  require goes_forward(steps)
+  claim not (every_route_visits(steps, step) and no_route_visits(steps, step))
+
+  completes(steps, :start, steps.size, step)
+}
