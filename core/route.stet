@@ -2,8 +2,12 @@
 //
 // All the routes are followed together, in one pass. Each step has the set of histories that arrive
 // at it, so a missing answer that's tested twice is taken the same way both times.
+import ../proofs/histories { History }
+import ../proofs/memory { Plan }
+import ../proofs/paths
+import ../proofs/shapes { Shape }
 import ./diagram { Diagram, Id, empty_history, no_histories }
-import ./steps { Step, Test }
+import ./steps { Step, Test, can_move, every_route_visits, goes_forward, no_route_visits }
 import ./variables { Variables, choose_variables }
 
 // Whether some possible route goes from a step to the next one, and whether some jumps further.
@@ -12,18 +16,37 @@ pub data Exits { continues: Bool, jumps: Bool }
 // Whether every possible route passes through a step, or none does, or only some.
 pub type Presence = on_route | off_route | unknown
 
+pub spec fn Presence.describes(self, steps: [Step], at: Int) -> Bool {
+  (self is :on_route) == every_route_visits(steps, at)
+    and (self is :off_route) == no_route_visits(steps, at)
+}
+
+// Whether these are just the moves that possible paths make from a step.
+pub spec fn Exits.describe(self, steps: [Step], at: Int) -> Bool {
+  landing = if steps.get(at) is some(:jump(jump)) { Int(jump.to) } else { at + 1 }
+  (if @jumps { landing > at + 1 }) and every to in at + 1..=steps.size {
+    can_move(steps, at, to) == if to == at + 1 { @continues } else { to == landing and @jumps }
+  }
+}
+
 // Returns the ways out of each step that some route takes. A jump has to go to a later step, or to
 // `steps.size`, which is the end.
 pub fn trace(steps: [Step]) -> List<Exits> {
-  var tracer = Tracer(steps), exits = List<Exits>()
-  for at, step in steps {
-    (continuing, jumping) = tracer.depart(at, step)
-    tracer.send(continuing, at + 1)
-    if step is :jump(jump) { tracer.send(jumping, jump.to) }
-    exits.push(Exits { continues: continuing != no_histories, jumps: jumping != no_histories })
+  require every at, step in steps {
+    if step is :jump(jump) { at < jump.to <= steps.size }
   }
 
-  exits
+  claim result.size == steps.size and every at, exits in result { exits.describe(steps, at) }
+
+  var tracer = Tracer(steps), found = List<Exits>()
+  for at, step in steps {
+    invariant tracer.plan.steps == steps and tracer.has_traced(at)
+    invariant found.size == at and every done, exits in found { exits.describe(steps, done) }
+
+    found.push(tracer.advance(at, step))
+  }
+
+  found
 }
 
 type Tracer {
@@ -32,54 +55,166 @@ type Tracer {
   diagram: Diagram,
   // For each step, and for the end, the histories of the routes that have been sent there.
   arrivals: List<Id>,
+  plan: ProofOnly<Plan>,
+}
+  claim @plan.is_sound() and @plan.last_uses == @last_uses and @plan.variables == @variables.of_step
+  claim @plan.variable_uses == @diagram.last_uses and @arrivals.size == @plan.steps.size + 1
+  claim every set in @arrivals { set < @diagram.shapes.size }
+  claim every method {
+    @plan == old @plan and (old @diagram.shapes).is_prefix_of(@diagram.shapes)
+  }
+
+spec fn Tracer.is_set(self, set: Id) -> Bool { set < @diagram.shapes.size }
+
+spec fn Tracer.shape(self, set: Id) -> Shape { @diagram.shapes.get(set) else :nothing }
+
+spec fn Tracer.arrived(self, step: Int) -> Shape { @shape(@arrivals.get(step) else no_histories) }
+
+// Each step from `done` on has the histories of all the paths that go to it from before `done`.
+spec fn Tracer.has_traced(self, done: Int) -> Bool {
+  every to in done..@arrivals.size { @plan.has_arrived(@arrived(to), done, to) }
 }
 
 fn Tracer.new(steps: [Step]) -> Tracer {
+  proved require goes_forward(steps)
+  claim result.plan.steps == steps and result.has_traced(0)
+
   last_uses = find_last_uses(steps)
   variables = choose_variables(steps, last_uses)
   diagram = Diagram.new(variables.steps.map(step => last_uses[step]))
   var arrivals = List.filled(steps.size + 1, no_histories)
   arrivals[0] = empty_history
-  Tracer { last_uses, variables, diagram, arrivals }
+
+  spec plan = Plan {
+    steps,
+    last_uses,
+    variables: variables.of_step,
+    variable_uses: diagram.last_uses,
+  }
+
+  prove every to in 0..=steps.size { plan.has_arrived(diagram.shapes[arrivals[to]], 0, to) } by {
+    memory.starts(plan, to)
+  }
+
+  Tracer { last_uses, variables, diagram, arrivals, plan: proof_only(plan) }
+}
+
+// Takes the routes that have arrived at a step on to their next ones.
+fn Tracer.advance(edit self, at: Size, step: Step) -> Exits {
+  proved require @plan.steps.get(at) == some(step) and @has_traced(at)
+  claim @has_traced(at + 1) and result.describe(@plan.steps, at)
+
+  spec before = self
+  (continuing, jumping) = @depart(at, step)
+  proof memory.moves_if_left(@plan, @shape(continuing), at, at + 1, at)
+  @send(continuing, at, at + 1)
+  if step is :jump(jump) and jump.to > at + 1 {
+    proof memory.moves_if_left(@plan, @shape(jumping), at, jump.to, at)
+    prove @arrived(jump.to) == before.arrived(jump.to)
+    @send(jumping, at, jump.to)
+  }
+
+  prove every to in at + 1..@arrivals.size { @plan.has_arrived(@arrived(to), at + 1, to) } by {
+    if not @plan.leads(at, to) { memory.none_arrive(@plan, before.arrived(to), at, to) }
+  }
+
+  Exits { continues: continuing != no_histories, jumps: jumping != no_histories }
 }
 
 // Returns the position of the last jump that tests each step, or -1 if none does.
 fn find_last_uses(steps: [Step]) -> List<Int> {
+  claim result.size == steps.size and covers_tests(result, steps, steps.size)
+
   var found = List.filled(steps.size, -1)
   for at, step in steps {
+    invariant found.size == steps.size and covers_tests(found, steps, at)
+    invariant every last in found { last < at }
+
     if step is :jump(jump) {
-      for tested in jump.when.tested_steps() { found[tested] = at }
+      spec before = found
+      tested = jump.when.tested_steps()
+      for done, question in tested {
+        invariant found.size == before.size and every i, last in found { before[i] <= last <= at }
+        invariant every i in 0..done { histories.is_needed(found, tested[i], at) }
+
+        found[question] = at
+      }
     }
   }
 
   found
 }
 
+spec fn covers_tests(last_uses: [Int], steps: [Step], done: Int) -> Bool {
+  every at, step in steps {
+    if at < done and step is :jump(jump) { memory.can_test(last_uses, jump.when, at) }
+  }
+}
+
 // Forgetting is what lets routes merge once their differences no longer matter.
-fn Tracer.send(edit self, set: Id, to: Size) {
+fn Tracer.send(edit self, set: Id, from: Size, to: Size) {
+  proved require from < to < @arrivals.size and @is_set(set)
+  proved require @plan.has_left(@shape(set), from, to, from)
+    and @plan.has_arrived(@arrived(to), from, to)
+  claim @plan.has_arrived(@arrived(to), from + 1, to)
+  claim every other in 0..@arrivals.size {
+    other == to or @arrived(other) == (old self).arrived(other)
+  }
+
   needed = @diagram.forget(set, to)
-  @arrivals[to] = @diagram.union(@arrivals[to], needed)
+  proof memory.forgets(@plan, @shape(needed), @shape(set), from, to)
+  both = @diagram.union(@arrivals[to], needed)
+  proof memory.arrives(@plan, @shape(both), @arrived(to), @shape(needed), from, to)
+  @arrivals[to] = both
 }
 
 // Returns the histories that go on to the next step, and those that jump further.
 fn Tracer.depart(edit self, at: Size, step: Step) -> (Id, Id) {
+  proved require @plan.steps.get(at) == some(step) and @plan.has_arrived(@arrived(at), at, at)
+  claim @arrivals == old @arrivals and @is_set(result.0) and @is_set(result.1)
+  claim @plan.has_left(@shape(result.0), at, at + 1, at)
+  claim if step is :jump(jump) and jump.to > at + 1 {
+    @plan.has_left(@shape(result.1), at, jump.to, at)
+  } else {
+    result.1 == no_histories
+  }
+
   arrived = @arrivals[at]
   match step {
     :ask(ask) => {
-      if @last_uses[at] <= at { return (arrived, no_histories) }
+      if @last_uses[at] < at {
+        proof memory.leaves_untested_question(@plan, @shape(arrived), at)
+        return (arrived, no_histories)
+      }
+
       answered = @diagram.extend(arrived, @variables.of_step[at], ask.answers)
-      (if ask.may_be_blank { @diagram.union(answered, arrived) } else { answered }, no_histories)
+      leaving = if ask.may_be_blank { @diagram.union(answered, arrived) } else { answered }
+      proof memory.leaves_question(@plan, @shape(leaving), @shape(answered), @shape(arrived), at)
+      (leaving, no_histories)
     }
     :jump(jump) => {
-      if jump.to == at + 1 { return (arrived, no_histories) }
-      (passing, failing) = @split(arrived, jump.when)
-      (failing, passing)
+      (jumping, continuing) = if jump.to == at + 1 {
+        (no_histories, arrived)
+      } else {
+        @split(arrived, jump.when)
+      }
+
+      proof memory.leaves_jump(@plan, @shape(continuing), @shape(arrived), at, at + 1)
+      proof if jump.to > at + 1 {
+        memory.leaves_jump(@plan, @shape(jumping), @shape(arrived), at, jump.to)
+      }
+
+      (continuing, jumping)
     }
   }
 }
 
 // Returns the histories that pass a test, and those that don't.
 fn Tracer.split(edit self, set: Id, test: Test) -> (Id, Id) {
+  proved require @is_set(set)
+  claim @arrivals == old @arrivals and @is_set(result.0) and @is_set(result.1)
+  claim memory.is_division(@shape(result.0), @shape(result.1), @shape(set), test, @plan.variables)
+
   match test {
     :answer_in(step, span) => @diagram.split(set, @variables.of_step[step], span)
     :opposite(inner) => {
@@ -88,7 +223,19 @@ fn Tracer.split(edit self, set: Id, test: Test) -> (Id, Id) {
     }
     :all(parts) => {
       var passing = set, failing = no_histories
-      for part in parts {
+      for done, part in parts {
+        invariant @plan == old @plan
+          and @arrivals == old @arrivals
+          and (old @diagram.shapes).is_prefix_of(@diagram.shapes)
+        invariant @is_set(passing) and @is_set(failing)
+        invariant every history: History {
+          @shape(passing).has(history)
+              == (@shape(set).has(history)
+                and every i in 0..done { memory.passes(history, parts[i], @plan.variables) })
+            and @shape(failing).has(history)
+              == (@shape(set).has(history) and not @shape(passing).has(history))
+        }
+
         (kept, dropped) = @split(passing, part)
         passing = kept
         failing = @diagram.union(failing, dropped)
@@ -101,9 +248,34 @@ fn Tracer.split(edit self, set: Id, test: Test) -> (Id, Id) {
 
 // A route that misses a step has to jump over it, so the exits are enough to tell.
 pub fn presences(steps: [Step], exits: [Exits]) -> List<Presence> {
+  proved require goes_forward(steps) and exits.size == steps.size
+  proved require every at, ways in exits { ways.describe(steps, at) }
+  claim result.size == steps.size and every at, found in result { found.describes(steps, at) }
+
   var found = List<Presence>(), furthest_landing = 0
   for at, step in steps {
+    invariant found.size == at and every done, earlier in found { earlier.describes(steps, done) }
+    invariant every from in 0..at {
+      every to in at + 1..=steps.size {
+        if can_move(steps, from, to) { to <= furthest_landing }
+      }
+    }
+
+    invariant furthest_landing == 0
+      or (furthest_landing <= steps.size
+        and any from in 0..at { can_move(steps, from, furthest_landing) })
+
     is_reached = exits[at].continues or exits[at].jumps
+    proof {
+      paths.visited_if_left(steps, at)
+      paths.missed_if_jumped_over(steps, at)
+      paths.has_a_route(steps, at)
+      prove can_move(steps, at, at + 1) == exits[at].continues
+      prove if step is :jump(jump) and exits[at].jumps { can_move(steps, at, jump.to) }
+      prove is_reached == paths.can_leave(steps, at)
+      prove (furthest_landing > at) == paths.can_jump_over(steps, at)
+    }
+
     found.push(presence(is_reached, is_jumped_over: furthest_landing > at))
     if step is :jump(jump) and exits[at].jumps { furthest_landing = max(furthest_landing, jump.to) }
   }

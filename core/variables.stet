@@ -13,6 +13,8 @@ pub data Variables { of_step: List<Size>, steps: List<Size> }
 
 // Numbers the steps depth first, as a forest in which a step's parent is its gate.
 pub fn choose_variables(steps: [Step], last_uses: [Int]) -> Variables {
+  claim result.of_step.size == steps.size
+
   parents = gates(steps, last_uses)
   var tree_sizes = List<Size>.filled(steps.size, 1)
   for at, parent in reverse parents {
