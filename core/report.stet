@@ -1,9 +1,9 @@
 // Classifies each question by whether it's on the route, and whether it was answered.
 import ./answers { Place }
 import ./items { Target }
-import ./layout { Layout }
+import ./layout { Layout, Slot }
 import ./route { Presence, presences, trace }
-import ./steps { Step }
+import ./steps { Step, every_route_visits, no_route_visits }
 
 pub type Status =
   // It has an answer, and every possible route asks it.
@@ -48,11 +48,47 @@ pub fn Report.has_errors(self) -> Bool {
   @statuses.any((_, status) => status is :wrongly_missing | :wrongly_answered)
 }
 
+// What each status means, for a question at step `at`. One that's none of these is rightly skipped.
+spec fn Status.is_deserved(self, slot: Slot, steps: [Step], at: Int) -> Bool {
+  always_asked = every_route_visits(steps, at)
+  never_asked = no_route_visits(steps, at)
+  (self is :answered) == (slot.is_given and always_asked)
+    and (self is :wrongly_missing) == (slot.is_required and not slot.is_given and always_asked)
+    and (self is :wrongly_answered) == (slot.is_given and never_asked)
+    and (self is :uncertain)
+      == ((slot.is_given or slot.is_required) and not always_asked and not never_asked)
+}
+
+spec fn are_deserved(statuses: Map<Place, Status>, layout: Layout) -> Bool {
+  every place, status in statuses {
+    any at, label in layout.labels {
+      label is :question(slot)
+        and slot.place == place
+        and status.is_deserved(slot, layout.steps, at)
+    }
+  }
+}
+
+// A question is left out only if it's in a repetition that nobody gave and no route begins.
+spec fn are_complete(statuses: Map<Place, Status>, layout: Layout, done: Int) -> Bool {
+  every at, label in layout.labels {
+    if at < done and label is :question(slot) {
+      statuses.has(slot.place)
+        or (slot.entrance is some(entrance) and no_route_visits(layout.steps, entrance))
+    }
+  }
+}
+
 pub fn report_on(layout: Layout) -> Report {
+  claim are_deserved(result.statuses, layout)
+  claim are_complete(result.statuses, layout, layout.labels.size)
+
   exits = trace(layout.steps)
   found = presences(layout.steps, exits)
   var statuses = Map<Place, Status>(), forks = List<Fork>(), latest: read Place? = none
   for at, label in layout.labels {
+    invariant are_deserved(statuses, layout) and are_complete(statuses, layout, at)
+
     match label {
       :question(slot) => {
         if slot.entrance is some(entrance) and found[entrance] == :off_route { continue }

@@ -120,3 +120,26 @@ pub proof fn has_a_route(steps: [Step], step: Int) {
 
   completes(steps, :start, steps.size, step)
 }
+
+// An answer that's off the route never steers. It can be changed to any other, or left out, and the
+// possible routes stay the same.
+pub proof fn stray_answers_never_steer(steps: [Step], changed: [Step], path: Path) {
+  require goes_forward(steps), changed.size == steps.size
+  require every at, step in steps {
+    changed[at] == step
+      or (step is :ask(_) and changed[at] is :ask(_) and no_route_visits(steps, at))
+  }
+
+  claim path.is_possible(changed) == path.is_possible(steps)
+  claim path.is_route(changed) == path.is_route(steps)
+  claim path.next(changed) == path.next(steps)
+
+  if path is :visit(before, at, _) {
+    stray_answers_never_steer(steps, changed, before)
+    if before.is_possible(steps) and at == before.next(steps) and 0 <= at < steps.size {
+      answer: Int? = if steps[at] is :ask(ask) { ask.answers.low } else { none }
+      moves_forward(steps, :visit(before, at, answer))
+      completes(steps, :visit(before, at, answer), steps.size, at)
+    }
+  }
+}
