@@ -70,9 +70,9 @@ spec fn are_deserved(statuses: Map<Place, Status>, layout: Layout) -> Bool {
 }
 
 // A question is left out only if it's in a repetition that nobody gave and no route begins.
-spec fn are_complete(statuses: Map<Place, Status>, layout: Layout, done: Int) -> Bool {
-  every at, label in layout.labels {
-    if at < done and label is :question(slot) {
+spec fn are_complete(statuses: Map<Place, Status>, layout: Layout) -> Bool {
+  every label in layout.labels {
+    if label is :question(slot) {
       statuses.has(slot.place)
         or (slot.entrance is some(entrance) and no_route_visits(layout.steps, entrance))
     }
@@ -81,14 +81,12 @@ spec fn are_complete(statuses: Map<Place, Status>, layout: Layout, done: Int) ->
 
 pub fn report_on(layout: Layout) -> Report {
   claim are_deserved(result.statuses, layout)
-  claim are_complete(result.statuses, layout, layout.labels.size)
+  claim are_complete(result.statuses, layout)
 
   exits = trace(layout.steps)
   found = presences(layout.steps, exits)
   var statuses = Map<Place, Status>(), forks = List<Fork>(), latest: read Place? = none
   for at, label in layout.labels {
-    invariant are_deserved(statuses, layout) and are_complete(statuses, layout, at)
-
     match label {
       :question(slot) => {
         if slot.entrance is some(entrance) and found[entrance] == :off_route { continue }

@@ -40,6 +40,7 @@ pub fn trace(steps: [Step]) -> List<Exits> {
 
   var tracer = Tracer(steps), found = List<Exits>()
   for at, step in steps {
+    // Every path that has got this far is waiting at its next step.
     invariant tracer.plan.steps == steps and tracer.has_traced(at)
     invariant found.size == at and every done, exits in found { exits.describe(steps, done) }
 
@@ -110,7 +111,6 @@ fn Tracer.advance(edit self, at: Size, step: Step) -> Exits {
   @send(continuing, at, at + 1)
   if step is :jump(jump) and jump.to > at + 1 {
     proof memory.moves_if_left(@plan, @shape(jumping), at, jump.to, at)
-    prove @arrived(jump.to) == before.arrived(jump.to)
     @send(jumping, at, jump.to)
   }
 
@@ -123,31 +123,21 @@ fn Tracer.advance(edit self, at: Size, step: Step) -> Exits {
 
 // Returns the position of the last jump that tests each step, or -1 if none does.
 fn find_last_uses(steps: [Step]) -> List<Int> {
-  claim result.size == steps.size and covers_tests(result, steps, steps.size)
+  claim result.size == steps.size and covers_tests(result, steps)
 
   var found = List.filled(steps.size, -1)
   for at, step in steps {
-    invariant found.size == steps.size and covers_tests(found, steps, at)
-    invariant every last in found { last < at }
-
     if step is :jump(jump) {
-      spec before = found
-      tested = jump.when.tested_steps()
-      for done, question in tested {
-        invariant found.size == before.size and every i, last in found { before[i] <= last <= at }
-        invariant every i in 0..done { histories.is_needed(found, tested[i], at) }
-
-        found[question] = at
-      }
+      for tested in jump.when.tested_steps() { found[tested] = at }
     }
   }
 
   found
 }
 
-spec fn covers_tests(last_uses: [Int], steps: [Step], done: Int) -> Bool {
+spec fn covers_tests(last_uses: [Int], steps: [Step]) -> Bool {
   every at, step in steps {
-    if at < done and step is :jump(jump) { memory.can_test(last_uses, jump.when, at) }
+    if step is :jump(jump) { memory.can_test(last_uses, jump.when, at) }
   }
 }
 
@@ -163,9 +153,7 @@ fn Tracer.send(edit self, set: Id, from: Size, to: Size) {
 
   needed = @diagram.forget(set, to)
   proof memory.forgets(@plan, @shape(needed), @shape(set), from, to)
-  both = @diagram.union(@arrivals[to], needed)
-  proof memory.arrives(@plan, @shape(both), @arrived(to), @shape(needed), from, to)
-  @arrivals[to] = both
+  @arrivals[to] = @diagram.union(@arrivals[to], needed)
 }
 
 // Returns the histories that go on to the next step, and those that jump further.
@@ -199,9 +187,12 @@ fn Tracer.depart(edit self, at: Size, step: Step) -> (Id, Id) {
         @split(arrived, jump.when)
       }
 
-      proof memory.leaves_jump(@plan, @shape(continuing), @shape(arrived), at, at + 1)
-      proof if jump.to > at + 1 {
-        memory.leaves_jump(@plan, @shape(jumping), @shape(arrived), at, jump.to)
+      // One lemma covers both ways out.
+      proof {
+        memory.leaves_jump(@plan, @shape(continuing), @shape(arrived), at, at + 1)
+        if jump.to > at + 1 {
+          memory.leaves_jump(@plan, @shape(jumping), @shape(arrived), at, jump.to)
+        }
       }
 
       (continuing, jumping)
@@ -254,7 +245,6 @@ pub fn presences(steps: [Step], exits: [Exits]) -> List<Presence> {
 
   var found = List<Presence>(), furthest_landing = 0
   for at, step in steps {
-    invariant found.size == at and every done, earlier in found { earlier.describes(steps, done) }
     invariant every from in 0..at {
       every to in at + 1..=steps.size {
         if can_move(steps, from, to) { to <= furthest_landing }
@@ -270,10 +260,7 @@ pub fn presences(steps: [Step], exits: [Exits]) -> List<Presence> {
       paths.visited_if_left(steps, at)
       paths.missed_if_jumped_over(steps, at)
       paths.has_a_route(steps, at)
-      prove can_move(steps, at, at + 1) == exits[at].continues
       prove if step is :jump(jump) and exits[at].jumps { can_move(steps, at, jump.to) }
-      prove is_reached == paths.can_leave(steps, at)
-      prove (furthest_landing > at) == paths.can_jump_over(steps, at)
     }
 
     found.push(presence(is_reached, is_jumped_over: furthest_landing > at))

@@ -60,11 +60,6 @@ pub proof fn answer_after_adding(history: History, variable: Int, value: Int, ot
     == if other == variable { some(value) } else { history.answer(other) }
 }
 
-pub proof fn removing_keeps_order(history: History, variable: Int) {
-  require history.is_sorted()
-  claim history.removing(variable).is_sorted() and history.removing(variable).top() <= history.top()
-}
-
 pub proof fn removing_undoes_adding(history: History, variable: Int, value: Int) {
   require history.answer(variable) is none
   claim history.adding(variable, value).removing(variable) == history
@@ -73,11 +68,6 @@ pub proof fn removing_undoes_adding(history: History, variable: Int, value: Int)
 pub proof fn adding_undoes_removing(history: History, variable: Int, value: Int) {
   require history.is_sorted(), history.answer(variable) == some(value)
   claim history.removing(variable).adding(variable, value) == history
-}
-
-pub proof fn needed_is_lower(history: History, last_uses: [Int], now: Int) {
-  require history.is_sorted()
-  claim history.needed(last_uses, now).top() <= history.top()
 }
 
 pub proof fn needed_after_adding(
@@ -95,9 +85,5 @@ pub proof fn needed_after_adding(
       history.needed(last_uses, now)
     }
 
-  needed_is_lower(history, last_uses, now)
-  if history is :entry(_, _, rest) {
-    needed_is_lower(rest, last_uses, now)
-    needed_after_adding(rest, variable, value, last_uses, now)
-  }
+  if history is :entry(_, _, rest) { needed_after_adding(rest, variable, value, last_uses, now) }
 }

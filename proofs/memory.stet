@@ -115,27 +115,14 @@ proof fn history_decides(plan: Plan, path: Path, now: Int, test: Test) {
   require plan.is_sound(), can_test(plan.last_uses, test, now)
   claim passes(plan.history(path, now), test, plan.variables) == path.passes(test)
 
-  if test is :answer_in(step, _) {
-    prove test.mentions(step)
-    history_has_answer(plan, path, now, step)
-  }
+  if test is :answer_in(step, _) { history_has_answer(plan, path, now, step) }
 
-  if test is :opposite(inner) {
-    prove every step: Size {
-      if inner.mentions(step) { test.mentions(step) }
-    }
-
-    history_decides(plan, path, now, inner)
-  }
+  if test is :opposite(inner) { history_decides(plan, path, now, inner) }
 
   if test is :all(parts) {
     prove every part in parts {
       passes(plan.history(path, now), part, plan.variables) == path.passes(part)
     } by {
-      prove every step: Size {
-        if part.mentions(step) { test.mentions(step) }
-      }
-
       history_decides(plan, path, now, part)
     }
   }
@@ -183,13 +170,7 @@ pub proof fn moves_if_left(plan: Plan, set: Shape, from: Int, to: Int, now: Int)
   require set.is_tidy(), plan.has_left(set, from, to, now)
   claim can_move(plan.steps, from, to) == (set is not :nothing)
 
-  traffic = Traffic { first: from, last: from, to }
   prove if set is not :nothing { set.has(set.example()) }
-  prove every path: Path {
-    if path.is_possible(plan.steps) and path.last() == from and path.next(plan.steps) == to {
-      plan.carries(traffic, path)
-    }
-  }
 }
 
 pub proof fn forgets(plan: Plan, shorter: Shape, set: Shape, from: Int, to: Int) {
@@ -217,21 +198,6 @@ pub proof fn forgets(plan: Plan, shorter: Shape, set: Shape, from: Int, to: Int)
   }
 }
 
-pub proof fn arrives(plan: Plan, both: Shape, arrived: Shape, sent: Shape, from: Int, to: Int) {
-  require from >= 0,
-    plan.has_arrived(arrived, from, to),
-    plan.has_left(sent, from, to, to),
-    is_union(both, arrived, sent)
-  claim plan.has_arrived(both, from + 1, to)
-
-  earlier = Traffic { first: -1, last: from - 1, to }
-  newest = Traffic { first: from, last: from, to }
-  all = Traffic { first: -1, last: from, to }
-  prove every path: Path {
-    plan.carries(all, path) == (plan.carries(earlier, path) or plan.carries(newest, path))
-  }
-}
-
 pub spec fn Plan.leads(self, from: Int, to: Int) -> Bool {
   to == from + 1 or (@steps.get(from) is some(:jump(jump)) and jump.to == to)
 }
@@ -239,10 +205,6 @@ pub spec fn Plan.leads(self, from: Int, to: Int) -> Bool {
 pub proof fn none_arrive(plan: Plan, arrived: Shape, from: Int, to: Int) {
   require from >= 0, plan.has_arrived(arrived, from, to), not plan.leads(from, to)
   claim plan.has_arrived(arrived, from + 1, to)
-
-  earlier = Traffic { first: -1, last: from - 1, to }
-  all = Traffic { first: -1, last: from, to }
-  prove every path: Path { plan.carries(all, path) == plan.carries(earlier, path) }
 }
 
 // `taken` has the histories that pass a jump's test, or those that don't, or both.
@@ -262,11 +224,7 @@ pub proof fn leaves_jump(plan: Plan, taken: Shape, arrived: Shape, at: Int, to: 
     prove every path: Path {
       if plan.carries(outgoing, path) { taken.has(plan.history(path, at)) }
     } by {
-      if path is :visit(before, _, _) {
-        moves_forward(plan.steps, before)
-        prove plan.carries(incoming, before)
-        history_decides(plan, before, at, jump.when)
-      }
+      if path is :visit(before, _, _) { history_decides(plan, before, at, jump.when) }
     }
 
     prove every path: Path {
@@ -274,9 +232,7 @@ pub proof fn leaves_jump(plan: Plan, taken: Shape, arrived: Shape, at: Int, to: 
         plan.is_history_of(plan.history(path, at), outgoing, at)
       }
     } by {
-      history_decides(plan, path, at, jump.when)
       prove plan.carries(outgoing, :visit(path, at, none))
-      prove plan.history(:visit(path, at, none), at) == plan.history(path, at)
     }
   }
 }

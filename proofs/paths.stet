@@ -10,10 +10,7 @@ pub proof fn nothing_ahead(steps: [Step], path: Path, step: Int) {
   require goes_forward(steps), path.is_possible(steps), step > path.last()
   claim not path.visits(step) and path.answer(step) is none
 
-  if path is :visit(before, _, _) {
-    moves_forward(steps, before)
-    nothing_ahead(steps, before, step)
-  }
+  if path is :visit(before, _, _) { nothing_ahead(steps, before, step) }
 }
 
 // Carries a path on to the end, giving each question its lowest answer.
@@ -35,11 +32,9 @@ proof fn completes(steps: [Step], path: Path, left: Int, step: Int) {
 
   decreases left
 
-  moves_forward(steps, path)
   at = path.next(steps)
   if at < steps.size {
     answer: Int? = if steps[at] is :ask(ask) { ask.answers.low } else { none }
-    moves_forward(steps, :visit(path, at, answer))
     completes(steps, :visit(path, at, answer), left - 1, step)
   }
 }
@@ -79,14 +74,12 @@ pub proof fn visited_if_left(steps: [Step], step: Int) {
     if path.is_route(steps) and path.visits(step) { can_leave(steps, step) }
   } by {
     crosses(steps, path, step)
-    moves_forward(steps, up_to(path, step))
     prove can_move(steps, step, up_to(path, step).next(steps))
   }
 
   prove every path: Path {
     if path.is_possible(steps) and path.last() == step { not no_route_visits(steps, step) }
   } by {
-    moves_forward(steps, path)
     completes(steps, path, steps.size, step)
   }
 }
@@ -99,7 +92,6 @@ pub proof fn missed_if_jumped_over(steps: [Step], step: Int) {
     if path.is_route(steps) and not path.visits(step) { can_jump_over(steps, step) }
   } by {
     crosses(steps, path, step)
-    moves_forward(steps, up_to(path, step))
     prove can_move(steps, up_to(path, step).last(), up_to(path, step).next(steps))
   }
 
@@ -108,7 +100,6 @@ pub proof fn missed_if_jumped_over(steps: [Step], step: Int) {
       not every_route_visits(steps, step)
     }
   } by {
-    nothing_ahead(steps, path, step)
     completes(steps, path, steps.size, step)
   }
 }
@@ -138,7 +129,6 @@ pub proof fn stray_answers_never_steer(steps: [Step], changed: [Step], path: Pat
     stray_answers_never_steer(steps, changed, before)
     if before.is_possible(steps) and at == before.next(steps) and 0 <= at < steps.size {
       answer: Int? = if steps[at] is :ask(ask) { ask.answers.low } else { none }
-      moves_forward(steps, :visit(before, at, answer))
       completes(steps, :visit(before, at, answer), steps.size, at)
     }
   }

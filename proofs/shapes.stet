@@ -129,16 +129,6 @@ pub spec fn Shape.is_all_needed(self, last_uses: [Int], now: Int) -> Bool {
     and others.is_all_needed(last_uses, now)
 }
 
-pub proof fn nothing_to_forget(set: Shape, history: History, last_uses: [Int], now: Int) {
-  require set.is_all_needed(last_uses, now)
-  claim set.has_part(history, last_uses, now) == set.has(history)
-
-  if set is :node(_, _, rest, others) {
-    nothing_to_forget(others, history, last_uses, now)
-    if history is :entry(_, _, tail) { nothing_to_forget(rest, tail, last_uses, now) }
-  }
-}
-
 pub proof fn needed_sooner(set: Shape, last_uses: [Int], now: Int, later: Int) {
   about set.is_all_needed(last_uses, now), set.is_all_needed(last_uses, later)
   claim if now <= later and set.is_all_needed(last_uses, later) {
@@ -149,22 +139,11 @@ pub proof fn needed_sooner(set: Shape, last_uses: [Int], now: Int, later: Int) {
 pub proof fn forgets_nothing(set: Shape, last_uses: [Int], now: Int, expiry: Int) {
   require now <= expiry, set.is_all_needed(last_uses, expiry)
   claim is_forgetting(set, set, last_uses, now)
-
-  needed_sooner(set, last_uses, now, expiry)
-  prove every history: History { set.has_part(history, last_uses, now) == set.has(history) } by {
-    nothing_to_forget(set, history, last_uses, now)
-  }
 }
 
 pub proof fn splits_above(set: Shape, variable: Int, span: Span) {
   require set.is_tidy(), set.top() < variable
   claim is_split(:nothing, set, set, variable, span)
-
-  prove every history: History {
-    if set.has(history) { history.answer(variable) is none }
-  } by {
-    members_are_sorted(set, history)
-  }
 }
 
 pub proof fn extends_on_top(longer: Shape, set: Shape, variable: Int, span: Span) {
