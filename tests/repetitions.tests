@@ -130,3 +130,16 @@ test "a section repeats until its condition holds" {
   expect jobs([""]) == "more[1]:missing more[2]:? pay:missing"
   expect jobs(["no", "no"]) == "more[1]:ok more[2]:extra pay:missing"
 }
+
+test "an error's message says which repetition is at fault, and leaves out the answer" {
+  answers = with_repetitions(Answers(), "people", [person("9", []), person("secret", [])])
+  var message = ""
+  _ = household().check(answers) catch e { message = "{e}" }
+  expect message == "the answer to age[2] isn't one that it allows"
+}
+
+test "an `until` section whose condition can't hold still lets a route past" {
+  items = [yes_no("more"), jump_if(:equals("more", "no"), :end)]
+  form = Form([repeated("jobs", :until(:any_of([])), items), text("pay")])
+  expect summary(form.check(Answers())) == "more[1]:missing pay:?"
+}
