@@ -12,3 +12,15 @@
 4. Each question in each repetition gets exactly one class, and no answer that I pass in is ignored.
 5. I'm told "uncertain" only if one possible route asks the question and another doesn't.
 6. A form whose instructions can't be followed, such as one that jumps backward, is refused when I describe it.
+
+## Other rules
+- An answer that's empty or only space is no answer. Space around an answer or a choice is ignored, but case isn't.
+- A blank optional question that decides a jump may stand for any answer, or for none, so it can make later questions uncertain.
+- An answer that may be off the route steers only the routes that reach it.
+- A repetition that's passed in counts as filled in, even if it's all blank.
+- A report lists each repetition that was passed in, each that `:times` or `:at_least` demands, and each other one that some possible route begins.
+- If it isn't known how many more repetitions are owed, the report lists one blank one, which stands for them all. With a blank count, it comes after those that were passed in and those that the count's lowest value demands.
+- A route may always carry on past an `:until` section after that blank repetition, even if the condition could never hold. That can only make questions uncertain.
+- On a route that skipped a count's question, or left an optional one blank, its section has no repetitions.
+- A jump to the very next item is no fork. Any other jump that only some routes take is one, even if the branches meet before the next question.
+- A form is also refused for a repeated id, a question with no possible answer, a blank or repeated choice, a single test that no allowed answer passes, or a count that could be negative.

@@ -1,2 +1,85 @@
 # skiplogic
-A Stet package that checks completed answers against a form's branching instructions. SPEC.md describes it.
+A Stet package that checks a completed application, inspection or survey against instructions such as "if no, go to section five". It finds required questions that were skipped, answers that are off the route, and the places where the route can't be known. Where a deciding answer is missing, it follows every branch.
+
+Add it to your project, where `DIR` is this folder:
+
+    stet add DIR forms/skiplogic
+
+```stet
+import forms/skiplogic { Answers, Form, jump_if, number, repeated, text, yes_no }
+
+fn main() {
+  form = Form([
+    yes_no("works"),
+    jump_if(:equals("works", "no"), :to("child_count")),
+    text("employer"),
+    number("child_count", 0, 30),
+    repeated("children", :counted_by("child_count"), [
+      number("age", 0, 17),
+      jump_if(:at_most("age", 4), :next_repetition("children")),
+      text("school"),
+    ]),
+  ])
+
+  var answers = Answers([("works", "no"), ("employer", "Acme"), ("child_count", "2")])
+  answers.add_repetition("children", Answers([("age", "3")]))
+  answers.add_repetition("children", Answers([("school", "Hillside")]))
+
+  report = form.check(answers)
+  for place, status in report.statuses { Console.print("{place} {status.name}") }
+  for fork in report.forks { Console.print("the route is unknown after {fork.after}") }
+}
+```
+```
+works answered
+employer wrongly_answered
+child_count answered
+age[1] answered
+school[1] rightly_skipped
+age[2] wrongly_missing
+school[2] uncertain
+the route is unknown after age[2]
+```
+demo/main.stet is a longer example.
+
+## Describing a form
+`Form([...])` takes items in the order in which they're printed. Build it once, and check any number of answer sets with it. It fails with a `FormError` if an instruction can't be followed, such as a backward jump, an unknown id or a test for a misspelled choice.
+
+| Item | What it is |
+|-|-|
+| `yes_no(id)`, `choice(id, choices)`, `number(id, low, high)`, `text(id)` | A question. Add `is_required: false` for an optional one. Numbers are whole, and a text can't be tested. |
+| `jump_if(condition, target)`, `jump(target)` | An instruction. Of several in a row, the first that applies wins. |
+| `section(id, items)` | A name for some items. |
+| `repeated(id, repeat, items)` | A section that's filled in several times. These can be nested. |
+
+- **A condition** is `:equals(id, answer)`, `:one_of(id, answers)`, `:between(id, low, high)`, `:at_least(id, n)` or `:at_most(id, n)`, or combines others with `:all_of([...])`, `:any_of([...])` or `:none_of([...])`. It can test any earlier question, and a test of one that the route skipped is false. So "unless they said yes" is `:none_of([:equals(id, "yes")])`.
+- **A target** is `:to(id)`, `:past(id)`, `:next_repetition(section)` or `:end`.
+- **A repeat** is `:times(n)`, `:counted_by(id)` for an earlier number, `:until(condition)`, which is tested after each repetition, or `:at_least(n)`, for as many as were filled in.
+
+An id inside a repeated section means the current repetition, and can't be named from outside that section.
+
+## Reading a report
+`form.check(answers)` gives each question in each repetition one status.
+
+| The possible routes | It has an answer | It's blank and required | It's blank and optional |
+|-|-|-|-|
+| All ask it | `answered` | `wrongly_missing` | `rightly_skipped` |
+| None asks it | `wrongly_answered` | `rightly_skipped` | `rightly_skipped` |
+| Only some ask it | `uncertain` | `uncertain` | `rightly_skipped` |
+
+`report.statuses` has them all in order. `report.status("age", [2])` looks one up, `report.places(:wrongly_missing)` lists those of one status, and `report.has_errors()` says whether any is wrongly missing or wrongly answered. `report.forks` has each jump that some possible routes take and others don't, with the unknown answers that it tests.
+
+The check fails with an `AnswerError` if an answer belongs to no question, is given twice, or isn't one that its question allows.
+
+## Size
+Routes are followed together, so 100,000 blank questions with crossing jumps take about a quarter of a second, and so does a section with 100,000 repetitions. There are no limits, so keep two things in mind:
+- A count is laid out in full, even if it's off the route. Give its question a realistic range.
+- With conditions on earlier answers, the problem is NP-hard. A form whose conditions tie dozens of blank answers together like a puzzle can take exponential time and memory. Screening questions and grids, as in test/large.stet, don't.
+
+## What's proved
+A check first lays the form and the answers out as one list of questions and jumps, with a copy for each repetition. For any such list, if the check returns:
+- Each status is the one in the table above. So a question is wrongly missing only if every possible route asks it, and uncertain only if one route asks it and another doesn't. A possible route is one that obeys every jump and gives each missing answer one value, and there's always at least one.
+- Changing or removing answers that no route reaches leaves the possible routes as they were.
+- Every question in the list gets a status, unless its repetition is one that nobody filled in and no route begins.
+
+**Only tested:** refusing bad forms and answers, making that list (which includes reading answers, looking up ids, deciding how many repetitions there are, and giving each question a place of its own), the list of forks, the report's lookup methods, and that a check ends without a panic. Statuses are compared with a model that walks each route by itself, on about 3,000 random forms. That every jump in the list goes forward is checked on every call.
