@@ -4,6 +4,7 @@
 - **Which class is an optional question that was left blank?** The spec has five classes, and speaks of skipped *required* questions. It's rightly skipped here, since no route makes that a fault.
 - **Does a later answer show which way a missing one went?** Not here. It might itself be off the route, and then it mustn't steer. So it's uncertain, and every branch is still followed.
 - **What about an answer that the question doesn't allow,** such as "maybe" for yes or no? None of the five classes fits, so the check fails and names the answer, even if it's off the route.
+- **What if a route can never leave an `:until` section,** as when it always skips the question that would end it? It's still a possible route, and asks nothing after that section. So no later question is wrongly missing. Such a form is probably a mistake, but it isn't refused, since it may work for other answers.
 
 ## Rules that must always hold
 1. I'm told that a question is wrongly missing only if it's required, it's blank, and every route that's still possible passes through it.
@@ -20,7 +21,6 @@
 - A repetition that's passed in counts as filled in, even if it's all blank.
 - A report lists each repetition that was passed in, each that `:times` or `:at_least` demands, and each other one that some possible route begins.
 - If it isn't known how many more repetitions are owed, the report lists one blank one, which stands for them all. With a blank count, it comes after those that were passed in and those that the count's lowest value demands.
-- A route may always carry on past an `:until` section after that blank repetition, even if the condition could never hold. That can only make questions uncertain.
 - On a route that skipped a count's question, or left an optional one blank, its section has no repetitions.
 - A jump to the very next item is no fork. Any other jump that only some routes take is one, even if the branches meet before the next question.
 - A form is also refused for a repeated id, a question with no possible answer, a blank or repeated choice, a single test that no allowed answer passes, or a count that could be negative.

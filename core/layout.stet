@@ -4,6 +4,7 @@ import ./answers { AnswerError, Answers, Place }
 import ./diagram { Span }
 import ./items { Question, Target, is_blank }
 import ./outline { Entry, Rule, Section }
+import ./route { mark_traps }
 import ./steps { Ask, Jump, Step, Test }
 
 // A question that has to be classified.
@@ -28,6 +29,7 @@ pub fn lay_out(entries: [Entry], answers: Answers) -> Layout fails AnswerError {
   }
 
   builder.add_entries(0, entries.size, answers)
+  mark_traps(edit builder.steps)
   Layout { steps: take builder.steps, labels: take builder.labels }
 }
 
@@ -124,9 +126,11 @@ fn Builder.add_section(edit self, at: Size, section: Section, given: [Answers]) 
   outer_entrance = @entrance
   existing = max(given.size, fixed_repetitions(section.rule))
   total = max(existing, @repetitions_to_trace(section.rule, given.size))
+  var latest_start = @steps.size
   for done in 0..total {
     if stop_test(section.rule, done) is some(test) { @add_exit(section, test) }
-    if done >= existing { @entrance = @steps.size }
+    latest_start = @steps.size
+    if done >= existing { @entrance = latest_start }
 
     @repetition.push(done + 1)
     @add_entries(at + 1, section.close, given.get(done) else blank)
@@ -135,10 +139,16 @@ fn Builder.add_section(edit self, at: Size, section: Section, given: [Answers]) 
 
   @entrance = outer_entrance
 
-  // Every route leaves here. Those that would repeat again leave by the second jump, so that the
-  // first is a fork if it isn't known whether there should be more.
-  if stop_test(section.rule, total) is some(test) {
-    @add_exit(section, test)
+  // This is a fork if it isn't known whether there should be more repetitions.
+  test = stop_test(section.rule, total) else return
+  @add_exit(section, test)
+
+  // A route that owes more of a count can fill them in as it did the last, and so get to the end of
+  // the section. That wouldn't end an `until`.
+  if section.rule is :until(_) {
+    @labels.push(:jump(:end))
+    @steps.push(:again(latest_start))
+  } else {
     @add_exit(section, :all([]))
   }
 }

@@ -2,12 +2,14 @@
 //
 // All the routes are followed together, in one pass. Each step has the set of histories that arrive
 // at it, so a missing answer that's tested twice is taken the same way both times.
+part traps
+
 import ../proofs/histories { History }
 import ../proofs/memory { Plan }
 import ../proofs/paths
 import ../proofs/shapes { Shape }
 import ./diagram { Diagram, Id, empty_history, no_histories }
-import ./steps { Step, Test, can_move, every_route_visits, goes_forward, no_route_visits }
+import ./steps { Jump, Step, Test, can_move, every_route_visits, goes_forward, no_route_visits }
 import ./variables { Variables, choose_variables }
 
 // Whether some possible route goes from a step to the next one, and whether some jumps further.
@@ -38,7 +40,7 @@ pub fn trace(steps: [Step]) -> List<Exits> {
 
   claim result.size == steps.size and every at, exits in result { exits.describe(steps, at) }
 
-  var tracer = Tracer(steps), found = List<Exits>()
+  var tracer = Tracer(steps, find_last_uses(steps)), found = List<Exits>()
   for at, step in steps {
     // Every path that has got this far is waiting at its next step.
     invariant tracer.plan.steps == steps and tracer.has_traced(at)
@@ -76,11 +78,11 @@ spec fn Tracer.has_traced(self, done: Int) -> Bool {
   every to in done..@arrivals.size { @plan.has_arrived(@arrived(to), done, to) }
 }
 
-fn Tracer.new(steps: [Step]) -> Tracer {
+fn Tracer.new(steps: [Step], take last_uses: List<Int>) -> Tracer {
   proved require goes_forward(steps)
+  proved require last_uses.size == steps.size and covers_tests(last_uses, steps)
   claim result.plan.steps == steps and result.has_traced(0)
 
-  last_uses = find_last_uses(steps)
   variables = choose_variables(steps, last_uses)
   diagram = Diagram.new(variables.steps.map(step => last_uses[step]))
   var arrivals = List.filled(steps.size + 1, no_histories)
@@ -197,6 +199,7 @@ fn Tracer.depart(edit self, at: Size, step: Step) -> (Id, Id) {
 
       (continuing, jumping)
     }
+    :again(_) => (no_histories, no_histories)
   }
 }
 
@@ -259,7 +262,6 @@ pub fn presences(steps: [Step], exits: [Exits]) -> List<Presence> {
     proof {
       paths.visited_if_left(steps, at)
       paths.missed_if_jumped_over(steps, at)
-      paths.has_a_route(steps, at)
       prove if step is :jump(jump) and exits[at].jumps { can_move(steps, at, jump.to) }
     }
 

@@ -1,6 +1,6 @@
 import random { Rng }
 import ./diagram { Span }
-import ./steps { Ask, Jump }
+import ./steps { Ask }
 
 const yes = Span { low: 0, high: 0 }
 const no = Span { low: 1, high: 1 }
@@ -54,6 +54,7 @@ fn all_routes(steps: [Step], at: Int, route: Map<Int, Int?>) -> List<Map<Int, In
       for answer in open.answers.low..=open.answers.high { answers.push(answer) }
     }
     :jump(jump) => if model_passes(jump.when, route) { next = jump.to }
+    :again(_) => panic("these samples have no repetitions")
   }
 
   answers.flat_map(answer => {

@@ -7,7 +7,12 @@ pub data Ask { answers: Span, may_be_blank: Bool = false } where answers.low <= 
 
 pub data Jump { when: Test, to: Size }
 
-pub type Step = ask(Ask) | jump(Jump)
+pub type Step =
+  | ask(Ask)
+  | jump(Jump)
+  // A route that gets here would go back to this earlier step, for another blank repetition. It
+  // isn't followed further, since it can only leave as the routes that left the first one did.
+  | again(Size)
 
 // `answer_in` is false on a route that skipped that step, or left it blank.
 pub type Test = answer_in(Size, Span) | opposite(Test) | all(List<Test>)
@@ -62,7 +67,7 @@ pub spec fn Path.next(self, steps: [Step]) -> Int {
 }
 
 pub spec fn Step.allows(self, answer: Int?) -> Bool {
-  :ask(ask) = self else return answer is none
+  :ask(ask) = self else return self is :jump(_) and answer is none
   if answer is some(code) { ask.answers.low <= code <= ask.answers.high } else { ask.may_be_blank }
 }
 
@@ -75,13 +80,19 @@ pub spec fn Path.is_possible(self, steps: [Step]) -> Bool {
     and steps[at].allows(answer)
 }
 
+// It has been followed as far as it goes, which is to the end or to an `again`.
 pub spec fn Path.is_route(self, steps: [Step]) -> Bool {
-  @is_possible(steps) and @next(steps) == steps.size
+  @is_possible(steps) and (@next(steps) == steps.size or steps.get(@next(steps)) is some(:again(_)))
 }
 
+// Some route visits the step, and none gets past it any other way.
 pub spec fn every_route_visits(steps: [Step], step: Int) -> Bool {
+  not no_route_visits(steps, step) and no_route_skips(steps, step)
+}
+
+pub spec fn no_route_skips(steps: [Step], step: Int) -> Bool {
   every path: Path {
-    if path.is_route(steps) { path.visits(step) }
+    if path.is_route(steps) and path.next(steps) > step { path.visits(step) }
   }
 }
 

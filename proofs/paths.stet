@@ -1,5 +1,5 @@
 // Why the moves that are possible between steps say which routes visit a step.
-import ../core/steps { Path, Step, can_move, every_route_visits, goes_forward, no_route_visits }
+import ../core/steps { Path, Step, can_move, goes_forward, no_route_skips, no_route_visits }
 
 pub proof fn moves_forward(steps: [Step], path: Path) {
   require goes_forward(steps), path.is_possible(steps)
@@ -13,12 +13,12 @@ pub proof fn nothing_ahead(steps: [Step], path: Path, step: Int) {
   if path is :visit(before, _, _) { nothing_ahead(steps, before, step) }
 }
 
-// Carries a path on to the end, giving each question its lowest answer.
+// Carries a path on as far as it goes, giving each question its lowest answer.
 spec fn completed(steps: [Step], path: Path, left: Int) -> Path {
   decreases left
 
   at = path.next(steps)
-  if left <= 0 or not 0 <= at < steps.size { return path }
+  if left <= 0 or not 0 <= at < steps.size or steps[at] is :again(_) { return path }
   answer: Int? = if steps[at] is :ask(ask) { ask.answers.low } else { none }
   completed(steps, :visit(path, at, answer), left - 1)
 }
@@ -26,6 +26,7 @@ spec fn completed(steps: [Step], path: Path, left: Int) -> Path {
 proof fn completes(steps: [Step], path: Path, left: Int, step: Int) {
   require goes_forward(steps), path.is_possible(steps), left >= steps.size - path.next(steps)
   claim completed(steps, path, left).is_route(steps)
+  claim completed(steps, path, left).next(steps) >= path.next(steps)
   claim if step < path.next(steps) {
     completed(steps, path, left).visits(step) == path.visits(step)
   }
@@ -33,7 +34,7 @@ proof fn completes(steps: [Step], path: Path, left: Int, step: Int) {
   decreases left
 
   at = path.next(steps)
-  if at < steps.size {
+  if at < steps.size and steps[at] is not :again(_) {
     answer: Int? = if steps[at] is :ask(ask) { ask.answers.low } else { none }
     completes(steps, :visit(path, at, answer), left - 1, step)
   }
@@ -73,6 +74,8 @@ pub proof fn visited_if_left(steps: [Step], step: Int) {
   prove every path: Path {
     if path.is_route(steps) and path.visits(step) { can_leave(steps, step) }
   } by {
+    if step > path.last() { nothing_ahead(steps, path, step) }
+    moves_forward(steps, path)
     crosses(steps, path, step)
     prove can_move(steps, step, up_to(path, step).next(steps))
   }
@@ -86,10 +89,12 @@ pub proof fn visited_if_left(steps: [Step], step: Int) {
 
 pub proof fn missed_if_jumped_over(steps: [Step], step: Int) {
   require goes_forward(steps), 0 <= step < steps.size
-  claim every_route_visits(steps, step) == not can_jump_over(steps, step)
+  claim no_route_skips(steps, step) == not can_jump_over(steps, step)
 
   prove every path: Path {
-    if path.is_route(steps) and not path.visits(step) { can_jump_over(steps, step) }
+    if path.is_route(steps) and path.next(steps) > step and not path.visits(step) {
+      can_jump_over(steps, step)
+    }
   } by {
     crosses(steps, path, step)
     prove can_move(steps, up_to(path, step).last(), up_to(path, step).next(steps))
@@ -97,19 +102,19 @@ pub proof fn missed_if_jumped_over(steps: [Step], step: Int) {
 
   prove every path: Path {
     if path.is_possible(steps) and path.last() < step < path.next(steps) {
-      not every_route_visits(steps, step)
+      not no_route_skips(steps, step)
     }
   } by {
     completes(steps, path, steps.size, step)
   }
 }
 
-// Without a route, a step would be on all of them and on none.
-pub proof fn has_a_route(steps: [Step], step: Int) {
+// Whatever the answers are, some route is possible.
+pub proof fn has_a_route(steps: [Step]) {
   require goes_forward(steps)
-  claim not (every_route_visits(steps, step) and no_route_visits(steps, step))
+  claim any path: Path { path.is_route(steps) }
 
-  completes(steps, :start, steps.size, step)
+  completes(steps, :start, steps.size, 0)
 }
 
 // An answer that's off the route never steers. It can be changed to any other, or left out, and the
@@ -127,7 +132,10 @@ pub proof fn stray_answers_never_steer(steps: [Step], changed: [Step], path: Pat
 
   if path is :visit(before, at, _) {
     stray_answers_never_steer(steps, changed, before)
-    if before.is_possible(steps) and at == before.next(steps) and 0 <= at < steps.size {
+    if before.is_possible(steps)
+        and at == before.next(steps)
+        and 0 <= at < steps.size
+        and steps[at] is :ask(_) {
       answer: Int? = if steps[at] is :ask(ask) { ask.answers.low } else { none }
       completes(steps, :visit(before, at, answer), steps.size, at)
     }

@@ -94,25 +94,35 @@ fn read_repetitions(
     :times(count) => done < count
     :at_least(count) => done < max(count, rows.size)
     :counted_by(question) => done < (reader.number(question) else 0)
-    // The package traces just one blank repetition, so a second shows whether that's enough.
-    :until(_) => done < rows.size + 2
+    :until(_) => true
   }
 
   if reader.heading is not none or not goes_on { return [reader] }
 
   inner_path = path + [done + 1]
   reader.seen.add(Place { id, repetition: inner_path })
-  advance(read_items(items, rows.get(done) else Sheet {}, inner_path, [reader]), ended => {
+  var leaving = List<Reader>(), staying = List<Reader>()
+  for ended in read_items(items, rows.get(done) else Sheet {}, inner_path, [reader]) {
     var next = copy ended
     next.arrive(:next_repetition(id))
-    is_last = repeat is :until(condition) and holds(condition, next)
+    is_last = next.heading is not none or (repeat is :until(condition) and holds(condition, next))
     next.known = reader.known
-    if is_last {
-      [next]
+    if is_last { leaving.push(next) } else { staying.push(next) }
+  }
+
+  // The package traces just one blank repetition, so a second shows whether that's enough. Longer
+  // routes are left out, unless there's no way to leave, and then they're never asked anything
+  // else.
+  if repeat is :until(_) and done > rows.size {
+    return if leaving.is_empty() {
+      staying.map(stuck => Reader { ..stuck, heading: :end })
     } else {
-      read_repetitions(id, repeat, items, rows, path, next, done + 1)
+      leaving
     }
-  })
+  }
+
+  leaving
+    + advance(staying, next => read_repetitions(id, repeat, items, rows, path, next, done + 1))
 }
 
 fn holds(condition: Condition, reader: Reader) -> Bool {

@@ -138,8 +138,56 @@ test "an error's message says which repetition is at fault, and leaves out the a
   expect message == "the answer to age[2] isn't one that it allows"
 }
 
-test "an `until` section whose condition can't hold still lets a route past" {
+test "an `until` section whose condition can't hold lets no route past" {
   items = [yes_no("more"), jump_if(:equals("more", "no"), :end)]
   form = Form([repeated("jobs", :until(:any_of([])), items), text("pay")])
-  expect summary(form.check(Answers())) == "more[1]:missing pay:?"
+  expect summary(form.check(Answers())) == "more[1]:missing pay:skipped"
+}
+
+test "a route that repeats again can leave only as a repetition could" {
+  form = Form([
+    repeated("jobs", :until(:equals("more", "no")), [
+      yes_no("more"),
+      jump_if(:equals("more", "no"), :to("z")),
+    ]),
+    yes_no("y"),
+    jump_if(:equals("y", "yes"), :end),
+    text("z"),
+  ])
+
+  (y, status) = each(("", "skipped"), ("no", "extra"), ("yes", "extra"))
+  answers = with_repetitions(Answers([("y", y)]), "jobs", [Answers([("more", "yes")])])
+  expect summary(form.check(answers)) == "more[1]:ok more[2]:missing y:{status} z:missing"
+}
+
+test "a route that can never leave a section is asked nothing after it" {
+  form = Form([
+    yes_no("retired"),
+    repeated("jobs", :until(:equals("more", "no")), [
+      jump_if(:equals("retired", "yes"), :next_repetition("jobs")),
+      yes_no("more"),
+    ]),
+    text("pay"),
+  ])
+
+  (retired, expected) = each(
+    ("no", "retired:ok more[1]:missing pay:missing"),
+    ("yes", "retired:ok more[1]:skipped pay:skipped"),
+    ("", "retired:missing more[1]:? pay:?"),
+  )
+
+  expect summary(form.check(Answers([("retired", retired)]))) == expected
+}
+
+test "a question that's asked only before another repetition is uncertain" {
+  form = Form([
+    repeated("jobs", :until(:equals("more", "no")), [
+      yes_no("more"),
+      jump_if(:equals("more", "no"), :next_repetition("jobs")),
+      text("why_left"),
+    ]),
+    text("pay"),
+  ])
+
+  expect summary(form.check(Answers())) == "more[1]:missing why_left[1]:? pay:missing"
 }
