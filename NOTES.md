@@ -22,5 +22,5 @@
 - A report lists each repetition that was passed in, each that `:times` or `:at_least` demands, and each other one that some possible route begins.
 - If it isn't known how many more repetitions are owed, the report lists one blank one, which stands for them all. With a blank count, it comes after those that were passed in and those that the count's lowest value demands.
 - On a route that skipped a count's question, or left an optional one blank, its section has no repetitions.
-- A jump to the very next item is no fork. Any other jump that only some routes take is one, even if the branches meet before the next question.
+- A jump is no fork if it passes over nothing: no question, no other jump, and no start or end of a repeated section. Any other jump that only some routes take is one, even if the branches meet before the next question. Forks are listed in the form's order.
 - A form is also refused for a repeated id, a question with no possible answer, a blank or repeated choice, a single test that no allowed answer passes, or a count that could be negative.

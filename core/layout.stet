@@ -140,11 +140,11 @@ fn Builder.add_section(edit self, at: Size, section: Section, given: [Answers]) 
   @entrance = outer_entrance
 
   // This is a fork if it isn't known whether there should be more repetitions.
-  test = stop_test(section.rule, total) else return
-  @add_exit(section, test)
+  if stop_test(section.rule, total) is some(test) { @add_exit(section, test) }
 
   // A route that owes more of a count can fill them in as it did the last, and so get to the end of
-  // the section. That wouldn't end an `until`.
+  // the section. That wouldn't end an `until`. Every section has this last step, so that a jump
+  // over its end can be a fork even if it has no repetitions.
   if section.rule is :until(_) {
     @labels.push(:jump(:end))
     @steps.push(:again(latest_start))

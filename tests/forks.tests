@@ -1,5 +1,5 @@
 // The places where the route can't be known.
-import skiplogic { Answers, Fork, Form, Place, jump_if, number, repeated, text, yes_no }
+import skiplogic { Answers, Fork, Form, Place, Repeat, jump_if, number, repeated, text, yes_no }
 import ./helpers { with_repetitions }
 
 fn at(id: Str, repetition: [Int] = []) -> Place { Place { id, repetition } }
@@ -49,4 +49,27 @@ test "nobody knows whether a missing repetition was the last" {
   form = Form([repeated("jobs", :until(:equals("more", "no")), [yes_no("more")])])
   expect form.check(Answers()).forks
     == [Fork { after: at("more", [1]), target: :past("jobs"), unknowns: [at("more", [1])] }]
+}
+
+test "a jump over a repeated section is a fork, even if it has no repetitions" {
+  form = Form([
+    yes_no("owner"),
+    jump_if(:equals("owner", "no"), :past("pets")),
+    repeated("pets", each(Repeat.at_least(0), Repeat.times(0)), [text("name")]),
+  ])
+
+  expect form.check(Answers()).forks
+    == [Fork { after: at("owner"), target: :past("pets"), unknowns: [at("owner")] }]
+}
+
+test "a jump out of a section is a fork in each repetition, including the last" {
+  items = [yes_no("safe"), jump_if(:equals("safe", "no"), :past("rooms"))]
+  form = Form([repeated("rooms", each(Repeat.at_least(7), Repeat.times(7)), items)])
+  expect form.check(Answers()).forks == List.filled_by(7, done => {
+    Fork {
+      after: at("safe", [done + 1]),
+      target: :past("rooms"),
+      unknowns: [at("safe", [done + 1])],
+    }
+  })
 }

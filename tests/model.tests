@@ -1,7 +1,7 @@
 // Compares the package with a slow model, which reads a form the way that a respondent would, once
 // for each way of filling in the blanks.
 import random { Rng }
-import skiplogic { Condition, Form, Item, Place, Question, Repeat, Status, Target }
+import skiplogic { Condition, Fork, Form, Item, Place, Question, Repeat, Status, Target }
 import ./samples { Sheet, allowed_answers, random_items }
 
 // One respondent partway through the form.
@@ -11,6 +11,21 @@ type Reader {
   known: Map<Text, Text> = Map(),
   // While they're following a jump, they skip everything until they get here.
   heading: Target? = none,
+  // The jump that they're following. It counts as taken once it has made them skip something.
+  following: Decision? = none,
+  taken: Set<Decision> = Set(),
+  not_taken: Set<Decision> = Set(),
+}
+
+// A jump is named by the section and repetition that it's in, and its position there.
+type Decision = jump(Place, Int) | stop_before(Place)
+
+fn Reader.skip_something(edit self) {
+  if @heading is not none and @following is some(decision) { @taken.add(decision) }
+}
+
+fn Reader.decide(edit self, decision: Decision, is_taken: Bool) {
+  if is_taken { @taken.add(decision) } else { @not_taken.add(decision) }
 }
 
 // Samples that have more routes than this take the model too long.
@@ -28,29 +43,44 @@ fn advance(readers: [Reader], step: fn(Reader) -> List<Reader> fails TooManyRout
   all
 }
 
-fn read_items(items: [Item], sheet: Sheet, path: [Int], take readers: List<Reader>) -> List<Reader>
-    fails TooManyRoutes {
-  for item in items {
-    readers = advance(readers, reader => read_item(item, sheet, path, reader))
+// `within` is the innermost section around the items, and their repetition.
+fn read_items(
+  items: [Item],
+  sheet: Sheet,
+  within: Place,
+  take readers: List<Reader>,
+) -> List<Reader> fails TooManyRoutes {
+  for at, item in items {
+    readers = advance(readers, reader => read_item(item, at, sheet, within, reader))
   }
 
   readers
 }
 
-fn read_item(item: Item, sheet: Sheet, path: [Int], take reader: Reader) -> List<Reader>
+fn read_item(item: Item, at: Int, sheet: Sheet, within: Place, take reader: Reader) -> List<Reader>
     fails TooManyRoutes {
+  path = within.repetition
   id = match item {
     :question(question) => question.id
     :section(id, _) | :repeated(id, _, _) => id
     :jump(condition, target) => {
-      if reader.heading is none and holds(condition, reader) { reader.heading = target }
+      if reader.heading is not none {
+        reader.skip_something()
+      } else if holds(condition, reader) {
+        reader.heading = target
+        reader.following = :jump(within, at)
+      } else {
+        reader.not_taken.add(:jump(within, at))
+      }
+
       return [reader]
     }
   }
 
   reader.arrive(:to(id))
+  if item is not :section(_, _) { reader.skip_something() }
   var readers: List<Reader> = match item {
-    :section(_, inner) => read_items(inner, sheet, path, [reader])
+    :section(_, inner) => read_items(inner, sheet, Place { id, repetition: path }, [reader])
     :question(question) if reader.heading is none => ask(question, sheet, path, reader)
     :repeated(_, repeat, inner) =>
       read_repetitions(id, repeat, inner, sheet.rows.get(id) else [], path, reader, done: 0)
@@ -97,17 +127,25 @@ fn read_repetitions(
     :until(_) => true
   }
 
-  if reader.heading is not none or not goes_on { return [reader] }
+  if reader.heading is not none { return [reader] }
 
-  inner_path = path + [done + 1]
-  reader.seen.add(Place { id, repetition: inner_path })
+  repetition = Place { id, repetition: path + [done + 1] }
+  reader.decide(:stop_before(repetition), is_taken: not goes_on)
+  if not goes_on { return [reader] }
+
+  reader.seen.add(repetition)
   var leaving = List<Reader>(), staying = List<Reader>()
-  for ended in read_items(items, rows.get(done) else Sheet {}, inner_path, [reader]) {
+  for ended in read_items(items, rows.get(done) else Sheet {}, repetition, [reader]) {
     var next = copy ended
     next.arrive(:next_repetition(id))
-    is_last = next.heading is not none or (repeat is :until(condition) and holds(condition, next))
+    next.skip_something()
+    is_met = next.heading is none and repeat is :until(condition) and holds(condition, next)
+    if is_met {
+      next.taken.add(:stop_before(Place { id, repetition: path + [done + 2] }))
+    }
+
     next.known = reader.known
-    if is_last { leaving.push(next) } else { staying.push(next) }
+    if is_met or next.heading is not none { leaving.push(next) } else { staying.push(next) }
   }
 
   // The package traces just one blank repetition, so a second shows whether that's enough. Longer
@@ -115,7 +153,7 @@ fn read_repetitions(
   // else.
   if repeat is :until(_) and done > rows.size {
     return if leaving.is_empty() {
-      staying.map(stuck => Reader { ..stuck, heading: :end })
+      staying.map(stuck => Reader { ..stuck, heading: :end, following: none })
     } else {
       leaving
     }
@@ -142,30 +180,68 @@ fn holds(condition: Condition, reader: Reader) -> Bool {
 type Marker {
   readers: List<Reader>,
   statuses: List<(Place, Status)> = [],
+  forks: List<Fork> = [],
+  // For each question's id, its latest position in `statuses`.
+  positions: Map<Text, Size> = Map(),
+  // The questions that are blank on some route, or are answered on one and skipped on another.
+  unknowns: Set<Place> = Set(),
   // For each number question, the lowest that it could be, and whether it's blank.
   counts: Map<Text, (Int, Bool)> = Map(),
 }
 
-fn Marker.mark(edit self, items: [Item], sheet: Sheet, path: [Int]) {
-  for item in items {
+fn Marker.mark(edit self, items: [Item], sheet: Sheet, within: Place) {
+  path = within.repetition
+  for at, item in items {
     match item {
       :question(question) => {
         place = Place { id: question.id, repetition: path }
         is_given = sheet.values.has(question.id)
-        @statuses.push((place, @status(place, is_given, question.is_required)))
+        asked = @readers.count(reader => reader.seen.has(place))
+        if asked > 0 and (asked < @readers.size or not is_given) { @unknowns.add(place) }
+        @positions[question.id] = @statuses.size
+        @statuses.push((place, @status(asked, is_given, question.is_required)))
         if question.kind is :number(low, _) { @counts[question.id] = (low, not is_given) }
       }
-      :jump(_, _) => {}
-      :section(_, inner) => @mark(inner, sheet, path)
+      :jump(condition, target) => @mark_fork(:jump(within, at), target, tested_ids(condition))
+      :section(id, inner) => @mark(inner, sheet, Place { id, repetition: path })
       :repeated(id, repeat, inner) => {
         rows = sheet.rows.get(id) else []
         var done = 0
-        while @is_listed(Place { id, repetition: path + [done + 1] }, repeat, done, rows.size) {
-          @mark(inner, rows.get(done) else Sheet {}, path + [done + 1])
+        loop {
+          repetition = Place { id, repetition: path + [done + 1] }
+          @mark_fork(:stop_before(repetition), :past(id), deciding_ids(repeat))
+          if not @is_listed(repetition, repeat, done, rows.size) { break }
+          @mark(inner, rows.get(done) else Sheet {}, repetition)
           done += 1
         }
       }
     }
+  }
+}
+
+fn Marker.mark_fork(edit self, decision: Decision, target: Target, tested: [Text]) {
+  if not @readers.any(reader => reader.taken.has(decision)) { return }
+  if not @readers.any(reader => reader.not_taken.has(decision)) { return }
+
+  places = Set.of(tested).map(id => @positions[id]).sorted().map(at => @statuses[at].0)
+  unknowns = places.filter(place => @unknowns.has(place))
+  @forks.push(Fork { after: @statuses[@statuses.size - 1].0, target, unknowns })
+}
+
+fn tested_ids(condition: Condition) -> List<Text> {
+  match condition {
+    :equals(id, _) | :one_of(id, _) | :between(id, _, _) | :at_least(id, _) | :at_most(id, _) => [
+      id,
+    ]
+    :all_of(parts) | :any_of(parts) | :none_of(parts) => parts.flat_map(tested_ids)
+  }
+}
+
+fn deciding_ids(repeat: Repeat) -> List<Text> {
+  match repeat {
+    :times(_) | :at_least(_) => []
+    :counted_by(id) => [id]
+    :until(condition) => tested_ids(condition)
   }
 }
 
@@ -182,8 +258,7 @@ fn Marker.is_listed(self, repetition: Place, repeat: Repeat, done: Int, given: I
   }
 }
 
-fn Marker.status(self, place: Place, is_given: Bool, is_required: Bool) -> Status {
-  asked = @readers.count(reader => reader.seen.has(place))
+fn Marker.status(self, asked: Int, is_given: Bool, is_required: Bool) -> Status {
   if not is_given and (not is_required or asked == 0) { return :rightly_skipped }
   if asked == 0 { return :wrongly_answered }
   if asked < @readers.size { return :uncertain }
@@ -197,17 +272,19 @@ fn sample(seed: Int) -> (List<Item>, Sheet) {
   (items, sheet)
 }
 
-test "a report lists the model's questions in order, each with the model's status" {
+test "a report lists the model's questions and forks in order, and gives the model's statuses" {
   set_time_limit(120s)
   var compared = 0, tally = Map<Status, Int>()
   for seed in 0..3000 {
     (items, sheet) = sample(seed)
-    readers = read_items(items, sheet, [], [Reader {}]) catch TooManyRoutes {} { continue }
+    whole_form = Place { id: "" }
+    readers = read_items(items, sheet, whole_form, [Reader {}]) catch TooManyRoutes {} { continue }
     var marker = Marker { readers }
-    marker.mark(items, sheet, [])
+    marker.mark(items, sheet, whole_form)
 
     report = Form(items).check(sheet.answers())
     expect report.statuses.map((place, status) => (place, status)) == marker.statuses
+    expect report.forks == marker.forks
     if report.forks.is_empty() { expect report.places(:uncertain) == [] }
     if readers.size == 1 { expect report.forks == [] }
 
