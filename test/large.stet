@@ -83,9 +83,41 @@ fn roster(size: Size, count: Str) {
   confirm(report.places(if count == "" { :uncertain } else { :answered }).size == 2 * size + 1)
 }
 
+// Everyone owes a list of jobs, and may be unable to finish it.
+fn job_lists(size: Size, retired: Str) {
+  jobs = repeated("jobs", :until(:equals("more", "no")), [
+    jump_if(:equals("retired", "yes"), :next_repetition("jobs")),
+    yes_no("more"),
+  ])
+
+  items = [repeated("people", :at_least(0), [yes_no("retired"), jobs]), text("signed")]
+  var answers = Answers()
+  for _ in 0..size {
+    answers.add_repetition("people", Answers([("retired", retired)]))
+  }
+
+  report = timed("job lists", items, answers)
+  confirm(report.status("signed") == if retired == "" { :uncertain } else { :wrongly_missing })
+}
+
+// The screening questions come before a section, and each of its repetitions tests all of them.
+fn screened_list(size: Size) {
+  var items = List.filled_by(size, n => yes_no("has{n}")), inner = List<Item>()
+  for n in 0..size {
+    inner.extend([if_no("has{n}", "about{n}"), text("about{n}")])
+  }
+
+  inner.push(yes_no("more"))
+  items.extend([repeated("visits", :until(:equals("more", "no")), inner), text("signed")])
+  report = timed("screened list", items, Answers())
+  confirm(report.forks.size == size + 1 and report.status("signed") == :wrongly_missing)
+}
+
 fn main() {
   tangle(100_000)
   grid(100)
   for answer in ["no", ""] { screeners(500, answer) }
   for count in ["100000", ""] { roster(100_000, count) }
+  for retired in ["no", ""] { job_lists(50_000, retired) }
+  screened_list(500)
 }

@@ -2,7 +2,7 @@
 // for each way of filling in the blanks.
 import random { Rng }
 import skiplogic { Condition, Fork, Form, Item, Place, Question, Repeat, Status, Target }
-import ./samples { Sheet, allowed_answers, random_items }
+import ./samples { Sheet, Style, allowed_answers, random_items }
 
 // One respondent partway through the form.
 type Reader {
@@ -15,6 +15,7 @@ type Reader {
   following: Decision? = none,
   taken: Set<Decision> = Set(),
   not_taken: Set<Decision> = Set(),
+  is_trapped: Bool = false,
 }
 
 // A jump is named by the section and repetition that it's in, and its position there.
@@ -153,7 +154,7 @@ fn read_repetitions(
   // else.
   if repeat is :until(_) and done > rows.size {
     return if leaving.is_empty() {
-      staying.map(stuck => Reader { ..stuck, heading: :end, following: none })
+      staying.map(stuck => Reader { ..stuck, heading: :end, following: none, is_trapped: true })
     } else {
       leaving
     }
@@ -265,18 +266,19 @@ fn Marker.status(self, asked: Int, is_given: Bool, is_required: Bool) -> Status 
   if is_given { :answered } else { :wrongly_missing }
 }
 
-fn sample(seed: Int) -> (List<Item>, Sheet) {
+fn sample(seed: Int, style: Style) -> (List<Item>, Sheet) {
   var rng = random.new(seed), sheet = Sheet {}
-  items = random_items(edit rng)
-  sheet.fill_in(edit rng, items)
+  items = random_items(edit rng, style)
+  sheet.fill_in(edit rng, items, style)
   (items, sheet)
 }
 
 test "a report lists the model's questions and forks in order, and gives the model's statuses" {
   set_time_limit(120s)
-  var compared = 0, tally = Map<Status, Int>()
+  style = each(Style.all)
+  var compared = 0, tally = Map<Status, Int>(), many_forks = 0, many_repetitions = 0, trapping = 0
   for seed in 0..3000 {
-    (items, sheet) = sample(seed)
+    (items, sheet) = sample(seed, style)
     whole_form = Place { id: "" }
     readers = read_items(items, sheet, whole_form, [Reader {}]) catch TooManyRoutes {} { continue }
     var marker = Marker { readers }
@@ -290,10 +292,19 @@ test "a report lists the model's questions and forks in order, and gives the mod
 
     compared += 1
     for (_, status) in marker.statuses { tally.increment(status) }
+    if report.forks.size > 2 { many_forks += 1 }
+    if marker.statuses.any(((place, _)) => place.repetition.has(6)) { many_repetitions += 1 }
+    if 0 < readers.count(reader => reader.is_trapped) < readers.size { trapping += 1 }
   }
 
   // The samples have to reach every status, and few may be too large for the model.
-  expect compared > 2700 and Status.all.all(status => tally[status] > 1000)
+  (least_compared, least_tally) = if style == :short { (2700, 1000) } else { (2400, 500) }
+  expect compared > least_compared and Status.all.all(status => tally[status] > least_tally)
+
+  // They also have to reach the cases that a small form seldom has.
+  expect many_forks > 40
+  if style == :long { expect many_repetitions > 400 }
+  if style == :looping { expect trapping > 300 }
 }
 
 // Gives another answer, or none, to each question that was wrongly answered.
@@ -316,8 +327,9 @@ fn Sheet.change_strays(edit self, edit rng: Rng, strays: [Place], path: [Int]) {
 
 test "changing the answers that are off the route changes nothing else" {
   set_time_limit(120s)
+  style = each(Style.all)
   for seed in 0..3000 {
-    (items, sheet) = sample(seed)
+    (items, sheet) = sample(seed, style)
     form = Form(items)
     before = form.check(sheet.answers())
     strays = before.places(:wrongly_answered)

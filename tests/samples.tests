@@ -18,6 +18,14 @@ pub fn Sheet.answers(self) -> Answers {
   answers
 }
 
+// The model's time grows with the blanks, so a sample has either many of those or many repetitions.
+// A looping one has mostly `until` sections, which may have exits or no way out.
+pub table Style | most_rows: Int | highest: Int | most_fixed: Int | filled: F64 {
+  short         | 2              | 3            | 2               | 0.7
+  long          | 7              | 9            | 6               | 0.9
+  looping       | 1              | 3            | 2               | 0.6
+}
+
 pub fn allowed_answers(question: Question) -> List<Text> {
   match question.kind {
     :choice(choices) => choices
@@ -28,9 +36,9 @@ pub fn allowed_answers(question: Question) -> List<Text> {
 
 // Ids count up in the form's order, so a later id is a forward jump. Some of those don't exist or
 // are out of reach, so this tries until it has a form that's accepted.
-pub fn random_items(edit rng: Rng) -> List<Item> {
+pub fn random_items(edit rng: Rng, style: Style) -> List<Item> {
   loop {
-    var author = Author { rng: random.new(rng.next()) }
+    var author = Author { rng: random.new(rng.next()), style }
     items = author.items(count: 3 + author.rng.below(6), depth: 0)
     _ = Form(items) catch _ { continue }
     return items
@@ -39,6 +47,7 @@ pub fn random_items(edit rng: Rng) -> List<Item> {
 
 type Author {
   rng: Rng,
+  style: Style,
   last_id: Int = 0,
   testable: List<Question> = [],
   exits: List<Target> = [:end],
@@ -47,8 +56,8 @@ type Author {
 fn Author.items(edit self, count: Size, depth: Int) -> List<Item> {
   List.filled_by(count, _ => match @rng.below(10) {
     0..=3 if not @testable.is_empty() => jump_if(@condition(), @target())
-    4 if depth < 2 => @section(depth)
-    5 | 6 if depth < 2 => @repeated(depth)
+    4 if depth < 2 and @style != :looping => @section(depth)
+    4..=6 if depth < 2 => @repeated(depth)
     else => @question()
   })
 }
@@ -64,7 +73,7 @@ fn Author.question(edit self) -> Item {
   item = if @rng.chance(0.5) {
     yes_no(id, is_required)
   } else {
-    number(id, @rng.below(2), 3, is_required)
+    number(id, @rng.below(2), @style.highest, is_required)
   }
 
   if item is :question(question) { @testable.push(question) }
@@ -88,10 +97,11 @@ fn Author.repeated(edit self, depth: Int) -> Item {
 
   count = @rng.choice(outer.filter(question => question.kind is :number(_, _)))
   repeat: Repeat = match (@rng.below(6), count) {
+    (1..=4, _) if @style == :looping and not @testable.is_empty() => :until(@condition())
     (0..=2, some(question)) => :counted_by(question.id)
     (2 | 3, _) if not @testable.is_empty() => :until(@condition())
-    (4, _) => :times(@rng.below(3))
-    else => :at_least(@rng.below(2))
+    (4, _) => :times(@rng.below(@style.most_fixed + 1))
+    else => :at_least(@rng.below(@style.most_fixed))
   }
 
   @testable = outer
@@ -124,18 +134,18 @@ fn Author.condition(edit self) -> Condition {
 }
 
 // Pays no attention to the jumps, so many answers are off the route.
-pub fn Sheet.fill_in(edit self, edit rng: Rng, items: [Item]) {
+pub fn Sheet.fill_in(edit self, edit rng: Rng, items: [Item], style: Style) {
   for item in items {
     match item {
-      :question(question) => if rng.chance(0.7) {
+      :question(question) => if rng.chance(style.filled) {
         allowed = allowed_answers(question)
         @values[question.id] = allowed[rng.below(allowed.size)]
       }
       :jump(_, _) => {}
-      :section(_, inner) => @fill_in(edit rng, inner)
+      :section(_, inner) => @fill_in(edit rng, inner, style)
       :repeated(id, _, inner) => {
-        var rows = List.filled(rng.below(3), Sheet {})
-        for edit row in rows { row.fill_in(edit rng, inner) }
+        var rows = List.filled(rng.below(style.most_rows + 1), Sheet {})
+        for edit row in rows { row.fill_in(edit rng, inner, style) }
         @rows[id] = rows
       }
     }
