@@ -24,6 +24,7 @@ pub type Status = report.Status
 
 // A form whose instructions can all be followed.
 pub type Form { entries: List<outline.Entry> }
+  claim outline.is_well_formed(@entries) and outline.can_be_followed(@entries)
 
 // Takes the questions, jumps and sections in the order in which they're printed.
 pub fn Form.new(contents: [Item]) -> Form fails FormError {

@@ -45,19 +45,74 @@ pub FormError is Shown {
   }
 }
 
+pub spec fn Entry.id(self) -> Text? {
+  match self {
+    :question(question) => question.id
+    :repeated(section) => section.id
+    :jump(_, _) | :close => none
+  }
+}
+
+// No id is used twice, and a repeated section lies wholly inside any that it starts in.
+pub spec fn is_well_formed(entries: [Entry]) -> Bool {
+  every at, entry in entries {
+    (if entry is :repeated(section) {
+      at < section.close < entries.size and sections_close_before(entries, at + 1, section.close)
+    }) and every before in 0..at { entry.id() is none or entries[before].id() != entry.id() }
+  }
+}
+
+pub spec fn sections_close_before(entries: [Entry], start: Int, end: Int) -> Bool {
+  every at, entry in entries {
+    if start <= at < end and entry is :repeated(section) { section.close < end }
+  }
+}
+
+// Each jump goes forward, and each test or count reads a question that comes before it.
+pub spec fn can_be_followed(entries: [Entry]) -> Bool {
+  every at, entry in entries {
+    (if entry is :jump(jump, _) { at < jump.to <= entries.size }) and every read_at: Size {
+      if entry.reads(read_at) {
+        read_at < entry.time_of_reading(at) and entries.get(read_at) is some(:question(_))
+      }
+    }
+  }
+}
+
+spec fn Entry.reads(self, position: Int) -> Bool {
+  match self {
+    :jump(jump, _) => jump.when.mentions(position)
+    :repeated(Section { rule: :until(test), .. }) => test.mentions(position)
+    :repeated(Section { rule: :counted_by(count), .. }) => count == position
+    else => false
+  }
+}
+
+spec fn Entry.time_of_reading(self, at: Int) -> Int {
+  if self is :repeated(section) and section.rule is :until(_) { section.close } else { at }
+}
+
 pub fn outline(items: [Item]) -> List<Entry> fails FormError {
+  claim if succeeds { is_well_formed(result) and can_be_followed(result) }
+
   var draft = Draft {}
   draft.add_all(items, scope: none)
 
   var entries = List<Entry>()
-  for at, line in draft.lines { entries.push(draft.resolve(line, at)) }
+  for at, line in draft.lines {
+    invariant entries.size == at and every done, entry in entries { draft.is_resolved(entry, done) }
+
+    entries.push(draft.resolve(line, at))
+  }
+
   entries
 }
 
 // A jump names what comes after it, so all the items are listed before any id is looked up.
 type Draft { lines: List<Line> = [], extents: Map<Text, Extent> = Map() }
 
-type Line = question(Question) | jump(Condition, Target) | repeated(Text, Repeat) | close
+// A `repeated` has the position of its `close`.
+type Line = question(Question) | jump(Condition, Target) | repeated(Text, Repeat, Size) | close
 
 // The lines of a question or a section, from `start` up to but not including `end`. Its `scope` is
 // the innermost repeated section around it.
@@ -67,26 +122,68 @@ type Role = question | section | repeated
 
 fn Extent.encloses(self, at: Size) -> Bool { @start < at < @end }
 
+spec fn Line.id(self) -> Text? {
+  match self {
+    :question(question) => question.id
+    :repeated(id, _, _) => id
+    :jump(_, _) | :close => none
+  }
+}
+
+// Each line's id leads back to that line, and no id leads past the end.
+spec fn Draft.is_indexed(self) -> Bool {
+  (every at, line in @lines {
+    if line.id() is some(id) { @extents.get(id) is some(found) and found.start == at }
+  }) and every _, extent in @extents { extent.start <= extent.end <= @lines.size }
+}
+
+spec fn are_nested(lines: [Line], from: Int) -> Bool {
+  every at, line in lines {
+    if at >= from and line is :repeated(_, _, close) {
+      at < close < lines.size and every inner in at + 1..close {
+        if lines[inner] is :repeated(_, _, inner_close) { inner_close < close }
+      }
+    }
+  }
+}
+
+spec fn Draft.extends(self, earlier: [Line]) -> Bool {
+  @is_indexed() and earlier.is_prefix_of(@lines) and are_nested(@lines, earlier.size)
+}
+
 fn Draft.add_all(edit self, items: [Item], scope: Str?) fails FormError {
+  proved require @is_indexed()
+  claim if succeeds { @extends(old @lines) }
+
   for item in items {
-    start = @lines.size
-    match item {
-      :question(question) => {
-        check_kind(question)
-        @lines.push(:question(question))
-        @declare(question.id, start, :question, scope)
-      }
-      :jump(condition, target) => @lines.push(:jump(condition, target))
-      :section(id, inner) => {
-        @add_all(inner, scope)
-        @declare(id, start, :section, scope)
-      }
-      :repeated(id, repeat, inner) => {
-        @lines.push(:repeated(id, repeat))
-        @add_all(inner, scope: id)
-        @lines.push(:close)
-        @declare(id, start, :repeated, scope)
-      }
+    invariant @extends(old @lines)
+
+    @add(item, scope)
+  }
+}
+
+fn Draft.add(edit self, item: Item, scope: Str?) fails FormError {
+  proved require @is_indexed()
+  claim if succeeds { @extends(old @lines) }
+
+  start = @lines.size
+  match item {
+    :question(question) => {
+      check_kind(question)
+      @lines.push(:question(question))
+      @declare(question.id, start, :question, scope)
+    }
+    :jump(condition, target) => @lines.push(:jump(condition, target))
+    :section(id, inner) => {
+      @add_all(inner, scope)
+      @declare(id, start, :section, scope)
+    }
+    :repeated(id, repeat, inner) => {
+      @lines.push(:close)  // This holds the section's place until its end is known.
+      @add_all(inner, scope: id)
+      @lines[start] = :repeated(id, repeat, @lines.size)
+      @lines.push(:close)
+      @declare(id, start, :repeated, scope)
     }
   }
 }
@@ -109,16 +206,41 @@ fn check_kind(question: Question) {
   }
 }
 
+spec fn Draft.is_resolved(self, entry: Entry, at: Int) -> Bool {
+  line = @lines.get(at) else return false
+  is_same_kind = match entry {
+    :question(question) => line is :question(listed) and listed == question
+    :jump(jump, _) => line is :jump(_, _) and at < jump.to <= @lines.size
+    :repeated(section) =>
+      line is :repeated(id, _, close) and id == section.id and close == section.close
+    :close => line is :close
+  }
+
+  is_same_kind and every read_at: Size {
+    if entry.reads(read_at) { @is_question_before(read_at, entry.time_of_reading(at)) }
+  }
+}
+
+spec fn Draft.is_question_before(self, position: Int, at: Int) -> Bool {
+  position < at and @lines.get(position) is some(:question(_))
+}
+
+spec fn Draft.can_test(self, test: Test, at: Int) -> Bool {
+  every position: Size {
+    if test.mentions(position) { @is_question_before(position, at) }
+  }
+}
+
 fn Draft.resolve(self, line: Line, at: Size) -> Entry {
+  proved require @is_indexed() and @lines.get(at) == some(line)
+  claim if succeeds { @is_resolved(result, at) }
+
   match line {
     :question(question) => :question(question)
     :jump(condition, target) => {
       :jump(Jump { when: @test(condition, at), to: @landing(target, at) }, target)
     }
-    :repeated(id, repeat) => {
-      close = @find(id, at).end - 1
-      :repeated(Section { id, rule: @rule(repeat, at, close), close })
-    }
+    :repeated(id, repeat, close) => :repeated(Section { id, rule: @rule(repeat, at, close), close })
     :close => :close
   }
 }
@@ -167,6 +289,8 @@ fn Draft.landing(self, target: Target, from: Size) -> Size {
 }
 
 fn Draft.test(self, condition: Condition, at: Size) -> Test fails FormError {
+  claim if succeeds { @can_test(result, at) }
+
   match condition {
     :equals(id, answer) => @answer_test(id, answer, at)
     :one_of(id, answers) => {
