@@ -3,7 +3,7 @@
 import ./answers { AnswerError, Answers, Place }
 import ./diagram { Span }
 import ./items { Question, Target, is_blank }
-import ./outline { Entry, Rule, Section }
+import ./outline { Entry, Rule, Section, is_well_formed, sections_close_before }
 import ./route { mark_traps }
 import ./steps { Ask, Jump, Step, Test }
 
@@ -14,6 +14,8 @@ pub data Slot {
   is_given: Bool,
   // If its repetition exists only on routes that call for it, this is that repetition's first step.
   entrance: Size?,
+  // The position of its question among the form's entries.
+  entry: ProofOnly<Size>,
 }
 
 // What a step stands for on the form.
@@ -21,7 +23,40 @@ pub type Label = question(Slot) | jump(Target)
 
 pub data Layout { steps: List<Step>, labels: List<Label> } where steps.size == labels.size
 
+// No two questions share a place, so neither's status can replace the other's.
+pub spec fn have_own_places(labels: [Label], from: Int) -> Bool {
+  every at, label in labels {
+    every before, earlier in labels {
+      if from <= before < at and label is :question(a) and earlier is :question(b) {
+        a.place != b.place
+      }
+    }
+  }
+}
+
+// A question's step asks it, and no other step asks anything.
+pub spec fn are_labels_of(labels: [Label], steps: [Step], entries: [Entry]) -> Bool {
+  labels.size == steps.size and every at, label in labels {
+    if label is :question(slot) {
+      slot.stands_for(steps[at], entries)
+    } else {
+      steps[at] is not :ask(_)
+    }
+  }
+}
+
+spec fn Slot.stands_for(self, step: Step, entries: [Entry]) -> Bool {
+  step is :ask(_)
+    and entries.get(@entry) is some(:question(question))
+    and @place.id == question.id
+    and @is_required == question.is_required
+}
+
 pub fn lay_out(entries: [Entry], answers: Answers) -> Layout fails AnswerError {
+  proved require is_well_formed(entries)
+  claim if succeeds { are_labels_of(result.labels, result.steps, entries) }
+  claim if succeeds { have_own_places(result.labels, 0) }
+
   var builder = Builder {
     entries,
     latest_steps: List.filled(entries.size, 0),
@@ -45,12 +80,34 @@ type Builder {
   steps: List<Step> = [],
   labels: List<Label> = [],
 }
+  claim is_well_formed(@entries) and are_labels_of(@labels, @steps, @entries)
+  claim every method {
+    @entries == old @entries and (old @labels).is_prefix_of(@labels)
+  }
+
+// Whether the labels from `from` on are for some of the entries in `start..end`, in this
+// repetition.
+spec fn Builder.has_added(self, from: Int, start: Int, end: Int) -> Bool {
+  have_own_places(@labels, from) and every at, label in @labels {
+    if at >= from and label is :question(slot) {
+      start <= slot.entry < end and @repetition.is_prefix_of(slot.place.repetition)
+    }
+  }
+}
 
 // Adds the whole form, or one repetition of a section.
 fn Builder.add_entries(edit self, start: Size, end: Size, answers: Answers) fails AnswerError {
+  proved require start <= end and sections_close_before(@entries, start, end)
+  claim if succeeds {
+    @repetition == old @repetition and @has_added(old @labels.size, start, end)
+  }
+
   entries = @entries
   var unread = answers.unread(@repetition), at = start
   while at < end {
+    invariant start <= at <= end and @entries == entries and (old @labels).is_prefix_of(@labels)
+    invariant @repetition == old @repetition and @has_added(old @labels.size, start, at)
+
     @land_jumps(at)
     match entries[at] {
       :question(question) => @add_question(at, question, unread.take_answer(question.id))
@@ -71,6 +128,8 @@ fn Builder.add_entries(edit self, start: Size, end: Size, answers: Answers) fail
 }
 
 fn Builder.add_question(edit self, at: Size, question: Question, answer: Str?) {
+  proved require @entries.get(at) == some(:question(question))
+
   place = Place { id: question.id, repetition: @repetition }
   code = if answer is some(written) and not is_blank(written) {
     some(question.kind.code_of(written) else fail AnswerError.not_allowed(place))
@@ -83,6 +142,7 @@ fn Builder.add_question(edit self, at: Size, question: Question, answer: Str?) {
     is_required: question.is_required,
     is_given: code is not none,
     entrance: @entrance,
+    entry: proof_only(at),
   }
 
   @latest_steps[at] = @steps.size
@@ -122,12 +182,25 @@ fn renumbered(test: Test, steps: [Size]) -> Test {
 }
 
 fn Builder.add_section(edit self, at: Size, section: Section, given: [Answers]) fails AnswerError {
+  proved require @entries.get(at) == some(:repeated(section))
+  claim if succeeds {
+    @repetition == old @repetition and @has_added(old @labels.size, at + 1, section.close)
+  }
+
   blank = Answers()
   outer_entrance = @entrance
   existing = max(given.size, fixed_repetitions(section.rule))
   total = max(existing, @repetitions_to_trace(section.rule, given.size))
   var latest_start = @steps.size
   for done in 0..total {
+    invariant @entries == old @entries and (old @labels).is_prefix_of(@labels)
+    invariant @repetition == old @repetition and @has_added(old @labels.size, at + 1, section.close)
+    invariant every index, label in @labels {
+      if index >= old @labels.size and label is :question(slot) {
+        slot.place.repetition.get(@repetition.size) is some(number) and number <= done
+      }
+    }
+
     if stop_test(section.rule, done) is some(test) { @add_exit(section, test) }
     latest_start = @steps.size
     if done >= existing { @entrance = latest_start }

@@ -1,7 +1,7 @@
 // Classifies each question by whether it's on the route, and whether it was answered.
 import ./answers { Place }
 import ./items { Target }
-import ./layout { Layout, Slot }
+import ./layout { Layout, Slot, have_own_places }
 import ./route { Presence, presences, trace }
 import ./steps { Step, every_route_visits, no_route_visits }
 
@@ -70,16 +70,24 @@ spec fn are_deserved(statuses: Map<Place, Status>, layout: Layout) -> Bool {
 }
 
 // A question is left out only if it's in a repetition that nobody gave and no route begins.
+spec fn is_listed(slot: Slot, steps: [Step]) -> Bool {
+  not (slot.entrance is some(entrance) and no_route_visits(steps, entrance))
+}
+
+// Each question that's listed has the status that it deserves itself, and the others have none.
 spec fn are_complete(statuses: Map<Place, Status>, layout: Layout) -> Bool {
-  every label in layout.labels {
-    if label is :question(slot) {
-      statuses.has(slot.place)
-        or (slot.entrance is some(entrance) and no_route_visits(layout.steps, entrance))
-    }
+  every at, label in layout.labels {
+    if label is :question(slot) { has_own_status(statuses, slot, layout.steps, at) }
   }
 }
 
+spec fn has_own_status(statuses: Map<Place, Status>, slot: Slot, steps: [Step], at: Int) -> Bool {
+  status = statuses.get(slot.place) else return not is_listed(slot, steps)
+  is_listed(slot, steps) and status.is_deserved(slot, steps, at)
+}
+
 pub fn report_on(layout: Layout) -> Report {
+  proved require have_own_places(layout.labels, 0)
   claim are_deserved(result.statuses, layout)
   claim are_complete(result.statuses, layout)
 
@@ -87,6 +95,17 @@ pub fn report_on(layout: Layout) -> Report {
   found = presences(layout.steps, exits)
   var statuses = Map<Place, Status>(), forks = List<Fork>(), latest: read Place? = none
   for at, label in layout.labels {
+    invariant are_deserved(statuses, layout)
+    invariant every index, other in layout.labels {
+      if other is :question(slot) {
+        if index < at {
+          has_own_status(statuses, slot, layout.steps, index)
+        } else {
+          not statuses.has(slot.place)
+        }
+      }
+    }
+
     match label {
       :question(slot) => {
         if slot.entrance is some(entrance) and found[entrance] == :off_route { continue }

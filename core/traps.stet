@@ -7,6 +7,11 @@ part of route
 // go with it, which changes no status, since the trapped route already misses all that they then
 // miss.
 pub fn mark_traps(edit steps: List<Step>) {
+  claim steps.size == old steps.size
+  claim every at, step in old steps {
+    steps[at] == step or (step is :again(_) and steps[at] is :jump(_))
+  }
+
   if not steps.any(step => step is :again(_)) { return }
 
   for at in find_traps(steps) { steps[at] = :jump(Jump { when: :all([]), to: steps.size }) }
@@ -21,6 +26,8 @@ fn find_traps(steps: [Step]) -> List<Size> {
   require every at, step in steps {
     if step is :jump(jump) { at < jump.to <= steps.size }
   }
+
+  claim every at in result { steps.get(at) is some(:again(_)) }
 
   loops = find_loops(steps)
   var tracer = Tracer(steps, find_last_uses_in_loops(steps, loops))
