@@ -6,6 +6,7 @@ import ./core/answers
 import ./core/items
 import ./core/layout
 import ./core/outline
+import ./core/places
 import ./core/report
 
 pub type Item = items.Item
@@ -31,8 +32,24 @@ pub fn Form.new(contents: [Item]) -> Form fails FormError {
   Form { entries: outline.outline(contents) }
 }
 
+spec fn Form.has_place(self, completed: Answers, place: Place, reach: places.Reach) -> Bool {
+  places.has_place(@entries, 0, @entries.size, completed, place, 0, reach)
+}
+
 // Traces every route that the answers leave possible, and classifies each question.
 pub fn Form.check(self, completed: Answers) -> Report fails AnswerError {
+  // Each question has a status in each repetition that was passed in or is demanded.
+  claim if succeeds {
+    every place: Place {
+      if @has_place(completed, place, :certain) { result.statuses.has(place) }
+    }
+  }
+
+  // Nothing else has one, apart from questions in further repetitions.
+  claim if succeeds {
+    every place, _ in result.statuses { @has_place(completed, place, :any_number) }
+  }
+
   report.report_on(layout.lay_out(@entries, completed))
 }
 

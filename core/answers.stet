@@ -40,11 +40,24 @@ pub fn Answers.add_repetition(edit self, section: Str, take repetition: Answers)
   @repetitions.get_or_insert(section, []).push(repetition)
 }
 
+pub spec fn Answers.rows(self, section: Str) -> [Answers] { @repetitions.get(section) else [] }
+
+// The answers for a repetition, which is counted from 1. One that wasn't passed in is blank.
+pub spec fn row(rows: [Answers], number: Int) -> Answers {
+  rows.get(number - 1) else Answers { values: [] }
+}
+
 // The answers that no question has taken yet. Any that are left at the end would be ignored, so
 // they're an error.
 internal type Unread { values: Map<Str, Str>, repetitions: Map<Str, [Answers]> }
 
+internal spec fn Unread.rows(self, section: Str) -> [Answers] { @repetitions.get(section) else [] }
+
 internal fn Answers.unread(self, repetition: [Int]) -> Unread {
+  claim if succeeds {
+    every id: Text { identical(result.rows(id), @rows(id)) }
+  }
+
   var unread = Unread { values: Map(), repetitions: Map() }
   for (id, answer) in @values {
     if unread.values.has(id) { fail AnswerError.answered_twice(Place { id, repetition }) }

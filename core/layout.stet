@@ -4,6 +4,7 @@ import ./answers { AnswerError, Answers, Place }
 import ./diagram { Span }
 import ./items { Question, Target, is_blank }
 import ./outline { Entry, Rule, Section, is_well_formed, sections_close_before }
+import ./places { Reach, has_place, section_has_place }
 import ./route { mark_traps }
 import ./steps { Ask, Jump, Step, Test }
 
@@ -52,10 +53,38 @@ spec fn Slot.stands_for(self, step: Step, entries: [Entry]) -> Bool {
     and @is_required == question.is_required
 }
 
+pub spec fn Slot.reach(self) -> Reach {
+  if @entrance is none { :certain } else { :any_number }
+}
+
+// Whether a place has a question that's reported whatever the routes are.
+pub spec fn has_slot(labels: [Label], place: Place) -> Bool {
+  any label in labels {
+    label is :question(slot) and slot.place == place and slot.entrance is none
+  }
+}
+
 pub fn lay_out(entries: [Entry], answers: Answers) -> Layout fails AnswerError {
   proved require is_well_formed(entries)
   claim if succeeds { are_labels_of(result.labels, result.steps, entries) }
   claim if succeeds { have_own_places(result.labels, 0) }
+
+  // It has all the questions that it must have, and only the form's.
+  claim if succeeds {
+    every place: Place {
+      if has_place(entries, 0, entries.size, answers, place, 0, :certain) {
+        has_slot(result.labels, place)
+      }
+    }
+  }
+
+  claim if succeeds {
+    every label in result.labels {
+      if label is :question(slot) {
+        has_place(entries, 0, entries.size, answers, slot.place, 0, slot.reach())
+      }
+    }
+  }
 
   var builder = Builder {
     entries,
@@ -90,23 +119,77 @@ type Builder {
 spec fn Builder.has_added(self, from: Int, start: Int, end: Int) -> Bool {
   have_own_places(@labels, from) and every at, label in @labels {
     if at >= from and label is :question(slot) {
-      start <= slot.entry < end and @repetition.is_prefix_of(slot.place.repetition)
+      start <= slot.entry < end
+        and @repetition.is_prefix_of(slot.place.repetition)
+        and (@entrance is none or slot.entrance is not none)
     }
   }
 }
 
+// Whether a place is in the current repetition, and that exists whatever the routes are.
+spec fn Builder.is_certainly_in(self, place: Place) -> Bool {
+  @entrance is none and @repetition.is_prefix_of(place.repetition)
+}
+
 // Adds the whole form, or one repetition of a section.
 fn Builder.add_entries(edit self, start: Size, end: Size, answers: Answers) fails AnswerError {
-  proved require start <= end and sections_close_before(@entries, start, end)
+  proved require start <= end <= @entries.size and sections_close_before(@entries, start, end)
+
+  spec depth = old @repetition.size
   claim if succeeds {
-    @repetition == old @repetition and @has_added(old @labels.size, start, end)
+    @repetition == old @repetition and @entrance == old @entrance
+  }
+
+  claim if succeeds { @has_added(old @labels.size, start, end) }
+  claim if succeeds {
+    every place: Place {
+      if @is_certainly_in(place)
+          and has_place(@entries, start, end, answers, place, depth, :certain) {
+        has_slot(@labels, place)
+      }
+    }
+  }
+
+  claim if succeeds {
+    every index, label in @labels {
+      if index >= old @labels.size and label is :question(slot) {
+        has_place(@entries, start, end, answers, slot.place, depth, slot.reach())
+      }
+    }
   }
 
   entries = @entries
   var unread = answers.unread(@repetition), at = start
   while at < end {
     invariant start <= at <= end and @entries == entries and (old @labels).is_prefix_of(@labels)
-    invariant @repetition == old @repetition and @has_added(old @labels.size, start, at)
+    invariant @repetition == old @repetition and @entrance == old @entrance
+    invariant @has_added(old @labels.size, start, at)
+    invariant every later, entry in entries {
+      if later >= at and entry is :repeated(section) {
+        identical(unread.rows(section.id), answers.rows(section.id))
+      }
+    }
+
+    invariant every place: Place {
+      if @is_certainly_in(place)
+          and has_place(entries, start, end, answers, place, depth, :certain) {
+        has_slot(@labels, place) or has_place(entries, at, end, answers, place, depth, :certain)
+      }
+    }
+
+    invariant every place: Place {
+      every reach: Reach {
+        if has_place(entries, at, end, answers, place, depth, reach) {
+          has_place(entries, start, end, answers, place, depth, reach)
+        }
+      }
+    }
+
+    invariant every index, label in @labels {
+      if index >= old @labels.size and label is :question(slot) {
+        has_place(entries, start, end, answers, slot.place, depth, slot.reach())
+      }
+    }
 
     @land_jumps(at)
     match entries[at] {
@@ -183,8 +266,28 @@ fn renumbered(test: Test, steps: [Size]) -> Test {
 
 fn Builder.add_section(edit self, at: Size, section: Section, given: [Answers]) fails AnswerError {
   proved require @entries.get(at) == some(:repeated(section))
+
+  spec depth = old @repetition.size
   claim if succeeds {
-    @repetition == old @repetition and @has_added(old @labels.size, at + 1, section.close)
+    @repetition == old @repetition and @entrance == old @entrance
+  }
+
+  claim if succeeds { @has_added(old @labels.size, at + 1, section.close) }
+  claim if succeeds {
+    every place: Place {
+      if @is_certainly_in(place)
+          and section_has_place(@entries, at, section, given, place, depth, :certain) {
+        has_slot(@labels, place)
+      }
+    }
+  }
+
+  claim if succeeds {
+    every index, label in @labels {
+      if index >= old @labels.size and label is :question(slot) {
+        section_has_place(@entries, at, section, given, slot.place, depth, slot.reach())
+      }
+    }
   }
 
   blank = Answers()
@@ -194,10 +297,23 @@ fn Builder.add_section(edit self, at: Size, section: Section, given: [Answers]) 
   var latest_start = @steps.size
   for done in 0..total {
     invariant @entries == old @entries and (old @labels).is_prefix_of(@labels)
-    invariant @repetition == old @repetition and @has_added(old @labels.size, at + 1, section.close)
+    invariant @repetition == old @repetition
+    invariant if done <= existing { @entrance == outer_entrance } else { @entrance is not none }
+    invariant have_own_places(@labels, old @labels.size)
+    invariant every place: Place {
+      if (old self).is_certainly_in(place)
+          and section_has_place(@entries, at, section, given, place, depth, :certain) {
+        has_slot(@labels, place) or place.repetition[depth] > done
+      }
+    }
+
     invariant every index, label in @labels {
       if index >= old @labels.size and label is :question(slot) {
-        slot.place.repetition.get(@repetition.size) is some(number) and number <= done
+        at < slot.entry < section.close
+          and @repetition.is_prefix_of(slot.place.repetition)
+          and (outer_entrance is none or slot.entrance is not none)
+          and section_has_place(@entries, at, section, given, slot.place, depth, slot.reach())
+          and slot.place.repetition[depth] <= done
       }
     }
 
