@@ -50,6 +50,28 @@ pub fn Form.check(self, completed: Answers) -> Report fails AnswerError {
     every place, _ in result.statuses { @has_place(completed, place, :any_number) }
   }
 
+  // No answer is ignored or called missing, and no blank is called an answer.
+  claim if succeeds {
+    every place: Place {
+      if places.is_answered(completed, place) {
+        result.statuses.get(place) is some(:answered | :wrongly_answered | :uncertain)
+      } else {
+        result.statuses.get(place) is not some(:answered | :wrongly_answered)
+      }
+    }
+  }
+
+  // An optional question is never wrongly missing.
+  claim if succeeds {
+    every place, status in result.statuses {
+      every entry in @entries {
+        if status is :wrongly_missing and entry is :question(question) and question.id == place.id {
+          question.is_required
+        }
+      }
+    }
+  }
+
   report.report_on(layout.lay_out(@entries, completed))
 }
 

@@ -47,24 +47,67 @@ pub spec fn row(rows: [Answers], number: Int) -> Answers {
   rows.get(number - 1) else Answers { values: [] }
 }
 
+// Whether this answer was passed in for a place. These are the answers `depth` sections down.
+pub spec fn Answers.gives(self, place: Place, depth: Int, answer: Str) -> Bool {
+  decreases (place.repetition.size - depth, 1)
+
+  if depth == place.repetition.size {
+    return @values.any(((id, value)) => id == place.id and value == answer)
+  }
+
+  any _, rows in @repetitions { rows_give(rows, place, depth, answer) }
+}
+
+pub spec fn rows_give(rows: [Answers], place: Place, depth: Int, answer: Str) -> Bool {
+  decreases (place.repetition.size - depth, 0)
+
+  place.repetition.get(depth) is some(number)
+    and 1 <= number <= rows.size
+    and rows[number - 1].gives(place, depth + 1, answer)
+}
+
 // The answers that no question has taken yet. Any that are left at the end would be ignored, so
 // they're an error.
 internal type Unread { values: Map<Str, Str>, repetitions: Map<Str, [Answers]> }
 
 internal spec fn Unread.rows(self, section: Str) -> [Answers] { @repetitions.get(section) else [] }
 
+internal spec fn Unread.gives(self, place: Place, depth: Int, answer: Str) -> Bool {
+  if depth == place.repetition.size { return @values.get(place.id) == some(answer) }
+  any _, rows in @repetitions { rows_give(rows, place, depth, answer) }
+}
+
 internal fn Answers.unread(self, repetition: [Int]) -> Unread {
   claim if succeeds {
     every id: Text { identical(result.rows(id), @rows(id)) }
   }
 
+  claim if succeeds {
+    every place: Place {
+      every answer: Text {
+        result.gives(place, repetition.size, answer) == @gives(place, repetition.size, answer)
+      }
+    }
+  }
+
   var unread = Unread { values: Map(), repetitions: Map() }
-  for (id, answer) in @values {
+  for at, (id, answer) in @values {
+    invariant unread.repetitions.is_empty()
+    invariant every (key, value) in @values[..at] { unread.values.get(key) == some(value) }
+    invariant every key, value in unread.values {
+      @values.any(pair => pair.0 == key and pair.1 == value)
+    }
+
     if unread.values.has(id) { fail AnswerError.answered_twice(Place { id, repetition }) }
     unread.values[id] = answer
   }
 
   for id, given in @repetitions { unread.repetitions[id] = given }
+  prove every id, rows in unread.repetitions { @repetitions.has(id) and identical(rows, @rows(id)) }
+  prove every id, rows in @repetitions {
+    unread.repetitions.has(id) and identical(rows, unread.rows(id))
+  }
+
   unread
 }
 
@@ -75,6 +118,8 @@ internal fn Unread.take_repetitions(edit self, section: Str) -> [Answers] {
 }
 
 internal fn Unread.finish(self, repetition: [Int]) {
+  claim succeeds == (@values.is_empty() and @repetitions.is_empty())
+
   for id, _ in @values { fail AnswerError.no_such_question(Place { id, repetition }) }
   for id, _ in @repetitions {
     fail AnswerError.no_such_repeated_section(Place { id, repetition })

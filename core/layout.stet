@@ -1,6 +1,8 @@
 // Combines a form with one set of answers, into the steps that routes are traced through. Each
 // repetition of a section gets its own copy of the section's steps.
-import ./answers { AnswerError, Answers, Place }
+part coverage
+
+import ./answers { AnswerError, Answers, Place, Unread, rows_give }
 import ./diagram { Span }
 import ./items { Question, Target, is_blank }
 import ./outline { Entry, Rule, Section, is_well_formed, sections_close_before }
@@ -17,6 +19,8 @@ pub data Slot {
   entrance: Size?,
   // The position of its question among the form's entries.
   entry: ProofOnly<Size>,
+  // What was passed in for it, which may be blank.
+  answer: ProofOnly<Text?>,
 }
 
 // What a step stands for on the form.
@@ -46,11 +50,24 @@ pub spec fn are_labels_of(labels: [Label], steps: [Step], entries: [Entry]) -> B
   }
 }
 
+// A question with an answer is open to just that one, and a blank one to all that it allows.
 spec fn Slot.stands_for(self, step: Step, entries: [Entry]) -> Bool {
-  step is :ask(_)
-    and entries.get(@entry) is some(:question(question))
-    and @place.id == question.id
-    and @is_required == question.is_required
+  :ask(ask) = step else return false
+  some(:question(question)) = entries.get(@entry) else return false
+  if @answer is some(written) and written.size > Size.max_items() { return false }
+
+  is_open_to = if @answer is some(written) and not is_blank(written) {
+    @is_given
+      and not ask.may_be_blank
+      and ask.answers.low == ask.answers.high
+      and question.kind.code_of(written) == some(ask.answers.low)
+  } else {
+    not @is_given
+      and ask.may_be_blank == not question.is_required
+      and (ask.answers.low, ask.answers.high) == question.kind.codes()
+  }
+
+  @place.id == question.id and @is_required == question.is_required and is_open_to
 }
 
 pub spec fn Slot.reach(self) -> Reach {
@@ -64,26 +81,39 @@ pub spec fn has_slot(labels: [Label], place: Place) -> Bool {
   }
 }
 
+// The same, of a question that has this answer.
+pub spec fn has_answer(labels: [Label], place: Place, answer: Str) -> Bool {
+  any label in labels {
+    label is :question(slot)
+      and slot.place == place
+      and slot.entrance is none
+      and slot.answer == some(answer)
+  }
+}
+
+// It has each question that it must have and each answer that was passed in, and makes none up.
+pub spec fn covers(labels: [Label], entries: [Entry], answers: Answers) -> Bool {
+  (every place: Place {
+    if has_place(entries, 0, entries.size, answers, place, 0, :certain) { has_slot(labels, place) }
+  })
+    and (every place: Place {
+      every answer: Text {
+        if answers.gives(place, 0, answer) { has_answer(labels, place, answer) }
+      }
+    })
+    and every label in labels {
+      if label is :question(slot) {
+        has_place(entries, 0, entries.size, answers, slot.place, 0, slot.reach())
+          and if slot.answer is some(answer) { answers.gives(slot.place, 0, answer) }
+      }
+    }
+}
+
 pub fn lay_out(entries: [Entry], answers: Answers) -> Layout fails AnswerError {
   proved require is_well_formed(entries)
   claim if succeeds { are_labels_of(result.labels, result.steps, entries) }
-  claim if succeeds { have_own_places(result.labels, 0) }
-
-  // It has all the questions that it must have, and only the form's.
   claim if succeeds {
-    every place: Place {
-      if has_place(entries, 0, entries.size, answers, place, 0, :certain) {
-        has_slot(result.labels, place)
-      }
-    }
-  }
-
-  claim if succeeds {
-    every label in result.labels {
-      if label is :question(slot) {
-        has_place(entries, 0, entries.size, answers, slot.place, 0, slot.reach())
-      }
-    }
+    have_own_places(result.labels, 0) and covers(result.labels, entries, answers)
   }
 
   var builder = Builder {
@@ -114,82 +144,15 @@ type Builder {
     @entries == old @entries and (old @labels).is_prefix_of(@labels)
   }
 
-// Whether the labels from `from` on are for some of the entries in `start..end`, in this
-// repetition.
-spec fn Builder.has_added(self, from: Int, start: Int, end: Int) -> Bool {
-  have_own_places(@labels, from) and every at, label in @labels {
-    if at >= from and label is :question(slot) {
-      start <= slot.entry < end
-        and @repetition.is_prefix_of(slot.place.repetition)
-        and (@entrance is none or slot.entrance is not none)
-    }
-  }
-}
-
-// Whether a place is in the current repetition, and that exists whatever the routes are.
-spec fn Builder.is_certainly_in(self, place: Place) -> Bool {
-  @entrance is none and @repetition.is_prefix_of(place.repetition)
-}
-
 // Adds the whole form, or one repetition of a section.
 fn Builder.add_entries(edit self, start: Size, end: Size, answers: Answers) fails AnswerError {
   proved require start <= end <= @entries.size and sections_close_before(@entries, start, end)
-
-  spec depth = old @repetition.size
-  claim if succeeds {
-    @repetition == old @repetition and @entrance == old @entrance
-  }
-
-  claim if succeeds { @has_added(old @labels.size, start, end) }
-  claim if succeeds {
-    every place: Place {
-      if @is_certainly_in(place)
-          and has_place(@entries, start, end, answers, place, depth, :certain) {
-        has_slot(@labels, place)
-      }
-    }
-  }
-
-  claim if succeeds {
-    every index, label in @labels {
-      if index >= old @labels.size and label is :question(slot) {
-        has_place(@entries, start, end, answers, slot.place, depth, slot.reach())
-      }
-    }
-  }
+  claim if succeeds { @has_added_entries(old self, start, end, answers) }
 
   entries = @entries
   var unread = answers.unread(@repetition), at = start
   while at < end {
-    invariant start <= at <= end and @entries == entries and (old @labels).is_prefix_of(@labels)
-    invariant @repetition == old @repetition and @entrance == old @entrance
-    invariant @has_added(old @labels.size, start, at)
-    invariant every later, entry in entries {
-      if later >= at and entry is :repeated(section) {
-        identical(unread.rows(section.id), answers.rows(section.id))
-      }
-    }
-
-    invariant every place: Place {
-      if @is_certainly_in(place)
-          and has_place(entries, start, end, answers, place, depth, :certain) {
-        has_slot(@labels, place) or has_place(entries, at, end, answers, place, depth, :certain)
-      }
-    }
-
-    invariant every place: Place {
-      every reach: Reach {
-        if has_place(entries, at, end, answers, place, depth, reach) {
-          has_place(entries, start, end, answers, place, depth, reach)
-        }
-      }
-    }
-
-    invariant every index, label in @labels {
-      if index >= old @labels.size and label is :question(slot) {
-        has_place(entries, start, end, answers, slot.place, depth, slot.reach())
-      }
-    }
+    invariant start <= at <= end and @is_partway(old self, start, at, end, answers, unread)
 
     @land_jumps(at)
     match entries[at] {
@@ -206,8 +169,13 @@ fn Builder.add_entries(edit self, start: Size, end: Size, answers: Answers) fail
     at += 1
   }
 
-  @land_jumps(end)
   unread.finish(@repetition)
+  prove every place: Place {
+    every answer: Text { not unread.gives(place, @repetition.size, answer) }
+  }
+
+  prove @has_added_entries(old self, start, end, answers)
+  @land_jumps(end)
 }
 
 fn Builder.add_question(edit self, at: Size, question: Question, answer: Str?) {
@@ -226,6 +194,7 @@ fn Builder.add_question(edit self, at: Size, question: Question, answer: Str?) {
     is_given: code is not none,
     entrance: @entrance,
     entry: proof_only(at),
+    answer: proof_only(answer),
   }
 
   @latest_steps[at] = @steps.size
@@ -249,6 +218,8 @@ fn Builder.add_jump(edit self, when: Test, landing: Size, take target: Target) {
 }
 
 fn Builder.land_jumps(edit self, entry: Size) {
+  claim @labels == old @labels and @repetition == old @repetition and @entrance == old @entrance
+
   here = @steps.size
   while @open_jumps[entry].pop() is some(from) {
     :jump(jump) = edit @steps[from] else panic("only jumps wait to land")
@@ -266,28 +237,9 @@ fn renumbered(test: Test, steps: [Size]) -> Test {
 
 fn Builder.add_section(edit self, at: Size, section: Section, given: [Answers]) fails AnswerError {
   proved require @entries.get(at) == some(:repeated(section))
-
-  spec depth = old @repetition.size
+  claim if succeeds { @entrance == old @entrance }
   claim if succeeds {
-    @repetition == old @repetition and @entrance == old @entrance
-  }
-
-  claim if succeeds { @has_added(old @labels.size, at + 1, section.close) }
-  claim if succeeds {
-    every place: Place {
-      if @is_certainly_in(place)
-          and section_has_place(@entries, at, section, given, place, depth, :certain) {
-        has_slot(@labels, place)
-      }
-    }
-  }
-
-  claim if succeeds {
-    every index, label in @labels {
-      if index >= old @labels.size and label is :question(slot) {
-        section_has_place(@entries, at, section, given, slot.place, depth, slot.reach())
-      }
-    }
+    @has_added_repetitions(old self, at, section, given, done: none)
   }
 
   blank = Answers()
@@ -296,26 +248,8 @@ fn Builder.add_section(edit self, at: Size, section: Section, given: [Answers]) 
   total = max(existing, @repetitions_to_trace(section.rule, given.size))
   var latest_start = @steps.size
   for done in 0..total {
-    invariant @entries == old @entries and (old @labels).is_prefix_of(@labels)
-    invariant @repetition == old @repetition
     invariant if done <= existing { @entrance == outer_entrance } else { @entrance is not none }
-    invariant have_own_places(@labels, old @labels.size)
-    invariant every place: Place {
-      if (old self).is_certainly_in(place)
-          and section_has_place(@entries, at, section, given, place, depth, :certain) {
-        has_slot(@labels, place) or place.repetition[depth] > done
-      }
-    }
-
-    invariant every index, label in @labels {
-      if index >= old @labels.size and label is :question(slot) {
-        at < slot.entry < section.close
-          and @repetition.is_prefix_of(slot.place.repetition)
-          and (outer_entrance is none or slot.entrance is not none)
-          and section_has_place(@entries, at, section, given, slot.place, depth, slot.reach())
-          and slot.place.repetition[depth] <= done
-      }
-    }
+    invariant @has_added_repetitions(old self, at, section, given, done)
 
     if stop_test(section.rule, done) is some(test) { @add_exit(section, test) }
     latest_start = @steps.size

@@ -1,6 +1,11 @@
 // Says which questions and repetitions a form has, for claims to use. Nothing here is compiled.
 import ./answers { Answers, Place, row }
+import ./items { is_blank }
 import ./outline { Entry, Section }
+
+pub spec fn is_answered(answers: Answers, place: Place) -> Bool {
+  any answer: Text { answers.gives(place, 0, answer) and not is_blank(answer) }
+}
 
 // Which repetitions are meant: those that were passed in or that `:times` or `:at_least` demands,
 // or else any number of them.
