@@ -72,6 +72,11 @@ pub fn Form.check(self, completed: Answers) -> Report fails AnswerError {
     }
   }
 
+  // Nothing is uncertain unless the report has a place where the route can't be known.
+  claim if succeeds and result.forks.is_empty() {
+    every _, status in result.statuses { status != :uncertain }
+  }
+
   report.report_on(layout.lay_out(@entries, completed))
 }
 

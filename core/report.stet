@@ -1,9 +1,10 @@
 // Classifies each question by whether it's on the route, and whether it was answered.
+import ../proofs/paths
 import ./answers { Place }
 import ./items { Target }
 import ./layout { Layout, Slot, have_own_places }
 import ./route { Presence, presences, trace }
-import ./steps { Step, every_route_visits, no_route_visits }
+import ./steps { Step, Test, every_route_visits, is_fork, no_route_visits }
 
 pub type Status =
   // It has an answer, and every possible route asks it.
@@ -86,15 +87,80 @@ spec fn has_own_status(statuses: Map<Place, Status>, slot: Slot, steps: [Step], 
   is_listed(slot, steps) and status.is_deserved(slot, steps, at)
 }
 
+// Whether these are the forks of the steps before `end`, each once and in order.
+spec fn are_forks(forks: [Fork], layout: Layout, end: Int) -> Bool {
+  decreases end
+
+  if end <= 0 { return forks.is_empty() }
+  if not is_fork(layout.steps, end - 1) { return are_forks(forks, layout, end - 1) }
+
+  forks.last() is some(fork)
+    and fork.describes(layout, end - 1)
+    and are_forks(forks[..forks.size - 1], layout, end - 1)
+}
+
+spec fn Fork.describes(self, layout: Layout, at: Int) -> Bool {
+  layout.labels.get(at) == some(:jump(@target))
+    and last_listed(layout, at) == some(@after)
+    and layout.steps[at] is :jump(jump)
+    and are_unknowns(@unknowns, layout, jump.when)
+}
+
+// The last question of the report that comes before step `end`.
+spec fn last_listed(layout: Layout, end: Int) -> Place? {
+  decreases end
+
+  label = layout.labels.get(end - 1) else return none
+  if label is :question(slot) and is_listed(slot, layout.steps) { return slot.place }
+  last_listed(layout, end - 1)
+}
+
+// Some route asks it, and either it's blank or another route doesn't.
+spec fn may_differ(slot: Slot, steps: [Step], at: Int) -> Bool {
+  not no_route_visits(steps, at) and not (slot.is_given and every_route_visits(steps, at))
+}
+
+spec fn are_unknowns(places: [Place], layout: Layout, test: Test) -> Bool {
+  (every at, label in layout.labels {
+    if label is :question(slot) and test.mentions(at) and may_differ(slot, layout.steps, at) {
+      places.has(slot.place)
+    }
+  }) and every place in places { is_unknown_of(place, layout, test) }
+}
+
+spec fn is_unknown_of(place: Place, layout: Layout, test: Test) -> Bool {
+  any at, label in layout.labels {
+    label is :question(slot)
+      and slot.place == place
+      and test.mentions(at)
+      and may_differ(slot, layout.steps, at)
+  }
+}
+
 pub fn report_on(layout: Layout) -> Report {
+  proved require every at, step in layout.steps {
+    if step is :jump(_) { layout.labels[at] is :jump(_) }
+  }
+
   proved require have_own_places(layout.labels, 0)
   claim are_deserved(result.statuses, layout)
   claim are_complete(result.statuses, layout)
+  claim are_forks(result.forks, layout, layout.steps.size)
+
+  // Nobody is told "uncertain" without a place where the route is unknown.
+  claim if result.forks.is_empty() {
+    every _, status in result.statuses { status != :uncertain }
+  }
 
   exits = trace(layout.steps)
   found = presences(layout.steps, exits)
   var statuses = Map<Place, Status>(), forks = List<Fork>(), latest: read Place? = none
   for at, label in layout.labels {
+    invariant are_forks(forks, layout, at) and latest == last_listed(layout, at)
+    invariant if forks.is_empty() {
+      every done in 0..at { not is_fork(layout.steps, done) }
+    }
+
     invariant are_deserved(statuses, layout)
     invariant every index, other in layout.labels {
       if other is :question(slot) {
@@ -119,18 +185,43 @@ pub fn report_on(layout: Layout) -> Report {
     }
   }
 
+  prove if forks.is_empty() {
+    every at in 0..found.size { found[at] != :unknown }
+  } by {
+    prove every at in 0..found.size { found[at] != :unknown } by {
+      paths.certain_without_forks(layout.steps, at)
+    }
+  }
+
   Report { statuses, forks }
 }
 
 fn unknowns(layout: Layout, found: [Presence], fork: Step) -> List<Place> {
+  proved require found.size == layout.steps.size
+  proved require every at, presence in found { presence.describes(layout.steps, at) }
+  claim fork is :jump(jump) and are_unknowns(result, layout, jump.when)
+
   :jump(jump) = fork else panic("a fork is a jump")
   var tested = jump.when.tested_steps()
   tested.sort()
   tested.dedup()
-  tested.filter_map(at => {
+  prove every at: Size { tested.has(at) == jump.when.mentions(at) }
+
+  var places = List<Place>()
+  for done, at in tested {
+    invariant every earlier in tested[..done] {
+      if layout.labels[earlier] is :question(slot) and may_differ(slot, layout.steps, earlier) {
+        places.has(slot.place)
+      }
+    }
+
+    invariant every place in places { is_unknown_of(place, layout, jump.when) }
+
     :question(slot) = layout.labels[at] else panic("only questions are tested")
-    if is_unknown(found[at], slot.is_given) { slot.place } else { none }
-  })
+    if is_unknown(found[at], slot.is_given) { places.push(slot.place) }
+  }
+
+  places
 }
 
 // Whether a test of a question may come out differently on different routes.

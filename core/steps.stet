@@ -18,9 +18,7 @@ pub type Step =
 pub type Test = answer_in(Size, Span) | opposite(Test) | all(List<Test>)
 
 pub fn Test.tested_steps(self) -> List<Size> {
-  claim every step: Size {
-    if @mentions(step) { result.has(step) }
-  }
+  claim every step: Size { result.has(step) == @mentions(step) }
 
   match self {
     :answer_in(step, _) => [step]
@@ -107,6 +105,14 @@ pub spec fn can_move(steps: [Step], from: Int, to: Int) -> Bool {
   any path: Path {
     path.is_possible(steps) and path.last() == from and path.next(steps) == to
   }
+}
+
+// Some possible routes take this jump, and others carry on to a step that it would skip.
+pub spec fn is_fork(steps: [Step], at: Int) -> Bool {
+  steps.get(at) is some(:jump(jump))
+    and jump.to > at + 1
+    and can_move(steps, at, at + 1)
+    and can_move(steps, at, jump.to)
 }
 
 pub spec fn Path.last(self) -> Int {

@@ -1,5 +1,7 @@
 // Why the moves that are possible between steps say which routes visit a step.
-import ../core/steps { Path, Step, can_move, goes_forward, no_route_skips, no_route_visits }
+import ../core/steps {
+  Path, Step, can_move, every_route_visits, goes_forward, is_fork, no_route_skips, no_route_visits,
+}
 
 pub proof fn moves_forward(steps: [Step], path: Path) {
   require goes_forward(steps), path.is_possible(steps)
@@ -139,5 +141,41 @@ pub proof fn stray_answers_never_steer(steps: [Step], changed: [Step], path: Pat
       answer: Int? = if steps[at] is :ask(ask) { ask.answers.low } else { none }
       completes(steps, :visit(before, at, answer), steps.size, at)
     }
+  }
+}
+
+// Where nothing is a fork, no path jumps over a step that another visits.
+proof fn keep_together(steps: [Step], a: Path, b: Path) {
+  require goes_forward(steps), a.is_possible(steps), b.is_possible(steps)
+  require every at in 0..steps.size { not is_fork(steps, at) }
+  claim if a.last() == b.last() { a.next(steps) == b.next(steps) }
+  claim if a.last() < b.last() { a.next(steps) <= b.last() }
+  decreases a.last() + b.last() + 2
+
+  moves_forward(steps, a)
+  prove can_move(steps, a.last(), a.next(steps)) and can_move(steps, b.last(), b.next(steps))
+  if b is :visit(before, _, _) {
+    moves_forward(steps, before)
+    keep_together(steps, a, before)
+    keep_together(steps, before, a)
+  }
+}
+
+pub proof fn certain_without_forks(steps: [Step], step: Int) {
+  require goes_forward(steps), 0 <= step < steps.size
+  require every at in 0..steps.size { not is_fork(steps, at) }
+  claim every_route_visits(steps, step) or no_route_visits(steps, step)
+
+  visited_if_left(steps, step)
+  missed_if_jumped_over(steps, step)
+  prove every a: Path {
+    every b: Path {
+      not (a.is_possible(steps)
+        and b.is_possible(steps)
+        and a.last() < step < a.next(steps)
+        and b.last() == step)
+    }
+  } by {
+    if a.is_possible(steps) and b.is_possible(steps) { keep_together(steps, a, b) }
   }
 }
