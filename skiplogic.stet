@@ -29,7 +29,12 @@ pub type Form { entries: List<outline.Entry> }
 
 // Takes the questions, jumps and sections in the order in which they're printed.
 pub fn Form.new(contents: [Item]) -> Form fails FormError {
-  Form { entries: outline.outline(contents) }
+  // The form has the questions that were described, in the same repeated sections.
+  claim if succeeds { places.has_places_of(result.entries, contents) }
+
+  entries = outline.outline(contents)
+  proof places.outline_keeps_places(entries, contents)
+  Form { entries }
 }
 
 spec fn Form.has_place(self, completed: Answers, place: Place, reach: places.Reach) -> Bool {

@@ -40,15 +40,15 @@ pub fn Answers.add_repetition(edit self, section: Str, take repetition: Answers)
   @repetitions.get_or_insert(section, []).push(repetition)
 }
 
-pub spec fn Answers.rows(self, section: Str) -> [Answers] { @repetitions.get(section) else [] }
+internal spec fn Answers.rows(self, section: Str) -> [Answers] { @repetitions.get(section) else [] }
 
 // The answers for a repetition, which is counted from 1. One that wasn't passed in is blank.
-pub spec fn row(rows: [Answers], number: Int) -> Answers {
+internal spec fn row(rows: [Answers], number: Int) -> Answers {
   rows.get(number - 1) else Answers { values: [] }
 }
 
 // Whether this answer was passed in for a place. These are the answers `depth` sections down.
-pub spec fn Answers.gives(self, place: Place, depth: Int, answer: Str) -> Bool {
+internal spec fn Answers.gives(self, place: Place, depth: Int, answer: Str) -> Bool {
   decreases (place.repetition.size - depth, 1)
 
   if depth == place.repetition.size {
@@ -58,7 +58,7 @@ pub spec fn Answers.gives(self, place: Place, depth: Int, answer: Str) -> Bool {
   any _, rows in @repetitions { rows_give(rows, place, depth, answer) }
 }
 
-pub spec fn rows_give(rows: [Answers], place: Place, depth: Int, answer: Str) -> Bool {
+internal spec fn rows_give(rows: [Answers], place: Place, depth: Int, answer: Str) -> Bool {
   decreases (place.repetition.size - depth, 0)
 
   place.repetition.get(depth) is some(number)

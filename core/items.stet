@@ -43,6 +43,28 @@ pub type Target =
   | next_repetition(Text)
   | end
 
+// Some items as a flat list, for claims to use. `open` begins a repeated section, and has its id,
+// how many repetitions it demands, and how far ahead its `close` is.
+pub spec type Mark = question(Question) | jump | open(Text, Int, Int) | close
+
+pub spec fn marks_of(items: [Item]) -> [Mark] { items.flat_map(item => item.marks()) }
+
+internal spec fn Item.marks(self) -> [Mark] {
+  match self {
+    :question(question) => [:question(question)]
+    :jump(_, _) => [:jump]
+    :section(_, inner) => marks_of(inner)
+    :repeated(id, repeat, inner) => {
+      inside = marks_of(inner)
+      [Mark.open(id, repeat.demanded(), inside.size + 1)] + inside + [Mark.close]
+    }
+  }
+}
+
+internal spec fn Repeat.demanded(self) -> Int {
+  if self is :times(count) | :at_least(count) { count } else { 0 }
+}
+
 // Routes are traced on numbers, so each answer that a question allows has a code. This returns the
 // lowest and the highest.
 internal fn Kind.codes(self) -> (Int, Int) {

@@ -1,7 +1,7 @@
 // Checks a form's items, and turns them into a flat list in which positions take the place of ids.
 import unicode
 import ./diagram { Span }
-import ./items { Condition, Item, Question, Repeat, Target, is_blank }
+import ./items { Condition, Item, Mark, Question, Repeat, Target, is_blank, marks_of }
 import ./steps { Jump, Test }
 
 // A repeated section's entries lie between a `repeated` and a `close`. A jump that lands on the
@@ -92,8 +92,31 @@ spec fn Entry.time_of_reading(self, at: Int) -> Int {
   if self is :repeated(section) and section.rule is :until(_) { section.close } else { at }
 }
 
+pub spec fn Rule.demanded(self) -> Int {
+  if self is :times(count) | :at_least(count) { count } else { 0 }
+}
+
+pub spec fn Entry.mark(self, at: Int) -> Mark {
+  match self {
+    :question(question) => :question(question)
+    :jump(_, _) => :jump
+    :repeated(section) => :open(section.id, section.rule.demanded(), section.close - at)
+    :close => :close
+  }
+}
+
+// Whether the entries from `start` on begin with these.
+pub spec fn has_marks(entries: [Entry], start: Int, marks: [Mark]) -> Bool {
+  0 <= start
+    and start + marks.size <= entries.size
+    and every at in start..start + marks.size { entries[at].mark(at) == marks[at - start] }
+}
+
 pub fn outline(items: [Item]) -> List<Entry> fails FormError {
   claim if succeeds { is_well_formed(result) and can_be_followed(result) }
+  claim if succeeds {
+    result.size == marks_of(items).size and has_marks(result, 0, marks_of(items))
+  }
 
   var draft = Draft {}
   draft.add_all(items, scope: none)
@@ -130,6 +153,15 @@ spec fn Line.id(self) -> Text? {
   }
 }
 
+spec fn Line.mark(self, at: Int) -> Mark {
+  match self {
+    :question(question) => :question(question)
+    :jump(_, _) => :jump
+    :repeated(id, repeat, close) => :open(id, repeat.demanded(), close - at)
+    :close => :close
+  }
+}
+
 // Each line's id leads back to that line, and no id leads past the end.
 spec fn Draft.is_indexed(self) -> Bool {
   (every at, line in @lines {
@@ -147,16 +179,20 @@ spec fn are_nested(lines: [Line], from: Int) -> Bool {
   }
 }
 
-spec fn Draft.extends(self, earlier: [Line]) -> Bool {
-  @is_indexed() and earlier.is_prefix_of(@lines) and are_nested(@lines, earlier.size)
+spec fn Draft.extends(self, earlier: [Line], added: [Mark]) -> Bool {
+  @is_indexed()
+    and earlier.is_prefix_of(@lines)
+    and are_nested(@lines, earlier.size)
+    and @lines.size == earlier.size + added.size
+    and every at in earlier.size..@lines.size { @lines[at].mark(at) == added[at - earlier.size] }
 }
 
 fn Draft.add_all(edit self, items: [Item], scope: Str?) fails FormError {
   proved require @is_indexed()
-  claim if succeeds { @extends(old @lines) }
+  claim if succeeds { @extends(old @lines, marks_of(items)) }
 
-  for item in items {
-    invariant @extends(old @lines)
+  for done, item in items {
+    invariant @extends(old @lines, marks_of(items[..done]))
 
     @add(item, scope)
   }
@@ -164,7 +200,7 @@ fn Draft.add_all(edit self, items: [Item], scope: Str?) fails FormError {
 
 fn Draft.add(edit self, item: Item, scope: Str?) fails FormError {
   proved require @is_indexed()
-  claim if succeeds { @extends(old @lines) }
+  claim if succeeds { @extends(old @lines, item.marks()) }
 
   start = @lines.size
   match item {
@@ -216,7 +252,7 @@ spec fn Draft.is_resolved(self, entry: Entry, at: Int) -> Bool {
     :close => line is :close
   }
 
-  is_same_kind and every read_at: Size {
+  is_same_kind and entry.mark(at) == line.mark(at) and every read_at: Size {
     if entry.reads(read_at) { @is_question_before(read_at, entry.time_of_reading(at)) }
   }
 }

@@ -1,7 +1,7 @@
 // Says which questions and repetitions a form has, for claims to use. Nothing here is compiled.
 import ./answers { Answers, Place, row }
-import ./items { is_blank }
-import ./outline { Entry, Section }
+import ./items { Item, is_blank, marks_of }
+import ./outline { Entry, Section, has_marks }
 
 pub spec fn is_answered(answers: Answers, place: Place) -> Bool {
   any answer: Text { answers.gives(place, 0, answer) and not is_blank(answer) }
@@ -11,8 +11,26 @@ pub spec fn is_answered(answers: Answers, place: Place) -> Bool {
 // or else any number of them.
 pub spec type Reach = certain | any_number
 
-// Whether a place is one of the questions in `at..end`. Those entries are inside `depth` repeated
-// sections, and `answers` is for that repetition.
+pub spec fn Reach.includes(self, number: Int, given: Int, demanded: Int) -> Bool {
+  number >= 1 and (self is :any_number or number <= given or number <= demanded)
+}
+
+// Whether a place is one of the questions of some items. They're inside `depth` repeated sections,
+// and `answers` is for that repetition.
+pub spec fn asks(items: [Item], answers: Answers, place: Place, depth: Int, reach: Reach) -> Bool {
+  any item in items {
+    match item {
+      :question(question) => question.id == place.id and place.repetition.size == depth
+      :jump(_, _) => false
+      :section(_, inner) => asks(inner, answers, place, depth, reach)
+      :repeated(id, repeat, inner) => place.repetition.get(depth) is some(number)
+        and reach.includes(number, answers.rows(id).size, repeat.demanded())
+        and asks(inner, row(answers.rows(id), number), place, depth + 1, reach)
+    }
+  }
+}
+
+// The same, of the entries in `at..end`.
 pub spec fn has_place(
   entries: [Entry],
   at: Int,
@@ -51,12 +69,21 @@ pub spec fn section_has_place(
 ) -> Bool {
   decreases (section.close - at, 2)
 
-  demanded = if section.rule is :times(count) | :at_least(count) { count } else { 0 }
   at < section.close
     and place.repetition.get(depth) is some(number)
-    and number >= 1
-    and (reach is :any_number or number <= rows.size or number <= demanded)
+    and reach.includes(number, rows.size, section.rule.demanded())
     and has_place(entries, at + 1, section.close, row(rows, number), place, depth + 1, reach)
+}
+
+pub spec fn has_places_of(entries: [Entry], items: [Item]) -> Bool {
+  every answers: Answers {
+    every place: Place {
+      every reach: Reach {
+        has_place(entries, 0, entries.size, answers, place, 0, reach)
+          == asks(items, answers, place, 0, reach)
+      }
+    }
+  }
 }
 
 pub proof fn certain_places_are_places(
@@ -81,5 +108,55 @@ pub proof fn certain_places_are_places(
       certain_places_are_places(entries, at + 1, section.close, inner, place, depth + 1)
       certain_places_are_places(entries, section.close + 1, end, answers, place, depth)
     }
+  }
+}
+
+// The entries that some items were turned into have the same places as those items.
+proof fn entries_keep_places(
+  items: [Item],
+  entries: [Entry],
+  at: Int,
+  end: Int,
+  answers: Answers,
+  place: Place,
+  depth: Int,
+  reach: Reach,
+) {
+  require has_marks(entries, at, marks_of(items)), at + marks_of(items).size <= end <= entries.size
+  claim has_place(entries, at, end, answers, place, depth, reach)
+    == (asks(items, answers, place, depth, reach)
+      or has_place(entries, at + marks_of(items).size, end, answers, place, depth, reach))
+
+  if items.first() is some(item) {
+    prove items == [item] + items[1..]
+    prove marks_of(items) == item.marks() + marks_of(items[1..])
+    next = at + item.marks().size
+    prove has_marks(entries, at, item.marks())
+    entries_keep_places(items[1..], entries, next, end, answers, place, depth, reach)
+    if item is :section(_, inner) {
+      entries_keep_places(inner, entries, at, end, answers, place, depth, reach)
+    }
+
+    if item is :repeated(id, _, inner) {
+      prove entries[at].mark(at) == item.marks()[0]
+      repetition = row(answers.rows(id), place.repetition.get(depth) else 0)
+      entries_keep_places(inner, entries, at + 1, next - 1, repetition, place, depth + 1, reach)
+    }
+  }
+}
+
+pub proof fn outline_keeps_places(entries: [Entry], items: [Item]) {
+  require entries.size == marks_of(items).size, has_marks(entries, 0, marks_of(items))
+  claim has_places_of(entries, items)
+
+  prove every answers: Answers {
+    every place: Place {
+      every reach: Reach {
+        has_place(entries, 0, entries.size, answers, place, 0, reach)
+          == asks(items, answers, place, 0, reach)
+      }
+    }
+  } by {
+    entries_keep_places(items, entries, 0, entries.size, answers, place, 0, reach)
   }
 }
