@@ -1,7 +1,10 @@
 // Compares the package with a slow model, which reads a form the way that a respondent would, once
 // for each way of filling in the blanks.
 import random { Rng }
-import skiplogic { Condition, Fork, Form, Item, Place, Question, Repeat, Status, Target }
+import skiplogic {
+  Condition, Fork, Form, Item, Place, Question, Repeat, Status, Target, jump_if, number, repeated,
+  text, yes_no,
+}
 import ./samples { Sheet, Style, allowed_answers, random_items }
 
 // One respondent partway through the form.
@@ -266,6 +269,13 @@ fn Marker.status(self, asked: Int, is_given: Bool, is_required: Bool) -> Status 
   if is_given { :answered } else { :wrongly_missing }
 }
 
+fn run_model(items: [Item], sheet: Sheet) -> Marker fails TooManyRoutes {
+  whole_form = Place { id: "" }
+  var marker = Marker { readers: read_items(items, sheet, whole_form, [Reader {}]) }
+  marker.mark(items, sheet, whole_form)
+  marker
+}
+
 fn sample(seed: Int, style: Style) -> (List<Item>, Sheet) {
   var rng = random.new(seed), sheet = Sheet {}
   items = random_items(edit rng, style)
@@ -279,10 +289,8 @@ test "a report lists the model's questions and forks in order, and gives the mod
   var compared = 0, tally = Map<Status, Int>(), many_forks = 0, many_repetitions = 0, trapping = 0
   for seed in 0..3000 {
     (items, sheet) = sample(seed, style)
-    whole_form = Place { id: "" }
-    readers = read_items(items, sheet, whole_form, [Reader {}]) catch TooManyRoutes {} { continue }
-    var marker = Marker { readers }
-    marker.mark(items, sheet, whole_form)
+    marker = run_model(items, sheet) catch TooManyRoutes {} { continue }
+    readers = marker.readers
 
     report = Form(items).check(sheet.answers())
     expect report.statuses.map((place, status) => (place, status)) == marker.statuses
@@ -305,6 +313,55 @@ test "a report lists the model's questions and forks in order, and gives the mod
   expect many_forks > 40
   if style == :long { expect many_repetitions > 400 }
   if style == :looping { expect trapping > 300 }
+}
+
+// Each has `more`, with or without a jump before it and after it.
+fn small_sections() -> List<List<Item>> {
+  var before: List<List<Item>> = [[]], after: List<List<Item>> = [[]]
+  for target in [Target.next_repetition("rows"), :past("rows"), :to("z"), :end] {
+    before.push([jump_if(:equals("n", "1"), target)])
+    for answer in ["yes", "no"] {
+      after.push([jump_if(:equals("more", answer), target), text("why")])
+    }
+  }
+
+  before.flat_map(first => after.map(last => first + [yes_no("more")] + last))
+}
+
+fn sheet_of(id: Str, answer: Str) -> Sheet {
+  var sheet = Sheet {}
+  if answer != "" { sheet.values[id] = answer }
+  sheet
+}
+
+test "the model agrees on every small section that may have to be repeated again" {
+  set_time_limit(120s)
+  repeat = each(
+    Repeat.until(:equals("more", "no")),
+    Repeat.until(:equals("n", "2")),
+    Repeat.until(:all_of([:at_least("n", 1), :equals("more", "no")])),
+    Repeat.until(:any_of([])),
+    Repeat.counted_by("n"),
+  )
+
+  (n, more) = (each("", "0", "1", "2"), each(none, some(""), some("yes"), some("no")))
+  var sheet = sheet_of("n", n)
+  if more is some(answer) { sheet.rows["rows"] = [sheet_of("more", answer)] }
+
+  for inner in small_sections() {
+    items = [
+      number("n", 0, 3),
+      repeated("rows", repeat, inner),
+      yes_no("y"),
+      jump_if(:equals("y", "yes"), :end),
+      text("z"),
+    ]
+
+    marker = run_model(items, sheet)
+    report = Form(items).check(sheet.answers())
+    expect report.statuses.map((place, status) => (place, status)) == marker.statuses
+    expect report.forks == marker.forks
+  }
 }
 
 // Gives another answer, or none, to each question that was wrongly answered.
