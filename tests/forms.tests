@@ -42,6 +42,7 @@ test "a test has to suit its question" {
     (yes_no("a"), Condition.at_least("a", 0)),
     (number("a", 0, 9), Condition.equals("a", "10")),
     (number("a", 0, 9), Condition.at_least("a", 10)),
+    (number("a", 0, 9), Condition.at_most("a", -1)),
     (number("a", 0, 9), Condition.between("a", 5, 4)),
     (text("a"), Condition.equals("a", "no")),
   )

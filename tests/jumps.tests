@@ -138,3 +138,35 @@ test "answers that don't fit the form are refused" {
   hours = each("169", "-1", "7.5", "many", "99999999999999999999")
   expect form.check(Answers([("hours", hours)])) fails :not_allowed(Place { id: "hours", .. })
 }
+
+test "a missing choice may be any of them, including the last" {
+  form = Form([
+    choice("tenure", ["own", "rent", "share", "other"]),
+    jump_if(:one_of("tenure", ["own", "rent", "share"]), :end),
+    text("details"),
+  ])
+
+  expect summary(form.check(Answers())) == "tenure:missing details:?"
+}
+
+test "space around a choice or an answer is ignored, but case isn't" {
+  form = Form([
+    choice("color", ["red", "\u{a0}blue "]),
+    jump_if(:equals("color", "blue"), :end),
+    text("why"),
+  ])
+  expect summary(form.check(Answers([("color", each("blue", "blue\u{a0}"))])))
+    == "color:ok why:skipped"
+  expect form.check(Answers([("color", "Blue")])) fails :not_allowed(_)
+}
+
+test "any kind of question can be optional" {
+  form = Form([
+    yes_no("a", is_required: false),
+    choice("b", ["red"], is_required: false),
+    number("c", 0, 9, is_required: false),
+    text("d", is_required: false),
+  ])
+
+  expect summary(form.check(Answers())) == "a:skipped b:skipped c:skipped d:skipped"
+}

@@ -191,3 +191,35 @@ test "a question that's asked only before another repetition is uncertain" {
 
   expect summary(form.check(Answers())) == "more[1]:missing why_left[1]:? pay:missing"
 }
+
+test "an answer that only an inner section tests can trap a route in the outer one" {
+  tasks = repeated("tasks", :until(:equals("more", "no")), [
+    jump_if(:equals("done", "yes"), :past("days")),
+    yes_no("more"),
+  ])
+
+  form = Form([yes_no("done"), repeated("days", :until(:any_of([])), [tasks]), text("pay")])
+  expect summary(form.check(Answers())) == "done:missing more[1][1]:? pay:?"
+}
+
+test "a large count calls for all its repetitions" {
+  form = Form([number("count", 0, 1000), repeated("pets", :counted_by("count"), [text("name")])])
+  expect form.check(Answers([("count", "1000")])).places(:wrongly_missing)
+    == List.filled_by(1000, done => Place { id: "name", repetition: [done + 1] })
+}
+
+test "a repeated answer or an unknown section is named with its repetition" {
+  twice = Answers([("age", "9"), ("age", "9")])
+  expect household()
+    .check(with_repetitions(Answers(), "people", [Answers(), twice])) fails :answered_twice(Place {
+      id: "age",
+      repetition: [2],
+    })
+
+  owner = with_repetitions(Answers(), "pets", [Answers()])
+  expect household()
+    .check(with_repetitions(Answers(), "people", [owner])) fails :no_such_repeated_section(Place {
+      id: "pets",
+      repetition: [1],
+    })
+}
