@@ -129,16 +129,13 @@ proof fn entries_keep_places(
 
   if items.first() is some(item) {
     prove items == [item] + items[1..]
-    prove marks_of(items) == item.marks() + marks_of(items[1..])
     next = at + item.marks().size
-    prove has_marks(entries, at, item.marks())
     entries_keep_places(items[1..], entries, next, end, answers, place, depth, reach)
     if item is :section(_, inner) {
       entries_keep_places(inner, entries, at, end, answers, place, depth, reach)
     }
 
     if item is :repeated(id, _, inner) {
-      prove entries[at].mark(at) == item.marks()[0]
       repetition = row(answers.rows(id), place.repetition.get(depth) else 0)
       entries_keep_places(inner, entries, at + 1, next - 1, repetition, place, depth + 1, reach)
     }

@@ -161,7 +161,6 @@ pub fn report_on(layout: Layout) -> Report {
       every done in 0..at { not is_fork(layout.steps, done) }
     }
 
-    invariant are_deserved(statuses, layout)
     invariant every index, other in layout.labels {
       if other is :question(slot) {
         if index < at {
@@ -208,13 +207,7 @@ fn unknowns(layout: Layout, found: [Presence], fork: Step) -> List<Place> {
   prove every at: Size { tested.has(at) == jump.when.mentions(at) }
 
   var places = List<Place>()
-  for done, at in tested {
-    invariant every earlier in tested[..done] {
-      if layout.labels[earlier] is :question(slot) and may_differ(slot, layout.steps, earlier) {
-        places.has(slot.place)
-      }
-    }
-
+  for at in tested {
     invariant every place in places { is_unknown_of(place, layout, jump.when) }
 
     :question(slot) = layout.labels[at] else panic("only questions are tested")

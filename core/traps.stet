@@ -33,15 +33,10 @@ fn find_traps(steps: [Step]) -> List<Size> {
   var tracer = Tracer(steps, find_last_uses_in_loops(steps, loops))
   var escapes = List.filled(steps.size, no_histories), traps = List<Size>()
   for at, step in steps {
-    invariant tracer.plan.steps == steps and tracer.has_traced(at)
-    invariant every set in escapes { tracer.is_set(set) }
-
     if step is :again(_) and not tracer.all_arrivals_are_in(escapes[at], at) { traps.push(at) }
 
     var around = loops[at]
     while step is :jump(jump) and around is some(left) and left.end < jump.to {
-      invariant tracer.plan.steps == steps and tracer.has_traced(at)
-
       escapes[left.end] = tracer.with_jumpers(escapes[left.end], at, step, now: left.end)
       around = loops[left.end]
     }

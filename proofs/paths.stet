@@ -77,7 +77,6 @@ pub proof fn visited_if_left(steps: [Step], step: Int) {
     if path.is_route(steps) and path.visits(step) { can_leave(steps, step) }
   } by {
     if step > path.last() { nothing_ahead(steps, path, step) }
-    moves_forward(steps, path)
     crosses(steps, path, step)
     prove can_move(steps, step, up_to(path, step).next(steps))
   }
@@ -152,10 +151,7 @@ proof fn keep_together(steps: [Step], a: Path, b: Path) {
   claim if a.last() < b.last() { a.next(steps) <= b.last() }
   decreases a.last() + b.last() + 2
 
-  moves_forward(steps, a)
-  prove can_move(steps, a.last(), a.next(steps)) and can_move(steps, b.last(), b.next(steps))
   if b is :visit(before, _, _) {
-    moves_forward(steps, before)
     keep_together(steps, a, before)
     keep_together(steps, before, a)
   }
