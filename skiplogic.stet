@@ -43,6 +43,11 @@ spec fn Form.has_place(self, completed: Answers, place: Place, reach: places.Rea
 
 // Traces every route that the answers leave possible, and classifies each question.
 pub fn Form.check(self, completed: Answers) -> Report fails AnswerError {
+  // The statuses and forks are exactly those that the routes call for.
+  claim if succeeds {
+    report.is_report_on(result, layout.lay_out(@entries, completed))
+  }
+
   // Each question has a status in each repetition that was passed in or is demanded.
   claim if succeeds {
     every place: Place {

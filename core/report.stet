@@ -137,15 +137,20 @@ spec fn is_unknown_of(place: Place, layout: Layout, test: Test) -> Bool {
   }
 }
 
+// Whether a report has just the statuses and forks that a layout's routes call for.
+pub spec fn is_report_on(report: Report, layout: Layout) -> Bool {
+  are_deserved(report.statuses, layout)
+    and are_complete(report.statuses, layout)
+    and are_forks(report.forks, layout, layout.steps.size)
+}
+
 pub fn report_on(layout: Layout) -> Report {
   proved require every at, step in layout.steps {
     if step is :jump(_) { layout.labels[at] is :jump(_) }
   }
 
   proved require have_own_places(layout.labels, 0)
-  claim are_deserved(result.statuses, layout)
-  claim are_complete(result.statuses, layout)
-  claim are_forks(result.forks, layout, layout.steps.size)
+  claim is_report_on(result, layout)
 
   // Nobody is told "uncertain" without a place where the route is unknown.
   claim if result.forks.is_empty() {
