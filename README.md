@@ -74,12 +74,28 @@ The check fails with an `AnswerError` if an answer belongs to no question, is gi
 ## Size
 Routes are followed together, so 100,000 blank questions with crossing jumps take about a quarter of a second, and so does a section with 100,000 repetitions. There are no limits, so keep two things in mind:
 - A count is laid out in full, even if it's off the route. Give its question a realistic range.
-- With conditions on earlier answers, the problem is NP-hard. A form whose conditions tie dozens of blank answers together like a puzzle can take exponential time and memory. Screening questions and grids, as in test/large.stet, don't.
+- With conditions on earlier answers, the problem is NP-hard. A form whose conditions tie dozens of blank answers together like a puzzle can take exponential time and memory. Screening questions and grids, as in test/large.stet, don't. An `:until` section ties together all the earlier answers that it tests. With 18 exits that each test two more blank ones, it takes about three seconds.
 
 ## What's proved
-A check first lays the form and the answers out as one list of questions and jumps, with a copy for each repetition. For any such list, if the check returns:
-- Each status is the one in the table above. So a question is wrongly missing only if every possible route asks it, and uncertain only if one route asks it and another doesn't. A possible route is one that obeys every jump and gives each missing answer one value, and there's always at least one.
-- Changing or removing answers that no route reaches leaves the possible routes as they were.
-- Every question in the list gets a status, unless its repetition is one that nobody filled in and no route begins.
+These hold whenever `Form(...)` or `check` returns.
 
-**Only tested:** refusing bad forms and answers, making that list (which includes reading answers, looking up ids, deciding how many repetitions there are, and giving each question a place of its own), the list of forks, the report's lookup methods, and that a check ends without a panic. Statuses are compared with a model that walks each route by itself, on about 3,000 random forms. That every jump in the list goes forward is checked on every call.
+**Of a form:**
+- It has just the questions that you described, in the same repeated sections, and no two of those share an id.
+- Every jump goes forward, and every condition or count reads a question that comes before it's tested.
+
+**Of a report:**
+- Each question gets exactly one status in each repetition that was passed in, or that `:times` or `:at_least` demands. No two questions share a place, and nothing but the form's questions has a status.
+- Every answer that isn't blank is reported at its own place, as answered, wrongly answered or uncertain. A blank is never called answered or wrongly answered, and an optional question is never wrongly missing.
+- Nothing is uncertain unless the report lists a fork.
+
+**Of the routes.** A check lays the form and the answers out as one list of questions and jumps, with a copy for each repetition. A possible route obeys every jump in that list, keeps each answer that was given, and gives each missing one a single value that its question allows, or none if it's optional. There's always at least one. A route that would go round an `:until` section again after its blank repetition is followed only that far, and has no say in what comes later, unless the layout has found that a route can never leave there. Then it skips the rest of the form.
+- Each status is the one in the table above. So a question is wrongly missing only if some route asks it and none gets past it unasked, and uncertain only if one route asks it and another skips it.
+- A further repetition in the list is reported if some route begins it, and otherwise isn't.
+- The forks are exactly the jumps that some routes take and others don't, in order, leaving out any that skips nothing. Each follows the question that it names, and its unknowns are exactly the tested questions that some route asks and that are blank or may be skipped.
+- Changing or removing answers in the list that no route reaches leaves its routes as they were.
+
+**The proofs stop at the list's jumps.** It's only tested that its routes are the form's routes. That covers where each jump lands, what it tests and which target a fork names, how many blank repetitions a count or an `:until` calls for, that one of them can stand for the rest, finding the routes that can never leave a section, and that an answer off the route changes none of those. The tests compare statuses and forks with a model that reads the form as a respondent would, one route at a time, and tries a second blank repetition of an `:until`. They use about 7,800 random forms, with up to seven filled-in repetitions and counts of up to nine, and about 9,000 small cases of a section that may have to be repeated again.
+
+**Also only tested:** that good forms and answers are accepted, the other reasons for refusing a form, and which error is given; telling a blank answer, and matching one to a choice or a number; the helpers such as `yes_no`; the order of the statuses and of a fork's unknowns, and that none of those unknowns is listed twice; the report's lookup methods; and that a check ends without a panic.
+
+**Checked on every call:** that every jump in the list goes forward.
