@@ -1,6 +1,9 @@
 // Forms that ask the same questions about many brands, and that come back blank. Each brand
 // multiplies the routes, but it should only add to the work.
-import skiplogic { Answers, Condition, Form, Item, Report, jump_if, repeated, text, yes_no }
+import random { Rng }
+import skiplogic {
+  Answers, Condition, Form, Item, Report, Target, jump_if, repeated, section, text, yes_no,
+}
 import tasks
 
 // Work that doubles with each brand soon needs more memory than this, and then the check fails.
@@ -48,4 +51,107 @@ test "an `until` section may have an exit for each brand" {
   report =
     check_blank(two_blocks() + [repeated("visits", :until(yes("last")), inner), text("signed")])
   expect report.status("signed") == :uncertain and report.forks.size == brands + 1
+}
+
+// Makes a grid whose blocks are alike for every brand. A seed gives the same blocks for any number
+// of brands.
+type Designer {
+  rng: Rng,
+  brands: Size,
+  // Questions that are asked for each brand, without its number, and those that are asked once.
+  columns: List<Text> = [],
+  general: List<Text> = [],
+}
+
+fn random_grid(seed: Int, count: Size) -> List<Item> {
+  var designer = Designer { rng: random.new(seed), brands: count }, items = List<Item>()
+  for block in 0..4 + designer.rng.below(4) { items.append(designer.block("b{block}")) }
+
+  // Some columns are followed up last, so their answers are needed to the end.
+  for column in designer.columns {
+    if designer.rng.chance(0.5) { continue }
+    for n in 0..count {
+      items.append(ask_if(yes("{column}_{n}"), "why_{column}_{n}"))
+    }
+  }
+
+  items + [text("signed")]
+}
+
+fn Designer.block(edit self, id: Str) -> List<Item> {
+  var items = List<Item>(), inner = List<Item>()
+  if @rng.chance(0.4) {
+    items.push(yes_no("{id}_general"))
+    @general.push("{id}_general")
+    if @rng.chance(0.5) { items.push(jump_if(yes("{id}_general"), :past(id))) }
+  }
+
+  seed = @rng.next()
+  for n in 0..@brands { inner.append(@cell(random.new(seed), id, n)) }
+  if not @columns.is_empty() and @rng.chance(0.15) {
+    inner.push(yes_no("{id}_last"))
+    return items + [repeated(id, :until(yes("{id}_last")), inner)]
+  }
+
+  @columns.push(id)
+  if @rng.chance(0.2) {
+    parts = List.filled_by(@brands, n => {
+      var rng = random.new(seed)
+      @condition(edit rng, n)
+    })
+
+    inner.append(ask_if(:any_of(parts), "{id}_any"))
+  }
+
+  items + [section(id, inner)]
+}
+
+// One brand's part of a block: a question, the jumps before it, and perhaps some that follow it up.
+fn Designer.cell(self, take rng: Rng, block: Str, brand: Int) -> List<Item> {
+  id = "{block}_{brand}"
+  var items = List<Item>()
+  for _ in 0..if @columns.is_empty() { 0 } else { rng.below(3) } {
+    target: Target = match rng.below(8) {
+      0 => :end
+      1 => :past(block)
+      else => :past("cell_{id}")
+    }
+
+    items.push(jump_if(@condition(edit rng, brand), target))
+  }
+
+  items.push(yes_no(id, is_required: rng.chance(0.8)))
+  for detail in 0..if rng.chance(0.2) { rng.below(12) } else { 0 } {
+    items.append(ask_if(yes(id), "detail{detail}_{id}"))
+  }
+
+  [section("cell_{id}", items)]
+}
+
+fn Designer.condition(self, edit rng: Rng, brand: Int) -> Condition {
+  var parts = List.filled_by(1 + rng.below(2), _ => {
+    Condition.equals(
+      "{@columns[rng.below(@columns.size)]}_{brand}",
+      if rng.chance(0.5) { "yes" } else { "no" },
+    )
+  })
+
+  if rng.choice(@general) is some(id) and rng.chance(0.4) { parts.push(:equals(id, "no")) }
+  match rng.below(3) {
+    0 => :all_of(parts)
+    1 => :any_of(parts)
+    else => :none_of(parts)
+  }
+}
+
+// Each brand is like the others, so no status but the last brand's depends on how many there are.
+test "blank grids of many designs are checked in little memory, and agree with smaller ones" {
+  set_time_limit(120s)
+  for seed in 0..150 {
+    small = check_blank(random_grid(seed, 4))
+    large = check_blank(random_grid(seed, 20))
+    for place, status in small.statuses {
+      if not place.id.ends_with("_3") { expect large.statuses[place] == status }
+    }
+  }
 }
