@@ -72,9 +72,9 @@ An id inside a repeated section means the current repetition, and can't be named
 The check fails with an `AnswerError` if an answer belongs to no question, is given twice, or isn't one that its question allows.
 
 ## Size
-Routes are followed together, so 100,000 blank questions with crossing jumps take about a quarter of a second, and so does a section with 100,000 repetitions. There are no limits, so keep two things in mind:
+Routes are followed together, so 100,000 blank questions with crossing jumps take about a second, and a section with 100,000 repetitions about half that. There are no limits, so keep two things in mind:
 - A count is laid out in full, even if it's off the route. Give its question a realistic range.
-- With conditions on earlier answers, the problem is NP-hard. A form whose conditions tie dozens of blank answers together like a puzzle can take exponential time and memory. Screening questions and grids, as in test/large.stet, don't. An `:until` section ties together all the earlier answers that it tests. With 18 exits that each test two more blank ones, it takes about three seconds.
+- With conditions on earlier answers, the problem is NP-hard. A form whose conditions tie dozens of blank answers together like a puzzle can take exponential time and memory. Grids, which ask the same questions about many things, seldom do. Of 1,500 random designs for a blank grid of 30 brands, three needed more than 256 MB, and the rest took 20 ms on average. So before you use a complicated form, check it once with no answers.
 
 ## What's proved
 These hold whenever `Form(...)` or `check` returns.

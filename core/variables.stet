@@ -2,56 +2,111 @@
 // bad one the diagram grows exponentially.
 //
 // A diagram is small if answers that depend on each other are close together. The form's own order
-// usually does that, but not in a grid, which asks "Do you know it?" of twenty brands, and only
-// then "Have you tried it?" of those that are known. So each question is put beside the one that
-// gates it.
-import ./steps { Step }
+// doesn't do that in a grid, which asks "Do you know it?" of twenty brands, and only then "Have you
+// tried it?" of those that are known. So the steps are grouped by what they're tied to.
+import ./steps { Step, Test }
 
 // Each step has a variable of its own.
 pub data Variables { of_step: List<Size>, steps: List<Size> }
   where every step, variable in of_step { variable < steps.size and steps[variable] == step }
 
-// Numbers the steps depth first, as a forest in which a step's parent is its gate.
 pub fn choose_variables(steps: [Step], last_uses: [Int]) -> Variables {
   claim result.of_step.size == steps.size
 
-  parents = gates(steps, last_uses)
-  var tree_sizes = List<Size>.filled(steps.size, 1)
-  for at, parent in reverse parents {
-    if parent is some(gate) { tree_sizes[gate] += tree_sizes[at] }
-  }
-
-  var of_step = List<Size>(), by_variable = List<Size>.filled(steps.size, 0)
-  var next_root: Size = 0, next_children = List<Size>()
-  for at, parent in parents {
-    edit next = if parent is some(gate) { next_children[gate] } else { next_root }
-    variable = next
-    next += tree_sizes[at]
-    next_children.push(variable + 1)
-    of_step.push(variable)
-    by_variable[variable] = at
-  }
-
-  Variables { of_step, steps: by_variable }
+  in_order = find_ties(steps, last_uses).grouped().filter(node => node < steps.size)
+  var of_step = List<Size>.filled(steps.size, 0)
+  for variable, step in in_order { of_step[step] = variable }
+  Variables { of_step, steps: in_order }
 }
 
-// A question that can gate the steps before `until`.
-type Gate { step: Size, until: Int }
+// A graph, as the neighbors of each node. The first nodes are the steps, and the others stand for
+// landings and for parts of tests.
+type Ties { neighbors: List<Set<Size>> }
 
-// A step's gate is the latest question that's tested by a jump over it, and again after it.
-fn gates(steps: [Step], last_uses: [Int]) -> List<Size?> {
-  var found = List<Size?>(), open = Heap<Gate>()
+// A step that's still ahead, and the latest jump to it.
+type Landing { node: Size, latest_jump: Size }
+
+// A jump is tied to what it tests and to its landing, and a step to the jumps that pass over it.
+// Those with the nearest landing are enough, since they're tied to the others in turn.
+fn find_ties(steps: [Step], last_uses: [Int]) -> Ties {
+  var ties = Ties { neighbors: List.filled(steps.size, Set()) }
+  var landings = Map<Size, Landing>(), ahead = Heap<Size>()
   for at, step in steps {
-    while open.peek() is some(gate) and gate.until <= at { open.pop(is_later) }
-    found.push(open.peek()?.step)
+    while ahead.peek() is some(passed) and passed <= at { ahead.pop(is_less) }
+    nearest = ahead.peek().map(to => landings[to])
+
+    // A question that nothing tests is never in the diagram.
+    if last_uses[at] > at and nearest is some(over) { ties.add(at, over.latest_jump) }
 
     :jump(jump) = step else continue
-    for tested in jump.when.tested_steps() {
-      open.push(Gate { step: tested, until: min(jump.to, last_uses[tested]) }, is_later)
-    }
+    if jump.to == at + 1 { continue }
+
+    // Tying jumps straight to each other would chain together the exits of all the brands.
+    if nearest is some(over) { ties.add(at, over.node) }
+
+    if not landings.has(jump.to) { ahead.push(jump.to, is_less) }
+    node = landings.get(jump.to)?.node else ties.new_node()
+    landings[jump.to] = Landing { node, latest_jump: at }
+    ties.add(at, node)
+    ties.add_test(at, jump.when)
   }
 
-  found
+  ties
 }
 
-fn is_later(a: Gate, b: Gate) -> Bool { a.step > b.step }
+fn Ties.new_node(edit self) -> Size {
+  @neighbors.push(Set())
+  @neighbors.size - 1
+}
+
+fn Ties.add(edit self, a: Size, b: Size) {
+  if a == b { return }
+  @neighbors[a].add(b)
+  @neighbors[b].add(a)
+}
+
+// Each list of parts has a node, which keeps the pairs apart in "any brand is owned and disliked".
+fn Ties.add_test(edit self, node: Size, test: Test) {
+  match test {
+    :answer_in(step, _) => @add(node, step)
+    :opposite(inner) => @add_test(node, inner)
+    :all(parts) => {
+      joint = @new_node()
+      @add(node, joint)
+      for part in parts { @add_test(joint, part) }
+    }
+  }
+}
+
+// Returns all the nodes, with each group's together. The node with the fewest ties is always merged
+// next, so each brand becomes one group before it's joined to anything that all the brands share.
+fn Ties.grouped(take self) -> List<Size> {
+  var groups = List<List<Size>>.filled_by(@neighbors.size, node => [node])
+  var queue = Heap<(Size, Size)>()
+  for node, others in @neighbors {
+    if not others.is_empty() { queue.push((others.size, node), is_less) }
+  }
+
+  while queue.pop(is_less) is some((tie_count, node)) {
+    // A node is queued again whenever its ties change, so this entry may be out of date.
+    if tie_count == 0 or tie_count != @neighbors[node].size { continue }
+
+    others = replace(edit @neighbors[node], Set()).into_list()
+    host = others.min_by(other => @neighbors[other].size) else panic("it has ties")
+    for other in others {
+      @neighbors[other].swap_remove(node)
+      @add(host, other)
+    }
+
+    for other in others { queue.push((@neighbors[other].size, other), is_less) }
+
+    // Only the smaller group is copied.
+    var guests = replace(edit groups[node], [])
+    if guests.size > groups[host].size { swap(edit guests, edit groups[host]) }
+    groups[host].append(guests)
+  }
+
+  groups.flat_map(group => group)
+}
+
+fn is_less<T: Ordered>(a: T, b: T) -> Bool { a < b }
