@@ -139,6 +139,12 @@ test "answers that don't fit the form are refused" {
   expect form.check(Answers([("hours", hours)])) fails :not_allowed(Place { id: "hours", .. })
 }
 
+test "a blank is no answer, so it can't be a second one or belong to no question" {
+  var values: List<(Text, Text)> = [("works", "no")]
+  values.insert(each(0, 1), (each("works", "notes"), each("", " ")))
+  expect summary(work_form().check(Answers(values))) == "works:ok retiring:skipped doctor:missing"
+}
+
 test "a missing choice may be any of them, including the last" {
   form = Form([
     choice("tenure", ["own", "rent", "share", "other"]),
