@@ -1,4 +1,5 @@
 // What a respondent wrote on one form.
+import ./items { is_blank }
 
 // One question in one repetition. `repetition` has a number, counted from 1, for each repeated
 // section around the question, with the outermost first.
@@ -78,6 +79,15 @@ internal spec fn Unread.gives(self, place: Place, depth: Int, answer: Str) -> Bo
 }
 
 internal fn Answers.unread(self, repetition: [Int]) -> Unread {
+  // Only a question that really has two answers is refused, and no blank is left to be read.
+  claim fails == any at, (id, answer) in @values {
+    not is_blank(answer) and @values[..at].any(other => other.0 == id and not is_blank(other.1))
+  }
+
+  claim if succeeds {
+    every _, answer in result.values { not is_blank(answer) }
+  }
+
   claim if succeeds {
     every id: Text { identical(result.rows(id), @rows(id)) }
   }

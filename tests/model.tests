@@ -2,8 +2,8 @@
 // for each way of filling in the blanks.
 import random { Rng }
 import skiplogic {
-  Condition, Fork, Form, Item, Place, Question, Repeat, Status, Target, jump_if, number, repeated,
-  text, yes_no,
+  Answers, Condition, Fork, Form, Item, Place, Question, Repeat, Status, Target, jump_if, number,
+  repeated, text, yes_no,
 }
 import ./samples { Sheet, Style, allowed_answers, random_items }
 
@@ -399,5 +399,31 @@ test "changing the answers that are off the route changes nothing else" {
     for place, status in after.statuses {
       expect status == before.statuses[place] or (strays.has(place) and status == :rightly_skipped)
     }
+  }
+}
+
+// Puts blanks before and after the answers, under ids that may be answered, unanswered or unknown.
+fn Sheet.with_blanks(self, edit rng: Rng) -> Answers {
+  var values = @values.map((id, value) => (id, value))
+  for _ in 0..rng.below(4) {
+    blanks: List<Text> = ["", " ", "\t\n", "\u{a0}"]
+    values.insert(rng.below(values.size + 1), ("q{rng.below(12)}", blanks[rng.below(blanks.size)]))
+  }
+
+  var answers = Answers(values)
+  for id, rows in @rows {
+    for row in rows { answers.add_repetition(id, row.with_blanks(edit rng)) }
+  }
+
+  answers
+}
+
+test "passing in blanks changes nothing" {
+  style = each(Style.all)
+  for seed in 0..300 {
+    (items, sheet) = sample(seed, style)
+    var rng = random.new(seed)
+    form = Form(items)
+    expect form.check(sheet.with_blanks(edit rng)) == form.check(sheet.answers())
   }
 }
