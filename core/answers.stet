@@ -48,12 +48,13 @@ internal spec fn row(rows: [Answers], number: Int) -> Answers {
   rows.get(number - 1) else Answers { values: [] }
 }
 
-// Whether this answer was passed in for a place. These are the answers `depth` sections down.
+// Whether this answer was passed in for a place, and isn't blank. These are the answers `depth`
+// sections down.
 internal spec fn Answers.gives(self, place: Place, depth: Int, answer: Str) -> Bool {
   decreases (place.repetition.size - depth, 1)
 
   if depth == place.repetition.size {
-    return @values.any(((id, value)) => id == place.id and value == answer)
+    return @values.any(((id, value)) => id == place.id and value == answer and not is_blank(value))
   }
 
   any _, rows in @repetitions { rows_give(rows, place, depth, answer) }
@@ -103,11 +104,15 @@ internal fn Answers.unread(self, repetition: [Int]) -> Unread {
   var unread = Unread { values: Map(), repetitions: Map() }
   for at, (id, answer) in @values {
     invariant unread.repetitions.is_empty()
-    invariant every (key, value) in @values[..at] { unread.values.get(key) == some(value) }
-    invariant every key, value in unread.values {
-      @values.any(pair => pair.0 == key and pair.1 == value)
+    invariant every (key, value) in @values[..at] {
+      is_blank(value) or unread.values.get(key) == some(value)
     }
 
+    invariant every key, value in unread.values {
+      not is_blank(value) and @values[..at].any(pair => pair.0 == key and pair.1 == value)
+    }
+
+    if is_blank(answer) { continue }
     if unread.values.has(id) { fail AnswerError.answered_twice(Place { id, repetition }) }
     unread.values[id] = answer
   }

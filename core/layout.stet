@@ -4,7 +4,7 @@ part coverage
 
 import ./answers { AnswerError, Answers, Place, Unread, rows_give }
 import ./diagram { Span }
-import ./items { Question, Target, is_blank }
+import ./items { Question, Target }
 import ./outline { Entry, Rule, Section, is_well_formed, sections_close_before }
 import ./places { Reach, has_place, section_has_place }
 import ./route { mark_traps }
@@ -19,7 +19,7 @@ pub data Slot {
   entrance: Size?,
   // The position of its question among the form's entries.
   entry: ProofOnly<Size>,
-  // What was passed in for it, which may be blank.
+  // What was passed in for it, unless that was blank.
   answer: ProofOnly<Text?>,
 }
 
@@ -56,7 +56,7 @@ spec fn Slot.stands_for(self, step: Step, entries: [Entry]) -> Bool {
   some(:question(question)) = entries.get(@entry) else return false
   if @answer is some(written) and written.size > Size.max_items() { return false }
 
-  is_open_to = if @answer is some(written) and not is_blank(written) {
+  is_open_to = if @answer is some(written) {
     @is_given
       and not ask.may_be_blank
       and ask.answers.low == ask.answers.high
@@ -182,7 +182,7 @@ fn Builder.add_question(edit self, at: Size, question: Question, answer: Str?) {
   proved require @entries.get(at) == some(:question(question))
 
   place = Place { id: question.id, repetition: @repetition }
-  code = if answer is some(written) and not is_blank(written) {
+  code = if answer is some(written) {
     some(question.kind.code_of(written) else fail AnswerError.not_allowed(place))
   } else {
     none

@@ -1,10 +1,10 @@
 // Says which questions and repetitions a form has, for claims to use. Nothing here is compiled.
 import ./answers { Answers, Place, row }
-import ./items { Item, is_blank, marks_of }
+import ./items { Item, marks_of }
 import ./outline { Entry, Section, has_marks }
 
 pub spec fn is_answered(answers: Answers, place: Place) -> Bool {
-  any answer: Text { answers.gives(place, 0, answer) and not is_blank(answer) }
+  any answer: Text { answers.gives(place, 0, answer) }
 }
 
 // Which repetitions are meant: those that were passed in or that `:times` or `:at_least` demands,
