@@ -32,6 +32,11 @@ pub fn Form.new(contents: [Item]) -> Form fails FormError {
   // The form has the questions that were described, in the same repeated sections.
   claim if succeeds { places.has_places_of(result.entries, contents) }
 
+  // Each keeps its position and the answers that it allows, and is still required or optional.
+  claim if succeeds {
+    outline.has_marks(result.entries, 0, items.marks_of(contents))
+  }
+
   entries = outline.outline(contents)
   proof places.outline_keeps_places(entries, contents)
   Form { entries }

@@ -32,12 +32,23 @@ pub AnswerError is Shown {
 }
 
 // Takes pairs of a question's id and its answer. A blank answer is the same as none.
-pub fn Answers.new(take values: List<(Text, Text)> = []) -> Answers { Answers { values } }
+pub fn Answers.new(take values: List<(Text, Text)> = []) -> Answers {
+  claim result.values == old values and result.repetitions.is_empty()
 
-pub fn Answers.add(edit self, question: Str, answer: Str) { @values.push((question, answer)) }
+  Answers { values }
+}
+
+pub fn Answers.add(edit self, question: Str, answer: Str) {
+  claim @values == old @values + [(question, answer)] and @repetitions == old @repetitions
+
+  @values.push((question, answer))
+}
 
 // Adds the next repetition of a section. It counts as one even if it's all blank.
 pub fn Answers.add_repetition(edit self, section: Str, take repetition: Answers) {
+  claim @values == old @values and @rows(section) == (old self).rows(section) + [old repetition]
+  claim every other: Text { other == section or @rows(other) == (old self).rows(other) }
+
   @repetitions.get_or_insert(section, []).push(repetition)
 }
 
