@@ -3,8 +3,9 @@
 ## Open questions about the spec
 - **Which class is an optional question that was left blank?** The spec has five classes, and speaks of skipped *required* questions. It's rightly skipped here, since no route makes that a fault.
 - **Does a later answer show which way a missing one went?** Not here. It might itself be off the route, and then it mustn't steer. So it's uncertain, and every branch is still followed.
-- **What about an answer that the question doesn't allow,** such as "maybe" for yes or no? None of the five classes fits, so the check fails and names the answer, even if it's off the route.
-- **What if a route can never leave an `:until` section,** as when it always skips the question that would end it? It's still a possible route, and asks nothing after that section. So no later question is wrongly missing. Such a form is probably a mistake, but it isn't refused, since it may work for other answers.
+- **What about an answer that the question doesn't allow,** such as "maybe" for yes or no? The check fails and names the answer, even if it's off the route. So "N/A" under a number that was rightly passed over costs the whole report. The alternative is to call it wrongly answered where no route asks it, and fail only elsewhere.
+- **What if a route can never leave an `:until` section,** as when it always skips the question that would end it? It's still a possible route, and asks nothing after that section. So no later question is wrongly missing, and if it's the only route, a form with its signature left blank has no errors and no forks. Such a form is probably a mistake, but it isn't refused, since it may work for other answers. The alternative is for the check to fail and name the section.
+- **Should a count have a limit?** It has only its question's range, and each repetition is laid out, even off the route. So if the range is wide, one large answer can use up the memory. The alternatives are a limit that the caller sets, or one blank repetition that stands for all that are owed.
 
 ## Rules that must always hold
 1. I'm told that a question is wrongly missing only if it's required, it's blank, and every route that's still possible passes through it.
@@ -15,10 +16,11 @@
 6. A form whose instructions can't be followed, such as one that jumps backward, is refused when I describe it.
 
 ## Other rules
-- An answer that's empty or only space is no answer. Space around an answer or a choice is ignored, but case isn't.
+- An answer that's empty or only space is no answer, so it's never refused as a second one or for an unknown id. Space around an answer or a choice is ignored, but case isn't.
 - A blank optional question that decides a jump may stand for any answer, or for none, so it can make later questions uncertain.
 - An answer that may be off the route steers only the routes that reach it.
 - A repetition that's passed in counts as filled in, even if it's all blank.
+- An `:at_least` section has no more repetitions than were passed in or are demanded, even inside a repetition that's missing.
 - A report lists each repetition that was passed in, each that `:times` or `:at_least` demands, and each other one that some possible route begins.
 - If it isn't known how many more repetitions are owed, the report lists one blank one, which stands for them all. With a blank count, it comes after those that were passed in and those that the count's lowest value demands.
 - On a route that skipped a count's question, or left an optional one blank, its section has no repetitions.

@@ -72,15 +72,16 @@ An id inside a repeated section means the current repetition, and can't be named
 The check fails with an `AnswerError` if an answer belongs to no question, is given twice, or isn't one that its question allows.
 
 ## Size
-Routes are followed together, so 100,000 blank questions with crossing jumps take about a second, and a section with 100,000 repetitions about half that. There are no limits, so keep two things in mind:
-- A count is laid out in full, even if it's off the route. Give its question a realistic range.
+Routes are followed together, so 100,000 blank questions with crossing jumps take about a second, and a section with 100,000 repetitions about half that. There are no limits, so keep three things in mind:
+- A count is laid out in full, even if it's off the route. A million repetitions of one question take about 700 MB, so give the count's question a realistic range.
+- Time and memory grow with the square of the number of answers that are waiting to be tested, even if none is blank. If 2,000 screening questions all come before their modules, a check takes one or two seconds and up to 1 GB. The same goes for a `:one_of` with thousands of answers, on a blank question.
 - With conditions on earlier answers, the problem is NP-hard. A form whose conditions tie dozens of blank answers together like a puzzle can take exponential time and memory. Grids, which ask the same questions about many things, seldom do. Of 1,500 random designs for a blank grid of 30 brands, three needed more than 256 MB, and the rest took 20 ms on average. So before you use a complicated form, check it once with no answers.
 
 ## What's proved
 These hold whenever `Form(...)` or `check` returns.
 
 **Of a form:**
-- It has just the questions that you described, in the same repeated sections, and no two of those share an id.
+- It has just the questions that you described, with the same allowed answers and required or optional as you said. They're in the same repeated sections, and no two of those share an id.
 - Every jump goes forward, and every condition or count reads a question that comes before it's tested.
 
 **Of a report:**
@@ -96,6 +97,6 @@ These hold whenever `Form(...)` or `check` returns.
 
 **The proofs stop at the list's jumps.** It's only tested that its routes are the form's routes. That covers where each jump lands, what it tests and which target a fork names, how many blank repetitions a count or an `:until` calls for, that one of them can stand for the rest, finding the routes that can never leave a section, and that an answer off the route changes none of those. The tests compare statuses and forks with a model that reads the form as a respondent would, one route at a time, and tries a second blank repetition of an `:until`. They use about 7,800 random forms, with up to seven filled-in repetitions and counts of up to nine, and 3,600 small cases of a section that may have to be repeated again.
 
-**Also only tested:** that good forms and answers are accepted, the other reasons for refusing a form, and which error is given; telling a blank answer, and matching one to a choice or a number; the helpers such as `yes_no`; the order of the statuses and of a fork's unknowns, and that none of those unknowns is listed twice; the report's lookup methods; and that a check ends without a panic.
+**Also only tested:** that good forms and answers are accepted, the other reasons for refusing a form, and which error is given; telling a blank answer, and matching one to a choice or a number; the helpers such as `yes_no`; the order of the statuses and of a fork's unknowns, and that none of those unknowns is listed twice; the report's lookup methods; and that a check ends without a panic. Memory is tested on 150 random designs for a blank grid of 20 brands, each of which has to fit in 64 MB.
 
 **Checked on every call:** that every jump in the list goes forward.
