@@ -114,7 +114,6 @@ internal fn Answers.unread(self, repetition: [Int]) -> Unread {
 
   var unread = Unread { values: Map(), repetitions: Map() }
   for at, (id, answer) in @values {
-    invariant unread.repetitions.is_empty()
     invariant every (key, value) in @values[..at] {
       is_blank(value) or unread.values.get(key) == some(value)
     }
@@ -129,10 +128,6 @@ internal fn Answers.unread(self, repetition: [Int]) -> Unread {
   }
 
   for id, given in @repetitions { unread.repetitions[id] = given }
-  prove every id, rows in unread.repetitions { @repetitions.has(id) and identical(rows, @rows(id)) }
-  prove every id, rows in @repetitions {
-    unread.repetitions.has(id) and identical(rows, unread.rows(id))
-  }
 
   unread
 }

@@ -166,6 +166,7 @@ pub fn report_on(layout: Layout) -> Report {
       every done in 0..at { not is_fork(layout.steps, done) }
     }
 
+    // Each question so far has its own status, and no later one has a status to overwrite.
     invariant every index, other in layout.labels {
       if other is :question(slot) {
         if index < at {
