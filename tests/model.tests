@@ -18,7 +18,8 @@ type Reader {
   following: Decision? = none,
   taken: Set<Decision> = Set(),
   not_taken: Set<Decision> = Set(),
-  is_trapped: Bool = false,
+  // The section that they could never leave.
+  stuck_in: Place? = none,
 }
 
 // A jump is named by the section and repetition that it's in, and its position there.
@@ -153,14 +154,11 @@ fn read_repetitions(
   }
 
   // The package traces just one blank repetition, so a second shows whether that's enough. Longer
-  // routes are left out, unless there's no way to leave, and then they're never asked anything
-  // else.
+  // routes are left out, unless there's no way to leave, and then they're stuck.
   if repeat is :until(_) and done > rows.size {
-    return if leaving.is_empty() {
-      staying.map(stuck => Reader { ..stuck, heading: :end, following: none, is_trapped: true })
-    } else {
-      leaving
-    }
+    if not leaving.is_empty() { return leaving }
+    stuck_in = Place { id, repetition: path }
+    return staying.map(stuck => Reader { ..stuck, heading: :end, following: none, stuck_in })
   }
 
   leaving
@@ -180,11 +178,13 @@ fn holds(condition: Condition, reader: Reader) -> Bool {
   }
 }
 
-// Lists what a report should say, given everyone who got to the end of the form.
+// Lists what a check should say, given everyone who got to the end of the form or got stuck.
 type Marker {
   readers: List<Reader>,
   statuses: List<(Place, Status)> = [],
   forks: List<Fork> = [],
+  // The sections that someone is stuck in, in the order of their ends.
+  stuck_in: List<Place> = [],
   // For each question's id, its latest position in `statuses`.
   positions: Map<Text, Size> = Map(),
   // The questions that are blank on some route, or are answered on one and skipped on another.
@@ -218,6 +218,9 @@ fn Marker.mark(edit self, items: [Item], sheet: Sheet, within: Place) {
           @mark(inner, rows.get(done) else Sheet {}, repetition)
           done += 1
         }
+
+        section = Place { id, repetition: path }
+        if @readers.any(reader => reader.stuck_in == section) { @stuck_in.push(section) }
       }
     }
   }
@@ -276,6 +279,20 @@ fn run_model(items: [Item], sheet: Sheet) -> Marker fails TooManyRoutes {
   marker
 }
 
+// There's a report just if nobody is stuck, and it says what the model does.
+fn Marker.expect_agreement(self, items: [Item], sheet: Sheet) {
+  report = Form(items).check(sheet.answers()) catch :cannot_be_left(section) {
+    expect @stuck_in.first() == section
+    return
+  }
+
+  expect @readers.filter_map(reader => reader.stuck_in) == []
+  expect report.statuses.map((place, status) => (place, status)) == @statuses
+  expect report.forks == @forks
+  if report.forks.is_empty() { expect report.places(:uncertain) == [] }
+  if @readers.size == 1 { expect report.forks == [] }
+}
+
 fn sample(seed: Int, style: Style) -> (List<Item>, Sheet) {
   var rng = random.new(seed), sheet = Sheet {}
   items = random_items(edit rng, style)
@@ -283,36 +300,44 @@ fn sample(seed: Int, style: Style) -> (List<Item>, Sheet) {
   (items, sheet)
 }
 
-test "a report lists the model's questions and forks in order, and gives the model's statuses" {
+test "a check gives the model's statuses and forks in order, or names where the model is stuck" {
   set_time_limit(120s)
   style = each(Style.all)
-  var compared = 0, tally = Map<Status, Int>(), many_forks = 0, many_repetitions = 0, trapping = 0
-  for seed in 0..3000 {
+  var compared = 0, tally = Map<Status, Int>(), many_forks = 0, many_repetitions = 0
+  var partly_stuck = 0, stuck_inside = 0, stuck_in_several = 0, too_large = 0
+  for seed in 0..4000 {
     (items, sheet) = sample(seed, style)
-    marker = run_model(items, sheet) catch TooManyRoutes {} { continue }
-    readers = marker.readers
+    marker = run_model(items, sheet) catch TooManyRoutes {} {
+      too_large += 1
+      continue
+    }
 
-    report = Form(items).check(sheet.answers())
-    expect report.statuses.map((place, status) => (place, status)) == marker.statuses
-    expect report.forks == marker.forks
-    if report.forks.is_empty() { expect report.places(:uncertain) == [] }
-    if readers.size == 1 { expect report.forks == [] }
+    marker.expect_agreement(items, sheet)
+
+    if marker.stuck_in.first() is some(section) {
+      if marker.readers.any(reader => reader.stuck_in is none) { partly_stuck += 1 }
+      if not section.repetition.is_empty() { stuck_inside += 1 }
+      if marker.stuck_in.size > 1 { stuck_in_several += 1 }
+      continue
+    }
 
     compared += 1
     for (_, status) in marker.statuses { tally.increment(status) }
-    if report.forks.size > 2 { many_forks += 1 }
+    if marker.forks.size > 2 { many_forks += 1 }
     if marker.statuses.any(((place, _)) => place.repetition.has(6)) { many_repetitions += 1 }
-    if 0 < readers.count(reader => reader.is_trapped) < readers.size { trapping += 1 }
   }
 
   // The samples have to reach every status, and few may be too large for the model.
   (least_compared, least_tally) = if style == :short { (2700, 1000) } else { (2400, 500) }
   expect compared > least_compared and Status.all.all(status => tally[status] > least_tally)
+  expect too_large < if style == :short { 400 } else { 800 }
 
   // They also have to reach the cases that a small form seldom has.
   expect many_forks > 40
   if style == :long { expect many_repetitions > 400 }
-  if style == :looping { expect trapping > 300 }
+  if style == :looping {
+    expect partly_stuck > 300 and stuck_inside > 100 and stuck_in_several > 50
+  }
 }
 
 // Each has `more`, with or without a jump before it and after it.
@@ -357,10 +382,31 @@ test "the model agrees on every small section that may have to be repeated again
       text("z"),
     ]
 
-    marker = run_model(items, sheet)
-    report = Form(items).check(sheet.answers())
-    expect report.statuses.map((place, status) => (place, status)) == marker.statuses
-    expect report.forks == marker.forks
+    run_model(items, sheet).expect_agreement(items, sheet)
+  }
+}
+
+test "the model agrees on every small section inside another, where either may have no way out" {
+  set_time_limit(120s)
+  outer = each(
+    Repeat.until(:equals("last", "yes")),
+    Repeat.until(:equals("n", "2")),
+    Repeat.until(:any_of([])),
+    Repeat.counted_by("n"),
+  )
+
+  var sheet = sheet_of("n", each("", "0", "1", "2"))
+  if each(false, true) { sheet.rows["days"] = [sheet_of("last", "no")] }
+
+  for inner in small_sections() {
+    rows = repeated("rows", :until(:equals("more", "no")), inner)
+    items = [
+      number("n", 0, 2),
+      repeated("days", outer, [rows, yes_no("last"), text("z")]),
+      text("signed"),
+    ]
+
+    run_model(items, sheet).expect_agreement(items, sheet)
   }
 }
 
