@@ -69,7 +69,7 @@ An id inside a repeated section means the current repetition, and can't be named
 
 `report.statuses` has them all in order. `report.status("age", [2])` looks one up, `report.places(:wrongly_missing)` lists those of one status, and `report.has_errors()` says whether any is wrongly missing or wrongly answered. `report.forks` has each jump that some possible routes take and others don't, with the unknown answers that it tests.
 
-The check fails with an `AnswerError` if an answer belongs to no question, is given twice, or isn't one that its question allows.
+The check fails with an `AnswerError` if an answer belongs to no question, is given twice, or isn't one that its question allows. Otherwise, it fails with `cannot_be_left` if any possible route enters an `:until` section that it can never leave, even if other routes get through. That's a mistake in the form, such as a jump to the next repetition that should have gone past the section. The error names the section with the repetitions around it, as in `jobs[2]` for the second person's jobs. If routes are stuck in several, it names the one whose end comes first.
 
 ## Size
 Routes are followed together, so 100,000 blank questions with crossing jumps take about a second, and a section with 100,000 repetitions about half that. There are no limits, so keep three things in mind:
@@ -89,7 +89,7 @@ These hold whenever `Form(...)` or `check` returns.
 - Every answer that isn't blank is reported at its own place, as answered, wrongly answered or uncertain. A blank is never called answered or wrongly answered, and an optional question is never wrongly missing.
 - Nothing is uncertain unless the report lists a fork.
 
-**Of the routes.** A check lays the form and the answers out as one list of questions and jumps, with a copy for each repetition. A possible route obeys every jump in that list, keeps each answer that was given, and gives each missing one a single value that its question allows, or none if it's optional. There's always at least one. A route that would go round an `:until` section again after its blank repetition is followed only that far, and has no say in what comes later, unless the layout has found that a route can never leave there. Then it skips the rest of the form.
+**Of the routes.** A check lays the form and the answers out as one list of questions and jumps, with a copy for each repetition. A possible route obeys every jump in that list, keeps each answer that was given, and gives each missing one a single value that its question allows, or none if it's optional. There's always at least one. A route that would go round an `:until` section again after its blank repetition is followed only that far, and has no say in what comes later.
 - Each status is the one in the table above. So a question is wrongly missing only if some route asks it and none gets past it unasked, and uncertain only if one route asks it and another skips it.
 - A further repetition in the list is reported if some route begins it, and otherwise isn't.
 - The forks are exactly the jumps that some routes take and others don't, in order, leaving out any that skips nothing. Each names the last reported question before it, and its unknowns are exactly the tested questions that some route asks and that are blank or may be skipped.

@@ -7,7 +7,7 @@ import ./diagram { Span }
 import ./items { Question, Target }
 import ./outline { Entry, Rule, Section, is_well_formed, sections_close_before }
 import ./places { Reach, has_place, section_has_place }
-import ./route { mark_traps }
+import ./route { find_trap }
 import ./steps { Ask, Jump, Step, Test }
 
 // A question that has to be classified.
@@ -23,8 +23,8 @@ pub data Slot {
   answer: ProofOnly<Text?>,
 }
 
-// What a step stands for on the form.
-pub type Label = question(Slot) | jump(Target)
+// What a step stands for on the form. An `again` has the place of its section.
+pub type Label = question(Slot) | jump(Target) | again(Place)
 
 pub data Layout { steps: List<Step>, labels: List<Label> } where steps.size == labels.size
 
@@ -39,13 +39,13 @@ pub spec fn have_own_places(labels: [Label], from: Int) -> Bool {
   }
 }
 
-// A question's step asks it, and no other step asks anything.
+// Each label is of the same kind as its step, and a question's step asks that question.
 pub spec fn are_labels_of(labels: [Label], steps: [Step], entries: [Entry]) -> Bool {
   labels.size == steps.size and every at, label in labels {
-    if label is :question(slot) {
-      slot.stands_for(steps[at], entries)
-    } else {
-      steps[at] is not :ask(_)
+    match label {
+      :question(slot) => slot.stands_for(steps[at], entries)
+      :jump(_) => steps[at] is :jump(_)
+      :again(_) => steps[at] is :again(_)
     }
   }
 }
@@ -123,7 +123,11 @@ pub fn lay_out(entries: [Entry], answers: Answers) -> Layout fails AnswerError {
   }
 
   builder.add_entries(0, entries.size, answers)
-  mark_traps(edit builder.steps)
+  if find_trap(builder.steps) is some(at) {
+    :again(section) = builder.labels[at] else panic("a trap is an `again`")
+    fail AnswerError.cannot_be_left(section)
+  }
+
   Layout { steps: take builder.steps, labels: take builder.labels }
 }
 
@@ -269,7 +273,7 @@ fn Builder.add_section(edit self, at: Size, section: Section, given: [Answers]) 
   // the section. That wouldn't end an `until`. Every section has this last step, so that a jump
   // over its end can be a fork even if it has no repetitions.
   if section.rule is :until(_) {
-    @labels.push(:jump(:end))
+    @labels.push(:again(Place { id: section.id, repetition: @repetition }))
     @steps.push(:again(latest_start))
   } else {
     @add_exit(section, :all([]))

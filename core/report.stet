@@ -187,6 +187,7 @@ pub fn report_on(layout: Layout) -> Report {
         after = latest else panic("routes can only differ after a question")
         forks.push(Fork { after, target, unknowns: unknowns(layout, found, layout.steps[at]) })
       }
+      :again(_) => {}
     }
   }
 

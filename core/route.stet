@@ -9,7 +9,7 @@ import ../proofs/memory { Plan }
 import ../proofs/paths
 import ../proofs/shapes { Shape }
 import ./diagram { Diagram, Id, empty_history, no_histories }
-import ./steps { Jump, Step, Test, can_move, every_route_visits, goes_forward, no_route_visits }
+import ./steps { Step, Test, can_move, every_route_visits, goes_forward, no_route_visits }
 import ./variables { Variables, choose_variables }
 
 // Whether some possible route goes from a step to the next one, and whether some jumps further.

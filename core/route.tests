@@ -1,6 +1,6 @@
 import random { Rng }
 import ./diagram { Span }
-import ./steps { Ask }
+import ./steps { Ask, Jump }
 
 const yes = Span { low: 0, high: 0 }
 const no = Span { low: 1, high: 1 }

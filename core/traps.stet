@@ -2,38 +2,26 @@
 // answer that the route always skips.
 part of route
 
-// A route that's trapped is asked nothing after its section, so it counts against every later
-// question. This replaces its `again` with a jump to the end. Other routes that come to that step
-// go with it, which changes no status, since the trapped route already misses all that they then
-// miss.
-pub fn mark_traps(edit steps: List<Step>) {
-  claim steps.size == old steps.size
-  claim every at, step in old steps {
-    steps[at] == step or (step is :again(_) and steps[at] is :jump(_))
-  }
-
-  if not steps.any(step => step is :again(_)) { return }
-
-  for at in find_traps(steps) { steps[at] = :jump(Jump { when: :all([]), to: steps.size }) }
-}
-
 // The steps of a repetition that may be gone through again, and its `again`, which is at `end`.
 data Loop { start: Size, end: Size }
 
-// A history that comes to an `again` is trapped if no route with the same history has left the
-// loop. That compares only answers from before the loop, since the others are forgotten by then.
-fn find_traps(steps: [Step]) -> List<Size> {
+// Returns the first `again` at which a route is trapped. A history that comes to one is trapped if
+// no route with the same history has left the loop. That compares only answers from before the
+// loop, since the others are forgotten by then.
+pub fn find_trap(steps: [Step]) -> Size? {
   require every at, step in steps {
     if step is :jump(jump) { at < jump.to <= steps.size }
   }
 
-  claim every at in result { steps.get(at) is some(:again(_)) }
+  claim if result is some(at) { steps.get(at) is some(:again(_)) }
+
+  if not steps.any(step => step is :again(_)) { return none }
 
   loops = find_loops(steps)
   var tracer = Tracer(steps, find_last_uses_in_loops(steps, loops))
-  var escapes = List.filled(steps.size, no_histories), traps = List<Size>()
+  var escapes = List.filled(steps.size, no_histories)
   for at, step in steps {
-    if step is :again(_) and not tracer.all_arrivals_are_in(escapes[at], at) { traps.push(at) }
+    if step is :again(_) and not tracer.all_arrivals_are_in(escapes[at], at) { return at }
 
     var around = loops[at]
     while step is :jump(jump) and around is some(left) and left.end < jump.to {
@@ -44,7 +32,7 @@ fn find_traps(steps: [Step]) -> List<Size> {
     _ = tracer.advance(at, step)
   }
 
-  traps
+  none
 }
 
 // Returns the innermost loop around each step. An `again` is outside its own loop.

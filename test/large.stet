@@ -1,6 +1,8 @@
 // Checks forms that are far larger than real ones, most with too many routes to follow one by one.
 import random
-import skiplogic { Answers, Form, Item, Report, jump_if, number, repeated, section, text, yes_no }
+import skiplogic {
+  Answers, Form, Item, Place, Report, Target, jump_if, number, repeated, section, text, yes_no,
+}
 
 fn if_no(question: Str, target: Str) -> Item { jump_if(:equals(question, "no"), :past(target)) }
 
@@ -83,21 +85,40 @@ fn roster(size: Size, count: Str) {
   confirm(report.places(if count == "" { :uncertain } else { :answered }).size == 2 * size + 1)
 }
 
-// Everyone owes a list of jobs, and may be unable to finish it.
-fn job_lists(size: Size, retired: Str) {
+// Everyone owes a list of jobs, and those who are retired take a jump in it.
+fn job_form(if_retired: Target) -> List<Item> {
   jobs = repeated("jobs", :until(:equals("more", "no")), [
-    jump_if(:equals("retired", "yes"), :next_repetition("jobs")),
+    jump_if(:equals("retired", "yes"), if_retired),
     yes_no("more"),
   ])
 
-  items = [repeated("people", :at_least(0), [yes_no("retired"), jobs]), text("signed")]
+  [repeated("people", :at_least(0), [yes_no("retired"), jobs]), text("signed")]
+}
+
+fn people(size: Size, retired: Str) -> Answers {
   var answers = Answers()
   for _ in 0..size {
     answers.add_repetition("people", Answers([("retired", retired)]))
   }
 
-  report = timed("job lists", items, answers)
+  answers
+}
+
+fn job_lists(size: Size, retired: Str) {
+  report = timed("job lists", job_form(:end), people(size, retired))
   confirm(report.status("signed") == if retired == "" { :uncertain } else { :wrongly_missing })
+}
+
+// Only the last person may be unable to finish their list.
+fn endless_job_list(size: Size) {
+  var answers = people(size, "no")
+  answers.add_repetition("people", Answers())
+  form = Form(job_form(:next_repetition("jobs")))
+  _ = form.check(answers) catch :cannot_be_left(section) {
+    return confirm(section == Place { id: "jobs", repetition: [size + 1] })
+  }
+
+  panic("the last list can't be left")
 }
 
 // The screening questions come before a section, and each of its repetitions tests all of them.
@@ -119,5 +140,6 @@ fn main() {
   for answer in ["no", ""] { screeners(500, answer) }
   for count in ["100000", ""] { roster(100_000, count) }
   for retired in ["no", ""] { job_lists(50_000, retired) }
+  endless_job_list(50_000)
   screened_list(500)
 }

@@ -1,4 +1,4 @@
-import skiplogic { Answers, Report, Status }
+import skiplogic { Answers, Form, Place, Report, Status }
 
 table word(status: Status) -> Str {
   :answered         => "ok"
@@ -11,6 +11,13 @@ table word(status: Status) -> Str {
 // A whole report on one line, as in "works:ok hours:missing".
 pub fn summary(report: Report) -> Text {
   report.statuses.map((place, status) => "{place}:{word(status)}").join(" ")
+}
+
+// How a check ends, if each answer belongs to a question of its own.
+pub type Outcome = report(Report) | stuck(Place)
+
+pub fn outcome(form: Form, answers: Answers) -> Outcome {
+  :report(form.check(answers) catch :cannot_be_left(section) { return :stuck(section) })
 }
 
 pub fn with_repetitions(take answers: Answers, section: Str, repetitions: [Answers]) -> Answers {

@@ -5,6 +5,7 @@ import skiplogic {
   Answers, Condition, Fork, Form, Item, Place, Question, Repeat, Status, Target, jump_if, number,
   repeated, text, yes_no,
 }
+import ./helpers { outcome }
 import ./samples { Sheet, Style, allowed_answers, random_items }
 
 // One respondent partway through the form.
@@ -281,7 +282,8 @@ fn run_model(items: [Item], sheet: Sheet) -> Marker fails TooManyRoutes {
 
 // There's a report just if nobody is stuck, and it says what the model does.
 fn Marker.expect_agreement(self, items: [Item], sheet: Sheet) {
-  report = Form(items).check(sheet.answers()) catch :cannot_be_left(section) {
+  form = Form(items)
+  report = form.check(sheet.answers()) catch :cannot_be_left(section) {
     expect @stuck_in.first() == section
     return
   }
@@ -431,10 +433,12 @@ fn Sheet.change_strays(edit self, edit rng: Rng, strays: [Place], path: [Int]) {
 test "changing the answers that are off the route changes nothing else" {
   set_time_limit(120s)
   style = each(Style.all)
-  for seed in 0..3000 {
+  for seed in 0..4000 {
     (items, sheet) = sample(seed, style)
     form = Form(items)
-    before = form.check(sheet.answers())
+
+    // Without a report, nothing says which answers are off the route. The model covers those.
+    :report(before) = outcome(form, sheet.answers()) else continue
     strays = before.places(:wrongly_answered)
 
     var rng = random.new(seed), changed = copy sheet
@@ -470,6 +474,6 @@ test "passing in blanks changes nothing" {
     (items, sheet) = sample(seed, style)
     var rng = random.new(seed)
     form = Form(items)
-    expect form.check(sheet.with_blanks(edit rng)) == form.check(sheet.answers())
+    expect outcome(form, sheet.with_blanks(edit rng)) == outcome(form, sheet.answers())
   }
 }

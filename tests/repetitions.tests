@@ -1,6 +1,6 @@
 // How questions are classified in repeated sections.
 import skiplogic { Answers, Form, Place, Repeat, Target, jump_if, number, repeated, text, yes_no }
-import ./helpers { summary, with_repetitions }
+import ./helpers { outcome, summary, with_repetitions }
 
 // Each room that isn't safe takes the jump.
 fn inspection(repeat: Repeat, if_unsafe: Target) -> Form {
@@ -160,7 +160,7 @@ test "a route that repeats again can leave only as a repetition could" {
   expect summary(form.check(answers)) == "more[1]:ok more[2]:missing y:{status} z:missing"
 }
 
-test "a route that can never leave a section is asked nothing after it" {
+test "an earlier answer may leave a route no way out of a section" {
   form = Form([
     yes_no("retired"),
     repeated("jobs", :until(:equals("more", "no")), [
@@ -170,13 +170,9 @@ test "a route that can never leave a section is asked nothing after it" {
     text("pay"),
   ])
 
-  (retired, expected) = each(
-    ("no", "retired:ok more[1]:missing pay:missing"),
-    ("yes", "retired:ok more[1]:skipped pay:skipped"),
-    ("", "retired:missing more[1]:? pay:?"),
-  )
-
-  expect summary(form.check(Answers([("retired", retired)]))) == expected
+  expect summary(form.check(Answers([("retired", "no")])))
+    == "retired:ok more[1]:missing pay:missing"
+  expect outcome(form, Answers([("retired", each("yes", ""))])) == :stuck(Place { id: "jobs" })
 }
 
 test "a question that's asked only before another repetition is uncertain" {
@@ -199,7 +195,8 @@ test "an answer that only an inner section tests can trap a route in the outer o
   ])
 
   form = Form([yes_no("done"), repeated("days", :until(:any_of([])), [tasks]), text("pay")])
-  expect summary(form.check(Answers())) == "done:missing more[1][1]:? pay:?"
+  expect outcome(form, Answers()) == :stuck(Place { id: "days" })
+  expect summary(form.check(Answers([("done", "yes")]))) == "done:ok more[1][1]:skipped pay:missing"
 }
 
 test "a large count calls for all its repetitions" {

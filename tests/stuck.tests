@@ -1,6 +1,6 @@
 // Forms in which a route can enter an `until` section and never leave it.
 import skiplogic { Answers, Form, Item, Place, jump_if, repeated, text, yes_no }
-import ./helpers { summary, with_repetitions }
+import ./helpers { outcome, summary, with_repetitions }
 
 // Its jump should have gone past the section, so whoever gives `question` a "no" is stuck.
 fn faulty_list(id: Str, question: Str) -> Item {
@@ -24,8 +24,7 @@ fn job_items() -> List<Item> {
 
 // The section that the check says can't be left, if it names one.
 fn stuck_in(items: [Item], answers: Answers) -> Place? {
-  _ = Form(items).check(answers) catch :cannot_be_left(section) { return section }
-  none
+  if outcome(Form(items), answers) is :stuck(section) { section } else { none }
 }
 
 test "the check fails if a possible route can't leave a section, even if others can" {
