@@ -67,9 +67,11 @@ An id inside a repeated section means the current repetition, and can't be named
 | None asks it | `wrongly_answered` | `rightly_skipped` | `rightly_skipped` |
 | Only some ask it | `uncertain` | `uncertain` | `rightly_skipped` |
 
-`report.statuses` has them all in order. `report.status("age", [2])` looks one up, `report.places(:wrongly_missing)` lists those of one status, and `report.has_errors()` says whether any is wrongly missing or wrongly answered. `report.forks` has each jump that some possible routes take and others don't, with the unknown answers that it tests.
+`report.statuses` has them all in order. `report.status("age", [2])` looks one up, `report.places(:wrongly_missing)` lists those of one status, and `report.has_errors()` says whether any is wrongly missing or wrongly answered, or any answer isn't allowed. `report.forks` has each jump that some possible routes take and others don't, with the unknown answers that it tests.
 
-The check fails with an `AnswerError` if an answer belongs to no question, is given twice, or isn't one that its question allows. Otherwise, it fails with `cannot_be_left` if any possible route enters an `:until` section that it can never leave, even if other routes get through. That's a mistake in the form, such as a jump to the next repetition that should have gone past the section. The error names the section with the repetitions around it, as in `jobs[2]` for the second person's jobs. If routes are stuck in several, it names the one whose end comes first.
+An answer that its question doesn't allow, such as "N/A" for a number or "Yes" for "yes", still counts as an answer in the table. But its value is unknown, so the routes, the forks and every other status are what they'd be if it were blank. `report.not_allowed` has the places of all such answers, on the route or off it, in the order of the statuses.
+
+The check fails with an `AnswerError` if an answer belongs to no question or is given twice. Otherwise, it fails with `cannot_be_left` if any possible route enters an `:until` section that it can never leave, even if other routes get through. That's a mistake in the form, such as a jump to the next repetition that should have gone past the section. The error names the section with the repetitions around it, as in `jobs[2]` for the second person's jobs. If routes are stuck in several, it names the one whose end comes first.
 
 ## Size
 Routes are followed together, so 100,000 blank questions with crossing jumps take about a second, and a section with 100,000 repetitions about half that. There are no limits, so keep three things in mind:
@@ -89,10 +91,10 @@ These hold whenever `Form(...)` or `check` returns.
 - Every answer that isn't blank is reported at its own place, as answered, wrongly answered or uncertain. A blank is never called answered or wrongly answered, and an optional question is never wrongly missing.
 - Nothing is uncertain unless the report lists a fork.
 
-**Of the routes.** A check lays the form and the answers out as one list of questions and jumps, with a copy for each repetition. A possible route obeys every jump in that list, keeps each answer that was given, and gives each missing one a single value that its question allows, or none if it's optional. There's always at least one. A route that would go round an `:until` section again after its blank repetition is followed only that far, and has no say in what comes later.
+**Of the routes.** A check lays the form and the answers out as one list of questions and jumps, with a copy for each repetition. A possible route obeys every jump in that list, keeps each allowed answer, and gives every other question a single value that it allows, or none if it's optional. There's always at least one. A route that would go round an `:until` section again after its blank repetition is followed only that far, and has no say in what comes later.
 - Each status is the one in the table above. So a question is wrongly missing only if some route asks it and none gets past it unasked, and uncertain only if one route asks it and another skips it.
 - A further repetition in the list is reported if some route begins it, and otherwise isn't.
-- The forks are exactly the jumps that some routes take and others don't, in order, leaving out any that skips nothing. Each names the last reported question before it, and its unknowns are exactly the tested questions that some route asks and that are blank or may be skipped.
+- The forks are exactly the jumps that some routes take and others don't, in order, leaving out any that skips nothing. Each names the last reported question before it, and its unknowns are exactly the tested questions that some route asks and that have no allowed answer or may be skipped.
 - Changing or removing answers in the list that no route reaches leaves its routes as they were.
 
 **The proofs stop at the list's jumps.** It's only tested that its routes are the form's routes. That covers where each jump lands, what it tests and which target a fork names, how many blank repetitions a count or an `:until` calls for, that one of them can stand for the rest, finding the routes that can never leave a section, and that an answer off the route changes none of those. The tests compare statuses and forks with a model that reads the form as a respondent would, one route at a time, and tries a second blank repetition of an `:until`. They use about 7,800 random forms, with up to seven filled-in repetitions and counts of up to nine, and 3,600 small cases of a section that may have to be repeated again.

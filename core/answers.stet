@@ -18,7 +18,6 @@ pub type AnswerError =
   | no_such_question(Place)
   | no_such_repeated_section(Place)
   | answered_twice(Place)
-  | not_allowed(Place)
   // A possible route is stuck in this `:until` section. The place has the repetitions around it.
   | cannot_be_left(Place)
 
@@ -28,7 +27,6 @@ pub AnswerError is Shown {
       :no_such_question(place) => "the form has no question {place}"
       :no_such_repeated_section(place) => "the form has no repeated section {place}"
       :answered_twice(place) => "{place} has two answers"
-      :not_allowed(place) => "the answer to {place} isn't one that it allows"
       :cannot_be_left(place) => "a possible route can never leave the section {place}"
     }
   }

@@ -10,11 +10,18 @@ import ./places { Reach, has_place, section_has_place }
 import ./route { find_trap }
 import ./steps { Ask, Jump, Step, Test }
 
+// What was passed in for a question. Only an allowed answer has a value that routes can go by.
+pub table Reply | is_given: Bool {
+  blank         | false
+  allowed       | true
+  not_allowed   | true
+}
+
 // A question that has to be classified.
 pub data Slot {
   place: Place,
   is_required: Bool,
-  is_given: Bool,
+  reply: Reply,
   // If its repetition exists only on routes that call for it, this is that repetition's first step.
   entrance: Size?,
   // The position of its question among the form's entries.
@@ -50,19 +57,19 @@ pub spec fn are_labels_of(labels: [Label], steps: [Step], entries: [Entry]) -> B
   }
 }
 
-// A question with an answer is open to just that one, and a blank one to all that it allows.
+// A question with an allowed answer is open to just that one. Any other is open to all that it
+// allows, whether it's blank or not.
 spec fn Slot.stands_for(self, step: Step, entries: [Entry]) -> Bool {
   :ask(ask) = step else return false
   some(:question(question)) = entries.get(@entry) else return false
   if @answer is some(written) and written.size > Size.max_items() { return false }
 
-  is_open_to = if @answer is some(written) {
-    @is_given
+  is_open_to = if @answer is some(written) and question.kind.code_of(written) is some(code) {
+    @reply is :allowed
       and not ask.may_be_blank
-      and ask.answers.low == ask.answers.high
-      and question.kind.code_of(written) == some(ask.answers.low)
+      and (ask.answers.low, ask.answers.high) == (code, code)
   } else {
-    not @is_given
+    @reply == (if @answer is none { Reply.blank } else { Reply.not_allowed })
       and ask.may_be_blank == not question.is_required
       and (ask.answers.low, ask.answers.high) == question.kind.codes()
   }
@@ -185,17 +192,11 @@ fn Builder.add_entries(edit self, start: Size, end: Size, answers: Answers) fail
 fn Builder.add_question(edit self, at: Size, question: Question, answer: Str?) {
   proved require @entries.get(at) == some(:question(question))
 
-  place = Place { id: question.id, repetition: @repetition }
-  code = if answer is some(written) {
-    some(question.kind.code_of(written) else fail AnswerError.not_allowed(place))
-  } else {
-    none
-  }
-
+  code = if answer is some(written) { question.kind.code_of(written) } else { none }
   slot = Slot {
-    place,
+    place: Place { id: question.id, repetition: @repetition },
     is_required: question.is_required,
-    is_given: code is not none,
+    reply: if answer is none { :blank } else if code is none { :not_allowed } else { :allowed },
     entrance: @entrance,
     entry: proof_only(at),
     answer: proof_only(answer),
@@ -206,7 +207,7 @@ fn Builder.add_question(edit self, at: Size, question: Question, answer: Str?) {
   @steps.push(:ask(possible_answers(question, code)))
 }
 
-// A missing answer could have been any that the question allows.
+// An answer that's missing or isn't allowed could have been any that the question allows.
 fn possible_answers(question: Question, given: Int?) -> Ask {
   if given is some(code) { return Ask { answers: Span { low: code, high: code } } }
 

@@ -2,7 +2,7 @@
 import ../proofs/paths
 import ./answers { Place }
 import ./items { Target }
-import ./layout { Layout, Slot, have_own_places }
+import ./layout { Label, Layout, Reply, Slot, have_own_places }
 import ./route { Presence, presences, trace }
 import ./steps { Step, Test, every_route_visits, is_fork, no_route_visits }
 
@@ -24,7 +24,7 @@ pub data Fork {
   // The last question of the report that comes before the jump.
   after: Place,
   target: Target,
-  // The questions that the jump tests which are blank, or may be off the route.
+  // The questions that the jump tests which have no allowed answer, or may be off the route.
   unknowns: List<Place>,
 }
 
@@ -32,6 +32,8 @@ pub data Report {
   // Every question in every repetition, in the form's order.
   statuses: Map<Place, Status>,
   forks: List<Fork>,
+  // The answers that their questions don't allow, on the route or off it, in the same order.
+  not_allowed: List<Place>,
 }
 
 // Returns none if the report has no such question, or no such repetition.
@@ -44,20 +46,22 @@ pub fn Report.places(self, status: Status) -> List<Place> {
   @statuses.filter_map((place, found) => if found == status { place } else { none })
 }
 
-// Whether any question is wrongly missing or wrongly answered.
+// Whether any question is wrongly missing or wrongly answered, or any answer isn't allowed.
 pub fn Report.has_errors(self) -> Bool {
-  @statuses.any((_, status) => status is :wrongly_missing | :wrongly_answered)
+  not @not_allowed.is_empty()
+    or @statuses.any((_, status) => status is :wrongly_missing | :wrongly_answered)
 }
 
 // What each status means, for a question at step `at`. One that's none of these is rightly skipped.
 spec fn Status.is_deserved(self, slot: Slot, steps: [Step], at: Int) -> Bool {
   always_asked = every_route_visits(steps, at)
   never_asked = no_route_visits(steps, at)
-  (self is :answered) == (slot.is_given and always_asked)
-    and (self is :wrongly_missing) == (slot.is_required and not slot.is_given and always_asked)
-    and (self is :wrongly_answered) == (slot.is_given and never_asked)
+  (self is :answered) == (slot.reply.is_given and always_asked)
+    and (self is :wrongly_missing)
+      == (slot.is_required and not slot.reply.is_given and always_asked)
+    and (self is :wrongly_answered) == (slot.reply.is_given and never_asked)
     and (self is :uncertain)
-      == ((slot.is_given or slot.is_required) and not always_asked and not never_asked)
+      == ((slot.reply.is_given or slot.is_required) and not always_asked and not never_asked)
 }
 
 spec fn are_deserved(statuses: Map<Place, Status>, layout: Layout) -> Bool {
@@ -115,9 +119,9 @@ spec fn last_listed(layout: Layout, end: Int) -> Place? {
   last_listed(layout, end - 1)
 }
 
-// Some route asks it, and either it's blank or another route doesn't.
+// Some route asks it, and either it has no allowed answer or another route doesn't ask it.
 spec fn may_differ(slot: Slot, steps: [Step], at: Int) -> Bool {
-  not no_route_visits(steps, at) and not (slot.is_given and every_route_visits(steps, at))
+  not no_route_visits(steps, at) and not (slot.reply is :allowed and every_route_visits(steps, at))
 }
 
 spec fn are_unknowns(places: [Place], layout: Layout, test: Test) -> Bool {
@@ -180,7 +184,7 @@ pub fn report_on(layout: Layout) -> Report {
     match label {
       :question(slot) => {
         if slot.entrance is some(entrance) and found[entrance] == :off_route { continue }
-        statuses[slot.place] = classify(found[at], slot.is_given, slot.is_required)
+        statuses[slot.place] = classify(found[at], slot.reply.is_given, slot.is_required)
         latest = slot.place
       }
       :jump(target) => if exits[at].continues and exits[at].jumps {
@@ -199,7 +203,11 @@ pub fn report_on(layout: Layout) -> Report {
     }
   }
 
-  Report { statuses, forks }
+  Report { statuses, forks, not_allowed: layout.labels.filter_map(place_if_not_allowed) }
+}
+
+fn place_if_not_allowed(label: Label) -> Place? {
+  if label is :question(slot) and slot.reply is :not_allowed { slot.place } else { none }
 }
 
 fn unknowns(layout: Layout, found: [Presence], fork: Step) -> List<Place> {
@@ -218,18 +226,18 @@ fn unknowns(layout: Layout, found: [Presence], fork: Step) -> List<Place> {
     invariant every place in places { is_unknown_of(place, layout, jump.when) }
 
     :question(slot) = layout.labels[at] else panic("only questions are tested")
-    if is_unknown(found[at], slot.is_given) { places.push(slot.place) }
+    if is_unknown(found[at], slot.reply) { places.push(slot.place) }
   }
 
   places
 }
 
 // Whether a test of a question may come out differently on different routes.
-table is_unknown(presence: Presence, is_given: Bool) -> Bool {
-  :off_route | _     => false
-  :on_route  | true  => false
-  :on_route  | false => true
-  :unknown   | _     => true
+table is_unknown(presence: Presence, reply: Reply) -> Bool {
+  :off_route | _                      => false
+  :on_route  | :allowed               => false
+  :on_route  | :blank or :not_allowed => true
+  :unknown   | _                      => true
 }
 
 table classify(presence: Presence, is_given: Bool, is_required: Bool) -> Status {

@@ -133,10 +133,14 @@ test "answers that don't fit the form are refused" {
     id: "works",
     ..,
   })
+}
 
-  expect form.check(Answers([("works", "maybe")])) fails :not_allowed(Place { id: "works", .. })
+test "a choice has to be one of those listed, and a number has to be whole and in range" {
+  form = Form([yes_no("works"), jump(:end), number("hours", 0, 168)])
+  expect form.check(Answers([("works", "maybe")])).not_allowed == [Place { id: "works" }]
   hours = each("169", "-1", "7.5", "many", "99999999999999999999")
-  expect form.check(Answers([("hours", hours)])) fails :not_allowed(Place { id: "hours", .. })
+  expect form.check(Answers([("hours", hours)])).not_allowed == [Place { id: "hours" }]
+  expect form.check(Answers([("works", "no"), ("hours", each("0", "168"))])).not_allowed == []
 }
 
 test "a blank is no answer, so it can't be a second one or belong to no question" {
@@ -163,7 +167,7 @@ test "space around a choice or an answer is ignored, but case isn't" {
   ])
   expect summary(form.check(Answers([("color", each("blue", "blue\u{a0}"))])))
     == "color:ok why:skipped"
-  expect form.check(Answers([("color", "Blue")])) fails :not_allowed(_)
+  expect form.check(Answers([("color", "Blue")])).not_allowed == [Place { id: "color" }]
 }
 
 test "any kind of question can be optional" {

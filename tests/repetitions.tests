@@ -132,10 +132,11 @@ test "a section repeats until its condition holds" {
 }
 
 test "an error's message says which repetition is at fault, and leaves out the answer" {
-  answers = with_repetitions(Answers(), "people", [person("9", []), person("secret", [])])
+  twice = Answers([("age", "secret"), ("age", "secret")])
+  answers = with_repetitions(Answers(), "people", [person("9", []), twice])
   var message = ""
   _ = household().check(answers) catch e { message = "{e}" }
-  expect message == "the answer to age[2] isn't one that it allows"
+  expect message == "age[2] has two answers"
 }
 
 test "an `until` section whose condition can't hold lets no route past" {

@@ -28,7 +28,7 @@ fn stuck_in(items: [Item], answers: Answers) -> Place? {
 }
 
 test "the check fails if a possible route can't leave a section, even if others can" {
-  answers = Answers([("employed", each("no", "")), ("signature", each("", "Ann"))])
+  answers = Answers([("employed", each("no", "", "maybe")), ("signature", each("", "Ann"))])
   expect stuck_in(job_items(), answers) == Place { id: "jobs" }
 }
 
