@@ -6,7 +6,7 @@ import skiplogic {
   repeated, text, yes_no,
 }
 import ./helpers { outcome }
-import ./samples { Sheet, Style, allowed_answers, random_items }
+import ./samples { Sheet, Style, allowed_answers, bad_value, random_items }
 
 // One respondent partway through the form.
 type Reader {
@@ -101,9 +101,15 @@ fn Reader.arrive(edit self, here: Target) {
   if @heading == here { @heading = none }
 }
 
+// An answer that the question doesn't allow has no known value.
+fn Sheet.value_of(self, question: Question) -> Text? {
+  answer = try @values.get(question.id)
+  if question.kind is :text or allowed_answers(question).has(answer) { answer } else { none }
+}
+
 fn ask(question: Question, sheet: Sheet, path: [Int], take reader: Reader) -> List<Reader> {
   reader.seen.add(Place { id: question.id, repetition: path })
-  if sheet.values.get(question.id) is some(answer) { return [reader.knowing(question.id, answer)] }
+  if sheet.value_of(question) is some(answer) { return [reader.knowing(question.id, answer)] }
 
   var readers = allowed_answers(question).map(answer => reader.knowing(question.id, answer))
   if not question.is_required { readers.push(reader) }
@@ -184,13 +190,15 @@ type Marker {
   readers: List<Reader>,
   statuses: List<(Place, Status)> = [],
   forks: List<Fork> = [],
+  not_allowed: List<Place> = [],
   // The sections that someone is stuck in, in the order of their ends.
   stuck_in: List<Place> = [],
   // For each question's id, its latest position in `statuses`.
   positions: Map<Text, Size> = Map(),
-  // The questions that are blank on some route, or are answered on one and skipped on another.
+  // The questions whose value is unknown on some route, or that are answered on one and skipped on
+  // another.
   unknowns: Set<Place> = Set(),
-  // For each number question, the lowest that it could be, and whether it's blank.
+  // For each number question, the lowest that it could be, and whether its value is unknown.
   counts: Map<Text, (Int, Bool)> = Map(),
 }
 
@@ -201,11 +209,13 @@ fn Marker.mark(edit self, items: [Item], sheet: Sheet, within: Place) {
       :question(question) => {
         place = Place { id: question.id, repetition: path }
         is_given = sheet.values.has(question.id)
+        is_known = sheet.value_of(question) is not none
+        if is_given and not is_known { @not_allowed.push(place) }
         asked = @readers.count(reader => reader.seen.has(place))
-        if asked > 0 and (asked < @readers.size or not is_given) { @unknowns.add(place) }
+        if asked > 0 and (asked < @readers.size or not is_known) { @unknowns.add(place) }
         @positions[question.id] = @statuses.size
         @statuses.push((place, @status(asked, is_given, question.is_required)))
-        if question.kind is :number(low, _) { @counts[question.id] = (low, not is_given) }
+        if question.kind is :number(low, _) { @counts[question.id] = (low, not is_known) }
       }
       :jump(condition, target) => @mark_fork(:jump(within, at), target, tested_ids(condition))
       :section(id, inner) => @mark(inner, sheet, Place { id, repetition: path })
@@ -259,8 +269,8 @@ fn Marker.is_listed(self, repetition: Place, repeat: Repeat, done: Int, given: I
   match repeat {
     :times(count) | :at_least(count) => done < count
     :counted_by(id) => {
-      (low, is_blank) = @counts[id]
-      is_begun and (not is_blank or done <= max(given, low))
+      (low, is_unknown) = @counts[id]
+      is_begun and (not is_unknown or done <= max(given, low))
     }
     :until(_) => is_begun and done == given
   }
@@ -291,6 +301,7 @@ fn Marker.expect_agreement(self, items: [Item], sheet: Sheet) {
   expect @readers.filter_map(reader => reader.stuck_in) == []
   expect report.statuses.map((place, status) => (place, status)) == @statuses
   expect report.forks == @forks
+  expect report.not_allowed == @not_allowed
   if report.forks.is_empty() { expect report.places(:uncertain) == [] }
   if @readers.size == 1 { expect report.forks == [] }
 }
@@ -340,6 +351,26 @@ test "a check gives the model's statuses and forks in order, or names where the 
   if style == :looping {
     expect partly_stuck > 300 and stuck_inside > 100 and stuck_in_several > 50
   }
+}
+
+test "the model agrees when some values aren't allowed" {
+  set_time_limit(120s)
+  style = each(Style.all)
+  var tally = Map<Status, Int>()
+  for seed in 0..1000 {
+    (items, clean) = sample(seed, style)
+    sheet = clean.overwritten(seed, bad_value(seed))
+    marker = run_model(items, sheet) catch TooManyRoutes {} { continue }
+    marker.expect_agreement(items, sheet)
+    if not marker.stuck_in.is_empty() { continue }
+
+    for (place, status) in marker.statuses {
+      if marker.not_allowed.has(place) { tally.increment(status) }
+    }
+  }
+
+  expect tally.size == 3
+  expect [Status.answered, :wrongly_answered, :uncertain].all(status => tally[status] > 20)
 }
 
 // Each has `more`, with or without a jump before it and after it.
@@ -448,6 +479,28 @@ test "changing the answers that are off the route changes nothing else" {
     expect after.statuses.keys() == before.statuses.keys() and after.forks == before.forks
     for place, status in after.statuses {
       expect status == before.statuses[place] or (strays.has(place) and status == :rightly_skipped)
+    }
+  }
+}
+
+test "a value that isn't allowed changes nothing about other questions that a blank wouldn't" {
+  set_time_limit(120s)
+  style = each(Style.all)
+  for seed in 0..1000 {
+    (items, sheet) = sample(seed, style)
+    form = Form(items)
+    with_blanks = outcome(form, sheet.overwritten(seed, "").answers())
+    with_values = outcome(form, sheet.overwritten(seed, bad_value(seed)).answers())
+    (:report(expected), :report(report)) = (with_blanks, with_values) else {
+      expect with_values == with_blanks
+      continue
+    }
+
+    expect report.statuses.keys() == expected.statuses.keys() and report.forks == expected.forks
+    expect report.has_errors() == (expected.has_errors() or not report.not_allowed.is_empty())
+
+    for place, status in report.statuses {
+      if not report.not_allowed.has(place) { expect status == expected.statuses[place] }
     }
   }
 }

@@ -151,3 +151,23 @@ pub fn Sheet.fill_in(edit self, edit rng: Rng, items: [Item], style: Style) {
     }
   }
 }
+
+// Writes a value over about a quarter of the answers. The seed says which.
+pub fn Sheet.overwritten(take self, seed: Int, value: Str) -> Sheet {
+  var rng = random.new(seed)
+  for id in @values.keys() {
+    if rng.chance(0.25) { @values[id] = value }
+  }
+
+  for id in @rows.keys() {
+    @rows[id] = @rows[id].map(row => row.overwritten(rng.below(1 << 32), value))
+  }
+
+  self
+}
+
+// Returns a value that no question of a sample allows.
+pub fn bad_value(seed: Int) -> Text {
+  values: List<Text> = ["N/A", "Yes", "-1", "10", "1.5", "5551234567"]
+  values[seed % values.size]
+}
