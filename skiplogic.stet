@@ -76,6 +76,13 @@ pub fn Form.check(self, completed: Answers) -> Report fails AnswerError {
     }
   }
 
+  // Every answer that its question doesn't allow is listed, and no other.
+  claim if succeeds {
+    every place: Place {
+      result.not_allowed.has(place) == places.is_not_allowed(@entries, completed, place)
+    }
+  }
+
   // An optional question is never wrongly missing.
   claim if succeeds {
     every place, status in result.statuses {

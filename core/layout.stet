@@ -6,7 +6,7 @@ import ./answers { AnswerError, Answers, Place, Unread, rows_give }
 import ./diagram { Span }
 import ./items { Question, Target }
 import ./outline { Entry, Rule, Section, is_well_formed, sections_close_before }
-import ./places { Reach, has_place, section_has_place }
+import ./places { Reach, has_place, is_not_allowed, section_has_place }
 import ./route { find_trap }
 import ./steps { Ask, Jump, Step, Test }
 
@@ -98,6 +98,13 @@ pub spec fn has_answer(labels: [Label], place: Place, answer: Str) -> Bool {
   }
 }
 
+// Whether a place has a question whose answer is marked as not allowed.
+pub spec fn has_bad_value(labels: [Label], place: Place) -> Bool {
+  any label in labels {
+    label is :question(slot) and slot.place == place and slot.reply is :not_allowed
+  }
+}
+
 // It has each question that it must have and each answer that was passed in, and makes none up.
 pub spec fn covers(labels: [Label], entries: [Entry], answers: Answers) -> Bool {
   (every place: Place {
@@ -123,6 +130,12 @@ pub fn lay_out(entries: [Entry], answers: Answers) -> Layout fails AnswerError {
     have_own_places(result.labels, 0) and covers(result.labels, entries, answers)
   }
 
+  claim if succeeds {
+    every place: Place {
+      has_bad_value(result.labels, place) == is_not_allowed(entries, answers, place)
+    }
+  }
+
   var builder = Builder {
     entries,
     latest_steps: List.filled(entries.size, 0),
@@ -133,6 +146,12 @@ pub fn lay_out(entries: [Entry], answers: Answers) -> Layout fails AnswerError {
   if find_trap(builder.steps) is some(at) {
     :again(section) = builder.labels[at] else panic("a trap is an `again`")
     fail AnswerError.cannot_be_left(section)
+  }
+
+  prove every place: Place {
+    has_bad_value(builder.labels, place) == is_not_allowed(entries, answers, place)
+  } by {
+    marks_bad_values(builder.labels, builder.steps, entries, answers, place)
   }
 
   Layout { steps: take builder.steps, labels: take builder.labels }

@@ -7,6 +7,17 @@ pub spec fn is_answered(answers: Answers, place: Place) -> Bool {
   any answer: Text { answers.gives(place, 0, answer) }
 }
 
+// Whether the answer at a place is one that its question doesn't allow.
+pub spec fn is_not_allowed(entries: [Entry], answers: Answers, place: Place) -> Bool {
+  any entry in entries {
+    entry is :question(question) and question.id == place.id and any answer: Text {
+      answers.gives(place, 0, answer)
+        and answer.size <= Size.max_items()
+        and question.kind.code_of(answer) is none
+    }
+  }
+}
+
 // Which repetitions are meant: those that were passed in or that `:times` or `:at_least` demands,
 // or else any number of them.
 pub spec type Reach = certain | any_number

@@ -2,7 +2,7 @@
 import ../proofs/paths
 import ./answers { Place }
 import ./items { Target }
-import ./layout { Label, Layout, Reply, Slot, have_own_places }
+import ./layout { Label, Layout, Reply, Slot, has_bad_value, have_own_places }
 import ./route { Presence, presences, trace }
 import ./steps { Step, Test, every_route_visits, is_fork, no_route_visits }
 
@@ -155,6 +155,9 @@ pub fn report_on(layout: Layout) -> Report {
 
   proved require have_own_places(layout.labels, 0)
   claim is_report_on(result, layout)
+  claim every place: Place {
+    result.not_allowed.has(place) == has_bad_value(layout.labels, place)
+  }
 
   // Nobody is told "uncertain" without a place where the route is unknown.
   claim if result.forks.is_empty() {
