@@ -28,6 +28,7 @@ fn main() {
   report = form.check(answers)
   for place, status in report.statuses { Console.print("{place} {status.name}") }
   for fork in report.forks { Console.print("the route is unknown after {fork.after}") }
+  for place in report.not_allowed { Console.print("the answer to {place} isn't allowed") }
 }
 ```
 ```
@@ -89,6 +90,7 @@ These hold whenever `Form(...)` or `check` returns.
 **Of a report:**
 - Each question gets exactly one status in each repetition that was passed in, or that `:times` or `:at_least` demands. No two questions share a place, and nothing but the form's questions has a status.
 - Every answer that isn't blank is reported at its own place, as answered, wrongly answered or uncertain. A blank is never called answered or wrongly answered, and an optional question is never wrongly missing.
+- `not_allowed` has the place of every answer that its question doesn't allow, and no other.
 - Nothing is uncertain unless the report lists a fork.
 
 **Of the routes.** A check lays the form and the answers out as one list of questions and jumps, with a copy for each repetition. A possible route obeys every jump in that list, keeps each allowed answer, and gives every other question a single value that it allows, or none if it's optional. There's always at least one. A route that would go round an `:until` section again after its blank repetition is followed only that far, and has no say in what comes later.

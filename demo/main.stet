@@ -35,7 +35,8 @@ table advice(status: Status) -> Str {
 }
 
 fn main() {
-  var answers = Answers([("tenure", "own"), ("in_arrears", "yes"), ("size", "3")])
+  var answers =
+    Answers([("tenure", "own"), ("in_arrears", "yes"), ("amount_owed", "N/A"), ("size", "3")])
   answers.add_repetition("people", Answers([("age", "41"), ("occupation", "nurse")]))
   answers.add_repetition("people", Answers([("age", "7"), ("occupation", "pupil")]))
   answers.add_repetition("people", Answers([("occupation", "student")]))
@@ -44,6 +45,8 @@ fn main() {
   for place, status in report.statuses {
     Console.print("{place.text().pad_end(16)}{advice(status)}")
   }
+
+  for place in report.not_allowed { Console.print("The answer to {place} isn't allowed.") }
 
   for fork in report.forks {
     unknowns = fork.unknowns.map(place => place.text()).join(", ")

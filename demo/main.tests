@@ -7,7 +7,7 @@ test "an owner's stray arrears don't call for a repayment plan" {
   expect stdout.out.utf8_lossy() == """
     tenure          answered
     in_arrears      SHOULDN'T BE ANSWERED
-    amount_owed     skipped
+    amount_owed     SHOULDN'T BE ANSWERED
     size            answered
     age[1]          answered
     occupation[1]   answered
@@ -18,6 +18,7 @@ test "an owner's stray arrears don't call for a repayment plan" {
     repayment_plan  skipped
     signature       MISSING
     comments        skipped
+    The answer to amount_owed isn't allowed.
     After age[3], the route depends on age[3].
 
     """

@@ -85,6 +85,19 @@ fn roster(size: Size, count: Str) {
   confirm(report.places(if count == "" { :uncertain } else { :answered }).size == 2 * size + 1)
 }
 
+// Every value is one that isn't allowed, including the count.
+fn misspelled_roster(size: Size) {
+  person = [yes_no("works"), if_no("works", "job"), text("job")]
+  items = [number("count", 0, size), repeated("people", :counted_by("count"), person)]
+  var answers = Answers([("count", "many")])
+  for _ in 0..size {
+    answers.add_repetition("people", Answers([("works", "Yes")]))
+  }
+
+  report = timed("misspelled roster", items, answers)
+  confirm(report.not_allowed.size == size + 1 and report.places(:uncertain).size == 2 * size)
+}
+
 // Everyone owes a list of jobs, and those who are retired take a jump in it.
 fn job_form(if_retired: Target) -> List<Item> {
   jobs = repeated("jobs", :until(:equals("more", "no")), [
@@ -139,6 +152,7 @@ fn main() {
   grid(100)
   for answer in ["no", ""] { screeners(500, answer) }
   for count in ["100000", ""] { roster(100_000, count) }
+  misspelled_roster(100_000)
   for retired in ["no", ""] { job_lists(50_000, retired) }
   endless_job_list(50_000)
   screened_list(500)
