@@ -8,6 +8,7 @@ import ./core/layout
 import ./core/outline
 import ./core/places
 import ./core/report
+import ./core/steps
 
 pub type Item = items.Item
 pub type Question = items.Question
@@ -51,6 +52,11 @@ pub fn Form.check(self, completed: Answers) -> Report fails AnswerError {
   // The statuses and forks are exactly those that the routes call for.
   claim if succeeds {
     report.is_report_on(result, layout.lay_out(@entries, completed))
+  }
+
+  // There's no report unless every route that would repeat a section again has a way out of it.
+  claim if succeeds {
+    steps.has_no_traps(layout.lay_out(@entries, completed).steps)
   }
 
   // Each question has a status in each repetition that was passed in or is demanded.

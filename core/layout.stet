@@ -8,7 +8,7 @@ import ./items { Question, Target }
 import ./outline { Entry, Rule, Section, is_well_formed, sections_close_before }
 import ./places { Reach, has_place, is_not_allowed, section_has_place }
 import ./route { find_trap }
-import ./steps { Ask, Jump, Step, Test }
+import ./steps { Ask, Jump, Step, Test, are_nested, has_no_traps, loops_start_from }
 
 // What was passed in for a question. Only an allowed answer has a value that routes can go by.
 pub table Reply | is_given: Bool {
@@ -126,6 +126,7 @@ pub spec fn covers(labels: [Label], entries: [Entry], answers: Answers) -> Bool 
 pub fn lay_out(entries: [Entry], answers: Answers) -> Layout fails AnswerError {
   proved require is_well_formed(entries)
   claim if succeeds { are_labels_of(result.labels, result.steps, entries) }
+  claim if succeeds { has_no_traps(result.steps) }
   claim if succeeds {
     have_own_places(result.labels, 0) and covers(result.labels, entries, answers)
   }
@@ -169,9 +170,17 @@ type Builder {
   steps: List<Step> = [],
   labels: List<Label> = [],
 }
-  claim is_well_formed(@entries) and are_labels_of(@labels, @steps, @entries)
+  claim is_well_formed(@entries) and are_labels_of(@labels, @steps, @entries) and are_nested(@steps)
+  // No step is turned into an `again`, and a new one goes back only to a step that's also new.
   claim every method {
-    @entries == old @entries and (old @labels).is_prefix_of(@labels)
+    every at, step in old @steps {
+      if @steps.get(at) is some(:again(_)) { @steps[at] == step }
+    }
+  }
+  claim every method {
+    @entries == old @entries
+      and (old @labels).is_prefix_of(@labels)
+      and loops_start_from(@steps, old @steps.size, @steps.size)
   }
 
 // Adds the whole form, or one repetition of a section.
@@ -183,6 +192,7 @@ fn Builder.add_entries(edit self, start: Size, end: Size, answers: Answers) fail
   var unread = answers.unread(@repetition), at = start
   while at < end {
     invariant start <= at <= end and @is_partway(old self, start, at, end, answers, unread)
+    invariant loops_start_from(@steps, old @steps.size, @steps.size)
 
     @land_jumps(at)
     match entries[at] {
@@ -274,6 +284,9 @@ fn Builder.add_section(edit self, at: Size, section: Section, given: [Answers]) 
   for done in 0..total {
     invariant if done <= existing { @entrance == outer_entrance } else { @entrance is not none }
     invariant @has_added_repetitions(old self, at, section, given, done)
+    invariant loops_start_from(@steps, old @steps.size, @steps.size)
+    invariant old @steps.size <= latest_start <= @steps.size
+      and loops_start_from(@steps, latest_start, @steps.size)
 
     if stop_test(section.rule, done) is some(test) { @add_exit(section, test) }
     latest_start = @steps.size

@@ -2,14 +2,17 @@
 //
 // All the routes are followed together, in one pass. Each step has the set of histories that arrive
 // at it, so a missing answer that's tested twice is taken the same way both times.
-part traps
+part loops, traps
 
-import ../proofs/histories { History }
+import ../proofs/histories { History, is_needed }
 import ../proofs/memory { Plan }
 import ../proofs/paths
 import ../proofs/shapes { Shape }
 import ./diagram { Diagram, Id, empty_history, no_histories }
-import ./steps { Step, Test, can_move, every_route_visits, goes_forward, no_route_visits }
+import ./steps {
+  Step, Test, are_nested, can_move, every_route_visits, goes_forward, has_no_traps, no_route_visits,
+  traps_no_route,
+}
 import ./variables { Variables, choose_variables }
 
 // Whether some possible route goes from a step to the next one, and whether some jumps further.
@@ -81,7 +84,7 @@ spec fn Tracer.has_traced(self, done: Int) -> Bool {
 fn Tracer.new(steps: [Step], take last_uses: List<Int>) -> Tracer {
   proved require goes_forward(steps)
   proved require last_uses.size == steps.size and covers_tests(last_uses, steps)
-  claim result.plan.steps == steps and result.has_traced(0)
+  claim result.plan.steps == steps and result.last_uses == old last_uses and result.has_traced(0)
 
   variables = choose_variables(steps, last_uses)
   diagram = Diagram.new(variables.steps.map(step => last_uses[step]))
@@ -154,7 +157,7 @@ fn Tracer.send(edit self, set: Id, from: Size, to: Size) {
   }
 
   needed = @diagram.forget(set, to)
-  proof memory.forgets(@plan, @shape(needed), @shape(set), from, to)
+  proof memory.forgets(@plan, @shape(needed), @shape(set), from, to, to)
   @arrivals[to] = @diagram.union(@arrivals[to], needed)
 }
 

@@ -124,3 +124,53 @@ pub spec fn goes_forward(steps: [Step]) -> Bool {
     if step is :jump(jump) { at < jump.to <= steps.size }
   }
 }
+
+// A repetition that may be gone through again lies wholly inside any other that it ends in.
+pub spec fn are_nested(steps: [Step]) -> Bool {
+  every end, step in steps {
+    if step is :again(start) { loops_start_from(steps, start, end) }
+  }
+}
+
+// Each `again` in `from..end` goes back no further than `from`.
+pub spec fn loops_start_from(steps: [Step], from: Int, end: Int) -> Bool {
+  every at, step in steps {
+    if from <= at < end and step is :again(start) { from <= start }
+  }
+}
+
+// This path has just left the steps in `start..end`, for somewhere past `end`.
+pub spec fn Path.gets_out(self, steps: [Step], start: Int, end: Int) -> Bool {
+  @is_possible(steps) and start <= @last() < end < @next(steps)
+}
+
+pub spec fn is_tested_in(steps: [Step], tested: Int, start: Int, end: Int) -> Bool {
+  any at, step in steps {
+    start <= at < end and step is :jump(jump) and jump.when.mentions(tested)
+  }
+}
+
+// Some path gets out of a repetition with this one's answers to the earlier questions that it
+// tests.
+pub spec fn Path.has_way_out(self, steps: [Step], start: Int, end: Int) -> Bool {
+  any other: Path {
+    other.gets_out(steps, start, end) and every tested in 0..start {
+      if is_tested_in(steps, tested, start, end) { other.answer(tested) == @answer(tested) }
+    }
+  }
+}
+
+// Every route that would go round again at step `end` could have got out instead.
+pub spec fn traps_no_route(steps: [Step], end: Int) -> Bool {
+  every path: Path {
+    if steps.get(end) is some(:again(start))
+        and path.is_possible(steps)
+        and path.next(steps) == end {
+      path.has_way_out(steps, start, end)
+    }
+  }
+}
+
+pub spec fn has_no_traps(steps: [Step]) -> Bool {
+  every end in 0..steps.size { traps_no_route(steps, end) }
+}

@@ -13,7 +13,9 @@ pub fn find_trap(steps: [Step]) -> Size? {
     if step is :jump(jump) { at < jump.to <= steps.size }
   }
 
+  proved require are_nested(steps)
   claim if result is some(at) { steps.get(at) is some(:again(_)) }
+  claim if result is none { has_no_traps(steps) }
 
   if not steps.any(step => step is :again(_)) { return none }
 
@@ -21,10 +23,21 @@ pub fn find_trap(steps: [Step]) -> Size? {
   var tracer = Tracer(steps, find_last_uses_in_loops(steps, loops))
   var escapes = List.filled(steps.size, no_histories)
   for at, step in steps {
-    if step is :again(_) and not tracer.all_arrivals_are_in(escapes[at], at) { return at }
+    invariant tracer.plan.steps == steps and tracer.has_traced(at) and tracer.has_escapes(escapes)
+    invariant memory.outlasts_loops(tracer.plan.last_uses, steps)
+    invariant every end in 0..at { traps_no_route(steps, end) }
+
+    if step is :again(start) {
+      if not tracer.all_arrivals_are_in(escapes[at], at) { return at }
+      proof memory.all_escape(tracer.plan, tracer.arrived(at), start, at)
+    }
 
     var around = loops[at]
     while step is :jump(jump) and around is some(left) and left.end < jump.to {
+      invariant tracer.plan.steps == steps and tracer.has_traced(at) and tracer.has_escapes(escapes)
+      invariant memory.outlasts_loops(tracer.plan.last_uses, steps)
+      invariant if around is some(next) { next.is_around(steps, at) }
+
       escapes[left.end] = tracer.with_jumpers(escapes[left.end], at, step, now: left.end)
       around = loops[left.end]
     }
@@ -37,9 +50,20 @@ pub fn find_trap(steps: [Step]) -> Size? {
 
 // Returns the innermost loop around each step. An `again` is outside its own loop.
 fn find_loops(steps: [Step]) -> List<Loop?> {
+  claim result.size == steps.size and every at, inner in result { is_innermost(inner, steps, at) }
+
   var found = List<Loop?>.filled(steps.size, none), open = List<Loop>()
   for at, step in reverse steps {
-    while open.last() is some(inner) and inner.start > at { _ = open.pop() }
+    invariant found.size == steps.size
+      and every done in at..steps.size { is_innermost(found[done], steps, done) }
+    invariant are_open(open, steps, at)
+
+    while open.last() is some(inner) and inner.start > at {
+      invariant are_open(open, steps, at + 1)
+
+      _ = open.pop()
+    }
+
     found[at] = open.last()
     if step is :again(start) { open.push(Loop { start, end: at }) }
   }
@@ -49,14 +73,40 @@ fn find_loops(steps: [Step]) -> List<Loop?> {
 
 // An answer from before a loop is needed until the loop's end, if the loop tests it.
 fn find_last_uses_in_loops(steps: [Step], loops: [Loop?]) -> List<Int> {
+  proved require are_nested(steps) and loops.size == steps.size
+  proved require every at, inner in loops { is_innermost(inner, steps, at) }
   claim result.size == steps.size and covers_tests(result, steps)
+  claim memory.outlasts_loops(result, steps)
 
   var found = find_last_uses(steps)
   for at, step in steps {
+    invariant found.size == steps.size and covers_tests(found, steps)
+    invariant every done in 0..at {
+      every tested: Size {
+        if steps[done] is :jump(jump) and jump.when.mentions(tested) {
+          is_kept(found, steps, tested, done)
+        }
+      }
+    }
+
     :jump(jump) = step else continue
-    for tested in jump.when.tested_steps() {
+    spec before = found
+    all_tested = jump.when.tested_steps()
+    for index, tested in all_tested {
+      invariant is_raised(found, before)
+      invariant every done in all_tested[..index] { is_kept(found, steps, done, at) }
+
+      spec earlier = found
       var around = loops[at]
       while around is some(entered) and tested < entered.start {
+        invariant is_raised(found, earlier)
+        invariant if around is some(next) { next.is_around(steps, at) }
+        invariant every end, other in steps {
+          if other is :again(start) and tested < start <= at < end {
+            is_needed(found, tested, end) or (around is some(next) and next.end <= end)
+          }
+        }
+
         found[tested] = max(found[tested], entered.end)
         around = loops[entered.end]
       }
@@ -69,16 +119,33 @@ fn find_last_uses_in_loops(steps: [Step], loops: [Loop?]) -> List<Int> {
 // Adds to a set the histories that take the jump at `at`, as they'd be at step `now`.
 fn Tracer.with_jumpers(edit self, set: Id, at: Size, step: Step, now: Size) -> Id {
   proved require @plan.steps.get(at) == some(step) and @has_traced(at)
-  claim @has_traced(at)
+  proved require step is :jump(jump) and at < now < jump.to and @is_set(set)
+  claim @has_traced(at) and @is_set(result)
+  claim every start in 0..=at {
+    if @plan.are_escapes((old self).shape(set), start, now) {
+      @plan.are_escapes(@shape(result), start, now)
+    }
+  }
 
   (_, jumping) = @depart(at, step)
   needed = @diagram.forget(jumping, now)
+  proof {
+    if step is :jump(jump) {
+      memory.forgets(@plan, @shape(needed), @shape(jumping), at, jump.to, now)
+    }
+  }
+
   @diagram.union(set, needed)
 }
 
 // This relies on equal sets having the same id.
 fn Tracer.all_arrivals_are_in(edit self, set: Id, at: Size) -> Bool {
   claim if (old self).has_traced(at) { @has_traced(at) }
+  claim if result {
+    every history: History {
+      if @arrived(at).has(history) { @shape(set).has(history) }
+    }
+  }
 
   @diagram.union(set, @arrivals[at]) == set
 }

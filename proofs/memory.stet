@@ -1,5 +1,5 @@
 // Why the sets that a Tracer keeps are exactly the histories of the possible paths.
-import ../core/steps { Path, Step, Test, can_move, goes_forward }
+import ../core/steps { Path, Step, Test, can_move, goes_forward, is_tested_in, traps_no_route }
 import ./histories { History, is_needed }
 import ./paths { moves_forward, nothing_ahead }
 import ./shapes { Shape, is_extension, is_forgetting, is_union }
@@ -173,28 +173,28 @@ pub proof fn moves_if_left(plan: Plan, set: Shape, from: Int, to: Int, now: Int)
   prove if set is not :nothing { set.has(set.example()) }
 }
 
-pub proof fn forgets(plan: Plan, shorter: Shape, set: Shape, from: Int, to: Int) {
-  require plan.is_sound(), set.is_tidy(), from <= to, plan.has_left(set, from, to, from)
-  require is_forgetting(shorter, set, plan.variable_uses, to)
-  claim plan.has_left(shorter, from, to, to)
+pub proof fn forgets(plan: Plan, shorter: Shape, set: Shape, from: Int, to: Int, now: Int) {
+  require plan.is_sound(), set.is_tidy(), from <= now, plan.has_left(set, from, to, from)
+  require is_forgetting(shorter, set, plan.variable_uses, now)
+  claim plan.has_left(shorter, from, to, now)
 
   traffic = Traffic { first: from, last: from, to }
   prove every path: Path {
-    plan.history(path, from).needed(plan.variable_uses, to) == plan.history(path, to)
+    plan.history(path, from).needed(plan.variable_uses, now) == plan.history(path, now)
   } by {
-    history_shrinks(plan, path, from, to)
+    history_shrinks(plan, path, from, now)
   }
 
   prove every path: Path {
-    if plan.carries(traffic, path) { shorter.has(plan.history(path, to)) }
+    if plan.carries(traffic, path) { shorter.has(plan.history(path, now)) }
   } by {
-    shapes.needed_part_is_had(set, plan.history(path, from), plan.variable_uses, to)
+    shapes.needed_part_is_had(set, plan.history(path, from), plan.variable_uses, now)
   }
 
   prove every history: History {
-    if shorter.has(history) { plan.is_history_of(history, traffic, to) }
+    if shorter.has(history) { plan.is_history_of(history, traffic, now) }
   } by {
-    prove plan.is_history_of(set.whole(history, plan.variable_uses, to), traffic, from)
+    prove plan.is_history_of(set.whole(history, plan.variable_uses, now), traffic, from)
   }
 }
 
@@ -306,5 +306,54 @@ pub proof fn leaves_question(plan: Plan, leaving: Shape, answered: Shape, arrive
       longer = Path.visit(path, at, answer)
       prove plan.carries(outgoing, longer) and plan.history(longer, at) == history
     }
+  }
+}
+
+// Whether a set has only histories of paths that get out of `start..end`, as they'd be at `end`.
+pub spec fn Plan.are_escapes(self, set: Shape, start: Int, end: Int) -> Bool {
+  every history: History {
+    if set.has(history) {
+      any path: Path {
+        path.gets_out(@steps, start, end) and @history(path, end) == history
+      }
+    }
+  }
+}
+
+// Each earlier answer that a repetition tests is still needed at its end.
+pub spec fn outlasts_loops(last_uses: [Int], steps: [Step]) -> Bool {
+  every end, step in steps {
+    if step is :again(start) {
+      every tested in 0..start {
+        if is_tested_in(steps, tested, start, end) { is_needed(last_uses, tested, end) }
+      }
+    }
+  }
+}
+
+pub proof fn all_escape(plan: Plan, arrived: Shape, start: Int, end: Int) {
+  require plan.is_sound(), outlasts_loops(plan.last_uses, plan.steps)
+  require plan.steps.get(end) is some(:again(back)) and back == start
+  require plan.has_arrived(arrived, end, end), plan.are_escapes(arrived, start, end)
+  claim traps_no_route(plan.steps, end)
+
+  prove every path: Path {
+    every tested: Int {
+      if is_needed(plan.last_uses, tested, end) {
+        plan.history(path, end).answer(plan.variable(tested)) == path.answer(tested)
+      }
+    }
+  } by {
+    history_has_answer(plan, path, end, tested)
+  }
+
+  prove every path: Path {
+    if path.is_possible(plan.steps) and path.next(plan.steps) == end {
+      path.has_way_out(plan.steps, start, end)
+    }
+  } by {
+    moves_forward(plan.steps, path)
+    prove plan.carries(Traffic { first: -1, last: end - 1, to: end }, path)
+    prove arrived.has(plan.history(path, end))
   }
 }
