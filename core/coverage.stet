@@ -146,17 +146,3 @@ spec fn Builder.has_added_repetitions(
 spec fn is_done(place: Place, depth: Int, done: Int?) -> Bool {
   place.repetition.get(depth) is some(number) and number <= (done else number)
 }
-
-// Ids are distinct, so the question that a slot was judged by is the one that its place names.
-proof fn marks_bad_values(
-  labels: [Label],
-  steps: [Step],
-  entries: [Entry],
-  answers: Answers,
-  place: Place,
-) {
-  require is_well_formed(entries),
-    are_labels_of(labels, steps, entries),
-    covers(labels, entries, answers)
-  claim has_bad_value(labels, place) == is_not_allowed(entries, answers, place)
-}

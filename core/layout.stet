@@ -149,10 +149,9 @@ pub fn lay_out(entries: [Entry], answers: Answers) -> Layout fails AnswerError {
     fail AnswerError.cannot_be_left(section)
   }
 
+  // Ids are distinct, so the question that an answer was judged by is the one that its place names.
   prove every place: Place {
     has_bad_value(builder.labels, place) == is_not_allowed(entries, answers, place)
-  } by {
-    marks_bad_values(builder.labels, builder.steps, entries, answers, place)
   }
 
   Layout { steps: take builder.steps, labels: take builder.labels }

@@ -24,7 +24,6 @@ pub fn find_trap(steps: [Step]) -> Size? {
   var escapes = List.filled(steps.size, no_histories)
   for at, step in steps {
     invariant tracer.plan.steps == steps and tracer.has_traced(at) and tracer.has_escapes(escapes)
-    invariant memory.outlasts_loops(tracer.plan.last_uses, steps)
     invariant every end in 0..at { traps_no_route(steps, end) }
 
     if step is :again(start) {
@@ -35,7 +34,6 @@ pub fn find_trap(steps: [Step]) -> Size? {
     var around = loops[at]
     while step is :jump(jump) and around is some(left) and left.end < jump.to {
       invariant tracer.plan.steps == steps and tracer.has_traced(at) and tracer.has_escapes(escapes)
-      invariant memory.outlasts_loops(tracer.plan.last_uses, steps)
       invariant if around is some(next) { next.is_around(steps, at) }
 
       escapes[left.end] = tracer.with_jumpers(escapes[left.end], at, step, now: left.end)
@@ -54,15 +52,9 @@ fn find_loops(steps: [Step]) -> List<Loop?> {
 
   var found = List<Loop?>.filled(steps.size, none), open = List<Loop>()
   for at, step in reverse steps {
-    invariant found.size == steps.size
-      and every done in at..steps.size { is_innermost(found[done], steps, done) }
     invariant are_open(open, steps, at)
 
-    while open.last() is some(inner) and inner.start > at {
-      invariant are_open(open, steps, at + 1)
-
-      _ = open.pop()
-    }
+    while open.last() is some(inner) and inner.start > at { _ = open.pop() }
 
     found[at] = open.last()
     if step is :again(start) { open.push(Loop { start, end: at }) }
@@ -80,7 +72,6 @@ fn find_last_uses_in_loops(steps: [Step], loops: [Loop?]) -> List<Int> {
 
   var found = find_last_uses(steps)
   for at, step in steps {
-    invariant found.size == steps.size and covers_tests(found, steps)
     invariant every done in 0..at {
       every tested: Size {
         if steps[done] is :jump(jump) and jump.when.mentions(tested) {

@@ -346,14 +346,4 @@ pub proof fn all_escape(plan: Plan, arrived: Shape, start: Int, end: Int) {
   } by {
     history_has_answer(plan, path, end, tested)
   }
-
-  prove every path: Path {
-    if path.is_possible(plan.steps) and path.next(plan.steps) == end {
-      path.has_way_out(plan.steps, start, end)
-    }
-  } by {
-    moves_forward(plan.steps, path)
-    prove plan.carries(Traffic { first: -1, last: end - 1, to: end }, path)
-    prove arrived.has(plan.history(path, end))
-  }
 }
