@@ -100,7 +100,7 @@ These hold whenever `Form(...)` or `check` returns.
 - The forks are exactly the jumps that some routes take and others don't, in order, leaving out any that skips nothing. Each names the last reported question before it, and its unknowns are exactly the tested questions that some route asks and that have no allowed answer or may be skipped.
 - Changing or removing answers in the list that no route reaches leaves its routes as they were.
 
-**The proofs stop at the list's jumps.** It's only tested that its routes are the form's routes. That covers where each jump lands, what it tests and which target a fork names, how many blank repetitions a count or an `:until` calls for, that one of them can stand for the rest, and that an answer off the route changes none of those. The tests compare statuses and forks with a model that reads the form as a respondent would, one route at a time, and tries a second blank repetition of an `:until`. They use about 7,800 random forms, with up to seven filled-in repetitions and counts of up to nine, and 3,600 small cases of a section that may have to be repeated again.
+**The proofs stop at the list's jumps.** It's only tested that its routes are the form's routes. That covers where each jump lands, what it tests and which target a fork names, how many blank repetitions a count or an `:until` calls for, that one of them can stand for the rest, that an answer off the route changes none of those, and that a value that isn't allowed changes them only as a blank would. The tests compare reports, and the sections that can't be left, with a model that reads the form as a respondent would, one route at a time, and tries a second blank repetition of an `:until`. They use about 10,500 random forms, with up to seven filled-in repetitions and counts of up to nine. About 1,500 of those have a route that's stuck, and 2,500 are tried again with values that aren't allowed. There are also 5,040 small cases of a section that may have to be repeated again, alone or inside another.
 
 **Also only tested:** that good forms and answers are accepted, including values that aren't allowed; that a section is said to have no way out only if a route is stuck in it, and which one is named; the other reasons for refusing a form, and which error is given; telling a blank answer, and matching one to a choice or a number; the helpers such as `yes_no`; the order of the statuses, of `not_allowed` and of a fork's unknowns, and that neither list has a place twice; the report's lookup methods and `has_errors()`; and that a check ends without a panic. Memory is tested on 150 random designs for a blank grid of 20 brands, each of which has to fit in 64 MB.
 
