@@ -1,5 +1,8 @@
 # Notes
 
+## Open questions
+- Inside a follow-up, may a tally of its roster test that follow-up's own questions? "Other questions mean what they do outside the tally" suggests so, but the ticket's case 8 refuses it. It's refused, even after the question has been asked, since it would read as each row's answer and mean one row's.
+
 ## Rules that must always hold
 1. I'm told that a question is wrongly missing only if it's required, it's blank, and every route that's still possible passes through it.
 2. I'm told that an answer shouldn't be there only if no possible route passes through its question.
@@ -10,6 +13,9 @@
 7. I never get a report in which a possible route is stuck in a section, and I'm never told that a section can't be left unless a possible route is stuck in it.
 8. A value that isn't allowed never costs me the report, and changes nothing about other questions that a blank wouldn't.
 9. The report lists every answer that isn't allowed, and no other.
+10. Each row is judged by its own answers. A follow-up or a tally never takes one row's answer for another's.
+11. A row that a route doesn't begin is never tallied or followed up on that route, and a row that it begins is tallied once at most.
+12. A tally or a follow-up never changes the statuses that come before it in a report, or adds to them.
 
 ## Other rules
 - An answer that's empty or only space is no answer, so it's never refused as a second one or for an unknown id. Space around an answer or a choice is ignored, but case isn't.
@@ -20,10 +26,13 @@
 - A repetition that's passed in counts as filled in, even if it's all blank.
 - An `:at_least` section has no more repetitions than were passed in or are demanded, even inside a repetition that's missing. So a jump in one that demands none is no way out of an `:until` section's missing repetition.
 - A route is stuck in an `:until` section if it gets through the repetitions that were passed in, and no way of filling in another would take it out. Of several such sections, the check names the one whose end comes first as the form is filled in: an inner one before the one around it, and any in an earlier repetition before any in a later one.
-- A report lists each repetition that was passed in, each that `:times` or `:at_least` demands, and each other one that some possible route begins.
-- If it isn't known how many more repetitions are owed, the report lists one blank one, which stands for them all. With a blank count, it comes after those that were passed in and those that the count's lowest value demands.
+- A report lists each repetition that was passed in, each that `:times` or `:at_least` demands, and each other one that some possible route begins. Of a follow-up, it lists each that was passed in, and each other one that's listed for the roster and that some route begins.
+- If it isn't known how many more repetitions are owed, the report lists one blank one. With a blank count, it comes after those that were passed in and those that the count's lowest value demands. Later statuses, and the finding that a section can't be left, allow for every possible number of rows, each filled in in its own way.
+- No fork is listed inside a repetition that isn't, and no unknown either. The choice of whether to go on after the last listed repetition can be a fork, but later ones can't.
+- A follow-up's answers are no evidence of how many rows there are.
+- A fork's unknowns include the questions that its tallies test, but not the roster's count. A follow-up's choice of whether to repeat has none.
 - On a route that skipped a count's question, or left an optional one blank, its section has no repetitions.
 - A count has no limit but its question's range.
 - Time and memory may grow with the square of the number of answers that wait to be tested.
 - A jump is no fork if it passes over nothing: no question, no other jump, and no start or end of a repeated section. Any other jump that only some routes take is one, even if the branches meet before the next question. Forks are listed in the form's order.
-- A form is also refused for a repeated id, a question with no possible answer, a blank or repeated choice, a single test that no allowed answer passes, or a count that could be negative.
+- A form is also refused for a repeated id, a question with no possible answer, a blank or repeated choice, a single test that no allowed answer passes, a count that could be negative, a follow-up or a tally that names anything but a roster that it may use from there, or a tally of fewer than 1 row.
