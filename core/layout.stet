@@ -265,6 +265,7 @@ fn renumbered(test: Test, steps: [Size]) -> Test {
     :answer_in(entry, span) => :answer_in(steps[entry], span)
     :opposite(inner) => :opposite(renumbered(inner, steps))
     :all(parts) => :all(parts.map(part => renumbered(part, steps)))
+    :at_least(least, parts) => :at_least(least, parts.map(part => renumbered(part, steps)))
   }
 }
 

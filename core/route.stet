@@ -240,7 +240,34 @@ fn Tracer.split(edit self, set: Id, test: Test) -> (Id, Id) {
 
       (passing, failing)
     }
+    :at_least(least, parts) => @split_by_count(set, least, parts)
   }
+}
+
+// Returns the histories that pass at least `least` of the parts, and the others.
+fn Tracer.split_by_count(edit self, set: Id, least: Size, parts: [Test]) -> (Id, Id) {
+  if least > parts.size { return (no_histories, set) }
+
+  // The histories that have passed none of the parts so far, then just one, and so on.
+  var by_count: List<Id> = [set]
+  for part in parts {
+    var promoted = no_histories
+    for count in 0..min(by_count.size, least) {
+      (passing, failing) = @split(by_count[count], part)
+      by_count[count] = @diagram.union(failing, promoted)
+      promoted = passing
+    }
+
+    if by_count.size <= least {
+      by_count.push(promoted)
+    } else {
+      by_count[least] = @diagram.union(by_count[least], promoted)
+    }
+  }
+
+  var too_few = no_histories
+  for short in by_count[..least] { too_few = @diagram.union(too_few, short) }
+  (by_count[least], too_few)
 }
 
 // A route that misses a step has to jump over it, so the exits are enough to tell.

@@ -44,6 +44,18 @@ test "many screening questions can each open a later module that has its own exi
   expect found[end - 1] == :on_route
 }
 
+test "a count of many missing answers is the same both times that it's tested" {
+  parts = List.filled_by(40, step => Test.answer_in(step, yes))
+  (least, expected) = each((19, Presence.unknown), (20, Presence.off_route))
+  steps = List.filled(40, ask(either)) + [
+    Step.jump(Jump { when: :at_least(20, parts), to: 43 }),
+    Step.jump(Jump { when: :opposite(:at_least(least, parts)), to: 43 }),
+    ask(either),
+  ]
+
+  expect presences_of(steps)[42] == expected
+}
+
 // Follows each route by itself. A route has the steps that it visited, with their answers.
 fn all_routes(steps: [Step], at: Int, route: Map<Int, Int?>) -> List<Map<Int, Int?>> {
   step = steps.get(at) else return [route]
@@ -69,6 +81,7 @@ fn model_passes(test: Test, route: Map<Int, Int?>) -> Bool {
     :answer_in(step, span) => route.get(step) is some(some(n)) and span.low <= n <= span.high
     :opposite(inner) => not model_passes(inner, route)
     :all(parts) => parts.all(part => model_passes(part, route))
+    :at_least(least, parts) => parts.count(part => model_passes(part, route)) >= least
   }
 }
 
@@ -78,9 +91,10 @@ fn random_span(edit rng: Rng) -> Span {
 }
 
 fn random_test(edit rng: Rng, at: Int) -> Test {
-  match rng.below(6) {
+  match rng.below(7) {
     0 => :opposite(random_test(edit rng, at))
     1 => :all(List.filled_by(rng.below(4), _ => random_test(edit rng, at)))
+    2 => :at_least(rng.below(4), List.filled_by(rng.below(5), _ => random_test(edit rng, at)))
     else => :answer_in(rng.below(at), random_span(edit rng))
   }
 }

@@ -15,7 +15,12 @@ pub type Step =
   | again(Size)
 
 // `answer_in` is false on a route that skipped that step, or left it blank.
-pub type Test = answer_in(Size, Span) | opposite(Test) | all(List<Test>)
+pub type Test =
+  | answer_in(Size, Span)
+  | opposite(Test)
+  | all(List<Test>)
+  // At least this many of the parts pass.
+  | at_least(Size, List<Test>)
 
 pub fn Test.tested_steps(self) -> List<Size> {
   claim every step: Size { result.has(step) == @mentions(step) }
@@ -23,7 +28,7 @@ pub fn Test.tested_steps(self) -> List<Size> {
   match self {
     :answer_in(step, _) => [step]
     :opposite(inner) => inner.tested_steps()
-    :all(parts) => parts.flat_map(part => part.tested_steps())
+    :all(parts) | :at_least(_, parts) => parts.flat_map(part => part.tested_steps())
   }
 }
 
@@ -31,7 +36,7 @@ pub spec fn Test.mentions(self, wanted: Int) -> Bool {
   match self {
     :answer_in(step, _) => step == wanted
     :opposite(inner) => inner.mentions(wanted)
-    :all(parts) => any part in parts { part.mentions(wanted) }
+    :all(parts) | :at_least(_, parts) => any part in parts { part.mentions(wanted) }
   }
 }
 
@@ -55,6 +60,7 @@ pub spec fn Path.passes(self, test: Test) -> Bool {
     :answer_in(step, span) => @answer(step) is some(answer) and span.low <= answer <= span.high
     :opposite(inner) => not @passes(inner)
     :all(parts) => every part in parts { @passes(part) }
+    :at_least(least, parts) => parts.count(part => @passes(part)) >= least
   }
 }
 

@@ -70,7 +70,7 @@ fn Ties.add_test(edit self, node: Size, test: Test) {
   match test {
     :answer_in(step, _) => @add(node, step)
     :opposite(inner) => @add_test(node, inner)
-    :all(parts) => {
+    :all(parts) | :at_least(_, parts) => {
       joint = @new_node()
       @add(node, joint)
       for part in parts { @add_test(joint, part) }

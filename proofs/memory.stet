@@ -94,6 +94,7 @@ pub spec fn passes(history: History, test: Test, variables: [Int]) -> Bool {
     :answer_in(step, span) => history.has_answer_in(variables.get(step) else 0, span)
     :opposite(inner) => not passes(history, inner, variables)
     :all(parts) => every part in parts { passes(history, part, variables) }
+    :at_least(least, parts) => parts.count(part => passes(history, part, variables)) >= least
   }
 }
 
@@ -119,7 +120,7 @@ proof fn history_decides(plan: Plan, path: Path, now: Int, test: Test) {
 
   if test is :opposite(inner) { history_decides(plan, path, now, inner) }
 
-  if test is :all(parts) {
+  if test is :all(parts) | :at_least(_, parts) {
     prove every part in parts {
       passes(plan.history(path, now), part, plan.variables) == path.passes(part)
     } by {
