@@ -293,6 +293,40 @@ pub fn Diagram.forget(edit self, set: Id, now: Size) -> Id {
   shorter
 }
 
+// Drops from each history the answers that were given at step `start` or later. `asked_at` has the
+// step of each variable.
+pub fn Diagram.rewind(edit self, set: Id, asked_at: [Size], start: Size) -> Id {
+  require set < @nodes.size
+
+  var known = Map<Id, Id>()
+  @rewind_node(set, asked_at, start, edit known)
+}
+
+fn Diagram.rewind_node(
+  edit self,
+  set: Id,
+  asked_at: [Size],
+  start: Size,
+  edit known: Map<Id, Id>,
+) -> Id {
+  if set == no_histories or set == empty_history { return set }
+  if known.get(set) is some(shorter) { return shorter }
+
+  node = @nodes[set]
+
+  // allow(may-not-terminate): a node's parts have lower ids than it does.
+  rest = @rewind_node(node.rest, asked_at, start, edit known)
+  others = @rewind_node(node.others, asked_at, start, edit known)
+  shorter = if asked_at[node.variable] < start {
+    @make(Node { ..node, rest, others })
+  } else {
+    @union(rest, others)
+  }
+
+  known[set] = shorter
+  shorter
+}
+
 // Returns the id of a node's set. Equal sets get the same id, which is what keeps a diagram small.
 fn Diagram.make(edit self, node: Node) -> Id {
   proved require @can_make(node)

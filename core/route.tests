@@ -56,6 +56,21 @@ test "a count of many missing answers is the same both times that it's tested" {
   expect presences_of(steps)[42] == expected
 }
 
+test "a loop whose own answer is tested later traps only the routes that can't leave it" {
+  (before, expected) = each<(Span, Size?)>((yes, none), (either, 4))
+  steps = [
+    ask(before),
+    jump_if(0, no, to: 4),
+    ask(either),
+    jump_if(2, no, to: 5),
+    Step.again(1),
+    jump_if(2, yes, to: 7),
+    ask(either),
+  ]
+
+  expect find_trap(steps) == expected
+}
+
 // Follows each route by itself. A route has the steps that it visited, with their answers.
 fn all_routes(steps: [Step], at: Int, route: Map<Int, Int?>) -> List<Map<Int, Int?>> {
   step = steps.get(at) else return [route]

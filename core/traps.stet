@@ -6,8 +6,7 @@ part of route
 data Loop { start: Size, end: Size }
 
 // Returns the first `again` at which a route is trapped. A history that comes to one is trapped if
-// no route with the same history has left the loop. That compares only answers from before the
-// loop, since the others are forgotten by then.
+// no route with the same answers from before the loop has left it.
 pub fn find_trap(steps: [Step]) -> Size? {
   require every at, step in steps {
     if step is :jump(jump) { at < jump.to <= steps.size }
@@ -27,8 +26,7 @@ pub fn find_trap(steps: [Step]) -> Size? {
     invariant every end in 0..at { traps_no_route(steps, end) }
 
     if step is :again(start) {
-      if not tracer.all_arrivals_are_in(escapes[at], at) { return at }
-      proof memory.all_escape(tracer.plan, tracer.arrived(at), start, at)
+      if not tracer.can_all_escape(escapes[at], start, at) { return at }
     }
 
     var around = loops[at]
@@ -129,14 +127,16 @@ fn Tracer.with_jumpers(edit self, set: Id, at: Size, step: Step, now: Size) -> I
   @diagram.union(set, needed)
 }
 
-// This relies on equal sets having the same id.
-fn Tracer.all_arrivals_are_in(edit self, set: Id, at: Size) -> Bool {
-  claim if (old self).has_traced(at) { @has_traced(at) }
-  claim if result {
-    every history: History {
-      if @arrived(at).has(history) { @shape(set).has(history) }
-    }
-  }
+// Whether each history at a loop's end began it as one of the escapes did.
+fn Tracer.can_all_escape(edit self, escapes: Id, start: Size, end: Size) -> Bool {
+  // The loop's own answers are forgotten by its end, unless a later step tests them.
+  arrived = @arrivals[end]
+  if @includes(escapes, arrived) { return true }
 
-  @diagram.union(set, @arrivals[at]) == set
+  escaped = @diagram.rewind(escapes, @variables.steps, start)
+  entered = @diagram.rewind(arrived, @variables.steps, start)
+  @includes(escaped, entered)
 }
+
+// This relies on equal sets having the same id.
+fn Tracer.includes(edit self, set: Id, subset: Id) -> Bool { @diagram.union(set, subset) == set }
