@@ -21,9 +21,13 @@ pub type Repeat =
   | counted_by(Text)
   // Once, and then again each time that a repetition ends with the condition false.
   | until(Condition)
+  // Once for each row that the route began of an earlier roster, which is any repeated section but
+  // one of these. That makes it a follow-up, in which the row's questions can be named.
+  | for_each(Text)
 
 // A test names an earlier question. It's false on a route that skipped that question. A question
-// of a repeated section can only be tested inside that section, and means the same repetition.
+// of a repeated section can only be tested inside that section or a later follow-up of the same
+// roster, and means the same row.
 pub type Condition =
   | equals(Text, Text)
   | one_of(Text, List<Text>)

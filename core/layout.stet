@@ -3,10 +3,13 @@
 part coverage
 
 import ./answers { AnswerError, Answers, Place, Unread, rows_give }
+import ./clauses { Clause }
 import ./diagram { Span }
+import ./index { Index, Roster, begun }
 import ./items { Question, Target }
 import ./outline { Entry, Rule, Section, is_well_formed, sections_close_before }
 import ./places { Reach, has_place, is_not_allowed, section_has_place }
+import ./rosters { find_uses }
 import ./route { find_trap }
 import ./steps { Ask, Jump, Step, Test, are_nested, has_no_traps, loops_start_from }
 
@@ -30,8 +33,9 @@ pub data Slot {
   answer: ProofOnly<Text?>,
 }
 
-// What a step stands for on the form. An `again` has the place of its section.
-pub type Label = question(Slot) | jump(Target) | again(Place)
+// What a step stands for on the form. A `row` begins a row of a roster that's used later, and an
+// `again` has the place of its section.
+pub type Label = question(Slot) | row | jump(Target) | again(Place)
 
 pub data Layout { steps: List<Step>, labels: List<Label> } where steps.size == labels.size
 
@@ -51,6 +55,7 @@ pub spec fn are_labels_of(labels: [Label], steps: [Step], entries: [Entry]) -> B
   labels.size == steps.size and every at, label in labels {
     match label {
       :question(slot) => slot.stands_for(steps[at], entries)
+      :row => steps[at] is :ask(_)
       :jump(_) => steps[at] is :jump(_)
       :again(_) => steps[at] is :again(_)
     }
@@ -139,7 +144,7 @@ pub fn lay_out(entries: [Entry], answers: Answers) -> Layout fails AnswerError {
 
   var builder = Builder {
     entries,
-    latest_steps: List.filled(entries.size, 0),
+    index: Index(find_uses(entries), entries.size),
     open_jumps: List.filled(entries.size + 1, []),
   }
 
@@ -159,9 +164,7 @@ pub fn lay_out(entries: [Entry], answers: Answers) -> Layout fails AnswerError {
 
 type Builder {
   entries: [Entry],
-  // For each question's entry, its newest step. That's the one which a test means, since a test
-  // can only name an earlier question of a repetition that it's in.
-  latest_steps: List<Size>,
+  index: Index,
   // For each entry, the jumps that will land on its next step.
   open_jumps: List<List<Size>>,
   repetition: List<Int> = [],
@@ -196,7 +199,7 @@ fn Builder.add_entries(edit self, start: Size, end: Size, answers: Answers) fail
     @land_jumps(at)
     match entries[at] {
       :question(question) => @add_question(at, question, unread.take_answer(question.id))
-      :jump(jump, target) => @add_jump(jump.when, jump.to, target)
+      :jump(jump, target) => @add_jump(@index.test(jump.when, @repetition), jump.to, target)
       :repeated(section) => {
         // allow(may-not-terminate): it goes only as deep as the form's sections are nested.
         @add_section(at, section, unread.take_repetitions(section.id))
@@ -230,7 +233,7 @@ fn Builder.add_question(edit self, at: Size, question: Question, answer: Str?) {
     answer: proof_only(answer),
   }
 
-  @latest_steps[at] = @steps.size
+  @index.add_question(at, @repetition, @steps.size)
   @labels.push(:question(slot))
   @steps.push(:ask(possible_answers(question, code)))
 }
@@ -243,11 +246,11 @@ fn possible_answers(question: Question, given: Int?) -> Ask {
   Ask { answers: Span { low, high }, may_be_blank: not question.is_required }
 }
 
-// Takes a test and a landing in terms of entries. The step to land on is filled in once it's known.
-fn Builder.add_jump(edit self, when: Test, landing: Size, take target: Target) {
+// Takes the entry to land on. Its step is filled in once it's known.
+fn Builder.add_jump(edit self, take when: Test, landing: Size, take target: Target) {
   @open_jumps[landing].push(@steps.size)
   @labels.push(:jump(target))
-  @steps.push(:jump(Jump { when: renumbered(when, @latest_steps), to: 0 }))
+  @steps.push(:jump(Jump { when, to: 0 }))
 }
 
 fn Builder.land_jumps(edit self, entry: Size) {
@@ -257,15 +260,6 @@ fn Builder.land_jumps(edit self, entry: Size) {
   while @open_jumps[entry].pop() is some(from) {
     :jump(jump) = edit @steps[from] else panic("only jumps wait to land")
     jump.to = here
-  }
-}
-
-fn renumbered(test: Test, steps: [Size]) -> Test {
-  match test {
-    :answer_in(entry, span) => :answer_in(steps[entry], span)
-    :opposite(inner) => :opposite(renumbered(inner, steps))
-    :all(parts) => :all(parts.map(part => renumbered(part, steps)))
-    :at_least(least, parts) => :at_least(least, parts.map(part => renumbered(part, steps)))
   }
 }
 
@@ -280,7 +274,8 @@ fn Builder.add_section(edit self, at: Size, section: Section, given: [Answers]) 
   outer_entrance = @entrance
   existing = max(given.size, fixed_repetitions(section.rule))
   total = max(existing, @repetitions_to_trace(section.rule, given.size))
-  var latest_start = @steps.size
+  is_used = @index.uses.rosters.has(at)
+  var roster = Roster {}, latest_start = @steps.size
   for done in 0..total {
     invariant if done <= existing { @entrance == outer_entrance } else { @entrance is not none }
     invariant @has_added_repetitions(old self, at, section, given, done)
@@ -288,9 +283,13 @@ fn Builder.add_section(edit self, at: Size, section: Section, given: [Answers]) 
     invariant old @steps.size <= latest_start <= @steps.size
       and loops_start_from(@steps, latest_start, @steps.size)
 
-    if stop_test(section.rule, done) is some(test) { @add_exit(section, test) }
+    if @stop_test(section.rule, done) is some(test) { @add_exit(section, test) }
     latest_start = @steps.size
     if done >= existing { @entrance = latest_start }
+    if is_used {
+      roster.starts.push(latest_start)
+      @begin_row()
+    }
 
     @repetition.push(done + 1)
     @add_entries(at + 1, section.close, given.get(done) else blank)
@@ -298,9 +297,10 @@ fn Builder.add_section(edit self, at: Size, section: Section, given: [Answers]) 
   }
 
   @entrance = outer_entrance
+  if is_used { @index.add_roster(at, @repetition, roster) }
 
   // This is a fork if it isn't known whether there should be more repetitions.
-  if stop_test(section.rule, total) is some(test) { @add_exit(section, test) }
+  if @stop_test(section.rule, total) is some(test) { @add_exit(section, test) }
 
   // A route that owes more of a count can fill them in as it did the last, and so get to the end of
   // the section. That wouldn't end an `until`. Every section has this last step, so that a jump
@@ -313,7 +313,12 @@ fn Builder.add_section(edit self, at: Size, section: Section, given: [Answers]) 
   }
 }
 
-fn Builder.add_exit(edit self, section: Section, when: Test) {
+fn Builder.begin_row(edit self) {
+  @labels.push(:row)
+  @steps.push(:ask(Ask { answers: begun }))
+}
+
+fn Builder.add_exit(edit self, section: Section, take when: Test) {
   @add_jump(when, section.close + 1, :past(section.id))
 }
 
@@ -321,7 +326,7 @@ fn Builder.add_exit(edit self, section: Section, when: Test) {
 fn fixed_repetitions(rule: Rule) -> Size {
   match rule {
     :times(count) | :at_least(count) => count
-    :counted_by(_) | :until(_) => 0
+    :counted_by(_) | :until(_) | :for_each(_) => 0
   }
 }
 
@@ -330,22 +335,27 @@ fn fixed_repetitions(rule: Rule) -> Size {
 fn Builder.repetitions_to_trace(self, rule: Rule, given: Size) -> Int {
   match rule {
     :times(count) | :at_least(count) => count
-    :counted_by(entry) => {
-      :ask(count) = @steps[@latest_steps[entry]] else panic("a count is a question")
+    :counted_by(question) => {
+      step = @index.step(question, @repetition) else return 0
+      :ask(count) = @steps[step] else panic("a count is a question")
       known = max(given, count.answers.low)
       if known < count.answers.high { known + 1 } else { count.answers.high }
     }
     :until(_) => given + 1
+    :for_each(roster) => @index.roster(roster, @repetition)?.starts.size else 0
   }
 }
 
 // When a route that has done this many repetitions leaves the section. It's none if no route does.
-fn stop_test(rule: Rule, done: Size) -> Test? {
+fn Builder.stop_test(self, rule: Rule, done: Size) -> Test? {
   match rule {
     :times(count) => if done == count { Test.all([]) } else { none }
     :at_least(_) => none
-    :counted_by(entry) =>
-      :opposite(:answer_in(entry, Span { low: done + 1, high: Int.max_value() }))
-    :until(test) => if done > 0 { test } else { none }
+    :counted_by(count) => {
+      is_more = Clause.answer_in(count, Span { low: done + 1, high: Int.max_value() })
+      :opposite(@index.test(is_more, @repetition))
+    }
+    :until(clause) => if done > 0 { @index.test(clause, @repetition + [done]) } else { none }
+    :for_each(roster) => :opposite(@index.has_row(roster, @repetition, done))
   }
 }

@@ -1,17 +1,18 @@
 // Checks a form's items, and turns them into a flat list in which positions take the place of ids.
 import unicode
+import ./clauses { Clause, Name, Row }
 import ./diagram { Span }
 import ./items { Condition, Item, Mark, Question, Repeat, Target, is_blank, marks_of }
-import ./steps { Jump, Test }
 
 // A repeated section's entries lie between a `repeated` and a `close`. A jump that lands on the
 // `close` ends one repetition.
 pub type Entry = question(Question) | jump(Jump, Target) | repeated(Section) | close
 
+pub data Jump { when: Clause, to: Size }
+
 pub data Section { id: Text, rule: Rule, close: Size }
 
-// `counted_by` has the position of its question.
-pub type Rule = times(Size) | at_least(Size) | counted_by(Size) | until(Test)
+pub type Rule = times(Size) | at_least(Size) | counted_by(Name) | until(Clause) | for_each(Name)
 
 // Each case holds the id that's at fault.
 pub type FormError =
@@ -25,6 +26,8 @@ pub type FormError =
   | not_an_earlier_question(Text)
   | unsuitable_test(Text)
   | not_a_count(Text)
+  | not_an_earlier_roster(Text)
+  | not_beside_its_follow_up(Text)
 
 pub FormError is Shown {
   fn text(self) -> Text {
@@ -41,6 +44,8 @@ pub FormError is Shown {
       :not_an_earlier_question(id) => "{id} steers the route, but isn't an earlier question"
       :unsuitable_test(id) => "{id} is tested for an answer that it can't have, or is free text"
       :not_a_count(id) => "{id} counts repetitions, so it has to be a number that can't be negative"
+      :not_an_earlier_roster(id) => "{id} is used as a roster, but isn't one that has ended"
+      :not_beside_its_follow_up(id) => "{id} isn't in the same repeated sections as its follow-up"
     }
   }
 }
@@ -83,7 +88,7 @@ spec fn Entry.reads(self, position: Int) -> Bool {
   match self {
     :jump(jump, _) => jump.when.mentions(position)
     :repeated(Section { rule: :until(test), .. }) => test.mentions(position)
-    :repeated(Section { rule: :counted_by(count), .. }) => count == position
+    :repeated(Section { rule: :counted_by(count), .. }) => count.entry == position
     else => false
   }
 }
@@ -132,7 +137,12 @@ pub fn outline(items: [Item]) -> List<Entry> fails FormError {
 }
 
 // A jump names what comes after it, so all the items are listed before any id is looked up.
-type Draft { lines: List<Line> = [], extents: Map<Text, Extent> = Map() }
+type Draft {
+  lines: List<Line> = [],
+  extents: Map<Text, Extent> = Map(),
+  // For each id that's followed up, the ids of its follow-ups.
+  follow_ups: Map<Text, List<Text>> = Map(),
+}
 
 // A `repeated` has the position of its `close`.
 type Line = question(Question) | jump(Condition, Target) | repeated(Text, Repeat, Size) | close
@@ -141,7 +151,8 @@ type Line = question(Question) | jump(Condition, Target) | repeated(Text, Repeat
 // the innermost repeated section around it.
 type Extent { start: Size, end: Size, role: Role, scope: Text? }
 
-type Role = question | section | repeated
+// A follow-up has the id of its roster.
+type Role = question | section | roster | follow_up(Text)
 
 fn Extent.encloses(self, at: Size) -> Bool { @start < at < @end }
 
@@ -219,13 +230,18 @@ fn Draft.add(edit self, item: Item, scope: Str?) fails FormError {
       @add_all(inner, scope: id)
       @lines[start] = :repeated(id, repeat, @lines.size)
       @lines.push(:close)
-      @declare(id, start, :repeated, scope)
+      if repeat is :for_each(roster) {
+        @follow_ups.get_or_insert(roster, []).push(id)
+        @declare(id, start, :follow_up(roster), scope)
+      } else {
+        @declare(id, start, :roster, scope)
+      }
     }
   }
 }
 
 // Gives an id to the lines from `start` on.
-fn Draft.declare(edit self, id: Str, start: Size, role: Role, scope: Str?) {
+fn Draft.declare(edit self, id: Str, start: Size, take role: Role, scope: Str?) {
   if @extents.has(id) { fail FormError.duplicate_id(id) }
   @extents[id] = Extent { start, end: @lines.size, role, scope }
 }
@@ -261,7 +277,7 @@ spec fn Draft.is_question_before(self, position: Int, at: Int) -> Bool {
   position < at and @lines.get(position) is some(:question(_))
 }
 
-spec fn Draft.can_test(self, test: Test, at: Int) -> Bool {
+spec fn Draft.can_test(self, test: Clause, at: Int) -> Bool {
   every position: Size {
     if test.mentions(position) { @is_question_before(position, at) }
   }
@@ -276,22 +292,31 @@ fn Draft.resolve(self, line: Line, at: Size) -> Entry {
     :jump(condition, target) => {
       :jump(Jump { when: @test(condition, at), to: @landing(target, at) }, target)
     }
-    :repeated(id, repeat, close) => :repeated(Section { id, rule: @rule(repeat, at, close), close })
+    :repeated(id, repeat, close) =>
+      :repeated(Section { id, rule: @rule(id, repeat, at, close), close })
     :close => :close
   }
 }
 
 // A count is read before the section, and a condition at the end of each repetition.
-fn Draft.rule(self, repeat: Repeat, start: Size, close: Size) -> Rule {
+fn Draft.rule(self, section: Str, repeat: Repeat, start: Size, close: Size) -> Rule {
   match repeat {
     :times(count) => :times(count)
     :at_least(count) => :at_least(count)
     :counted_by(id) => {
-      (position, question) = @earlier_question(id, start)
+      (name, question) = @earlier_question(id, start)
       if not (question.kind is :number(low, _) and low >= 0) { fail FormError.not_a_count(id) }
-      :counted_by(position)
+      :counted_by(name)
     }
     :until(condition) => :until(@test(condition, close))
+    :for_each(id) => {
+      roster = @earlier_roster(id, start)
+      if @extents[id].scope != @extents[section].scope {
+        fail FormError.not_beside_its_follow_up(id)
+      }
+
+      :for_each(roster)
+    }
   }
 }
 
@@ -305,13 +330,41 @@ fn Draft.find(self, id: Str, from: Size) -> read Extent {
   extent
 }
 
+// The same, for an id that's tested or followed up. That can also be in the row that a follow-up is
+// about.
+fn Draft.find_in_row(self, id: Str, from: Size) -> (read Extent, Row) {
+  extent = @extents.get(id) else fail FormError.unknown_id(id)
+  section = extent.scope else return (extent, :current(0))
+  if @extents[section].encloses(from) { return (extent, :current(@depth(extent))) }
+  if @extents[section].end <= from and @is_in_follow_up(@roster_of(section), from) {
+    return (extent, :followed(@depth(extent)))
+  }
+
+  fail FormError.inside_another_repetition(id)
+}
+
+// How many repeated sections are around it.
+fn Draft.depth(self, extent: Extent) -> Size {
+  // allow(may-not-terminate): it goes only as far as the form's sections are nested.
+  if extent.scope is some(section) { @depth(@extents[section]) + 1 } else { 0 }
+}
+
+// The roster whose rows a repeated section is about, which may be itself.
+fn Draft.roster_of(self, section: Str) -> Text {
+  if @extents[section].role is :follow_up(roster) { roster } else { section }
+}
+
+fn Draft.is_in_follow_up(self, roster: Str, at: Size) -> Bool {
+  @follow_ups.get(roster) is some(ids) and ids.any(id => @extents[id].encloses(at))
+}
+
 fn Draft.landing(self, target: Target, from: Size) -> Size {
   (id, position) = match target {
     :to(id) => (id, @find(id, from).start)
     :past(id) => (id, @find(id, from).end)
     :next_repetition(id) => {
       extent = @find(id, from)
-      if extent.role != :repeated or not extent.encloses(from) {
+      if extent.role is :question | :section or not extent.encloses(from) {
         fail FormError.not_an_enclosing_repetition(id)
       }
 
@@ -324,7 +377,7 @@ fn Draft.landing(self, target: Target, from: Size) -> Size {
   position
 }
 
-fn Draft.test(self, condition: Condition, at: Size) -> Test fails FormError {
+fn Draft.test(self, condition: Condition, at: Size) -> Clause fails FormError {
   claim if succeeds { @can_test(result, at) }
 
   match condition {
@@ -342,30 +395,36 @@ fn Draft.test(self, condition: Condition, at: Size) -> Test fails FormError {
   }
 }
 
-fn none_of(tests: [Test]) -> Test { :all(tests.map(test => Test.opposite(test))) }
+fn none_of(parts: [Clause]) -> Clause { :all(parts.map(part => Clause.opposite(part))) }
 
 // A test that nothing can pass is refused, since a misspelled choice would silently never jump.
-fn Draft.answer_test(self, id: Str, answer: Str, at: Size) -> Test {
-  (position, question) = @earlier_question(id, at)
+fn Draft.answer_test(self, id: Str, answer: Str, at: Size) -> Clause {
+  (name, question) = @earlier_question(id, at)
   if question.kind is :text { fail FormError.unsuitable_test(id) }
   code = question.kind.code_of(answer) else fail FormError.unsuitable_test(id)
-  :answer_in(position, Span { low: code, high: code })
+  :answer_in(name, Span { low: code, high: code })
 }
 
-fn Draft.range_test(self, id: Str, span: Span, at: Size) -> Test {
-  (position, question) = @earlier_question(id, at)
+fn Draft.range_test(self, id: Str, span: Span, at: Size) -> Clause {
+  (name, question) = @earlier_question(id, at)
   :number(low, high) = question.kind else fail FormError.unsuitable_test(id)
   if max(low, span.low) > min(high, span.high) { fail FormError.unsuitable_test(id) }
-  :answer_in(position, span)
+  :answer_in(name, span)
 }
 
-fn Draft.earlier_question(self, id: Str, at: Size) -> (Size, read Question) {
-  extent = @find(id, at)
+fn Draft.earlier_question(self, id: Str, at: Size) -> (Name, read Question) {
+  (extent, row) = @find_in_row(id, at)
   if extent.role == :question
       and extent.start < at
       and @lines[extent.start] is :question(question) {
-    return (extent.start, question)
+    return (Name { entry: extent.start, row }, question)
   }
 
   fail FormError.not_an_earlier_question(id)
+}
+
+fn Draft.earlier_roster(self, id: Str, at: Size) -> Name {
+  (extent, row) = @find_in_row(id, at)
+  if extent.role != :roster or extent.end > at { fail FormError.not_an_earlier_roster(id) }
+  Name { entry: extent.start, row }
 }

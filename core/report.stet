@@ -194,7 +194,7 @@ pub fn report_on(layout: Layout) -> Report {
         after = latest else panic("routes can only differ after a question")
         forks.push(Fork { after, target, unknowns: unknowns(layout, found, layout.steps[at]) })
       }
-      :again(_) => {}
+      :row | :again(_) => {}
     }
   }
 
@@ -228,6 +228,7 @@ fn unknowns(layout: Layout, found: [Presence], fork: Step) -> List<Place> {
   for at in tested {
     invariant every place in places { is_unknown_of(place, layout, jump.when) }
 
+    if layout.labels[at] is :row { continue }
     :question(slot) = layout.labels[at] else panic("only questions are tested")
     if is_unknown(found[at], slot.reply) { places.push(slot.place) }
   }

@@ -13,6 +13,11 @@ pub fn summary(report: Report) -> Text {
   report.statuses.map((place, status) => "{place}:{word(status)}").join(" ")
 }
 
+// A report's forks on one line, each as the place that it's after and its unknowns.
+pub fn fork_summary(report: Report) -> Text {
+  report.forks.map(fork => "{fork.after}:{fork.unknowns.map(at => at.text()).join(",")}").join(" ")
+}
+
 // How a check ends, if each answer belongs to a question of its own.
 pub type Outcome = report(Report) | stuck(Place)
 
@@ -23,4 +28,9 @@ pub fn outcome(form: Form, answers: Answers) -> Outcome {
 pub fn with_repetitions(take answers: Answers, section: Str, repetitions: [Answers]) -> Answers {
   for repetition in repetitions { answers.add_repetition(section, repetition) }
   answers
+}
+
+// Adds a repetition for each value, which is its answer to the question.
+pub fn with_column(take answers: Answers, section: Str, question: Str, values: [Str]) -> Answers {
+  with_repetitions(answers, section, values.map(value => Answers([(question, value)])))
 }

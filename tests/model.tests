@@ -137,6 +137,7 @@ fn read_repetitions(
     :at_least(count) => done < max(count, rows.size)
     :counted_by(question) => done < (reader.number(question) else 0)
     :until(_) => true
+    :for_each(_) => panic("no sample has a follow-up")
   }
 
   if reader.heading is not none { return [reader] }
@@ -257,7 +258,7 @@ fn tested_ids(condition: Condition) -> List<Text> {
 
 fn deciding_ids(repeat: Repeat) -> List<Text> {
   match repeat {
-    :times(_) | :at_least(_) => []
+    :times(_) | :at_least(_) | :for_each(_) => []
     :counted_by(id) => [id]
     :until(condition) => tested_ids(condition)
   }
@@ -273,6 +274,7 @@ fn Marker.is_listed(self, repetition: Place, repeat: Repeat, done: Int, given: I
       is_begun and (not is_unknown or done <= max(given, low))
     }
     :until(_) => is_begun and done == given
+    :for_each(_) => panic("no sample has a follow-up")
   }
 }
 

@@ -1,0 +1,73 @@
+// Remembers where questions and rows were laid out, and so says which step a name means.
+import ./clauses { Clause, Name }
+import ./diagram { Span }
+import ./rosters { Uses }
+import ./steps { Test }
+
+// A row's first step is a question that isn't on the form, and has this as its only answer. So a
+// test can tell whether a route began the row.
+pub const begun = Span { low: 0, high: 0 }
+
+// One copy of a roster, as the first step of each row that was laid out.
+pub data Roster { starts: List<Size> = [] }
+
+// An entry, and the repetitions around one copy of it. A follow-up's repetitions are numbered as
+// its roster's are, so all the questions of one row have the same numbers.
+type Address = (Size, List<Int>)
+
+pub type Index {
+  pub readonly uses: Uses,
+  // For each question's entry, its newest step. That's the one in the current repetition, since
+  // only an earlier question can be named.
+  latest_steps: List<Size>,
+  recalled_steps: Map<Address, Size> = Map(),
+  rosters: Map<Address, Roster> = Map(),
+}
+
+pub fn Index.new(take uses: Uses, entry_count: Size) -> Index {
+  Index { uses, latest_steps: List.filled(entry_count, 0) }
+}
+
+pub fn Index.add_question(edit self, entry: Size, repetition: [Int], step: Size) {
+  @latest_steps[entry] = step
+  if @uses.recalled.has(entry) { @recalled_steps[(entry, repetition)] = step }
+}
+
+pub fn Index.add_roster(edit self, entry: Size, repetition: [Int], take roster: Roster) {
+  @rosters[(entry, repetition)] = roster
+}
+
+// `repetition` is where the name is used.
+fn address(name: Name, repetition: [Int]) -> Address {
+  match name.row {
+    :current(depth) | :followed(depth) => (name.entry, copy repetition[..depth])
+  }
+}
+
+// It's none in a repetition of a follow-up that its roster has no row for.
+pub fn Index.step(self, question: Name, repetition: [Int]) -> Size? {
+  if question.row is :current(_) { return @latest_steps[question.entry] }
+  @recalled_steps.get(address(question, repetition))
+}
+
+pub fn Index.roster(self, name: Name, repetition: [Int]) -> read Roster? {
+  @rosters.get(address(name, repetition))
+}
+
+pub fn Index.test(self, clause: Clause, repetition: [Int]) -> Test {
+  match clause {
+    :answer_in(question, span) => answer_in(@step(question, repetition), span)
+    :opposite(inner) => :opposite(@test(inner, repetition))
+    :all(parts) => :all(parts.map(part => @test(part, repetition)))
+  }
+}
+
+// Whether a route began the row that comes after `done` others.
+pub fn Index.has_row(self, roster: Name, repetition: [Int], done: Size) -> Test {
+  answer_in(@roster(roster, repetition)?.starts.get(done), begun)
+}
+
+// No route has an answer at a step that wasn't laid out.
+fn answer_in(step: Size?, span: Span) -> Test {
+  if step is some(at) { :answer_in(at, span) } else { :opposite(:all([])) }
+}
