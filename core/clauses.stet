@@ -2,31 +2,29 @@
 // each repetition that they're in.
 import ./diagram { Span }
 
-pub type Clause = answer_in(Name, Span) | opposite(Clause) | all(List<Clause>)
+pub type Clause =
+  | answer_in(Name, Span)
+  | opposite(Clause)
+  | all(List<Clause>)
+  // At least this many rows of the roster meet the clause.
+  | tally(Name, Int, Clause)
 
 // A question or a roster, by its position among the form's entries.
 pub data Name { entry: Size, row: Row }
 
-// Which of its copies is meant. A number is how many repeated sections it's in.
+// Which of its copies is meant.
 pub type Row =
-  // The one in the repetition that's being filled in.
+  // The one in the repetition that's being filled in, this many repeated sections down.
   | current(Size)
-  // The one in the row that's being followed up.
+  // The one in the row that's being followed up, this many repeated sections down.
   | followed(Size)
-
-// The questions that it tests.
-pub fn Clause.names(self) -> List<Name> {
-  match self {
-    :answer_in(name, _) => [name]
-    :opposite(inner) => inner.names()
-    :all(parts) => parts.flat_map(part => part.names())
-  }
-}
+  // The one in the row of a tally that's around the name. The outermost tally is number 0.
+  | tallied(Size)
 
 pub spec fn Clause.mentions(self, wanted: Int) -> Bool {
   match self {
     :answer_in(name, _) => name.entry == wanted
-    :opposite(inner) => inner.mentions(wanted)
+    :opposite(inner) | :tally(_, _, inner) => inner.mentions(wanted)
     :all(parts) => any part in parts { part.mentions(wanted) }
   }
 }

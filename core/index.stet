@@ -37,34 +37,48 @@ pub fn Index.add_roster(edit self, entry: Size, repetition: [Int], take roster: 
   @rosters[(entry, repetition)] = roster
 }
 
-// `repetition` is where the name is used.
-fn address(name: Name, repetition: [Int]) -> Address {
+// Where a name is used: the repetitions around it, and the row that each tally around it is on.
+pub data Context { repetition: [Int], tallied: List<List<Int>> = [] }
+
+fn Context.address(self, name: Name) -> Address {
   match name.row {
-    :current(depth) | :followed(depth) => (name.entry, copy repetition[..depth])
+    :current(depth) | :followed(depth) => (name.entry, copy @repetition[..depth])
+    :tallied(tally) => (name.entry, @tallied[tally])
   }
 }
 
 // It's none in a repetition of a follow-up that its roster has no row for.
-pub fn Index.step(self, question: Name, repetition: [Int]) -> Size? {
+pub fn Index.step(self, question: Name, context: Context) -> Size? {
   if question.row is :current(_) { return @latest_steps[question.entry] }
-  @recalled_steps.get(address(question, repetition))
+  @recalled_steps.get(context.address(question))
 }
 
-pub fn Index.roster(self, name: Name, repetition: [Int]) -> read Roster? {
-  @rosters.get(address(name, repetition))
+pub fn Index.roster(self, name: Name, context: Context) -> read Roster? {
+  @rosters.get(context.address(name))
 }
 
-pub fn Index.test(self, clause: Clause, repetition: [Int]) -> Test {
+pub fn Index.test(self, clause: Clause, context: Context) -> Test {
   match clause {
-    :answer_in(question, span) => answer_in(@step(question, repetition), span)
-    :opposite(inner) => :opposite(@test(inner, repetition))
-    :all(parts) => :all(parts.map(part => @test(part, repetition)))
+    :answer_in(question, span) => answer_in(@step(question, context), span)
+    :opposite(inner) => :opposite(@test(inner, context))
+    :all(parts) => :all(parts.map(part => @test(part, context)))
+    :tally(roster, least, inner) => :at_least(least, @row_tests(roster, inner, context))
   }
 }
 
+// Returns a test for each row, of whether a route began it and it meets the clause.
+fn Index.row_tests(self, name: Name, clause: Clause, context: Context) -> List<Test> {
+  roster = @roster(name, context) else return []
+  (_, around) = context.address(name)
+  List.filled_by(roster.starts.size, done => {
+    in_row = Context { ..context, tallied: context.tallied + [around + [done + 1]] }
+    Test.all([:answer_in(roster.starts[done], begun), @test(clause, in_row)])
+  })
+}
+
 // Whether a route began the row that comes after `done` others.
-pub fn Index.has_row(self, roster: Name, repetition: [Int], done: Size) -> Test {
-  answer_in(@roster(roster, repetition)?.starts.get(done), begun)
+pub fn Index.has_row(self, roster: Name, context: Context, done: Size) -> Test {
+  answer_in(@roster(roster, context)?.starts.get(done), begun)
 }
 
 // No route has an answer at a step that wasn't laid out.

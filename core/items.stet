@@ -37,6 +37,9 @@ pub type Condition =
   | all_of(List<Condition>)
   | any_of(List<Condition>)
   | none_of(List<Condition>)
+  // A tally: at least this many rows of an earlier roster meet the condition. In that, a question
+  // of the roster or of a follow-up that has ended means the row being tallied.
+  | at_least_rows(Text, Int, Condition)
 
 pub type Target =
   // A question, or the start of a section.

@@ -5,7 +5,7 @@ part coverage
 import ./answers { AnswerError, Answers, Place, Unread, rows_give }
 import ./clauses { Clause }
 import ./diagram { Span }
-import ./index { Index, Roster, begun }
+import ./index { Context, Index, Roster, begun }
 import ./items { Question, Target }
 import ./outline { Entry, Rule, Section, is_well_formed, sections_close_before }
 import ./places { Reach, has_place, is_not_allowed, section_has_place }
@@ -185,6 +185,8 @@ type Builder {
       and loops_start_from(@steps, old @steps.size, @steps.size)
   }
 
+fn Builder.context(self) -> Context { Context { repetition: @repetition } }
+
 // Adds the whole form, or one repetition of a section.
 fn Builder.add_entries(edit self, start: Size, end: Size, answers: Answers) fails AnswerError {
   proved require start <= end <= @entries.size and sections_close_before(@entries, start, end)
@@ -199,7 +201,7 @@ fn Builder.add_entries(edit self, start: Size, end: Size, answers: Answers) fail
     @land_jumps(at)
     match entries[at] {
       :question(question) => @add_question(at, question, unread.take_answer(question.id))
-      :jump(jump, target) => @add_jump(@index.test(jump.when, @repetition), jump.to, target)
+      :jump(jump, target) => @add_jump(@index.test(jump.when, @context()), jump.to, target)
       :repeated(section) => {
         // allow(may-not-terminate): it goes only as deep as the form's sections are nested.
         @add_section(at, section, unread.take_repetitions(section.id))
@@ -336,13 +338,13 @@ fn Builder.repetitions_to_trace(self, rule: Rule, given: Size) -> Int {
   match rule {
     :times(count) | :at_least(count) => count
     :counted_by(question) => {
-      step = @index.step(question, @repetition) else return 0
+      step = @index.step(question, @context()) else return 0
       :ask(count) = @steps[step] else panic("a count is a question")
       known = max(given, count.answers.low)
       if known < count.answers.high { known + 1 } else { count.answers.high }
     }
     :until(_) => given + 1
-    :for_each(roster) => @index.roster(roster, @repetition)?.starts.size else 0
+    :for_each(roster) => @index.roster(roster, @context())?.starts.size else 0
   }
 }
 
@@ -353,9 +355,12 @@ fn Builder.stop_test(self, rule: Rule, done: Size) -> Test? {
     :at_least(_) => none
     :counted_by(count) => {
       is_more = Clause.answer_in(count, Span { low: done + 1, high: Int.max_value() })
-      :opposite(@index.test(is_more, @repetition))
+      :opposite(@index.test(is_more, @context()))
     }
-    :until(clause) => if done > 0 { @index.test(clause, @repetition + [done]) } else { none }
-    :for_each(roster) => :opposite(@index.has_row(roster, @repetition, done))
+    :until(clause) => {
+      if done == 0 { return none }
+      @index.test(clause, Context { repetition: @repetition + [done] })
+    }
+    :for_each(roster) => :opposite(@index.has_row(roster, @context(), done))
   }
 }

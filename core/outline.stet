@@ -28,6 +28,8 @@ pub type FormError =
   | not_a_count(Text)
   | not_an_earlier_roster(Text)
   | not_beside_its_follow_up(Text)
+  | in_an_unfinished_follow_up(Text)
+  | tally_below_one(Text)
 
 pub FormError is Shown {
   fn text(self) -> Text {
@@ -46,6 +48,8 @@ pub FormError is Shown {
       :not_a_count(id) => "{id} counts repetitions, so it has to be a number that can't be negative"
       :not_an_earlier_roster(id) => "{id} is used as a roster, but isn't one that has ended"
       :not_beside_its_follow_up(id) => "{id} isn't in the same repeated sections as its follow-up"
+      :in_an_unfinished_follow_up(id) => "a tally names {id} before its follow-up has ended"
+      :tally_below_one(id) => "a tally of {id} has to ask for at least 1 row"
     }
   }
 }
@@ -290,7 +294,7 @@ fn Draft.resolve(self, line: Line, at: Size) -> Entry {
   match line {
     :question(question) => :question(question)
     :jump(condition, target) => {
-      :jump(Jump { when: @test(condition, at), to: @landing(target, at) }, target)
+      :jump(Jump { when: @test(condition, Site { at }), to: @landing(target, at) }, target)
     }
     :repeated(id, repeat, close) =>
       :repeated(Section { id, rule: @rule(id, repeat, at, close), close })
@@ -304,13 +308,13 @@ fn Draft.rule(self, section: Str, repeat: Repeat, start: Size, close: Size) -> R
     :times(count) => :times(count)
     :at_least(count) => :at_least(count)
     :counted_by(id) => {
-      (name, question) = @earlier_question(id, start)
+      (name, question) = @earlier_question(id, Site { at: start })
       if not (question.kind is :number(low, _) and low >= 0) { fail FormError.not_a_count(id) }
       :counted_by(name)
     }
-    :until(condition) => :until(@test(condition, close))
+    :until(condition) => :until(@test(condition, Site { at: close }))
     :for_each(id) => {
-      roster = @earlier_roster(id, start)
+      roster = @earlier_roster(id, Site { at: start })
       if @extents[id].scope != @extents[section].scope {
         fail FormError.not_beside_its_follow_up(id)
       }
@@ -330,16 +334,23 @@ fn Draft.find(self, id: Str, from: Size) -> read Extent {
   extent
 }
 
-// The same, for an id that's tested or followed up. That can also be in the row that a follow-up is
-// about.
-fn Draft.find_in_row(self, id: Str, from: Size) -> (read Extent, Row) {
+// Where an id is read: a position, and the roster of each tally around it, outermost first.
+type Site { at: Size, tallied: List<Text> = [] }
+
+// Finds an id that a condition, a count or a follow-up reads. Unlike a jump's target, it can be in
+// a row that's being tallied or followed up.
+fn Draft.find_in_row(self, id: Str, site: Site) -> (read Extent, Row) {
   extent = @extents.get(id) else fail FormError.unknown_id(id)
   section = extent.scope else return (extent, :current(0))
-  if @extents[section].encloses(from) { return (extent, :current(@depth(extent))) }
-  if @extents[section].end <= from and @is_in_follow_up(@roster_of(section), from) {
-    return (extent, :followed(@depth(extent)))
+  roster = @roster_of(section)
+  has_ended = @extents[section].end <= site.at
+  if site.tallied.find_last_where(tallied => tallied == roster) is some(tally) {
+    if not has_ended { fail FormError.in_an_unfinished_follow_up(id) }
+    return (extent, :tallied(tally))
   }
 
+  if @extents[section].encloses(site.at) { return (extent, :current(@depth(extent))) }
+  if has_ended and @is_in_follow_up(roster, site.at) { return (extent, :followed(@depth(extent))) }
   fail FormError.inside_another_repetition(id)
 }
 
@@ -377,45 +388,50 @@ fn Draft.landing(self, target: Target, from: Size) -> Size {
   position
 }
 
-fn Draft.test(self, condition: Condition, at: Size) -> Clause fails FormError {
-  claim if succeeds { @can_test(result, at) }
+fn Draft.test(self, condition: Condition, site: Site) -> Clause fails FormError {
+  claim if succeeds { @can_test(result, site.at) }
 
   match condition {
-    :equals(id, answer) => @answer_test(id, answer, at)
+    :equals(id, answer) => @answer_test(id, answer, site)
     :one_of(id, answers) => {
       if answers.is_empty() { fail FormError.unsuitable_test(id) }
-      :opposite(none_of(answers.map(answer => @answer_test(id, answer, at))))
+      :opposite(none_of(answers.map(answer => @answer_test(id, answer, site))))
     }
-    :between(id, low, high) => @range_test(id, Span { low, high }, at)
-    :at_least(id, low) => @range_test(id, Span { low, high: Int.max_value() }, at)
-    :at_most(id, high) => @range_test(id, Span { low: Int.min_value(), high }, at)
-    :all_of(parts) => :all(parts.map(part => @test(part, at)))
-    :any_of(parts) => :opposite(none_of(parts.map(part => @test(part, at))))
-    :none_of(parts) => none_of(parts.map(part => @test(part, at)))
+    :between(id, low, high) => @range_test(id, Span { low, high }, site)
+    :at_least(id, low) => @range_test(id, Span { low, high: Int.max_value() }, site)
+    :at_most(id, high) => @range_test(id, Span { low: Int.min_value(), high }, site)
+    :all_of(parts) => :all(parts.map(part => @test(part, site)))
+    :any_of(parts) => :opposite(none_of(parts.map(part => @test(part, site))))
+    :none_of(parts) => none_of(parts.map(part => @test(part, site)))
+    :at_least_rows(id, least, inner) => {
+      roster = @earlier_roster(id, site)
+      if least < 1 { fail FormError.tally_below_one(id) }
+      :tally(roster, least, @test(inner, Site { ..site, tallied: site.tallied + [id] }))
+    }
   }
 }
 
 fn none_of(parts: [Clause]) -> Clause { :all(parts.map(part => Clause.opposite(part))) }
 
 // A test that nothing can pass is refused, since a misspelled choice would silently never jump.
-fn Draft.answer_test(self, id: Str, answer: Str, at: Size) -> Clause {
-  (name, question) = @earlier_question(id, at)
+fn Draft.answer_test(self, id: Str, answer: Str, site: Site) -> Clause {
+  (name, question) = @earlier_question(id, site)
   if question.kind is :text { fail FormError.unsuitable_test(id) }
   code = question.kind.code_of(answer) else fail FormError.unsuitable_test(id)
   :answer_in(name, Span { low: code, high: code })
 }
 
-fn Draft.range_test(self, id: Str, span: Span, at: Size) -> Clause {
-  (name, question) = @earlier_question(id, at)
+fn Draft.range_test(self, id: Str, span: Span, site: Site) -> Clause {
+  (name, question) = @earlier_question(id, site)
   :number(low, high) = question.kind else fail FormError.unsuitable_test(id)
   if max(low, span.low) > min(high, span.high) { fail FormError.unsuitable_test(id) }
   :answer_in(name, span)
 }
 
-fn Draft.earlier_question(self, id: Str, at: Size) -> (Name, read Question) {
-  (extent, row) = @find_in_row(id, at)
+fn Draft.earlier_question(self, id: Str, site: Site) -> (Name, read Question) {
+  (extent, row) = @find_in_row(id, site)
   if extent.role == :question
-      and extent.start < at
+      and extent.start < site.at
       and @lines[extent.start] is :question(question) {
     return (Name { entry: extent.start, row }, question)
   }
@@ -423,8 +439,8 @@ fn Draft.earlier_question(self, id: Str, at: Size) -> (Name, read Question) {
   fail FormError.not_an_earlier_question(id)
 }
 
-fn Draft.earlier_roster(self, id: Str, at: Size) -> Name {
-  (extent, row) = @find_in_row(id, at)
-  if extent.role != :roster or extent.end > at { fail FormError.not_an_earlier_roster(id) }
+fn Draft.earlier_roster(self, id: Str, site: Site) -> Name {
+  (extent, row) = @find_in_row(id, site)
+  if extent.role != :roster or extent.end > site.at { fail FormError.not_an_earlier_roster(id) }
   Name { entry: extent.start, row }
 }

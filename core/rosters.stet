@@ -5,7 +5,7 @@ import ./outline { Entry }
 pub type Uses {
   // The positions of the questions that are named from outside their own sections.
   pub readonly recalled: Set<Size> = Set(),
-  // The positions of the rosters that are followed up.
+  // The positions of the rosters that are followed up or tallied.
   pub readonly rosters: Set<Size> = Set(),
 }
 
@@ -28,7 +28,15 @@ pub fn find_uses(entries: [Entry]) -> Uses {
 }
 
 fn Uses.add_clause(edit self, clause: Clause) {
-  for name in clause.names() { @add_name(name) }
+  match clause {
+    :answer_in(question, _) => @add_name(question)
+    :opposite(inner) => @add_clause(inner)
+    :all(parts) => for part in parts { @add_clause(part) }
+    :tally(roster, _, inner) => {
+      @rosters.add(roster.entry)
+      @add_clause(inner)
+    }
+  }
 }
 
 fn Uses.add_name(edit self, name: Name) {

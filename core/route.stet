@@ -245,7 +245,8 @@ fn Tracer.split(edit self, set: Id, test: Test) -> (Id, Id) {
 }
 
 // Returns the histories that pass at least `least` of the parts, and the others.
-fn Tracer.split_by_count(edit self, set: Id, least: Size, parts: [Test]) -> (Id, Id) {
+fn Tracer.split_by_count(edit self, set: Id, least: Int, parts: [Test]) -> (Id, Id) {
+  if least <= 0 { return (set, no_histories) }
   if least > parts.size { return (no_histories, set) }
 
   // The histories that have passed none of the parts so far, then just one, and so on.

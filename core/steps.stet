@@ -20,7 +20,7 @@ pub type Test =
   | opposite(Test)
   | all(List<Test>)
   // At least this many of the parts pass.
-  | at_least(Size, List<Test>)
+  | at_least(Int, List<Test>)
 
 pub fn Test.tested_steps(self) -> List<Size> {
   claim every step: Size { result.has(step) == @mentions(step) }

@@ -1,4 +1,4 @@
-import skiplogic { Answers, Form, Place, Report, Status }
+import skiplogic { Answers, Condition, Form, Item, Place, Report, Status, Target, jump_if }
 
 table word(status: Status) -> Str {
   :answered         => "ok"
@@ -33,4 +33,8 @@ pub fn with_repetitions(take answers: Answers, section: Str, repetitions: [Answe
 // Adds a repetition for each value, which is its answer to the question.
 pub fn with_column(take answers: Answers, section: Str, question: Str, values: [Str]) -> Answers {
   with_repetitions(answers, section, values.map(value => Answers([(question, value)])))
+}
+
+pub fn jump_unless(take condition: Condition, take target: Target) -> Item {
+  jump_if(:none_of([condition]), target)
 }

@@ -183,6 +183,7 @@ fn holds(condition: Condition, reader: Reader) -> Bool {
     :all_of(parts) => parts.all(part => holds(part, reader))
     :any_of(parts) => parts.any(part => holds(part, reader))
     :none_of(parts) => not parts.any(part => holds(part, reader))
+    :at_least_rows(_, _, _) => panic("no sample has a tally")
   }
 }
 
@@ -253,6 +254,7 @@ fn tested_ids(condition: Condition) -> List<Text> {
       id,
     ]
     :all_of(parts) | :any_of(parts) | :none_of(parts) => parts.flat_map(tested_ids)
+    :at_least_rows(_, _, _) => panic("no sample has a tally")
   }
 }
 

@@ -1,0 +1,128 @@
+// The owner's three forms with follow-ups and tallies, and the cases that came with them.
+import skiplogic { Answers, Condition, Form, Item, Status, jump_if, number, repeated, text, yes_no }
+import ./helpers { fork_summary, jump_unless, summary, with_column }
+
+fn has_child() -> Condition { :at_least_rows("people", 1, :at_most("age", 17)) }
+
+fn has_earners() -> Condition { :at_least_rows("people", 2, :equals("employed", "yes")) }
+
+fn people(extra: [Item] = []) -> Item {
+  repeated("people", :counted_by("size"), [number("age", 0, 120)] + extra)
+}
+
+fn work(extra: [Item] = []) -> Item {
+  items = [jump_if(:at_most("age", 14), :next_repetition("work")), yes_no("employed")]
+  repeated("work", :for_each("people"), items + extra)
+}
+
+fn household_items(most: Int = 30) -> List<Item> {
+  [
+    number("size", 1, most),
+    people(),
+    jump_unless(has_child(), :to("work")),
+    yes_no("childcare"),
+    work(),
+    jump_unless(has_earners(), :end),
+    text("main_earner"),
+  ]
+}
+
+fn household(size: Str, ages: [Str], childcare: Str, employed: [Str]) -> Answers {
+  answers = Answers([("size", size), ("childcare", childcare)])
+  with_column(with_column(answers, "people", "age", ages), "work", "employed", employed)
+}
+
+test "a child calls for childcare, and two earners for the main one" {
+  report = Form(household_items()).check(household("3", ["40", "38", "9"], "yes", ["yes", "yes"]))
+  expect summary(report)
+    == "size:ok age[1]:ok age[2]:ok age[3]:ok childcare:ok "
+      + "employed[1]:ok employed[2]:ok employed[3]:skipped main_earner:missing"
+  expect report.forks == []
+}
+
+test "a row beyond the count is neither tallied nor followed up" {
+  answers = household("2", ["40", "38", "9"], "yes", ["yes", "no", "yes"])
+  report = Form(household_items()).check(answers)
+  expect summary(report)
+    == "size:ok age[1]:ok age[2]:ok age[3]:extra childcare:extra "
+      + "employed[1]:ok employed[2]:ok employed[3]:extra main_earner:skipped"
+  expect report.forks == []
+}
+
+test "an answer that the route skipped isn't tallied" {
+  report = Form(household_items()).check(household("3", ["40", "12", "9"], "", ["yes", "yes"]))
+  expect summary(report)
+    == "size:ok age[1]:ok age[2]:ok age[3]:ok childcare:missing "
+      + "employed[1]:ok employed[2]:extra employed[3]:skipped main_earner:skipped"
+}
+
+test "a blank age makes a fork of each jump that it could decide" {
+  form = Form(household_items())
+  report = form.check(household("2", ["40", ""], "", ["yes"]))
+  expect summary(report)
+    == "size:ok age[1]:ok age[2]:missing childcare:? employed[1]:ok employed[2]:? main_earner:?"
+  expect fork_summary(report) == "age[2]:age[2] employed[1]:age[2] employed[2]:employed[2]"
+
+  younger = form.check(household("2", ["16", ""], "", ["yes"]))
+  expect summary(younger) == summary(report).replace("childcare:?", "childcare:missing")
+  expect younger.forks == report.forks[1..]
+}
+
+fn adults() -> Form {
+  cars = repeated("cars", :counted_by("car_count"), [text("make")])
+  Form([
+    repeated("adults", :times(2), [number("car_count", 0, 5), cars]),
+    jump_unless(:at_least_rows("adults", 1, :at_least_rows("cars", 2, :all_of([]))), :end),
+    text("garage"),
+  ])
+}
+
+test "a roster inside another is tallied for each outer row" {
+  (first, second, garage) =
+    each(("1", "1", Status.rightly_skipped), ("0", "2", Status.wrongly_missing))
+
+  report = adults().check(with_column(Answers(), "adults", "car_count", [first, second]))
+  expect report.status("garage") == garage
+}
+
+// The household form, with one more item at a position.
+fn household_with(at: Size, take item: Item) -> Form {
+  var items = household_items()
+  items.insert(at, item)
+  Form(items)
+}
+
+test "a tally or a follow-up of anything but a roster that has ended is refused" {
+  var inside = household_items()
+  inside[1] = people([jump_if(has_child(), :end)])
+  expect Form(inside) fails :not_an_earlier_roster("people")
+  expect household_with(
+    5,
+    jump_if(:at_least_rows("work", 1, :all_of([])), :end),
+  ) fails :not_an_earlier_roster("work")
+  expect household_with(5, repeated("more", :for_each("work"), [])) fails :not_an_earlier_roster(
+    "work"
+  )
+  expect household_with(5, repeated("more", :for_each("size"), [])) fails :not_an_earlier_roster(
+    "size"
+  )
+}
+
+test "a tally of fewer than one row is refused" {
+  tally = Condition.at_least_rows("people", each(0, -1, Int.min_value()), :at_most("age", 17))
+  expect household_with(2, jump_if(tally, :end)) fails :tally_below_one("people")
+}
+
+test "a tally can't test a follow-up that hasn't ended" {
+  stop = jump_if(has_earners(), :end)
+  var inside = household_items()
+  inside[4] = work([stop])
+  expect Form(inside) fails :in_an_unfinished_follow_up("employed")
+  expect household_with(4, stop) fails :in_an_unfinished_follow_up("employed")
+}
+
+test "a row's question can't be tested outside a tally or a follow-up" {
+  expect household_with(3, jump_if(:at_most("age", 17), :end)) fails :inside_another_repetition(
+    "age"
+  )
+}
