@@ -53,6 +53,10 @@ pub fn Answers.add_repetition(edit self, section: Str, take repetition: Answers)
   @repetitions.get_or_insert(section, []).push(repetition)
 }
 
+internal fn Answers.repetition_count(self, section: Str) -> Size {
+  @repetitions.get(section)?.size else 0
+}
+
 internal spec fn Answers.rows(self, section: Str) -> [Answers] { @repetitions.get(section) else [] }
 
 // The answers for a repetition, which is counted from 1. One that wasn't passed in is blank.

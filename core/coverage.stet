@@ -14,12 +14,12 @@ spec fn Builder.follows(self, before: Builder) -> Bool {
 spec fn Builder.could_add(self, slot: Slot, start: Int, end: Int) -> Bool {
   start <= slot.entry < end
     and @repetition.is_prefix_of(slot.place.repetition)
-    and (@entrance is none or slot.entrance is not none)
+    and (@listing is :always or slot.listing is not :always)
 }
 
 // Whether a place is in the current repetition, and that exists whatever the routes are.
 spec fn Builder.is_certainly_in(self, place: Place) -> Bool {
-  @entrance is none and @repetition.is_prefix_of(place.repetition)
+  @listing is :always and @repetition.is_prefix_of(place.repetition)
 }
 
 spec fn Builder.has_added_entries(
@@ -31,7 +31,7 @@ spec fn Builder.has_added_entries(
 ) -> Bool {
   depth = @repetition.size
   @follows(before)
-    and @entrance == before.entrance
+    and @listing == before.listing
     and (every at, label in @labels {
       if at >= before.labels.size and label is :question(slot) {
         before.could_add(slot, start, end)
@@ -66,7 +66,7 @@ spec fn Builder.is_partway(
 ) -> Bool {
   depth = @repetition.size
   @follows(before)
-    and @entrance == before.entrance
+    and @listing == before.listing
     and (every at, entry in @entries {
       if at >= now and entry is :repeated(section) {
         identical(unread.rows(section.id), answers.rows(section.id))

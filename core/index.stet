@@ -8,8 +8,9 @@ import ./steps { Test }
 // test can tell whether a route began the row.
 pub const begun = Span { low: 0, high: 0 }
 
-// One copy of a roster, as the first step of each row that was laid out.
-pub data Roster { starts: List<Size> = [] }
+// One copy of a roster, as the first step of each row that was laid out. A report may list only
+// the first `listed` of those.
+pub data Roster { starts: List<Size> = [], listed: Size = 0 }
 
 // An entry, and the repetitions around one copy of it. A follow-up's repetitions are numbered as
 // its roster's are, so all the questions of one row have the same numbers.

@@ -20,13 +20,20 @@ pub table Reply | is_given: Bool {
   not_allowed   | true
 }
 
+// Whether a report lists a repetition.
+pub type Listing =
+  | always
+  // Only if some route visits this step, which is its first.
+  | if_begun(Size)
+  // It's traced only for the sake of a later tally or follow-up.
+  | unlisted
+
 // A question that has to be classified.
 pub data Slot {
   place: Place,
   is_required: Bool,
   reply: Reply,
-  // If its repetition exists only on routes that call for it, this is that repetition's first step.
-  entrance: Size?,
+  listing: Listing,
   // The position of its question among the form's entries.
   entry: ProofOnly<Size>,
   // What was passed in for it, unless that was blank.
@@ -35,7 +42,7 @@ pub data Slot {
 
 // What a step stands for on the form. A `row` begins a row of a roster that's used later, and an
 // `again` has the place of its section.
-pub type Label = question(Slot) | row | jump(Target) | again(Place)
+pub type Label = question(Slot) | row | jump(Target) | unlisted_jump | again(Place)
 
 pub data Layout { steps: List<Step>, labels: List<Label> } where steps.size == labels.size
 
@@ -56,7 +63,7 @@ pub spec fn are_labels_of(labels: [Label], steps: [Step], entries: [Entry]) -> B
     match label {
       :question(slot) => slot.stands_for(steps[at], entries)
       :row => steps[at] is :ask(_)
-      :jump(_) => steps[at] is :jump(_)
+      :jump(_) | :unlisted_jump => steps[at] is :jump(_)
       :again(_) => steps[at] is :again(_)
     }
   }
@@ -83,13 +90,13 @@ spec fn Slot.stands_for(self, step: Step, entries: [Entry]) -> Bool {
 }
 
 pub spec fn Slot.reach(self) -> Reach {
-  if @entrance is none { :certain } else { :any_number }
+  if @listing is :always { :certain } else { :any_number }
 }
 
 // Whether a place has a question that's reported whatever the routes are.
 pub spec fn has_slot(labels: [Label], place: Place) -> Bool {
   any label in labels {
-    label is :question(slot) and slot.place == place and slot.entrance is none
+    label is :question(slot) and slot.place == place and slot.listing is :always
   }
 }
 
@@ -98,7 +105,7 @@ pub spec fn has_answer(labels: [Label], place: Place, answer: Str) -> Bool {
   any label in labels {
     label is :question(slot)
       and slot.place == place
-      and slot.entrance is none
+      and slot.listing is :always
       and slot.answer == some(answer)
   }
 }
@@ -168,7 +175,7 @@ type Builder {
   // For each entry, the jumps that will land on its next step.
   open_jumps: List<List<Size>>,
   repetition: List<Int> = [],
-  entrance: Size? = none,
+  listing: Listing = :always,
   steps: List<Step> = [],
   labels: List<Label> = [],
 }
@@ -203,8 +210,10 @@ fn Builder.add_entries(edit self, start: Size, end: Size, answers: Answers) fail
       :question(question) => @add_question(at, question, unread.take_answer(question.id))
       :jump(jump, target) => @add_jump(@index.test(jump.when, @context()), jump.to, target)
       :repeated(section) => {
+        followed = @rows_followed(at, answers)
+
         // allow(may-not-terminate): it goes only as deep as the form's sections are nested.
-        @add_section(at, section, unread.take_repetitions(section.id))
+        @add_section(at, section, unread.take_repetitions(section.id), followed)
         at = section.close
       }
       :close => panic("a section's close is passed along with the section")
@@ -230,7 +239,7 @@ fn Builder.add_question(edit self, at: Size, question: Question, answer: Str?) {
     place: Place { id: question.id, repetition: @repetition },
     is_required: question.is_required,
     reply: if answer is none { :blank } else if code is none { :not_allowed } else { :allowed },
-    entrance: @entrance,
+    listing: @listing,
     entry: proof_only(at),
     answer: proof_only(answer),
   }
@@ -251,12 +260,12 @@ fn possible_answers(question: Question, given: Int?) -> Ask {
 // Takes the entry to land on. Its step is filled in once it's known.
 fn Builder.add_jump(edit self, take when: Test, landing: Size, take target: Target) {
   @open_jumps[landing].push(@steps.size)
-  @labels.push(:jump(target))
+  @labels.push(if @listing is :unlisted { :unlisted_jump } else { :jump(target) })
   @steps.push(:jump(Jump { when, to: 0 }))
 }
 
 fn Builder.land_jumps(edit self, entry: Size) {
-  claim @labels == old @labels and @repetition == old @repetition and @entrance == old @entrance
+  claim @labels == old @labels and @repetition == old @repetition and @listing == old @listing
 
   here = @steps.size
   while @open_jumps[entry].pop() is some(from) {
@@ -265,29 +274,38 @@ fn Builder.land_jumps(edit self, entry: Size) {
   }
 }
 
-fn Builder.add_section(edit self, at: Size, section: Section, given: [Answers]) fails AnswerError {
+fn Builder.add_section(edit self, at: Size, section: Section, given: [Answers], followed: Size)
+    fails AnswerError {
   proved require @entries.get(at) == some(:repeated(section))
-  claim if succeeds { @entrance == old @entrance }
+  claim if succeeds { @listing == old @listing }
   claim if succeeds {
     @has_added_repetitions(old self, at, section, given, done: none)
   }
 
   blank = Answers()
-  outer_entrance = @entrance
-  existing = max(given.size, fixed_repetitions(section.rule))
-  total = max(existing, @repetitions_to_trace(section.rule, given.size))
+  outer_listing = @listing
   is_used = @index.uses.rosters.has(at)
-  var roster = Roster {}, latest_start = @steps.size
+  existing = max(given.size, fixed_repetitions(section.rule))
+  (to_list, most) = @repetitions_called_for(section.rule, given.size)
+  listed = max(existing, to_list)
+  total = max(listed, @repetitions_to_trace(at, section.rule, max(listed, followed), most))
+  var roster = Roster { listed }, latest_start = @steps.size
   for done in 0..total {
-    invariant if done <= existing { @entrance == outer_entrance } else { @entrance is not none }
+    invariant if done <= existing { @listing == outer_listing } else { @listing is not :always }
     invariant @has_added_repetitions(old self, at, section, given, done)
     invariant loops_start_from(@steps, old @steps.size, @steps.size)
     invariant old @steps.size <= latest_start <= @steps.size
       and loops_start_from(@steps, latest_start, @steps.size)
 
+    // The choice of whether to go on is listed if the repetition before it is.
     if @stop_test(section.rule, done) is some(test) { @add_exit(section, test) }
     latest_start = @steps.size
-    if done >= existing { @entrance = latest_start }
+    if done >= listed {
+      @listing = :unlisted
+    } else if done >= existing and @listing is not :unlisted {
+      @listing = :if_begun(latest_start)
+    }
+
     if is_used {
       roster.starts.push(latest_start)
       @begin_row()
@@ -298,15 +316,14 @@ fn Builder.add_section(edit self, at: Size, section: Section, given: [Answers]) 
     _ = @repetition.pop()
   }
 
-  @entrance = outer_entrance
-  if is_used { @index.add_roster(at, @repetition, roster) }
-
   // This is a fork if it isn't known whether there should be more repetitions.
   if @stop_test(section.rule, total) is some(test) { @add_exit(section, test) }
+  @listing = outer_listing
+  if is_used { @index.add_roster(at, @repetition, roster) }
 
-  // A route that owes more of a count can fill them in as it did the last, and so get to the end of
-  // the section. That wouldn't end an `until`. Every section has this last step, so that a jump
-  // over its end can be a fork even if it has no repetitions.
+  // A route that owes more of a count can fill them in as it did an earlier one, and so get to the
+  // end of the section. That wouldn't end an `until`. Every section has this last step, so that a
+  // jump over its end can be a fork even if it has no repetitions.
   if section.rule is :until(_) {
     @labels.push(:again(Place { id: section.id, repetition: @repetition }))
     @steps.push(:again(latest_start))
@@ -332,20 +349,41 @@ fn fixed_repetitions(rule: Rule) -> Size {
   }
 }
 
-// How many repetitions the routes may call for. Where that isn't known, one blank repetition stands
-// for any number of them, since they could all end in the same ways.
-fn Builder.repetitions_to_trace(self, rule: Rule, given: Size) -> Int {
+// Returns how many repetitions a report may have to list, and the most that the routes may call
+// for. Where that isn't known, it lists one blank repetition.
+fn Builder.repetitions_called_for(self, rule: Rule, given: Size) -> (Int, Int) {
   match rule {
-    :times(count) | :at_least(count) => count
+    :times(count) | :at_least(count) => (count, count)
     :counted_by(question) => {
-      step = @index.step(question, @context()) else return 0
+      step = @index.step(question, @context()) else return (0, 0)
       :ask(count) = @steps[step] else panic("a count is a question")
-      known = max(given, count.answers.low)
-      if known < count.answers.high { known + 1 } else { count.answers.high }
+      (low, high) = (count.answers.low, count.answers.high)
+      known = max(given, low)
+      (if known < high { known + 1 } else { high }, high)
     }
-    :until(_) => given + 1
-    :for_each(roster) => @index.roster(roster, @context())?.starts.size else 0
+    :until(_) => (given + 1, Int.max_value())
+    :for_each(name) => {
+      roster = @index.roster(name, @context()) else return (0, 0)
+      (roster.listed, roster.starts.size)
+    }
   }
+}
+
+// How many repetitions have to be traced, listed or not. All after the first `distinct` are blank,
+// and so are their follow-ups.
+fn Builder.repetitions_to_trace(self, at: Size, rule: Rule, distinct: Int, most: Int) -> Int {
+  if rule is :for_each(_) { return most }
+
+  // If nothing looks back at them, the listed blank one stands for any number, since they could all
+  // end in the same ways.
+  use = @index.uses.rosters.get(at) else return 0
+  distinct + min(use.blank_rows_needed(most), most - distinct)
+}
+
+// The most repetitions that were passed in for a follow-up of the section at a position.
+fn Builder.rows_followed(self, at: Size, answers: Answers) -> Size {
+  use = @index.uses.rosters.get(at) else return 0
+  use.follow_ups.map(id => answers.repetition_count(id)).max() else 0
 }
 
 // When a route that has done this many repetitions leaves the section. It's none if no route does.

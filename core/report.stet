@@ -24,7 +24,7 @@ pub data Fork {
   // The last question of the report that comes before the jump.
   after: Place,
   target: Target,
-  // The questions that the jump tests which have no allowed answer, or may be off the route.
+  // The listed questions that the jump tests which have no allowed answer, or may be off the route.
   unknowns: List<Place>,
 }
 
@@ -74,9 +74,14 @@ spec fn are_deserved(statuses: Map<Place, Status>, layout: Layout) -> Bool {
   }
 }
 
-// A question is left out only if it's in a repetition that nobody gave and no route begins.
+// A question is left out only if it's in a repetition that nobody gave, and that either no route
+// begins or is only there for a tally or a follow-up.
 spec fn is_listed(slot: Slot, steps: [Step]) -> Bool {
-  not (slot.entrance is some(entrance) and no_route_visits(steps, entrance))
+  match slot.listing {
+    :always => true
+    :if_begun(entrance) => not no_route_visits(steps, entrance)
+    :unlisted => false
+  }
 }
 
 // Each question that's listed has the status that it deserves itself, and the others have none.
@@ -96,7 +101,8 @@ spec fn are_forks(forks: [Fork], layout: Layout, end: Int) -> Bool {
   decreases end
 
   if end <= 0 { return forks.is_empty() }
-  if not is_fork(layout.steps, end - 1) { return are_forks(forks, layout, end - 1) }
+  is_unlisted = layout.labels.get(end - 1) is some(:unlisted_jump)
+  if is_unlisted or not is_fork(layout.steps, end - 1) { return are_forks(forks, layout, end - 1) }
 
   forks.last() is some(fork)
     and fork.describes(layout, end - 1)
@@ -119,9 +125,12 @@ spec fn last_listed(layout: Layout, end: Int) -> Place? {
   last_listed(layout, end - 1)
 }
 
-// Some route asks it, and either it has no allowed answer or another route doesn't ask it.
+// Some route asks it in a listed repetition, and either it has no allowed answer or another route
+// doesn't ask it.
 spec fn may_differ(slot: Slot, steps: [Step], at: Int) -> Bool {
-  not no_route_visits(steps, at) and not (slot.reply is :allowed and every_route_visits(steps, at))
+  slot.listing is not :unlisted
+    and not no_route_visits(steps, at)
+    and not (slot.reply is :allowed and every_route_visits(steps, at))
 }
 
 spec fn are_unknowns(places: [Place], layout: Layout, test: Test) -> Bool {
@@ -150,7 +159,7 @@ pub spec fn is_report_on(report: Report, layout: Layout) -> Bool {
 
 pub fn report_on(layout: Layout) -> Report {
   proved require every at, step in layout.steps {
-    if step is :jump(_) { layout.labels[at] is :jump(_) }
+    if step is :jump(_) { layout.labels[at] is :jump(_) | :unlisted_jump }
   }
 
   proved require have_own_places(layout.labels, 0)
@@ -186,13 +195,17 @@ pub fn report_on(layout: Layout) -> Report {
 
     match label {
       :question(slot) => {
-        if slot.entrance is some(entrance) and found[entrance] == :off_route { continue }
+        if slot.listing is :unlisted { continue }
+        if slot.listing is :if_begun(entrance) and found[entrance] == :off_route { continue }
         statuses[slot.place] = classify(found[at], slot.reply.is_given, slot.is_required)
         latest = slot.place
       }
       :jump(target) => if exits[at].continues and exits[at].jumps {
         after = latest else panic("routes can only differ after a question")
         forks.push(Fork { after, target, unknowns: unknowns(layout, found, layout.steps[at]) })
+      }
+      :unlisted_jump => if exits[at].continues and exits[at].jumps and forks.is_empty() {
+        panic("rows are unlisted only after a fork over how many there are")
       }
       :row | :again(_) => {}
     }
@@ -230,7 +243,9 @@ fn unknowns(layout: Layout, found: [Presence], fork: Step) -> List<Place> {
 
     if layout.labels[at] is :row { continue }
     :question(slot) = layout.labels[at] else panic("only questions are tested")
-    if is_unknown(found[at], slot.reply) { places.push(slot.place) }
+    if slot.listing is not :unlisted and is_unknown(found[at], slot.reply) {
+      places.push(slot.place)
+    }
   }
 
   places
