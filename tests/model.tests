@@ -6,13 +6,70 @@ import skiplogic {
   repeated, text, yes_no,
 }
 import ./helpers { outcome }
+import ./roster_samples { roster_sample }
 import ./samples { Sheet, Style, allowed_answers, bad_value, random_items }
+
+// What the model needs to know of a whole form.
+type Glossary {
+  // For each id in a repeated section, the roster whose row it's about.
+  owners: Map<Text, Text> = Map(),
+  // The rosters that are followed up or tallied.
+  revisited: Set<Text> = Set(),
+}
+
+fn Glossary.add(edit self, items: [Item], owner: Str) {
+  for item in items {
+    match item {
+      :question(question) => @owners[question.id] = owner
+      :jump(condition, _) => @add_tallies(condition)
+      :section(_, inner) => @add(inner, owner)
+      :repeated(id, repeat, inner) => {
+        @owners[id] = owner
+        if repeat is :for_each(roster) { @revisited.add(roster) }
+        if repeat is :until(condition) { @add_tallies(condition) }
+        @add(inner, roster_of(id, repeat))
+      }
+    }
+  }
+}
+
+fn Glossary.add_tallies(edit self, condition: Condition) {
+  if condition is :all_of(parts) | :any_of(parts) | :none_of(parts) {
+    for part in parts { @add_tallies(part) }
+  }
+
+  if condition is :at_least_rows(roster, _, inner) {
+    @revisited.add(roster)
+    @add_tallies(inner)
+  }
+}
+
+fn roster_of(section: Str, repeat: Repeat) -> Text {
+  if repeat is :for_each(roster) { roster } else { section }
+}
+
+// Which row of each roster is being filled in, followed up or tallied.
+type Scope { glossary: Frozen<Glossary>, rows: Map<Text, List<Int>> = Map() }
+
+fn Scope.place(self, id: Str) -> Place {
+  Place { id, repetition: @rows.get(@glossary.owners[id]) else [] }
+}
+
+fn Scope.row(self, roster: Str, number: Int) -> Place {
+  Place { id: roster, repetition: @place(roster).repetition + [number] }
+}
+
+fn Scope.on_row(take self, roster: Str, number: Int) -> Scope {
+  @rows[roster] = @row(roster, number).repetition
+  self
+}
 
 // One respondent partway through the form.
 type Reader {
+  scope: Scope,
   // The questions that they were asked, and the repetitions that they began.
   seen: Set<Place> = Set(),
-  known: Map<Text, Text> = Map(),
+  known: Map<Place, Text> = Map(),
   // While they're following a jump, they skip everything until they get here.
   heading: Target? = none,
   // The jump that they're following. It counts as taken once it has made them skip something.
@@ -36,6 +93,10 @@ fn Reader.decide(edit self, decision: Decision, is_taken: Bool) {
 
 // Samples that have more routes than this take the model too long.
 const max_readers = 200
+
+// How many rows the model tries of an `until` roster that's used later. Samples pass in at most two
+// rows, and their tallies ask for few.
+const max_rows = 5
 data TooManyRoutes {}
 
 fn advance(readers: [Reader], step: fn(Reader) -> List<Reader> fails TooManyRoutes) -> List<Reader>
@@ -72,7 +133,7 @@ fn read_item(item: Item, at: Int, sheet: Sheet, within: Place, take reader: Read
     :jump(condition, target) => {
       if reader.heading is not none {
         reader.skip_something()
-      } else if holds(condition, reader) {
+      } else if reader.meets(condition, reader.scope) {
         reader.heading = target
         reader.following = :jump(within, at)
       } else {
@@ -117,11 +178,17 @@ fn ask(question: Question, sheet: Sheet, path: [Int], take reader: Reader) -> Li
 }
 
 fn Reader.knowing(take self, id: Str, answer: Str) -> Reader {
-  @known[id] = answer
+  @known[@scope.place(id)] = answer
   self
 }
 
-fn Reader.number(self, id: Str) -> Int? { (try @known.get(id)).to_int() }
+fn Reader.number(self, place: Place) -> Int? { (try @known.get(place)).to_int() }
+
+fn Reader.row_count(self, roster: Str, scope: Scope) -> Int {
+  var count = 0
+  while @seen.has(scope.row(roster, count + 1)) { count += 1 }
+  count
+}
 
 fn read_repetitions(
   id: Str,
@@ -135,9 +202,9 @@ fn read_repetitions(
   goes_on = match repeat {
     :times(count) => done < count
     :at_least(count) => done < max(count, rows.size)
-    :counted_by(question) => done < (reader.number(question) else 0)
+    :counted_by(question) => done < (reader.number(reader.scope.place(question)) else 0)
     :until(_) => true
-    :for_each(_) => panic("no sample has a follow-up")
+    :for_each(roster) => done < reader.row_count(roster, reader.scope)
   }
 
   if reader.heading is not none { return [reader] }
@@ -146,44 +213,54 @@ fn read_repetitions(
   reader.decide(:stop_before(repetition), is_taken: not goes_on)
   if not goes_on { return [reader] }
 
+  outside = reader.scope
+  reader.scope = outside.on_row(roster_of(id, repeat), done + 1)
   reader.seen.add(repetition)
   var leaving = List<Reader>(), staying = List<Reader>()
   for ended in read_items(items, rows.get(done) else Sheet {}, repetition, [reader]) {
     var next = copy ended
     next.arrive(:next_repetition(id))
     next.skip_something()
-    is_met = next.heading is none and repeat is :until(condition) and holds(condition, next)
+    is_met =
+      next.heading is none and repeat is :until(condition) and next.meets(condition, next.scope)
     if is_met {
       next.taken.add(:stop_before(Place { id, repetition: path + [done + 2] }))
     }
 
-    next.known = reader.known
+    next.scope = outside
     if is_met or next.heading is not none { leaving.push(next) } else { staying.push(next) }
   }
 
-  // The package traces just one blank repetition, so a second shows whether that's enough. Longer
-  // routes are left out, unless there's no way to leave, and then they're stuck.
+  // The package traces just one blank repetition of a section that isn't used later, so a second
+  // shows whether that's enough. Longer routes are left out, unless there's no way to leave, and
+  // then they're stuck.
   if repeat is :until(_) and done > rows.size {
-    if not leaving.is_empty() { return leaving }
-    stuck_in = Place { id, repetition: path }
-    return staying.map(stuck => Reader { ..stuck, heading: :end, following: none, stuck_in })
+    if leaving.is_empty() {
+      stuck_in = Place { id, repetition: path }
+      return staying.map(stuck => Reader { ..stuck, heading: :end, following: none, stuck_in })
+    }
+
+    if done + 1 >= max_rows or not outside.glossary.revisited.has(id) { return leaving }
   }
 
   leaving
     + advance(staying, next => read_repetitions(id, repeat, items, rows, path, next, done + 1))
 }
 
-fn holds(condition: Condition, reader: Reader) -> Bool {
+fn Reader.meets(self, condition: Condition, scope: Scope) -> Bool {
   match condition {
-    :equals(id, answer) => reader.known.get(id) == answer
-    :one_of(id, answers) => answers.any(answer => reader.known.get(id) == answer)
-    :between(id, low, high) => reader.number(id) is some(n) and low <= n <= high
-    :at_least(id, low) => reader.number(id) is some(n) and n >= low
-    :at_most(id, high) => reader.number(id) is some(n) and n <= high
-    :all_of(parts) => parts.all(part => holds(part, reader))
-    :any_of(parts) => parts.any(part => holds(part, reader))
-    :none_of(parts) => not parts.any(part => holds(part, reader))
-    :at_least_rows(_, _, _) => panic("no sample has a tally")
+    :equals(id, answer) => @known.get(scope.place(id)) == answer
+    :one_of(id, answers) => answers.any(answer => @known.get(scope.place(id)) == answer)
+    :between(id, low, high) => @number(scope.place(id)) is some(n) and low <= n <= high
+    :at_least(id, low) => @number(scope.place(id)) is some(n) and n >= low
+    :at_most(id, high) => @number(scope.place(id)) is some(n) and n <= high
+    :all_of(parts) => parts.all(part => @meets(part, scope))
+    :any_of(parts) => parts.any(part => @meets(part, scope))
+    :none_of(parts) => not parts.any(part => @meets(part, scope))
+    :at_least_rows(roster, least, inner) => {
+      rows = List.filled_by(@row_count(roster, scope), done => scope.on_row(roster, done + 1))
+      rows.count(row => @meets(inner, row)) >= least
+    }
   }
 }
 
@@ -195,40 +272,51 @@ type Marker {
   not_allowed: List<Place> = [],
   // The sections that someone is stuck in, in the order of their ends.
   stuck_in: List<Place> = [],
-  // For each question's id, its latest position in `statuses`.
-  positions: Map<Text, Size> = Map(),
+  // Each question's position in `statuses`.
+  positions: Map<Place, Size> = Map(),
   // The questions whose value is unknown on some route, or that are answered on one and skipped on
   // another.
   unknowns: Set<Place> = Set(),
   // For each number question, the lowest that it could be, and whether its value is unknown.
-  counts: Map<Text, (Int, Bool)> = Map(),
+  counts: Map<Place, (Int, Bool)> = Map(),
+  listed_repetitions: Set<Place> = Set(),
 }
 
-fn Marker.mark(edit self, items: [Item], sheet: Sheet, within: Place) {
+// In a repetition that isn't listed, all that matters is whether someone is stuck.
+fn Marker.mark(
+  edit self,
+  items: [Item],
+  sheet: Sheet,
+  within: Place,
+  scope: Scope,
+  is_listed: Bool,
+) {
   path = within.repetition
   for at, item in items {
     match item {
-      :question(question) => {
-        place = Place { id: question.id, repetition: path }
-        is_given = sheet.values.has(question.id)
-        is_known = sheet.value_of(question) is not none
-        if is_given and not is_known { @not_allowed.push(place) }
-        asked = @readers.count(reader => reader.seen.has(place))
-        if asked > 0 and (asked < @readers.size or not is_known) { @unknowns.add(place) }
-        @positions[question.id] = @statuses.size
-        @statuses.push((place, @status(asked, is_given, question.is_required)))
-        if question.kind is :number(low, _) { @counts[question.id] = (low, not is_known) }
+      :question(question) => @mark_question(question, sheet, path, is_listed)
+      :jump(condition, target) => if is_listed {
+        @mark_fork(:jump(within, at), target, @tested(condition, scope))
       }
-      :jump(condition, target) => @mark_fork(:jump(within, at), target, tested_ids(condition))
-      :section(id, inner) => @mark(inner, sheet, Place { id, repetition: path })
+      :section(id, inner) => @mark(inner, sheet, Place { id, repetition: path }, scope, is_listed)
       :repeated(id, repeat, inner) => {
         rows = sheet.rows.get(id) else []
-        var done = 0
+        var done = 0, is_listing = is_listed
         loop {
           repetition = Place { id, repetition: path + [done + 1] }
-          @mark_fork(:stop_before(repetition), :past(id), deciding_ids(repeat))
-          if not @is_listed(repetition, repeat, done, rows.size) { break }
-          @mark(inner, rows.get(done) else Sheet {}, repetition)
+          if is_listing {
+            @mark_fork(:stop_before(repetition), :past(id), @deciding(id, repeat, scope, done))
+          }
+
+          is_listing = is_listing and @is_listed(repetition, repeat, scope, done, rows.size)
+          if is_listing {
+            @listed_repetitions.add(repetition)
+          } else if not @is_begun(repetition) {
+            break
+          }
+
+          in_row = scope.on_row(roster_of(id, repeat), done + 1)
+          @mark(inner, rows.get(done) else Sheet {}, repetition, in_row, is_listing)
           done += 1
         }
 
@@ -239,44 +327,80 @@ fn Marker.mark(edit self, items: [Item], sheet: Sheet, within: Place) {
   }
 }
 
-fn Marker.mark_fork(edit self, decision: Decision, target: Target, tested: [Text]) {
+fn Marker.mark_question(edit self, question: Question, sheet: Sheet, path: [Int], is_listed: Bool) {
+  place = Place { id: question.id, repetition: path }
+  is_given = sheet.values.has(question.id)
+  is_known = sheet.value_of(question) is not none
+  if question.kind is :number(low, _) { @counts[place] = (low, not is_known) }
+  if not is_listed { return }
+
+  if is_given and not is_known { @not_allowed.push(place) }
+  asked = @readers.count(reader => reader.seen.has(place))
+  if asked > 0 and (asked < @readers.size or not is_known) { @unknowns.add(place) }
+  @positions[place] = @statuses.size
+  @statuses.push((place, @status(asked, is_given, question.is_required)))
+}
+
+fn Marker.mark_fork(edit self, decision: Decision, target: Target, tested: [Place]) {
   if not @readers.any(reader => reader.taken.has(decision)) { return }
   if not @readers.any(reader => reader.not_taken.has(decision)) { return }
 
-  places = Set.of(tested).map(id => @positions[id]).sorted().map(at => @statuses[at].0)
-  unknowns = places.filter(place => @unknowns.has(place))
+  unknowns = Set.of(tested).intersection(@unknowns).keys().sorted_by(place => @positions[place])
   @forks.push(Fork { after: @statuses[@statuses.size - 1].0, target, unknowns })
 }
 
-fn tested_ids(condition: Condition) -> List<Text> {
+// The questions that a condition tests, in each row that someone began.
+fn Marker.tested(self, condition: Condition, scope: Scope) -> List<Place> {
   match condition {
     :equals(id, _) | :one_of(id, _) | :between(id, _, _) | :at_least(id, _) | :at_most(id, _) => [
-      id,
+      scope.place(id),
     ]
-    :all_of(parts) | :any_of(parts) | :none_of(parts) => parts.flat_map(tested_ids)
-    :at_least_rows(_, _, _) => panic("no sample has a tally")
+    :all_of(parts) | :any_of(parts) | :none_of(parts) =>
+      parts.flat_map(part => @tested(part, scope))
+    :at_least_rows(roster, _, inner) => {
+      var places = List<Place>(), number = 1
+      while @is_begun(scope.row(roster, number)) {
+        places.append(@tested(inner, scope.on_row(roster, number)))
+        number += 1
+      }
+
+      places
+    }
   }
 }
 
-fn deciding_ids(repeat: Repeat) -> List<Text> {
+// The questions that decide whether a section goes on after `done` repetitions.
+fn Marker.deciding(self, id: Str, repeat: Repeat, scope: Scope, done: Int) -> List<Place> {
   match repeat {
     :times(_) | :at_least(_) | :for_each(_) => []
-    :counted_by(id) => [id]
-    :until(condition) => tested_ids(condition)
+    :counted_by(count) => [scope.place(count)]
+    :until(condition) => @tested(condition, scope.on_row(id, done))
   }
 }
 
-fn Marker.is_listed(self, repetition: Place, repeat: Repeat, done: Int, given: Int) -> Bool {
+fn Marker.is_begun(self, repetition: Place) -> Bool {
+  @readers.any(reader => reader.seen.has(repetition))
+}
+
+fn Marker.is_listed(
+  self,
+  repetition: Place,
+  repeat: Repeat,
+  scope: Scope,
+  done: Int,
+  given: Int,
+) -> Bool {
   if done < given { return true }
-  is_begun = @readers.any(reader => reader.seen.has(repetition))
+  is_begun = @is_begun(repetition)
   match repeat {
     :times(count) | :at_least(count) => done < count
     :counted_by(id) => {
-      (low, is_unknown) = @counts[id]
-      is_begun and (not is_unknown or done <= max(given, low))
+      if not is_begun { return false }
+      (low, is_unknown) = @counts[scope.place(id)]
+      not is_unknown or done <= max(given, low)
     }
     :until(_) => is_begun and done == given
-    :for_each(_) => panic("no sample has a follow-up")
+    :for_each(roster) => is_begun and @listed_repetitions.has(scope.row(roster, done + 1))
   }
 }
 
@@ -288,9 +412,11 @@ fn Marker.status(self, asked: Int, is_given: Bool, is_required: Bool) -> Status 
 }
 
 fn run_model(items: [Item], sheet: Sheet) -> Marker fails TooManyRoutes {
-  whole_form = Place { id: "" }
-  var marker = Marker { readers: read_items(items, sheet, whole_form, [Reader {}]) }
-  marker.mark(items, sheet, whole_form)
+  var glossary = Glossary {}
+  glossary.add(items, owner: "")
+  (whole_form, scope) = (Place { id: "" }, Scope { glossary: Frozen.of(glossary) })
+  var marker = Marker { readers: read_items(items, sheet, whole_form, [Reader { scope }]) }
+  marker.mark(items, sheet, whole_form, scope, is_listed: true)
   marker
 }
 
@@ -533,4 +659,30 @@ test "passing in blanks changes nothing" {
     form = Form(items)
     expect outcome(form, sheet.with_blanks(edit rng)) == outcome(form, sheet.answers())
   }
+}
+
+test "the model agrees on forms with follow-ups and tallies" {
+  set_time_limit(120s)
+  part = each(0..3)
+  var compared = 0, tally = Map<Status, Int>(), with_unlisted_rows = 0, stuck = 0
+  for seed in part * 1000..(part + 1) * 1000 {
+    (items, sheet) = roster_sample(seed)
+    marker = run_model(items, sheet) catch TooManyRoutes {} { continue }
+    marker.expect_agreement(items, sheet)
+    if not marker.stuck_in.is_empty() {
+      stuck += 1
+      continue
+    }
+
+    compared += 1
+    for (_, status) in marker.statuses { tally.increment(status) }
+    if marker.readers.any(
+      reader => reader.known.any((place, _) => not marker.positions.has(place))
+    ) {
+      with_unlisted_rows += 1
+    }
+  }
+
+  expect compared > 750 and Status.all.all(status => tally[status] > 500)
+  expect with_unlisted_rows > 150 and stuck > 15
 }
