@@ -2,7 +2,7 @@
 import ./clauses { Clause, Name }
 import ./diagram { Span }
 import ./rosters { Uses }
-import ./steps { Test }
+import ./steps { RowId, Test }
 
 // A row's first step is a question that isn't on the form, and has this as its only answer. So a
 // test can tell whether a route began the row.
@@ -11,6 +11,12 @@ pub const begun = Span { low: 0, high: 0 }
 // One copy of a roster, as the first step of each row that was laid out. A report may list only
 // the first `listed` of those.
 pub data Roster { starts: List<Size> = [], listed: Size = 0 }
+
+// The row that comes after `done` others.
+pub fn Roster.row(self, done: Size) -> RowId? {
+  start = try @starts.get(done)
+  RowId { roster: @starts[0], start }
+}
 
 // An entry, and the repetitions around one copy of it. A follow-up's repetitions are numbered as
 // its roster's are, so all the questions of one row have the same numbers.
@@ -31,11 +37,11 @@ pub fn Index.new(take uses: Uses, entry_count: Size) -> Index {
 
 pub fn Index.add_question(edit self, entry: Size, repetition: [Int], step: Size) {
   @latest_steps[entry] = step
-  if @uses.recalled.has(entry) { @recalled_steps[(entry, repetition)] = step }
+  if @uses.recalled.has(entry) { @recalled_steps[(entry, copy repetition)] = step }
 }
 
 pub fn Index.add_roster(edit self, entry: Size, repetition: [Int], take roster: Roster) {
-  @rosters[(entry, repetition)] = roster
+  @rosters[(entry, copy repetition)] = roster
 }
 
 // Where a name is used: the repetitions around it, and the row that each tally around it is on.
@@ -72,7 +78,7 @@ fn Index.row_tests(self, name: Name, clause: Clause, context: Context) -> List<T
   roster = @roster(name, context) else return []
   (_, around) = context.address(name)
   List.filled_by(roster.starts.size, done => {
-    in_row = Context { ..context, tallied: context.tallied + [around + [done + 1]] }
+    in_row = Context { ..context, tallied: copy context.tallied + [copy around + [done + 1]] }
     Test.all([:answer_in(roster.starts[done], begun), @test(clause, in_row)])
   })
 }

@@ -11,7 +11,7 @@ import ./outline { Entry, Rule, Section, is_well_formed, sections_close_before }
 import ./places { Reach, has_place, is_not_allowed, section_has_place }
 import ./rosters { find_uses }
 import ./route { find_trap }
-import ./steps { Ask, Jump, Step, Test, are_nested, has_no_traps, loops_start_from }
+import ./steps { Ask, Jump, RowId, Step, Test, are_nested, has_no_traps, loops_start_from }
 
 // What was passed in for a question. Only an allowed answer has a value that routes can go by.
 pub table Reply | is_given: Bool {
@@ -175,6 +175,7 @@ type Builder {
   // For each entry, the jumps that will land on its next step.
   open_jumps: List<List<Size>>,
   repetition: List<Int> = [],
+  rows: List<RowId> = [],
   listing: Listing = :always,
   steps: List<Step> = [],
   labels: List<Label> = [],
@@ -246,7 +247,7 @@ fn Builder.add_question(edit self, at: Size, question: Question, answer: Str?) {
 
   @index.add_question(at, @repetition, @steps.size)
   @labels.push(:question(slot))
-  @steps.push(:ask(possible_answers(question, code)))
+  @steps.push(:ask(Ask { ..possible_answers(question, code), rows: @rows }))
 }
 
 // An answer that's missing or isn't allowed could have been any that the question allows.
@@ -283,13 +284,14 @@ fn Builder.add_section(edit self, at: Size, section: Section, given: [Answers], 
   }
 
   blank = Answers()
-  outer_listing = @listing
+  (outer_listing, outer_rows) = (@listing, @rows.size)
   is_used = @index.uses.rosters.has(at)
   existing = max(given.size, fixed_repetitions(section.rule))
   (to_list, most) = @repetitions_called_for(section.rule, given.size)
   listed = max(existing, to_list)
   total = max(listed, @repetitions_to_trace(at, section.rule, max(listed, followed), most))
-  var roster = Roster { listed }, latest_start = @steps.size
+  var roster = @followed_roster(section.rule) else Roster { listed }
+  var latest_start = @steps.size
   for done in 0..total {
     invariant if done <= existing { @listing == outer_listing } else { @listing is not :always }
     invariant @has_added_repetitions(old self, at, section, given, done)
@@ -306,14 +308,14 @@ fn Builder.add_section(edit self, at: Size, section: Section, given: [Answers], 
       @listing = :if_begun(latest_start)
     }
 
-    if is_used {
-      roster.starts.push(latest_start)
-      @begin_row()
-    }
+    if is_used { roster.starts.push(latest_start) }
+    if roster.row(done) is some(row) { @rows.push(row) }
+    if is_used { @begin_row() }
 
     @repetition.push(done + 1)
     @add_entries(at + 1, section.close, given.get(done) else blank)
     _ = @repetition.pop()
+    @rows.truncate(outer_rows)
   }
 
   // This is a fork if it isn't known whether there should be more repetitions.
@@ -334,7 +336,7 @@ fn Builder.add_section(edit self, at: Size, section: Section, given: [Answers], 
 
 fn Builder.begin_row(edit self) {
   @labels.push(:row)
-  @steps.push(:ask(Ask { answers: begun }))
+  @steps.push(:ask(Ask { answers: begun, rows: @rows }))
 }
 
 fn Builder.add_exit(edit self, section: Section, take when: Test) {
@@ -362,11 +364,15 @@ fn Builder.repetitions_called_for(self, rule: Rule, given: Size) -> (Int, Int) {
       (if known < high { known + 1 } else { high }, high)
     }
     :until(_) => (given + 1, Int.max_value())
-    :for_each(name) => {
-      roster = @index.roster(name, @context()) else return (0, 0)
+    :for_each(_) => {
+      roster = @followed_roster(rule) else return (0, 0)
       (roster.listed, roster.starts.size)
     }
   }
+}
+
+fn Builder.followed_roster(self, rule: Rule) -> Roster? {
+  if rule is :for_each(name) { @index.roster(name, @context()) } else { none }
 }
 
 // How many repetitions have to be traced, listed or not. All after the first `distinct` are blank,

@@ -406,7 +406,7 @@ fn Draft.test(self, condition: Condition, site: Site) -> Clause fails FormError 
     :at_least_rows(id, least, inner) => {
       roster = @earlier_roster(id, site)
       if least < 1 { fail FormError.tally_below_one(id) }
-      :tally(roster, least, @test(inner, Site { ..site, tallied: site.tallied + [id] }))
+      :tally(roster, least, @test(inner, Site { ..site, tallied: copy site.tallied + [id] }))
     }
   }
 }

@@ -212,6 +212,8 @@ fn Tracer.split(edit self, set: Id, test: Test) -> (Id, Id) {
   claim @arrivals == old @arrivals and @is_set(result.0) and @is_set(result.1)
   claim memory.is_division(@shape(result.0), @shape(result.1), @shape(set), test, @plan.variables)
 
+  if set == no_histories { return (set, set) }
+
   match test {
     :answer_in(step, span) => @diagram.split(set, @variables.of_step[step], span)
     :opposite(inner) => {

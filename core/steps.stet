@@ -2,8 +2,13 @@
 import ./diagram { Span }
 
 // A route takes any one of the answers that a question is open to. If it was answered, there's only
-// one.
-pub data Ask { answers: Span, may_be_blank: Bool = false } where answers.low <= answers.high
+// one. `rows` has the rows that it's about, outermost first, of the rosters that are used later.
+// Those change only how fast the routes are traced.
+pub data Ask { answers: Span, may_be_blank: Bool = false, rows: List<RowId> = [] }
+  where answers.low <= answers.high
+
+// A row, by its roster's first step and its own.
+pub data RowId { roster: Size, start: Size }
 
 pub data Jump { when: Test, to: Size }
 

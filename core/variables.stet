@@ -13,10 +13,31 @@ pub data Variables { of_step: List<Size>, steps: List<Size> }
 pub fn choose_variables(steps: [Step], last_uses: [Int]) -> Variables {
   claim result.of_step.size == steps.size
 
-  in_order = find_ties(steps, last_uses).grouped().filter(node => node < steps.size)
+  var in_order = find_ties(steps, last_uses).grouped().filter(node => node < steps.size)
+  gather_rows(edit in_order, steps)
   var of_step = List<Size>.filled(steps.size, 0)
   for variable, step in in_order { of_step[step] = variable }
   Variables { of_step, steps: in_order }
+}
+
+// Moves each roster's steps up to its first, row by row, so that a row's answers in the roster and
+// in its follow-ups stay together. The ties alone may split the rows, and then each one would
+// multiply the diagram's size.
+fn gather_rows(edit in_order: List<Size>, steps: [Step]) {
+  if not steps.any(step => step is :ask(ask) and not ask.rows.is_empty()) { return }
+
+  var roster_ranks = Map<Size, Size>(), keys = List<List<Size>>.filled(steps.size, [])
+  for rank, step in in_order {
+    if steps[step] is :ask(ask) {
+      for row in ask.rows {
+        keys[step].extend([roster_ranks.get_or_insert(row.roster, rank), row.start])
+      }
+    }
+
+    keys[step].push(rank)
+  }
+
+  in_order.sort_with((a, b) => keys[a] < keys[b])
 }
 
 // A graph, as the neighbors of each node. The first nodes are the steps, and the others stand for
