@@ -10,7 +10,7 @@ import ./items { Question, Target }
 import ./outline { Entry, Rule, Section, is_well_formed, sections_close_before }
 import ./places { Reach, has_place, is_not_allowed, section_has_place }
 import ./rosters { find_uses }
-import ./route { find_trap }
+import ./route { find_trap, trace }
 import ./steps { Ask, Jump, RowId, Step, Test, are_nested, has_no_traps, loops_start_from }
 
 // What was passed in for a question. Only an allowed answer has a value that routes can go by.
@@ -135,7 +135,11 @@ pub spec fn covers(labels: [Label], entries: [Entry], answers: Answers) -> Bool 
     }
 }
 
-pub fn lay_out(entries: [Entry], answers: Answers) -> Layout fails AnswerError {
+// A tally may call for a great many blank rows that no route begins, as it does if the roster is
+// complete. So at first it lays out no more than `row_limit` for a roster, and tries again with
+// more only if some route gets to the last of them.
+pub fn lay_out(entries: [Entry], answers: Answers, row_limit: Int = 32) -> Layout
+    fails AnswerError {
   proved require is_well_formed(entries)
   claim if succeeds { are_labels_of(result.labels, result.steps, entries) }
   claim if succeeds { has_no_traps(result.steps) }
@@ -153,9 +157,14 @@ pub fn lay_out(entries: [Entry], answers: Answers) -> Layout fails AnswerError {
     entries,
     index: Index(find_uses(entries), entries.size),
     open_jumps: List.filled(entries.size + 1, []),
+    row_limit,
   }
 
   builder.add_entries(0, entries.size, answers)
+
+  // allow(may-not-terminate): the limit grows until it cuts no roster short.
+  if is_any_reached(builder.steps, builder.cuts) { return lay_out(entries, answers, row_limit * 8) }
+
   if find_trap(builder.steps) is some(at) {
     :again(section) = builder.labels[at] else panic("a trap is an `again`")
     fail AnswerError.cannot_be_left(section)
@@ -169,11 +178,20 @@ pub fn lay_out(entries: [Entry], answers: Answers) -> Layout fails AnswerError {
   Layout { steps: take builder.steps, labels: take builder.labels }
 }
 
+fn is_any_reached(steps: [Step], questions: [Size]) -> Bool {
+  if questions.is_empty() { return false }
+  exits = trace(steps)
+  questions.any(at => exits[at].continues)
+}
+
 type Builder {
   entries: [Entry],
   index: Index,
   // For each entry, the jumps that will land on its next step.
   open_jumps: List<List<Size>>,
+  row_limit: Int,
+  // The start of the last row of each roster that the limit has cut short.
+  cuts: List<Size> = [],
   repetition: List<Int> = [],
   rows: List<RowId> = [],
   listing: Listing = :always,
@@ -289,7 +307,8 @@ fn Builder.add_section(edit self, at: Size, section: Section, given: [Answers], 
   existing = max(given.size, fixed_repetitions(section.rule))
   (to_list, most) = @repetitions_called_for(section.rule, given.size)
   listed = max(existing, to_list)
-  total = max(listed, @repetitions_to_trace(at, section.rule, max(listed, followed), most))
+  (to_trace, is_cut_short) = @repetitions_to_trace(at, section.rule, max(listed, followed), most)
+  total = max(listed, to_trace)
   var roster = @followed_roster(section.rule) else Roster { listed }
   var latest_start = @steps.size
   for done in 0..total {
@@ -322,6 +341,7 @@ fn Builder.add_section(edit self, at: Size, section: Section, given: [Answers], 
   if @stop_test(section.rule, total) is some(test) { @add_exit(section, test) }
   @listing = outer_listing
   if is_used { @index.add_roster(at, @repetition, roster) }
+  if is_cut_short { @cuts.push(latest_start) }
 
   // A route that owes more of a count can fill them in as it did an earlier one, and so get to the
   // end of the section. That wouldn't end an `until`. Every section has this last step, so that a
@@ -375,15 +395,22 @@ fn Builder.followed_roster(self, rule: Rule) -> Roster? {
   if rule is :for_each(name) { @index.roster(name, @context()) } else { none }
 }
 
-// How many repetitions have to be traced, listed or not. All after the first `distinct` are blank,
-// and so are their follow-ups.
-fn Builder.repetitions_to_trace(self, at: Size, rule: Rule, distinct: Int, most: Int) -> Int {
-  if rule is :for_each(_) { return most }
+// Returns how many repetitions to trace, listed or not, and whether the row limit leaves out any.
+// All after the first `distinct` are blank, and so are their follow-ups.
+fn Builder.repetitions_to_trace(
+  self,
+  at: Size,
+  rule: Rule,
+  distinct: Int,
+  most: Int,
+) -> (Int, Bool) {
+  if rule is :for_each(_) { return (most, false) }
 
   // If nothing looks back at them, the listed blank one stands for any number, since they could all
   // end in the same ways.
-  use = @index.uses.rosters.get(at) else return 0
-  distinct + min(use.blank_rows_needed(most), most - distinct)
+  use = @index.uses.rosters.get(at) else return (0, false)
+  needed = min(use.blank_rows_needed(most), most - distinct)
+  (distinct + min(needed, @row_limit), needed > @row_limit)
 }
 
 // The most repetitions that were passed in for a follow-up of the section at a position.

@@ -39,6 +39,17 @@ test "the rows that a count calls for are all there, however many are traced" {
   expect status_if(people(:counted_by("size")), :all_of([few, :at_least("size", size)])) == expected
 }
 
+test "a tally may need more missing rows than are laid out at first" {
+  expect status_if(people(open_ended()), aged(40, 10)) == :uncertain
+}
+
+test "a tally of very many rows costs nothing if no route can have them" {
+  many = rows(each(1_000_000_000, Int.max_value()), :all_of([]))
+  complete = with_column(Answers(), "people", "more", ["yes", "no"])
+  expect status_if(people(:until(:equals("more", "no"))), many, complete) == :rightly_skipped
+  expect status_if(people(:counted_by("size"), most: 999_999_999), many) == :rightly_skipped
+}
+
 test "the last row of an `until` is tallied, besides those before it" {
   items = people(:until(:equals("more", "no")))
   expect status_if(items, rows(1, :equals("more", "no"))) == :wrongly_missing
