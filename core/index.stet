@@ -54,7 +54,7 @@ fn Context.address(self, name: Name) -> Address {
   }
 }
 
-// It's none in a repetition of a follow-up that its roster has no row for.
+// It's none if the roster has no such row, as when a follow-up has a repetition too many.
 pub fn Index.step(self, question: Name, context: Context) -> Size? {
   if question.row is :current(_) { return @latest_steps[question.entry] }
   @recalled_steps.get(context.address(question))
@@ -73,13 +73,13 @@ pub fn Index.test(self, clause: Clause, context: Context) -> Test {
   }
 }
 
-// Returns a test for each row, of whether a route began it and it meets the clause.
-fn Index.row_tests(self, name: Name, clause: Clause, context: Context) -> List<Test> {
-  roster = @roster(name, context) else return []
-  (_, around) = context.address(name)
-  List.filled_by(roster.starts.size, done => {
+// Returns a test for each row, of whether a route began it and it meets the clause. Even an empty
+// roster gets one, so that a fork has the clause's other questions among its unknowns.
+fn Index.row_tests(self, roster: Name, clause: Clause, context: Context) -> List<Test> {
+  (_, around) = context.address(roster)
+  List.filled_by(max(@roster(roster, context)?.starts.size else 0, 1), done => {
     in_row = Context { ..context, tallied: copy context.tallied + [copy around + [done + 1]] }
-    Test.all([:answer_in(roster.starts[done], begun), @test(clause, in_row)])
+    Test.all([@has_row(roster, context, done), @test(clause, in_row)])
   })
 }
 

@@ -349,7 +349,8 @@ fn Marker.mark_fork(edit self, decision: Decision, target: Target, tested: [Plac
   @forks.push(Fork { after: @statuses[@statuses.size - 1].0, target, unknowns })
 }
 
-// The questions that a condition tests, in each row that someone began.
+// The questions that a condition tests, in each row that someone began. A tally names those
+// from outside its roster even if there are no rows.
 fn Marker.tested(self, condition: Condition, scope: Scope) -> List<Place> {
   match condition {
     :equals(id, _) | :one_of(id, _) | :between(id, _, _) | :at_least(id, _) | :at_most(id, _) => [
@@ -359,7 +360,7 @@ fn Marker.tested(self, condition: Condition, scope: Scope) -> List<Place> {
       parts.flat_map(part => @tested(part, scope))
     :at_least_rows(roster, _, inner) => {
       var places = List<Place>(), number = 1
-      while @is_begun(scope.row(roster, number)) {
+      while number == 1 or @is_begun(scope.row(roster, number)) {
         places.append(@tested(inner, scope.on_row(roster, number)))
         number += 1
       }

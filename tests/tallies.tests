@@ -96,6 +96,13 @@ test "a fork's unknowns are in the form's order, and not the tally's" {
   expect fork_summary(report) == "employed[3]:age[1],age[3],employed[1],employed[2],employed[3]"
 }
 
+test "a question from outside the roster is one of a tally's unknowns, even with no rows" {
+  tally = Condition.at_least_rows("people", 1, :equals("rents", "yes"))
+  items = [yes_no("rents"), yes_no("moved"), people()]
+    + note_if(:any_of([tally, :equals("moved", "yes")]))
+  expect fork_summary(Form(items).check(Answers())) == "moved:rents,moved"
+}
+
 test "a tally can't be in its roster's own condition, or name an inner roster from outside" {
   homes = repeated("homes", :times(2), [people()])
   expect Form([people(:until(children(1)))]) fails :not_an_earlier_roster("people")
