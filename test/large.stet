@@ -147,6 +147,40 @@ fn screened_list(size: Size) {
   confirm(report.forks.size == size + 1 and report.status("signed") == :wrongly_missing)
 }
 
+// A roster that's tallied, followed up, and then tallied again.
+fn household_form(most: Size) -> List<Item> {
+  [
+    number("size", 1, most),
+    repeated("people", :counted_by("size"), [number("age", 0, 120)]),
+    jump_if(:none_of([:at_least_rows("people", 1, :at_most("age", 17))]), :to("work")),
+    yes_no("childcare"),
+    repeated("work", :for_each("people"), [
+      jump_if(:at_most("age", 14), :next_repetition("work")),
+      yes_no("employed"),
+    ]),
+    jump_if(:none_of([:at_least_rows("people", 2, :equals("employed", "yes"))]), :end),
+    text("main_earner"),
+  ]
+}
+
+// The owner asked for these to take under a second.
+fn blank_household(most: Size, size: Str) {
+  start = Clock.monotonic()
+  report = timed("blank household", household_form(most), Answers([("size", size)]))
+  confirm(report.status("main_earner") == :uncertain and Clock.monotonic() - start < 1s)
+}
+
+fn full_household(size: Size) {
+  var answers = Answers([("size", "{size}")])
+  for _ in 0..size {
+    answers.add_repetition("people", Answers([("age", "40")]))
+    answers.add_repetition("work", Answers([("employed", "yes")]))
+  }
+
+  report = timed("full household", household_form(size), answers)
+  confirm(report.places(:wrongly_missing) == [Place { id: "main_earner" }])
+}
+
 fn main() {
   tangle(100_000)
   grid(100)
@@ -156,4 +190,7 @@ fn main() {
   for retired in ["no", ""] { job_lists(50_000, retired) }
   endless_job_list(50_000)
   screened_list(500)
+  for size in ["", "30"] { blank_household(30, size) }
+  blank_household(Size.max_items(), "")
+  full_household(1000)
 }
