@@ -4,7 +4,9 @@
 // Thirty missing yes-or-no answers make a billion histories, so a set is stored as a decision
 // diagram: histories that are partly alike share nodes, and one node covers a whole span of
 // answers.
-import ../proofs/shapes as theory { Shape, is_extension, is_forgetting, is_split, is_union }
+import ../proofs/shapes as theory {
+  Shape, is_extension, is_forgetting, is_rewinding, is_split, is_union,
+}
 
 // The numbers from low to high, including both. It's empty if low is greater.
 pub data Span { low: Int, high: Int }
@@ -297,9 +299,17 @@ pub fn Diagram.forget(edit self, set: Id, now: Size) -> Id {
 // step of each variable.
 pub fn Diagram.rewind(edit self, set: Id, asked_at: [Size], start: Size) -> Id {
   require set < @nodes.size
+  claim result < @shapes.size and is_rewinding(@shapes[result], @shapes[set], asked_at, start)
 
   var known = Map<Id, Id>()
   @rewind_node(set, asked_at, start, edit known)
+}
+
+spec fn Diagram.are_rewound(self, known: Map<Id, Id>, asked_at: [Size], start: Int) -> Bool {
+  every set, shorter in known {
+    max(set, shorter) < @shapes.size
+      and is_rewinding(@shapes[shorter], @shapes[set], asked_at, start)
+  }
 }
 
 fn Diagram.rewind_node(
@@ -309,6 +319,10 @@ fn Diagram.rewind_node(
   start: Size,
   edit known: Map<Id, Id>,
 ) -> Id {
+  proved require set < @shapes.size and @are_rewound(known, asked_at, start)
+  claim result < @shapes.size and is_rewinding(@shapes[result], @shapes[set], asked_at, start)
+  claim @are_rewound(known, asked_at, start)
+
   if set == no_histories or set == empty_history { return set }
   if known.get(set) is some(shorter) { return shorter }
 

@@ -248,29 +248,88 @@ fn Tracer.split(edit self, set: Id, test: Test) -> (Id, Id) {
 
 // Returns the histories that pass at least `least` of the parts, and the others.
 fn Tracer.split_by_count(edit self, set: Id, least: Int, parts: [Test]) -> (Id, Id) {
+  proved require @is_set(set)
+  claim @arrivals == old @arrivals and @is_set(result.0) and @is_set(result.1)
+  claim every history: History {
+    is_enough = memory.passed(history, parts, @plan.variables) >= least
+    @shape(result.0).has(history) == (@shape(set).has(history) and is_enough)
+      and @shape(result.1).has(history) == (@shape(set).has(history) and not is_enough)
+  }
+
   if least <= 0 { return (set, no_histories) }
   if least > parts.size { return (no_histories, set) }
 
-  // The histories that have passed none of the parts so far, then just one, and so on.
-  var by_count: List<Id> = [set]
-  for part in parts {
-    var promoted = no_histories
-    for count in 0..min(by_count.size, least) {
-      (passing, failing) = @split(by_count[count], part)
-      by_count[count] = @diagram.union(failing, promoted)
-      promoted = passing
+  // The histories that have passed none of the parts so far, then just one, and so on up to enough.
+  var by_count = List.filled(least + 1, no_histories)
+  by_count[0] = set
+  for done, part in parts {
+    invariant @has_only_added_sets(old self) and by_count.size == least + 1
+    invariant every count, counted in by_count {
+      @is_set(counted) and every history: History {
+        @shape(counted).has(history)
+          == (@shape(set).has(history)
+            and count == min(memory.passed(history, parts[..done], @plan.variables), least))
+      }
     }
 
-    if by_count.size <= least {
-      by_count.push(promoted)
-    } else {
-      by_count[least] = @diagram.union(by_count[least], promoted)
-    }
+    by_count = @count_part(by_count, part)
   }
 
   var too_few = no_histories
-  for short in by_count[..least] { too_few = @diagram.union(too_few, short) }
+  for count in 0..least {
+    invariant @has_only_added_sets(old self) and @is_set(too_few)
+    invariant every history: History {
+      @shape(too_few).has(history)
+        == (@shape(set).has(history) and memory.passed(history, parts, @plan.variables) < count)
+    }
+
+    too_few = @diagram.union(too_few, by_count[count])
+  }
+
   (by_count[least], too_few)
+}
+
+// Moves each history that passes a test to the next set, unless it's in the last.
+fn Tracer.count_part(edit self, by_count: [Id], part: Test) -> List<Id> {
+  proved require by_count.size > 0 and every set in by_count { @is_set(set) }
+  claim @arrivals == old @arrivals and result.size == by_count.size
+  claim every count, set in result { @is_counted(set, by_count, count, part) }
+
+  var counted = List<Id>(), moving = no_histories
+  for count in 0..by_count.size - 1 {
+    invariant @has_only_added_sets(old self) and counted.size == count and @is_set(moving)
+    invariant every done, set in counted { @is_counted(set, by_count, done, part) }
+    invariant every history: History {
+      @shape(moving).has(history) == @moves_up(history, by_count, count - 1, part)
+    }
+
+    (passing, failing) = @split(by_count[count], part)
+    counted.push(@diagram.union(failing, moving))
+    moving = passing
+  }
+
+  counted.push(@diagram.union(by_count[by_count.size - 1], moving))
+  counted
+}
+
+spec fn Tracer.has_only_added_sets(self, before: Tracer) -> Bool {
+  @plan == before.plan
+    and @arrivals == before.arrivals
+    and before.diagram.shapes.is_prefix_of(@diagram.shapes)
+}
+
+spec fn Tracer.moves_up(self, history: History, by_count: [Id], count: Int, part: Test) -> Bool {
+  0 <= count < by_count.size - 1
+    and @shape(by_count[count]).has(history)
+    and memory.passes(history, part, @plan.variables)
+}
+
+// Whether a set has the histories that stay at a count, and those that move up to it.
+spec fn Tracer.is_counted(self, set: Id, by_count: [Id], count: Int, part: Test) -> Bool {
+  @is_set(set) and 0 <= count < by_count.size and every history: History {
+    stays = @shape(by_count[count]).has(history) and not @moves_up(history, by_count, count, part)
+    @shape(set).has(history) == (stays or @moves_up(history, by_count, count - 1, part))
+  }
 }
 
 // A route that misses a step has to jump over it, so the exits are enough to tell.

@@ -129,14 +129,42 @@ fn Tracer.with_jumpers(edit self, set: Id, at: Size, step: Step, now: Size) -> I
 
 // Whether each history at a loop's end began it as one of the escapes did.
 fn Tracer.can_all_escape(edit self, escapes: Id, start: Size, end: Size) -> Bool {
+  proved require @plan.steps.get(end) is some(:again(back)) and back == start
+  proved require @has_traced(end) and memory.outlasts_loops(@plan.last_uses, @plan.steps)
+  proved require @is_set(escapes) and @plan.are_escapes(@shape(escapes), start, end)
+  claim @arrivals == old @arrivals and @has_traced(end)
+  claim if result { traps_no_route(@plan.steps, end) }
+
   // The loop's own answers are forgotten by its end, unless a later step tests them.
   arrived = @arrivals[end]
-  if @includes(escapes, arrived) { return true }
+  if @includes(escapes, arrived) {
+    proof memory.all_escape(@plan, @shape(arrived), start, end)
+    return true
+  }
 
   escaped = @diagram.rewind(escapes, @variables.steps, start)
   entered = @diagram.rewind(arrived, @variables.steps, start)
-  @includes(escaped, entered)
+  if not @includes(escaped, entered) { return false }
+
+  proof memory.all_escape_rewound(
+    @plan,
+    @shape(arrived),
+    @shape(escapes),
+    @variables.steps,
+    start,
+    end,
+  )
+  true
 }
 
 // This relies on equal sets having the same id.
-fn Tracer.includes(edit self, set: Id, subset: Id) -> Bool { @diagram.union(set, subset) == set }
+fn Tracer.includes(edit self, set: Id, subset: Id) -> Bool {
+  claim @arrivals == old @arrivals
+  claim if result {
+    every history: History {
+      if @shape(subset).has(history) { @shape(set).has(history) }
+    }
+  }
+
+  @diagram.union(set, subset) == set
+}

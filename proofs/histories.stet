@@ -87,3 +87,13 @@ pub proof fn needed_after_adding(
 
   if history is :entry(_, _, rest) { needed_after_adding(rest, variable, value, last_uses, now) }
 }
+
+pub proof fn needed_keeps_answer(history: History, variable: Int, last_uses: [Int], now: Int) {
+  require history.is_sorted()
+  claim history.needed(last_uses, now).top() <= history.top()
+  claim if is_needed(last_uses, variable, now) {
+    history.needed(last_uses, now).answer(variable) == history.answer(variable)
+  }
+
+  if history is :entry(_, _, rest) { needed_keeps_answer(rest, variable, last_uses, now) }
+}

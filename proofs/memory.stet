@@ -2,7 +2,7 @@
 import ../core/steps { Path, Step, Test, can_move, goes_forward, is_tested_in, traps_no_route }
 import ./histories { History, is_needed }
 import ./paths { moves_forward, nothing_ahead }
-import ./shapes { Shape, is_extension, is_forgetting, is_union }
+import ./shapes { Shape, is_extension, is_forgetting, is_union, reversed_times }
 
 // What a Tracer works out before it starts.
 pub spec data Plan {
@@ -96,6 +96,10 @@ pub spec fn passes(history: History, test: Test, variables: [Int]) -> Bool {
     :all(parts) => every part in parts { passes(history, part, variables) }
     :at_least(least, parts) => parts.count(part => passes(history, part, variables)) >= least
   }
+}
+
+pub spec fn passed(history: History, parts: [Test], variables: [Int]) -> Int {
+  parts.count(part => passes(history, part, variables))
 }
 
 // Whether two sets are the histories of a third that pass a test, and those that don't.
@@ -346,5 +350,52 @@ pub proof fn all_escape(plan: Plan, arrived: Shape, start: Int, end: Int) {
     }
   } by {
     history_has_answer(plan, path, end, tested)
+  }
+}
+
+// The same, if the histories match only once both sets are rewound to the loop's start.
+pub proof fn all_escape_rewound(
+  plan: Plan,
+  arrived: Shape,
+  escapes: Shape,
+  asked_at: [Int],
+  start: Int,
+  end: Int,
+) {
+  spec times = reversed_times(asked_at)
+
+  require plan.is_sound(), outlasts_loops(plan.last_uses, plan.steps), escapes.is_tidy()
+  require plan.steps.get(end) is some(:again(back)) and back == start
+  require every step, variable in plan.variables { asked_at.get(variable) == some(step) }
+  require plan.has_arrived(arrived, end, end), plan.are_escapes(escapes, start, end)
+  require every history: History {
+    if arrived.has_part(history, times, 1 - start) { escapes.has_part(history, times, 1 - start) }
+  }
+
+  claim traps_no_route(plan.steps, end)
+
+  prove every path: Path {
+    every tested: Int {
+      if is_needed(plan.last_uses, tested, end) and tested < start {
+        plan.history(path, end).needed(times, 1 - start).answer(plan.variable(tested))
+          == path.answer(tested)
+      }
+    }
+  } by {
+    history_has_answer(plan, path, end, tested)
+    history_is_sorted(plan, path, end)
+    histories.needed_keeps_answer(plan.history(path, end), plan.variable(tested), times, 1 - start)
+  }
+
+  prove every path: Path {
+    if path.is_possible(plan.steps) and path.next(plan.steps) == end {
+      path.has_way_out(plan.steps, start, end)
+    }
+  } by {
+    moves_forward(plan.steps, path)
+    prove plan.carries(Traffic { first: -1, last: end - 1, to: end }, path)
+    entered = plan.history(path, end).needed(times, 1 - start)
+    shapes.needed_part_is_had(arrived, plan.history(path, end), times, 1 - start)
+    prove escapes.has(escapes.whole(entered, times, 1 - start))
   }
 }

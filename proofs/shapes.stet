@@ -98,6 +98,14 @@ pub spec fn is_forgetting(shorter: Shape, set: Shape, last_uses: [Int], now: Int
   }
 }
 
+// Going back is forgetting with time reversed: an answer that was given at step 5 is "needed" until
+// step -5.
+pub spec fn reversed_times(asked_at: [Int]) -> [Int] { asked_at.map(step => -step) }
+
+pub spec fn is_rewinding(shorter: Shape, set: Shape, asked_at: [Int], start: Int) -> Bool {
+  is_forgetting(shorter, set, reversed_times(asked_at), 1 - start)
+}
+
 pub proof fn needed_part_is_had(set: Shape, history: History, last_uses: [Int], now: Int) {
   claim if set.has(history) { set.has_part(history.needed(last_uses, now), last_uses, now) }
 
