@@ -27,6 +27,7 @@ pub type Status = report.Status
 // A form whose instructions can all be followed.
 pub type Form { entries: List<outline.Entry> }
   claim outline.is_well_formed(@entries) and outline.can_be_followed(@entries)
+  claim outline.uses_only_ended_rosters(@entries)
 
 // Takes the questions, jumps and sections in the order in which they're printed.
 pub fn Form.new(contents: [Item]) -> Form fails FormError {
@@ -137,6 +138,7 @@ pub fn jump(take target: Target) -> Item { jump_if(:all_of([]), target) }
 pub fn section(id: Str, take contents: List<Item>) -> Item { :section(id, contents) }
 
 // A section that's filled in several times, such as once for each person. It may contain others.
+// With `:for_each(roster)`, it's a follow-up, which goes through an earlier section's rows again.
 pub fn repeated(id: Str, take repeat: Repeat, take contents: List<Item>) -> Item {
   :repeated(id, repeat, contents)
 }

@@ -28,3 +28,12 @@ pub spec fn Clause.mentions(self, wanted: Int) -> Bool {
     :all(parts) => any part in parts { part.mentions(wanted) }
   }
 }
+
+pub spec fn Clause.tallies(self, wanted: Int) -> Bool {
+  match self {
+    :answer_in(_, _) => false
+    :opposite(inner) => inner.tallies(wanted)
+    :all(parts) => any part in parts { part.tallies(wanted) }
+    :tally(roster, _, inner) => roster.entry == wanted or inner.tallies(wanted)
+  }
+}

@@ -88,6 +88,28 @@ pub spec fn can_be_followed(entries: [Entry]) -> Bool {
   }
 }
 
+// Each tally and follow-up is of a roster, and comes after that roster's end.
+pub spec fn uses_only_ended_rosters(entries: [Entry]) -> Bool {
+  every at, entry in entries {
+    every used: Size {
+      if entry.uses_roster(used) {
+        entries.get(used) is some(:repeated(roster))
+          and roster.rule is not :for_each(_)
+          and roster.close < entry.time_of_reading(at)
+      }
+    }
+  }
+}
+
+spec fn Entry.uses_roster(self, position: Int) -> Bool {
+  match self {
+    :jump(jump, _) => jump.when.tallies(position)
+    :repeated(Section { rule: :until(test), .. }) => test.tallies(position)
+    :repeated(Section { rule: :for_each(roster), .. }) => roster.entry == position
+    else => false
+  }
+}
+
 spec fn Entry.reads(self, position: Int) -> Bool {
   match self {
     :jump(jump, _) => jump.when.mentions(position)
@@ -123,6 +145,7 @@ pub spec fn has_marks(entries: [Entry], start: Int, marks: [Mark]) -> Bool {
 
 pub fn outline(items: [Item]) -> List<Entry> fails FormError {
   claim if succeeds { is_well_formed(result) and can_be_followed(result) }
+  claim if succeeds { uses_only_ended_rosters(result) }
   claim if succeeds {
     result.size == marks_of(items).size and has_marks(result, 0, marks_of(items))
   }
@@ -267,13 +290,16 @@ spec fn Draft.is_resolved(self, entry: Entry, at: Int) -> Bool {
   is_same_kind = match entry {
     :question(question) => line is :question(listed) and listed == question
     :jump(jump, _) => line is :jump(_, _) and at < jump.to <= @lines.size
-    :repeated(section) =>
-      line is :repeated(id, _, close) and id == section.id and close == section.close
+    :repeated(section) => line is :repeated(id, repeat, close)
+      and id == section.id
+      and close == section.close
+      and (repeat is :for_each(_)) == (section.rule is :for_each(_))
     :close => line is :close
   }
 
   is_same_kind and entry.mark(at) == line.mark(at) and every read_at: Size {
-    if entry.reads(read_at) { @is_question_before(read_at, entry.time_of_reading(at)) }
+    (if entry.reads(read_at) { @is_question_before(read_at, entry.time_of_reading(at)) })
+      and if entry.uses_roster(read_at) { @is_roster_before(read_at, entry.time_of_reading(at)) }
   }
 }
 
@@ -281,9 +307,16 @@ spec fn Draft.is_question_before(self, position: Int, at: Int) -> Bool {
   position < at and @lines.get(position) is some(:question(_))
 }
 
+spec fn Draft.is_roster_before(self, position: Int, at: Int) -> Bool {
+  @lines.get(position) is some(:repeated(_, repeat, close))
+    and repeat is not :for_each(_)
+    and close < at
+}
+
 spec fn Draft.can_test(self, test: Clause, at: Int) -> Bool {
   every position: Size {
-    if test.mentions(position) { @is_question_before(position, at) }
+    (if test.mentions(position) { @is_question_before(position, at) })
+      and if test.tallies(position) { @is_roster_before(position, at) }
   }
 }
 
@@ -441,6 +474,12 @@ fn Draft.earlier_question(self, id: Str, site: Site) -> (Name, read Question) {
 
 fn Draft.earlier_roster(self, id: Str, site: Site) -> Name {
   (extent, row) = @find_in_row(id, site)
-  if extent.role != :roster or extent.end > site.at { fail FormError.not_an_earlier_roster(id) }
-  Name { entry: extent.start, row }
+  if extent.role != :section
+      and @lines[extent.start] is :repeated(_, repeat, close)
+      and repeat is not :for_each(_)
+      and close < site.at {
+    return Name { entry: extent.start, row }
+  }
+
+  fail FormError.not_an_earlier_roster(id)
 }

@@ -181,3 +181,25 @@ test "a row's question can't be tested outside a tally or a follow-up" {
     "age"
   )
 }
+
+test "a refusal's message names the id at fault" {
+  (item, expected) = each(
+    (
+      repeated("more", :for_each("size"), []),
+      "size is used as a roster, but isn't one that has ended",
+    ),
+    (
+      repeated("days", :times(2), [repeated("more", :for_each("people"), [])]),
+      "people isn't in the same repeated sections as its follow-up",
+    ),
+    (jump_if(has_earners(), :end), "a tally names employed before its follow-up has ended"),
+    (
+      jump_if(:at_least_rows("people", 0, :all_of([])), :end),
+      "a tally of people has to ask for at least 1 row",
+    ),
+  )
+
+  var message = ""
+  _ = household_with(2, item) catch e { message = "{e}" }
+  expect message == expected
+}
