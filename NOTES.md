@@ -2,6 +2,7 @@
 
 ## Open questions
 - Inside a follow-up, may a tally of its roster test that follow-up's own questions? "Other questions mean what they do outside the tally" suggests so, but the ticket's case 8 refuses it. It's refused, even after the question has been asked, since it would read as each row's answer and mean one row's.
+- What should the check name if a route is stuck in a repetition of a follow-up that the report wouldn't list? It names the first such repetition by its number, as in `jobs[4]`. That number can be too low in one odd case: the route's count is larger than the rows that were traced, and tallies force the stuck row to come after an earlier follow-up's early exit. Whether a route is stuck is right even then.
 
 ## Rules that must always hold
 1. I'm told that a question is wrongly missing only if it's required, it's blank, and every route that's still possible passes through it.
@@ -30,7 +31,7 @@
 - If it isn't known how many more repetitions are owed, the report lists one blank one. With a blank count, it comes after those that were passed in and those that the count's lowest value demands. Later statuses, and the finding that a section can't be left, allow for every possible number of rows, each filled in in its own way.
 - No fork is listed inside a repetition that isn't, and no unknown either. The choice of whether to go on after the last listed repetition can be a fork, but later ones can't.
 - A follow-up's answers are no evidence of how many rows there are.
-- A fork's unknowns include the questions that its tallies test, but not the roster's count. A follow-up's choice of whether to repeat has none.
+- A fork's unknowns include the questions that its tallies test, but not the roster's count. One from outside the roster counts as tested even if there are no rows. A follow-up's choice of whether to repeat has none.
 - On a route that skipped a count's question, or left an optional one blank, its section has no repetitions.
 - A count has no limit but its question's range.
 - Time and memory may grow with the square of the number of answers that wait to be tested.

@@ -53,11 +53,65 @@ demo/main.stet is a longer example.
 | `section(id, items)` | A name for some items. |
 | `repeated(id, repeat, items)` | A section that's filled in several times. These can be nested. |
 
-- **A condition** is `:equals(id, answer)`, `:one_of(id, answers)`, `:between(id, low, high)`, `:at_least(id, n)` or `:at_most(id, n)`, or combines others with `:all_of([...])`, `:any_of([...])` or `:none_of([...])`. It can test any earlier question, and a test of one that the route skipped is false. So "unless they said yes" is `:none_of([:equals(id, "yes")])`.
+- **A condition** is `:equals(id, answer)`, `:one_of(id, answers)`, `:between(id, low, high)`, `:at_least(id, n)` or `:at_most(id, n)`, or a tally, `:at_least_rows(roster, n, condition)`, or combines others with `:all_of([...])`, `:any_of([...])` or `:none_of([...])`. It can test any earlier question, and a test of one that the route skipped is false. So "unless they said yes" is `:none_of([:equals(id, "yes")])`.
 - **A target** is `:to(id)`, `:past(id)`, `:next_repetition(section)` or `:end`.
-- **A repeat** is `:times(n)`, `:counted_by(id)` for an earlier number, `:until(condition)`, which is tested after each repetition, or `:at_least(n)`, for as many as were filled in.
+- **A repeat** is `:times(n)`, `:counted_by(id)` for an earlier number, `:until(condition)`, which is tested after each repetition, `:at_least(n)`, for as many as were filled in, or `:for_each(roster)`, which makes a follow-up.
 
-An id inside a repeated section means the current repetition, and can't be named from outside that section.
+An id inside a repeated section means the current repetition, and can't be named from outside that section, except by a follow-up or a tally.
+
+## Using a roster later
+Any repeated section is a roster, unless it's a follow-up. On each route, its rows are the repetitions that the route begins, even one that it jumps out of. A roster that the route skipped has none.
+
+```stet
+has_child = Condition.at_least_rows("people", 1, :at_most("age", 17))
+has_earners = Condition.at_least_rows("people", 2, :equals("employed", "yes"))
+form = Form([
+  number("size", 1, 30),
+  repeated("people", :counted_by("size"), [number("age", 0, 120)]),
+  jump_if(:none_of([has_child]), :to("work")),
+  yes_no("childcare"),
+  repeated("work", :for_each("people"), [
+    jump_if(:at_most("age", 14), :next_repetition("work")),
+    yes_no("employed"),
+  ]),
+  jump_if(:none_of([has_earners]), :end),
+  text("main_earner"),
+])
+
+var answers = Answers([("size", "3")])
+for age in ["40", "38", "9"] { answers.add_repetition("people", Answers([("age", age)])) }
+answers.add_repetition("work", Answers([("employed", "yes")]))
+
+for place, status in form.check(answers).statuses { Console.print("{place} {status.name}") }
+```
+```
+size answered
+age[1] answered
+age[2] answered
+age[3] answered
+childcare wrongly_missing
+employed[1] answered
+employed[2] wrongly_missing
+employed[3] rightly_skipped
+main_earner uncertain
+```
+
+**A follow-up** is repeated once for each row, so `employed[2]` is about the person with `age[2]`. Its conditions and counts can name that row's questions, in the roster and in its earlier follow-ups. It comes after the roster's end, inside the same repeated sections.
+
+**A tally** holds if at least `n` rows meet its condition, and can be used anywhere after the roster's end.
+
+| To say | Write |
+|-|-|
+| Anyone | `:at_least_rows("people", 1, condition)` |
+| Nobody | `:none_of([:at_least_rows("people", 1, condition)])` |
+| Everybody | `:none_of([:at_least_rows("people", 1, :none_of([condition]))])` |
+| More than one row | `:at_least_rows("people", 2, :all_of([]))` |
+
+"Everybody" holds if there are no rows, and a row that skipped the tested question counts against it.
+
+In a tally's condition, a question of the roster or of a follow-up that has ended means the row being tallied, even inside a follow-up. A question of its follow-up that hasn't ended is refused, and any other means what it does outside the tally. A roster inside another can be tallied wherever the outer row's questions can be named, so `:at_least_rows("adults", 1, :at_least_rows("cars", 2, :all_of([])))` asks whether any adult has two cars.
+
+If it isn't known how many rows are missing, the report lists one blank one, but the later statuses allow for every number of rows that's possible. A follow-up's answers are no evidence of that number.
 
 ## Reading a report
 `form.check(answers)` gives each question in each repetition one status.
@@ -68,7 +122,7 @@ An id inside a repeated section means the current repetition, and can't be named
 | None asks it | `wrongly_answered` | `rightly_skipped` | `rightly_skipped` |
 | Only some ask it | `uncertain` | `uncertain` | `rightly_skipped` |
 
-`report.statuses` has them all in order. `report.status("age", [2])` looks one up, `report.places(:wrongly_missing)` lists those of one status, and `report.has_errors()` says whether any is wrongly missing or wrongly answered, or any answer isn't allowed. `report.forks` has each jump that some possible routes take and others don't, with the unknown answers that it tests.
+`report.statuses` has them all in order. `report.status("age", [2])` looks one up, `report.places(:wrongly_missing)` lists those of one status, and `report.has_errors()` says whether any is wrongly missing or wrongly answered, or any answer isn't allowed. `report.forks` has each jump that some possible routes take and others don't, with the unknown answers that it tests. It leaves out the jumps and answers of repetitions that aren't listed.
 
 An answer that its question doesn't allow, such as "N/A" for a number or "Yes" for "yes", still counts as an answer in the table. But its value is unknown, so the routes, the forks and every other status are what they'd be if it were blank. `report.not_allowed` has the places of all such answers, on the route or off it, in the order of the statuses.
 
@@ -80,28 +134,44 @@ Routes are followed together, so 100,000 blank questions with crossing jumps tak
 - Time and memory grow with the square of the number of answers that are waiting to be tested, even if none is blank. If 2,000 screening questions all come before their modules, a check takes one or two seconds and up to 1 GB. The same goes for a `:one_of` with thousands of answers, on a blank question.
 - With conditions on earlier answers, the problem is NP-hard. A form whose conditions tie dozens of blank answers together like a puzzle can take exponential time and memory. Grids, which ask the same questions about many things, seldom do. Of 1,500 random designs for a blank grid of 30 brands, three needed more than 256 MB, and the rest took 20 ms on average. So before you use a complicated form, check it once with no answers.
 
+A roster that's tallied or followed up keeps all its rows waiting to be tested, so its cost grows with the square of its rows. These are for the household form above:
+
+| Rows | All answered | All blank |
+|-|-|-|
+| 30 | 1 ms | 4 ms |
+| 300 | 0.1 s and 50 MB | 0.5 s and 230 MB |
+| 1,000 | 2 s and 420 MB | 8 s and 2.4 GB |
+
+- A tally inside a follow-up is worked out again for each row, as is one inside another tally. On 30 blank rows, each can add half a second and 150 MB.
+- If rows may be missing, the check traces extra blank ones: about `n` for each tally and one for each follow-up, but no more than the count's range allows. So a wide range costs nothing, but a large `n` does: 30 takes 0.1 s, 100 a few seconds and 500 MB, and 1,000 is out of reach. If no route can have that many rows, any `n` is cheap.
+- A tally's share of those extra rows can double with each test in it that reads some other repetition, as in "anyone who's allergic to this pet", and grows faster still if those tests are in an inner tally. A count with a realistic range keeps that in check, and an `:until` doesn't.
+- Tallies of blank rows multiply each other's cost when later jumps depend on several of them. Of 300 random designs with a dozen rosters, follow-ups and tallies, the slowest took about a second with no answers.
+
 ## What's proved
 These hold whenever `Form(...)` or `check` returns.
 
 **Of a form:**
 - It has just the questions that you described, with the same allowed answers and required or optional as you said. They're in the same repeated sections, and no two of those share an id.
 - Every jump goes forward, and every condition or count reads a question that comes before it's tested.
+- Every tally and follow-up is of a roster, and comes after that roster's end.
 
 **Of a report:**
 - Each question gets exactly one status in each repetition that was passed in, or that `:times` or `:at_least` demands. No two questions share a place, and nothing but the form's questions has a status.
 - Every answer that isn't blank is reported at its own place, as answered, wrongly answered or uncertain. A blank is never called answered or wrongly answered, and an optional question is never wrongly missing.
 - `not_allowed` has the place of every answer that its question doesn't allow, and no other.
-- Nothing is uncertain unless the report lists a fork.
+- Nothing is uncertain unless the report lists a fork. Part of that is checked on every call, as it says below.
 
-**Of the routes.** A check lays the form and the answers out as one list of questions and jumps, with a copy for each repetition. A possible route obeys every jump in that list, keeps each allowed answer, and gives every other question a single value that it allows, or none if it's optional. There's always at least one. A route that would go round an `:until` section again after its blank repetition is followed only that far, and has no say in what comes later.
+**Of the routes.** A check lays the form and the answers out as one list of questions and jumps, with a copy for each repetition, including the extra blank rows that a report doesn't list. A tally becomes a count of tests, one for each row. A possible route obeys every jump in that list, keeps each allowed answer, and gives every other question a single value that it allows, or none if it's optional. There's always at least one. A route that would go round an `:until` section again after its last blank repetition is followed only that far, and has no say in what comes later.
 - Each status is the one in the table above. So a question is wrongly missing only if some route asks it and none gets past it unasked, and uncertain only if one route asks it and another skips it.
-- If there's a report, no route is stuck. For each route that would go round an `:until` section again, some route gets out of its blank repetition with the same answers to the earlier questions that it tests.
-- A further repetition in the list is reported if some route begins it, and otherwise isn't.
-- The forks are exactly the jumps that some routes take and others don't, in order, leaving out any that skips nothing. Each names the last reported question before it, and its unknowns are exactly the tested questions that some route asks and that have no allowed answer or may be skipped.
+- If there's a report, no route is stuck. For each route that would go round an `:until` section again, some route gets out of that repetition with the same answers to the earlier questions that it tests.
+- A further repetition in the list is reported if some route begins it and it isn't marked as an extra row, and otherwise isn't.
+- The forks are exactly the jumps that some routes take and others don't, in order, leaving out any that skips nothing or is in an extra row. Each names the last reported question before it, and its unknowns are exactly the reported questions that it tests, that some route asks and that have no allowed answer or may be skipped.
 - Changing or removing answers in the list that no route reaches leaves its routes as they were.
 
 **The proofs stop at the list's jumps.** It's only tested that its routes are the form's routes. That covers where each jump lands, what it tests and which target a fork names, how many blank repetitions a count or an `:until` calls for, that one of them can stand for the rest, that an answer off the route changes none of those, and that a value that isn't allowed changes them only as a blank would. The tests compare reports, and the sections that can't be left, with a model that reads the form as a respondent would, one route at a time, and tries a second blank repetition of an `:until`. They use about 10,500 random forms, with up to seven filled-in repetitions and counts of up to nine. About 1,500 of those have a route that's stuck, and 2,500 are tried again with values that aren't allowed. There are also 5,040 small cases of a section that may have to be repeated again, alone or inside another.
 
-**Also only tested:** that good forms and answers are accepted, including values that aren't allowed; that a section is said to have no way out only if a route is stuck in it, and which one is named; the other reasons for refusing a form, and which error is given; telling a blank answer, and matching one to a choice or a number; the helpers such as `yes_no`; the order of the statuses, of `not_allowed` and of a fork's unknowns, and that neither list has a place twice; the report's lookup methods and `has_errors()`; and that a check ends without a panic. Memory is tested on 150 random designs for a blank grid of 20 brands, each of which has to fit in 64 MB.
+So it's also only tested that each row is judged by its own answers, that just the rows a route begins are followed up and tallied, once each, which rows are extra, that those are enough to stand for any number, and that a tally or a follow-up leaves the statuses before it alone. The model follows about 2,500 random forms with follow-ups and tallies, with up to five rows. Another 900, with up to twelve, have to get the same statuses when the missing rows are passed in as blanks, and 500 when the form is cut short.
 
-**Checked on every call:** that every jump in the list goes forward.
+**Also only tested:** that good forms and answers are accepted, including values that aren't allowed; that a section is said to have no way out only if a route is stuck in it, and which one is named; the other reasons for refusing a form, and which error is given; telling a blank answer, and matching one to a choice or a number; the helpers such as `yes_no`; the order of the statuses, of `not_allowed` and of a fork's unknowns, and that neither list has a place twice; the report's lookup methods and `has_errors()`; and that a check ends without a panic. Memory is tested on 150 random designs for a blank grid of 20 brands, each of which has to fit in 64 MB, and on 60 for a blank roster with five follow-ups and five tallies, in 128 MB.
+
+**Checked on every call:** that every jump in the list goes forward, and that the first place where the routes part is a fork that the report lists.
