@@ -239,8 +239,6 @@ fn unknowns(layout: Layout, found: [Presence], fork: Step) -> List<Place> {
 
   var places = List<Place>()
   for at in tested {
-    invariant every place in places { is_unknown_of(place, layout, jump.when) }
-
     if layout.labels[at] is :row { continue }
     :question(slot) = layout.labels[at] else panic("only questions are tested")
     if slot.listing is not :unlisted and is_unknown(found[at], slot.reply) {

@@ -392,8 +392,6 @@ pub proof fn all_escape_rewound(
       path.has_way_out(plan.steps, start, end)
     }
   } by {
-    moves_forward(plan.steps, path)
-    prove plan.carries(Traffic { first: -1, last: end - 1, to: end }, path)
     entered = plan.history(path, end).needed(times, 1 - start)
     shapes.needed_part_is_had(arrived, plan.history(path, end), times, 1 - start)
     prove escapes.has(escapes.whole(entered, times, 1 - start))
