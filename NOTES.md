@@ -1,8 +1,8 @@
 # Notes
 
 ## Open questions
-- Inside a follow-up, may a tally of its roster test that follow-up's own questions? "Other questions mean what they do outside the tally" suggests so, but the ticket's case 8 refuses it. It's refused, even after the question has been asked, since it would read as each row's answer and mean one row's.
-- What should the check name if a route is stuck in a repetition of a follow-up that the report wouldn't list? It names the first such repetition by its number, as in `jobs[4]`. That number can be too low in one odd case: the route's count is larger than the rows that were traced, and tallies force the stuck row to come after an earlier follow-up's early exit. Whether a route is stuck is right even then.
+- Was an optional question answered if its value isn't allowed, such as "N/A" for a number? The ticket's "whichever answer was chosen" suggests so, but rule 8 says that such a value changes nothing about other questions that a blank wouldn't. Rule 8 is kept, so `:answered` is false there, though the question's own status is still `answered`.
+- Did the respondent leave an optional question blank if its whole repetition wasn't passed in? It's taken that they didn't: the repetition is still owed, and may be filled in in any way, so `:answered` can make a fork there. Otherwise a section that repeats until an optional question is answered could never be left, against rule 7. Passing in an empty repetition says that it was left blank.
 
 ## Rules that must always hold
 1. I'm told that a question is wrongly missing only if it's required, it's blank, and every route that's still possible passes through it.
@@ -17,10 +17,15 @@
 10. Each row is judged by its own answers. A follow-up or a tally never takes one row's answer for another's.
 11. A row that a route doesn't begin is never tallied or followed up on that route, and a row that it begins is tallied once at most.
 12. A tally or a follow-up never changes the statuses that come before it in a report, or adds to them.
+13. Asking whether a question was answered never changes that question's own status.
+14. A form that doesn't ask whether a question was answered gets the same reports as before there was such a condition, and as fast.
 
 ## Other rules
 - An answer that's empty or only space is no answer, so it's never refused as a second one or for an unknown id. Space around an answer or a choice is ignored, but case isn't.
-- A blank optional question is rightly skipped. If it decides a jump, it may stand for any answer, or for none, so it can make later questions uncertain.
+- A blank optional question is rightly skipped. If a jump tests its value, it may stand for any answer, or for none, so it can make later questions uncertain.
+- `:answered` holds on a route that asks the question, if it has an allowed answer or is required. It never holds for an optional one that was left blank, whatever value that stands for in other tests.
+- In a repetition that wasn't passed in, an optional question is answered on just the routes that give it a value.
+- `:answered` makes a question one of a fork's unknowns only if it holds on one possible route and not on another, which may be one that doesn't come to the fork.
 - A later answer is no evidence of which way a missing one went.
 - An answer that isn't allowed is classified as any other answer is, but is traced as a blank. So on an optional question it may also stand for no answer, and the check still fails if a blank there would leave a possible route stuck.
 - An answer that may be off the route steers only the routes that reach it.
@@ -30,6 +35,8 @@
 - A report lists each repetition that was passed in, each that `:times` or `:at_least` demands, and each other one that some possible route begins. Of a follow-up, it lists each that was passed in, and each other one that's listed for the roster and that some route begins.
 - If it isn't known how many more repetitions are owed, the report lists one blank one. With a blank count, it comes after those that were passed in and those that the count's lowest value demands. Later statuses, and the finding that a section can't be left, allow for every possible number of rows, each filled in in its own way.
 - No fork is listed inside a repetition that isn't, and no unknown either. The choice of whether to go on after the last listed repetition can be a fork, but later ones can't.
+- Inside a follow-up, a tally of its roster can't test that follow-up's own questions, even those that have been asked.
+- A route that's stuck in a follow-up's repetition that the report wouldn't list is named by the first such repetition, as in `jobs[4]`. That number is only a guide, and can be too low.
 - A follow-up's answers are no evidence of how many rows there are.
 - A fork's unknowns include the questions that its tallies test, but not the roster's count. One from outside the roster counts as tested even if there are no rows. A follow-up's choice of whether to repeat has none.
 - On a route that skipped a count's question, or left an optional one blank, its section has no repetitions.
