@@ -10,8 +10,8 @@ import ../proofs/paths
 import ../proofs/shapes { Shape }
 import ./diagram { Diagram, Id, empty_history, no_histories }
 import ./steps {
-  Step, Test, are_nested, can_move, every_route_visits, goes_forward, has_no_traps, no_route_visits,
-  traps_no_route,
+  Step, Test, any_answer, are_nested, can_move, every_route_visits, goes_forward, has_no_traps,
+  no_route_visits, traps_no_route,
 }
 import ./variables { Variables, choose_variables }
 
@@ -216,6 +216,7 @@ fn Tracer.split(edit self, set: Id, test: Test) -> (Id, Id) {
 
   match test {
     :answer_in(step, span) => @diagram.split(set, @variables.of_step[step], span)
+    :answered(step) => @diagram.split(set, @variables.of_step[step], any_answer)
     :opposite(inner) => {
       (passing, failing) = @split(set, inner)
       (failing, passing)

@@ -28,6 +28,17 @@ test "a missing answer that's tested twice is the same both times" {
   expect presences_of(steps)[3..] == [:off_route, :on_route]
 }
 
+test "a question has an answer on every route that asks it, unless it may be blank" {
+  (may_be_blank, expected) = each((false, Presence.off_route), (true, Presence.unknown))
+  steps = [
+    Step.ask(Ask { answers: each(yes, either, any_answer), may_be_blank }),
+    Step.jump(Jump { when: :answered(0), to: 3 }),
+    ask(either),
+  ]
+
+  expect presences_of(steps)[2] == expected
+}
+
 // Every answer is missing, so there are more than 2^200 routes.
 test "many screening questions can each open a later module that has its own exit" {
   count = 200
@@ -94,6 +105,7 @@ fn all_routes(steps: [Step], at: Int, route: Map<Int, Int?>) -> List<Map<Int, In
 fn model_passes(test: Test, route: Map<Int, Int?>) -> Bool {
   match test {
     :answer_in(step, span) => route.get(step) is some(some(n)) and span.low <= n <= span.high
+    :answered(step) => route.get(step) is some(some(_))
     :opposite(inner) => not model_passes(inner, route)
     :all(parts) => parts.all(part => model_passes(part, route))
     :at_least(least, parts) => parts.count(part => model_passes(part, route)) >= least
@@ -106,10 +118,11 @@ fn random_span(edit rng: Rng) -> Span {
 }
 
 fn random_test(edit rng: Rng, at: Int) -> Test {
-  match rng.below(7) {
+  match rng.below(8) {
     0 => :opposite(random_test(edit rng, at))
     1 => :all(List.filled_by(rng.below(4), _ => random_test(edit rng, at)))
     2 => :at_least(rng.below(4), List.filled_by(rng.below(5), _ => random_test(edit rng, at)))
+    3 => :answered(rng.below(at))
     else => :answer_in(rng.below(at), random_span(edit rng))
   }
 }

@@ -19,19 +19,22 @@ pub type Step =
   // isn't followed further, since it can only leave as the routes that left the first one did.
   | again(Size)
 
-// `answer_in` is false on a route that skipped that step, or left it blank.
+// `answer_in` and `answered` are false on a route that skipped that step, or gave it no answer.
 pub type Test =
   | answer_in(Size, Span)
+  | answered(Size)
   | opposite(Test)
   | all(List<Test>)
   // At least this many of the parts pass.
   | at_least(Int, List<Test>)
 
+pub const any_answer = Span { low: Int.min_value(), high: Int.max_value() }
+
 pub fn Test.tested_steps(self) -> List<Size> {
   claim every step: Size { result.has(step) == @mentions(step) }
 
   match self {
-    :answer_in(step, _) => [step]
+    :answer_in(step, _) | :answered(step) => [step]
     :opposite(inner) => inner.tested_steps()
     :all(parts) | :at_least(_, parts) => parts.flat_map(part => part.tested_steps())
   }
@@ -39,7 +42,7 @@ pub fn Test.tested_steps(self) -> List<Size> {
 
 pub spec fn Test.mentions(self, wanted: Int) -> Bool {
   match self {
-    :answer_in(step, _) => step == wanted
+    :answer_in(step, _) | :answered(step) => step == wanted
     :opposite(inner) => inner.mentions(wanted)
     :all(parts) | :at_least(_, parts) => any part in parts { part.mentions(wanted) }
   }
@@ -60,9 +63,14 @@ pub spec fn Path.answer(self, step: Int) -> Int? {
   if at == step and answer is not none { answer } else { before.answer(step) }
 }
 
+pub spec fn Path.has_answer_in(self, step: Int, span: Span) -> Bool {
+  @answer(step) is some(answer) and span.low <= answer <= span.high
+}
+
 pub spec fn Path.passes(self, test: Test) -> Bool {
   match test {
-    :answer_in(step, span) => @answer(step) is some(answer) and span.low <= answer <= span.high
+    :answer_in(step, span) => @has_answer_in(step, span)
+    :answered(step) => @has_answer_in(step, any_answer)
     :opposite(inner) => not @passes(inner)
     :all(parts) => every part in parts { @passes(part) }
     :at_least(least, parts) => parts.count(part => @passes(part)) >= least

@@ -89,7 +89,7 @@ fn Ties.add(edit self, a: Size, b: Size) {
 // Each list of parts has a node, which keeps the pairs apart in "any brand is owned and disliked".
 fn Ties.add_test(edit self, node: Size, test: Test) {
   match test {
-    :answer_in(step, _) => @add(node, step)
+    :answer_in(step, _) | :answered(step) => @add(node, step)
     :opposite(inner) => @add_test(node, inner)
     :all(parts) | :at_least(_, parts) => {
       joint = @new_node()

@@ -1,5 +1,7 @@
 // Why the sets that a Tracer keeps are exactly the histories of the possible paths.
-import ../core/steps { Path, Step, Test, can_move, goes_forward, is_tested_in, traps_no_route }
+import ../core/steps {
+  Path, Step, Test, any_answer, can_move, goes_forward, is_tested_in, traps_no_route,
+}
 import ./histories { History, is_needed }
 import ./paths { moves_forward, nothing_ahead }
 import ./shapes { Shape, is_extension, is_forgetting, is_union, reversed_times }
@@ -92,6 +94,7 @@ proof fn history_shrinks(plan: Plan, path: Path, now: Int, later: Int) {
 pub spec fn passes(history: History, test: Test, variables: [Int]) -> Bool {
   match test {
     :answer_in(step, span) => history.has_answer_in(variables.get(step) else 0, span)
+    :answered(step) => history.has_answer_in(variables.get(step) else 0, any_answer)
     :opposite(inner) => not passes(history, inner, variables)
     :all(parts) => every part in parts { passes(history, part, variables) }
     :at_least(least, parts) => parts.count(part => passes(history, part, variables)) >= least
@@ -120,7 +123,7 @@ proof fn history_decides(plan: Plan, path: Path, now: Int, test: Test) {
   require plan.is_sound(), can_test(plan.last_uses, test, now)
   claim passes(plan.history(path, now), test, plan.variables) == path.passes(test)
 
-  if test is :answer_in(step, _) { history_has_answer(plan, path, now, step) }
+  if test is :answer_in(step, _) | :answered(step) { history_has_answer(plan, path, now, step) }
 
   if test is :opposite(inner) { history_decides(plan, path, now, inner) }
 
