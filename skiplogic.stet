@@ -122,7 +122,7 @@ pub fn number(id: Str, low: Int, high: Int, is_required: Bool = true) -> Item {
   :question(Question { id, kind: :number(low, high), is_required })
 }
 
-// A question that takes any answer, and that no condition can test.
+// A question that takes any answer, and that only `:answered` can test.
 pub fn text(id: Str, is_required: Bool = true) -> Item {
   :question(Question { id, kind: :text, is_required })
 }

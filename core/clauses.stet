@@ -4,6 +4,7 @@ import ./diagram { Span }
 
 pub type Clause =
   | answer_in(Name, Span)
+  | answered(Name)
   | opposite(Clause)
   | all(List<Clause>)
   // At least this many rows of the roster meet the clause.
@@ -23,7 +24,7 @@ pub type Row =
 
 pub spec fn Clause.mentions(self, wanted: Int) -> Bool {
   match self {
-    :answer_in(name, _) => name.entry == wanted
+    :answer_in(name, _) | :answered(name) => name.entry == wanted
     :opposite(inner) | :tally(_, _, inner) => inner.mentions(wanted)
     :all(parts) => any part in parts { part.mentions(wanted) }
   }
@@ -31,7 +32,7 @@ pub spec fn Clause.mentions(self, wanted: Int) -> Bool {
 
 pub spec fn Clause.tallies(self, wanted: Int) -> Bool {
   match self {
-    :answer_in(_, _) => false
+    :answer_in(_, _) | :answered(_) => false
     :opposite(inner) => inner.tallies(wanted)
     :all(parts) => any part in parts { part.tallies(wanted) }
     :tally(roster, _, inner) => roster.entry == wanted or inner.tallies(wanted)

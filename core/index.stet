@@ -28,6 +28,8 @@ pub type Index {
   // only an earlier question can be named.
   latest_steps: List<Size>,
   recalled_steps: Map<Address, Size> = Map(),
+  // The steps that an `answered` may name, of optional questions that the respondent left blank.
+  left_blank: Set<Size> = Set(),
   rosters: Map<Address, Roster> = Map(),
 }
 
@@ -38,6 +40,10 @@ pub fn Index.new(take uses: Uses, entry_count: Size) -> Index {
 pub fn Index.add_question(edit self, entry: Size, repetition: [Int], step: Size) {
   @latest_steps[entry] = step
   if @uses.recalled.has(entry) { @recalled_steps[(entry, copy repetition)] = step }
+}
+
+pub fn Index.add_left_blank(edit self, entry: Size, step: Size) {
+  if @uses.asked_about.has(entry) { @left_blank.add(step) }
 }
 
 pub fn Index.add_roster(edit self, entry: Size, repetition: [Int], take roster: Roster) {
@@ -67,10 +73,16 @@ pub fn Index.roster(self, name: Name, context: Context) -> read Roster? {
 pub fn Index.test(self, clause: Clause, context: Context) -> Test {
   match clause {
     :answer_in(question, span) => answer_in(@step(question, context), span)
+    :answered(question) => @answered(@step(question, context))
     :opposite(inner) => :opposite(@test(inner, context))
     :all(parts) => :all(parts.map(part => @test(part, context)))
     :tally(roster, least, inner) => :at_least(least, @row_tests(roster, inner, context))
   }
+}
+
+// A question that was left blank wasn't answered, whatever value a route gives it for other tests.
+fn Index.answered(self, step: Size?) -> Test {
+  if step is some(at) and not @left_blank.has(at) { :answered(at) } else { :opposite(:all([])) }
 }
 
 // Returns a test for each row, of whether a route began it and it meets the clause. Even an empty

@@ -9,7 +9,7 @@ pub type Item =
 
 pub data Question { id: Text, kind: Kind, is_required: Bool }
 
-// A number is a whole one, and its range includes both ends. No condition can test a text.
+// A number is a whole one, and its range includes both ends. No condition can test a text's value.
 pub type Kind = choice(List<Text>) | number(Int, Int) | text
 
 // How often a section is repeated.
@@ -34,6 +34,9 @@ pub type Condition =
   | between(Text, Int, Int)
   | at_least(Text, Int)
   | at_most(Text, Int)
+  // The question, of any kind, has an answer or is owed one. An optional one that was left blank
+  // has none, and nor does one whose value isn't allowed.
+  | answered(Text)
   | all_of(List<Condition>)
   | any_of(List<Condition>)
   | none_of(List<Condition>)

@@ -160,7 +160,7 @@ pub fn lay_out(entries: [Entry], answers: Answers, row_limit: Int = 32) -> Layou
     row_limit,
   }
 
-  builder.add_entries(0, entries.size, answers)
+  builder.add_entries(0, entries.size, answers, is_passed_in: true)
 
   // allow(may-not-terminate): the limit grows until it cuts no roster short.
   if is_any_reached(builder.steps, builder.cuts) { return lay_out(entries, answers, row_limit * 8) }
@@ -214,7 +214,8 @@ type Builder {
 fn Builder.context(self) -> Context { Context { repetition: @repetition } }
 
 // Adds the whole form, or one repetition of a section.
-fn Builder.add_entries(edit self, start: Size, end: Size, answers: Answers) fails AnswerError {
+fn Builder.add_entries(edit self, start: Size, end: Size, answers: Answers, is_passed_in: Bool)
+    fails AnswerError {
   proved require start <= end <= @entries.size and sections_close_before(@entries, start, end)
   claim if succeeds { @has_added_entries(old self, start, end, answers) }
 
@@ -226,7 +227,8 @@ fn Builder.add_entries(edit self, start: Size, end: Size, answers: Answers) fail
 
     @land_jumps(at)
     match entries[at] {
-      :question(question) => @add_question(at, question, unread.take_answer(question.id))
+      :question(question) =>
+        @add_question(at, question, unread.take_answer(question.id), is_passed_in)
       :jump(jump, target) => @add_jump(@index.test(jump.when, @context()), jump.to, target)
       :repeated(section) => {
         followed = @rows_followed(at, answers)
@@ -250,7 +252,7 @@ fn Builder.add_entries(edit self, start: Size, end: Size, answers: Answers) fail
   @land_jumps(end)
 }
 
-fn Builder.add_question(edit self, at: Size, question: Question, answer: Str?) {
+fn Builder.add_question(edit self, at: Size, question: Question, answer: Str?, is_passed_in: Bool) {
   proved require @entries.get(at) == some(:question(question))
 
   code = if answer is some(written) { question.kind.code_of(written) } else { none }
@@ -264,6 +266,12 @@ fn Builder.add_question(edit self, at: Size, question: Question, answer: Str?) {
   }
 
   @index.add_question(at, @repetition, @steps.size)
+
+  // Nobody has left anything blank in a repetition that's missing, so it may yet be answered.
+  if is_passed_in and code is none and not question.is_required {
+    @index.add_left_blank(at, @steps.size)
+  }
+
   @labels.push(:question(slot))
   @steps.push(:ask(Ask { ..possible_answers(question, code), rows: @rows }))
 }
@@ -332,7 +340,7 @@ fn Builder.add_section(edit self, at: Size, section: Section, given: [Answers], 
     if is_used { @begin_row() }
 
     @repetition.push(done + 1)
-    @add_entries(at + 1, section.close, given.get(done) else blank)
+    @add_entries(at + 1, section.close, given.get(done) else blank, is_passed_in: done < given.size)
     _ = @repetition.pop()
     @rows.truncate(outer_rows)
   }

@@ -433,6 +433,7 @@ fn Draft.test(self, condition: Condition, site: Site) -> Clause fails FormError 
     :between(id, low, high) => @range_test(id, Span { low, high }, site)
     :at_least(id, low) => @range_test(id, Span { low, high: Int.max_value() }, site)
     :at_most(id, high) => @range_test(id, Span { low: Int.min_value(), high }, site)
+    :answered(id) => :answered(@earlier_question(id, site).0)
     :all_of(parts) => :all(parts.map(part => @test(part, site)))
     :any_of(parts) => :opposite(none_of(parts.map(part => @test(part, site))))
     :none_of(parts) => none_of(parts.map(part => @test(part, site)))

@@ -6,6 +6,8 @@ import ./outline { Entry }
 pub type Uses {
   // The positions of the questions that are named from outside their own sections.
   pub readonly recalled: Set<Size> = Set(),
+  // The positions of the questions that an `answered` names.
+  pub readonly asked_about: Set<Size> = Set(),
   // The rosters that are followed up or tallied, by their positions.
   pub readonly rosters: Map<Size, Use> = Map(),
 }
@@ -56,6 +58,10 @@ pub fn find_uses(entries: [Entry]) -> Uses {
 fn Uses.add_clause(edit self, clause: Clause, depth: Size) {
   match clause {
     :answer_in(question, _) => @add_name(question)
+    :answered(question) => {
+      @add_name(question)
+      @asked_about.add(question.entry)
+    }
     :opposite(inner) => @add_clause(inner, depth)
     :all(parts) => for part in parts { @add_clause(part, depth) }
     :tally(roster, least, inner) => {
@@ -78,7 +84,7 @@ data Meanings { count: Int, reads_row: Bool }
 // that the row in question is judged.
 fn meanings(clause: Clause, is_steady: [Bool]) -> Meanings {
   found = match clause {
-    :answer_in(question, _) => meanings_of_name(question, is_steady)
+    :answer_in(question, _) | :answered(question) => meanings_of_name(question, is_steady)
     :opposite(inner) => meanings(inner, is_steady)
     :all(parts) => {
       var all = Meanings { count: 1, reads_row: false }

@@ -254,6 +254,7 @@ fn Reader.meets(self, condition: Condition, scope: Scope) -> Bool {
     :between(id, low, high) => @number(scope.place(id)) is some(n) and low <= n <= high
     :at_least(id, low) => @number(scope.place(id)) is some(n) and n >= low
     :at_most(id, high) => @number(scope.place(id)) is some(n) and n <= high
+    :answered(_) => panic("no sample asks this yet")
     :all_of(parts) => parts.all(part => @meets(part, scope))
     :any_of(parts) => parts.any(part => @meets(part, scope))
     :none_of(parts) => not parts.any(part => @meets(part, scope))
@@ -356,6 +357,7 @@ fn Marker.tested(self, condition: Condition, scope: Scope) -> List<Place> {
     :equals(id, _) | :one_of(id, _) | :between(id, _, _) | :at_least(id, _) | :at_most(id, _) => [
       scope.place(id),
     ]
+    :answered(_) => panic("no sample asks this yet")
     :all_of(parts) | :any_of(parts) | :none_of(parts) =>
       parts.flat_map(part => @tested(part, scope))
     :at_least_rows(roster, _, inner) => {
