@@ -2,9 +2,11 @@
 import ../proofs/paths
 import ./answers { Place }
 import ./items { Target }
-import ./layout { Label, Layout, Reply, Slot, has_bad_value, have_own_places }
+import ./layout { Label, Layout, Slot, has_bad_value, have_own_places }
 import ./route { Presence, presences, trace }
-import ./steps { Step, Test, every_route_visits, is_fork, no_route_visits }
+import ./steps {
+  Step, Test, every_route_visits, goes_forward, is_fork, no_route_visits, only_some_routes_answer,
+}
 
 pub type Status =
   // It has an answer, and every possible route asks it.
@@ -25,6 +27,7 @@ pub data Fork {
   after: Place,
   target: Target,
   // The listed questions that the jump tests which have no allowed answer, or may be off the route.
+  // If it asks only whether one was answered, that's here only if the routes differ on it.
   unknowns: List<Place>,
 }
 
@@ -125,28 +128,28 @@ spec fn last_listed(layout: Layout, end: Int) -> Place? {
   last_listed(layout, end - 1)
 }
 
-// Some route asks it in a listed repetition, and either it has no allowed answer or another route
-// doesn't ask it.
+// Some route asks it, and either it has no allowed answer or another route doesn't ask it.
 spec fn may_differ(slot: Slot, steps: [Step], at: Int) -> Bool {
-  slot.listing is not :unlisted
-    and not no_route_visits(steps, at)
-    and not (slot.reply is :allowed and every_route_visits(steps, at))
+  not no_route_visits(steps, at) and not (slot.reply is :allowed and every_route_visits(steps, at))
+}
+
+// The step is a question in a listed repetition, and the routes may differ on what's asked of it.
+spec fn is_unknown_to(test: Test, layout: Layout, at: Int) -> Bool {
+  layout.labels.get(at) is some(:question(slot))
+    and slot.listing is not :unlisted
+    and ((test.tests_value(at) and may_differ(slot, layout.steps, at))
+      or (test.asks_about(at) and only_some_routes_answer(layout.steps, at)))
 }
 
 spec fn are_unknowns(places: [Place], layout: Layout, test: Test) -> Bool {
   (every at, label in layout.labels {
-    if label is :question(slot) and test.mentions(at) and may_differ(slot, layout.steps, at) {
-      places.has(slot.place)
-    }
+    if label is :question(slot) and is_unknown_to(test, layout, at) { places.has(slot.place) }
   }) and every place in places { is_unknown_of(place, layout, test) }
 }
 
 spec fn is_unknown_of(place: Place, layout: Layout, test: Test) -> Bool {
   any at, label in layout.labels {
-    label is :question(slot)
-      and slot.place == place
-      and test.mentions(at)
-      and may_differ(slot, layout.steps, at)
+    label is :question(slot) and slot.place == place and is_unknown_to(test, layout, at)
   }
 }
 
@@ -227,34 +230,54 @@ fn place_if_not_allowed(label: Label) -> Place? {
 }
 
 fn unknowns(layout: Layout, found: [Presence], fork: Step) -> List<Place> {
-  proved require found.size == layout.steps.size
-  proved require every at, presence in found { presence.describes(layout.steps, at) }
+  proved require are_presences(found, layout.steps)
   claim fork is :jump(jump) and are_unknowns(result, layout, jump.when)
 
   :jump(jump) = fork else panic("a fork is a jump")
-  var tested = jump.when.tested_steps()
-  tested.sort()
-  tested.dedup()
-  prove every at: Size { tested.has(at) == jump.when.mentions(at) }
+  var unknown = unknown_steps(jump.when, layout, found)
+  unknown.sort()
+  unknown.dedup()
+  prove every at: Size { unknown.has(at) == is_unknown_to(jump.when, layout, at) }
 
   var places = List<Place>()
-  for at in tested {
-    if layout.labels[at] is :row { continue }
-    :question(slot) = layout.labels[at] else panic("only questions are tested")
-    if slot.listing is not :unlisted and is_unknown(found[at], slot.reply) {
-      places.push(slot.place)
-    }
+  for at in unknown {
+    :question(slot) = layout.labels[at] else panic("only questions are unknowns")
+    places.push(slot.place)
   }
 
   places
 }
 
-// Whether a test of a question may come out differently on different routes.
-table is_unknown(presence: Presence, reply: Reply) -> Bool {
-  :off_route | _                      => false
-  :on_route  | :allowed               => false
-  :on_route  | :blank or :not_allowed => true
-  :unknown   | _                      => true
+spec fn are_presences(found: [Presence], steps: [Step]) -> Bool {
+  goes_forward(steps)
+    and found.size == steps.size
+    and every at, presence in found { presence.describes(steps, at) }
+}
+
+fn unknown_steps(test: Test, layout: Layout, found: [Presence]) -> List<Size> {
+  proved require are_presences(found, layout.steps)
+  claim every at: Size { result.has(at) == is_unknown_to(test, layout, at) }
+
+  match test {
+    :answer_in(at, _) | :answered(at) => {
+      if layout.labels[at] is :row { return [] }
+      :question(slot) = layout.labels[at] else panic("only questions are tested")
+      :ask(ask) = layout.steps[at] else panic("a question's step asks it")
+      is_open = if test is :answered(_) { ask.may_be_blank } else { slot.reply is not :allowed }
+      if slot.listing is not :unlisted and is_unknown(found[at], is_open) { [at] } else { [] }
+    }
+    :opposite(inner) => unknown_steps(inner, layout, found)
+    :all(parts) | :at_least(_, parts) => parts.flat_map(part => unknown_steps(part, layout, found))
+  }
+}
+
+// Whether a test of a question may come out differently on different routes. It's open if it may
+// do so even on those that ask the question.
+table is_unknown(presence: Presence, is_open: Bool) -> Bool {
+  :off_route | _     => false
+  :on_route  | false => false
+  :on_route  | true  => true
+  :unknown   | _     => true
 }
 
 table classify(presence: Presence, is_given: Bool, is_required: Bool) -> Status {

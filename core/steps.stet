@@ -48,6 +48,26 @@ pub spec fn Test.mentions(self, wanted: Int) -> Bool {
   }
 }
 
+// Whether it mentions a step in an `answer_in`.
+pub spec fn Test.tests_value(self, wanted: Int) -> Bool {
+  match self {
+    :answer_in(step, _) => step == wanted
+    :answered(_) => false
+    :opposite(inner) => inner.tests_value(wanted)
+    :all(parts) | :at_least(_, parts) => any part in parts { part.tests_value(wanted) }
+  }
+}
+
+// Whether it mentions a step in an `answered`.
+pub spec fn Test.asks_about(self, wanted: Int) -> Bool {
+  match self {
+    :answer_in(_, _) => false
+    :answered(step) => step == wanted
+    :opposite(inner) => inner.asks_about(wanted)
+    :all(parts) | :at_least(_, parts) => any part in parts { part.asks_about(wanted) }
+  }
+}
+
 // The rest of this file says what a route is, for claims to use.
 
 // A route, or the beginning of one. A visit has the path before it, a step, and the answer there.
@@ -116,6 +136,13 @@ pub spec fn no_route_skips(steps: [Step], step: Int) -> Bool {
 pub spec fn no_route_visits(steps: [Step], step: Int) -> Bool {
   every path: Path {
     if path.is_route(steps) { not path.visits(step) }
+  }
+}
+
+// Some route gives the step an answer, and another gets past it without one.
+pub spec fn only_some_routes_answer(steps: [Step], step: Int) -> Bool {
+  (any path: Path { path.is_route(steps) and path.answer(step) is not none }) and any path: Path {
+    path.is_route(steps) and path.next(steps) > step and path.answer(step) is none
   }
 }
 

@@ -45,10 +45,10 @@ test "a blank optional question may still stand for any answer in other tests" {
   expect fork_summary(report) == "rooms:rooms"
 }
 
-fn smoking_form(is_required: Bool = false) -> Form {
+fn smoking_form() -> Form {
   Form([
     yes_no("smokes"),
-    text("brand", is_required),
+    text("brand", is_required: false),
     jump_if(:any_of([:equals("smokes", "yes"), :answered("brand")]), :end),
     text("why"),
   ])
@@ -135,6 +135,36 @@ test "a question that the route skipped wasn't answered, even if it's required o
 
   report = form.check(Answers([("private", "yes"), ("phone", each("", "555 0100"))]))
   expect report.status("may_call") == :rightly_skipped and report.forks == []
+}
+
+test "a blank required question is an unknown only if its value is tested too" {
+  (about_age, unknowns) = each(
+    (Condition.answered("age"), "smokes"),
+    (Condition.all_of([:answered("age"), :at_least("age", 0)]), "age,smokes"),
+  )
+
+  gate = jump_if(:all_of([:equals("smokes", "yes"), about_age]), :end)
+  form = Form([number("age", 0, 120), yes_no("smokes"), gate, text("why")])
+  expect fork_summary(form.check(Answers([("age", each("", "N/A"))]))) == "smokes:{unknowns}"
+}
+
+test "a question that only some routes ask is an unknown, unless none of them answers it" {
+  (is_required, phone, forks) = each(
+    (true, "", "private:private sure:phone,sure"),
+    (false, "555 0100", "private:private sure:phone,sure"),
+    (false, "", "private:private sure:sure"),
+  )
+
+  form = Form([
+    yes_no("private"),
+    jump_if(:equals("private", "yes"), :to("sure")),
+    text("phone", is_required),
+    yes_no("sure"),
+    jump_if(:any_of([:answered("phone"), :equals("sure", "yes")]), :end),
+    text("why"),
+  ])
+
+  expect fork_summary(form.check(Answers([("phone", phone)]))) == forks
 }
 
 test "a value that isn't allowed steers as a blank does" {
