@@ -7,7 +7,7 @@ import skiplogic {
 }
 import ./helpers { outcome }
 import ./roster_samples { roster_sample }
-import ./samples { Sheet, Style, allowed_answers, bad_value, random_items }
+import ./samples { Sheet, Style, allowed_answers, asking_if_answered, bad_value, random_items }
 
 // What the model needs to know of a whole form.
 type Glossary {
@@ -70,6 +70,8 @@ type Reader {
   // The questions that they were asked, and the repetitions that they began.
   seen: Set<Place> = Set(),
   known: Map<Place, Text> = Map(),
+  // The questions that they answered, or owe an answer to.
+  answered: Set<Place> = Set(),
   // While they're following a jump, they skip everything until they get here.
   heading: Target? = none,
   // The jump that they're following. It counts as taken once it has made them skip something.
@@ -110,10 +112,11 @@ fn advance(readers: [Reader], step: fn(Reader) -> List<Reader> fails TooManyRout
   all
 }
 
-// `within` is the innermost section around the items, and their repetition.
+// `within` is the innermost section around the items, and their repetition. That has no sheet if
+// it wasn't passed in.
 fn read_items(
   items: [Item],
-  sheet: Sheet,
+  sheet: read Sheet?,
   within: Place,
   take readers: List<Reader>,
 ) -> List<Reader> fails TooManyRoutes {
@@ -124,8 +127,13 @@ fn read_items(
   readers
 }
 
-fn read_item(item: Item, at: Int, sheet: Sheet, within: Place, take reader: Reader) -> List<Reader>
-    fails TooManyRoutes {
+fn read_item(
+  item: Item,
+  at: Int,
+  sheet: read Sheet?,
+  within: Place,
+  take reader: Reader,
+) -> List<Reader> fails TooManyRoutes {
   path = within.repetition
   id = match item {
     :question(question) => question.id
@@ -150,7 +158,7 @@ fn read_item(item: Item, at: Int, sheet: Sheet, within: Place, take reader: Read
     :section(_, inner) => read_items(inner, sheet, Place { id, repetition: path }, [reader])
     :question(question) if reader.heading is none => ask(question, sheet, path, reader)
     :repeated(_, repeat, inner) =>
-      read_repetitions(id, repeat, inner, sheet.rows.get(id) else [], path, reader, done: 0)
+      read_repetitions(id, repeat, inner, sheet?.rows.get(id) else [], path, reader, done: 0)
     else => [reader]
   }
 
@@ -168,11 +176,19 @@ fn Sheet.value_of(self, question: Question) -> Text? {
   if question.kind is :text or allowed_answers(question).has(answer) { answer } else { none }
 }
 
-fn ask(question: Question, sheet: Sheet, path: [Int], take reader: Reader) -> List<Reader> {
+fn ask(question: Question, sheet: read Sheet?, path: [Int], take reader: Reader) -> List<Reader> {
   reader.seen.add(Place { id: question.id, repetition: path })
-  if sheet.value_of(question) is some(answer) { return [reader.knowing(question.id, answer)] }
+  if sheet?.value_of(question) is some(answer) { return [reader.answering(question.id, answer)] }
 
-  var readers = allowed_answers(question).map(answer => reader.knowing(question.id, answer))
+  is_left_blank = sheet is not none and not question.is_required
+  var readers = allowed_answers(question).map(answer => {
+    if is_left_blank {
+      reader.knowing(question.id, answer)
+    } else {
+      reader.answering(question.id, answer)
+    }
+  })
+
   if not question.is_required { readers.push(reader) }
   readers
 }
@@ -180,6 +196,11 @@ fn ask(question: Question, sheet: Sheet, path: [Int], take reader: Reader) -> Li
 fn Reader.knowing(take self, id: Str, answer: Str) -> Reader {
   @known[@scope.place(id)] = answer
   self
+}
+
+fn Reader.answering(take self, id: Str, answer: Str) -> Reader {
+  @answered.add(@scope.place(id))
+  @knowing(id, answer)
 }
 
 fn Reader.number(self, place: Place) -> Int? { (try @known.get(place)).to_int() }
@@ -217,7 +238,7 @@ fn read_repetitions(
   reader.scope = outside.on_row(roster_of(id, repeat), done + 1)
   reader.seen.add(repetition)
   var leaving = List<Reader>(), staying = List<Reader>()
-  for ended in read_items(items, rows.get(done) else Sheet {}, repetition, [reader]) {
+  for ended in read_items(items, rows.get(done), repetition, [reader]) {
     var next = copy ended
     next.arrive(:next_repetition(id))
     next.skip_something()
@@ -254,7 +275,7 @@ fn Reader.meets(self, condition: Condition, scope: Scope) -> Bool {
     :between(id, low, high) => @number(scope.place(id)) is some(n) and low <= n <= high
     :at_least(id, low) => @number(scope.place(id)) is some(n) and n >= low
     :at_most(id, high) => @number(scope.place(id)) is some(n) and n <= high
-    :answered(_) => panic("no sample asks this yet")
+    :answered(id) => @answered.has(scope.place(id))
     :all_of(parts) => parts.all(part => @meets(part, scope))
     :any_of(parts) => parts.any(part => @meets(part, scope))
     :none_of(parts) => not parts.any(part => @meets(part, scope))
@@ -278,6 +299,8 @@ type Marker {
   // The questions whose value is unknown on some route, or that are answered on one and skipped on
   // another.
   unknowns: Set<Place> = Set(),
+  // The questions that are answered on one route and not on another.
+  sometimes_answered: Set<Place> = Set(),
   // For each number question, the lowest that it could be, and whether its value is unknown.
   counts: Map<Place, (Int, Bool)> = Map(),
   listed_repetitions: Set<Place> = Set(),
@@ -338,6 +361,8 @@ fn Marker.mark_question(edit self, question: Question, sheet: Sheet, path: [Int]
   if is_given and not is_known { @not_allowed.push(place) }
   asked = @readers.count(reader => reader.seen.has(place))
   if asked > 0 and (asked < @readers.size or not is_known) { @unknowns.add(place) }
+  answered = @readers.count(reader => reader.answered.has(place))
+  if 0 < answered < @readers.size { @sometimes_answered.add(place) }
   @positions[place] = @statuses.size
   @statuses.push((place, @status(asked, is_given, question.is_required)))
 }
@@ -346,18 +371,21 @@ fn Marker.mark_fork(edit self, decision: Decision, target: Target, tested: [Plac
   if not @readers.any(reader => reader.taken.has(decision)) { return }
   if not @readers.any(reader => reader.not_taken.has(decision)) { return }
 
-  unknowns = Set.of(tested).intersection(@unknowns).keys().sorted_by(place => @positions[place])
+  unknowns = Set.of(tested).keys().sorted_by(place => @positions[place])
   @forks.push(Fork { after: @statuses[@statuses.size - 1].0, target, unknowns })
 }
 
-// The questions that a condition tests, in each row that someone began. A tally names those
+fn among(places: Set<Place>, place: Place) -> List<Place> {
+  if places.has(place) { [place] } else { [] }
+}
+
+// The unknowns that a condition tests, in each row that someone began. A tally names those
 // from outside its roster even if there are no rows.
 fn Marker.tested(self, condition: Condition, scope: Scope) -> List<Place> {
   match condition {
-    :equals(id, _) | :one_of(id, _) | :between(id, _, _) | :at_least(id, _) | :at_most(id, _) => [
-      scope.place(id),
-    ]
-    :answered(_) => panic("no sample asks this yet")
+    :equals(id, _) | :one_of(id, _) | :between(id, _, _) | :at_least(id, _) | :at_most(id, _) =>
+      among(@unknowns, scope.place(id))
+    :answered(id) => among(@sometimes_answered, scope.place(id))
     :all_of(parts) | :any_of(parts) | :none_of(parts) =>
       parts.flat_map(part => @tested(part, scope))
     :at_least_rows(roster, _, inner) => {
@@ -372,11 +400,11 @@ fn Marker.tested(self, condition: Condition, scope: Scope) -> List<Place> {
   }
 }
 
-// The questions that decide whether a section goes on after `done` repetitions.
+// The unknowns that decide whether a section goes on after `done` repetitions.
 fn Marker.deciding(self, id: Str, repeat: Repeat, scope: Scope, done: Int) -> List<Place> {
   match repeat {
     :times(_) | :at_least(_) | :for_each(_) => []
-    :counted_by(count) => [scope.place(count)]
+    :counted_by(count) => among(@unknowns, scope.place(count))
     :until(condition) => @tested(condition, scope.on_row(id, done))
   }
 }
@@ -444,6 +472,14 @@ fn sample(seed: Int, style: Style) -> (List<Item>, Sheet) {
   items = random_items(edit rng, style)
   sheet.fill_in(edit rng, items, style)
   (items, sheet)
+}
+
+// A sample whose conditions also ask whether questions were answered. With no style, it's one of
+// follow-ups and tallies.
+fn asking_sample(seed: Int, style: Style?) -> (List<Item>, Sheet) {
+  (items, sheet) = if style is some(chosen) { sample(seed, chosen) } else { roster_sample(seed) }
+  var rng = random.new(~seed)
+  (asking_if_answered(items, edit rng), sheet)
 }
 
 test "a check gives the model's statuses and forks in order, or names where the model is stuck" {
@@ -596,9 +632,9 @@ fn Sheet.change_strays(edit self, edit rng: Rng, strays: [Place], path: [Int]) {
 
 test "changing the answers that are off the route changes nothing else" {
   set_time_limit(120s)
-  style = each(Style.all)
+  (style, is_asking) = (each(Style.all), each(false, true))
   for seed in 0..4000 {
-    (items, sheet) = sample(seed, style)
+    (items, sheet) = if is_asking { asking_sample(seed, style) } else { sample(seed, style) }
     form = Form(items)
 
     // Without a report, nothing says which answers are off the route. The model covers those.
@@ -618,9 +654,9 @@ test "changing the answers that are off the route changes nothing else" {
 
 test "a value that isn't allowed changes nothing about other questions that a blank wouldn't" {
   set_time_limit(120s)
-  style = each(Style.all)
+  (style, is_asking) = (each(Style.all), each(false, true))
   for seed in 0..1000 {
-    (items, sheet) = sample(seed, style)
+    (items, sheet) = if is_asking { asking_sample(seed, style) } else { sample(seed, style) }
     form = Form(items)
     with_blanks = outcome(form, sheet.overwritten(seed, "").answers())
     with_values = outcome(form, sheet.overwritten(seed, bad_value(seed)).answers())
@@ -688,4 +724,62 @@ test "the model agrees on forms with follow-ups and tallies" {
 
   expect compared > 750 and Status.all.all(status => tally[status] > 500)
   expect with_unlisted_rows > 150 and stuck > 15
+}
+
+test "the model agrees on forms that ask whether questions were answered" {
+  set_time_limit(120s)
+  style = each<Style?>(:short, :long, :looping, none)
+  var compared = 0, tally = Map<Status, Int>(), stuck = 0
+  for seed in 0..1200 {
+    (items, clean) = asking_sample(seed, style)
+    sheet = if seed % 5 == 0 { clean.overwritten(seed, bad_value(seed)) } else { clean }
+    marker = run_model(items, sheet) catch TooManyRoutes {} { continue }
+    marker.expect_agreement(items, sheet)
+    if not marker.stuck_in.is_empty() {
+      stuck += 1
+      continue
+    }
+
+    compared += 1
+    for (_, status) in marker.statuses { tally.increment(status) }
+  }
+
+  expect compared > 700 and stuck > 15 and Status.all.all(status => tally[status] > 100)
+}
+
+// Follows each question with a note, which is asked only if the question wasn't answered.
+fn with_notes(items: [Item]) -> List<Item> {
+  var noted = List<Item>()
+  for item in items {
+    noted.push(match item {
+      :question(_) | :jump(_, _) => item
+      :section(id, inner) => :section(id, with_notes(inner))
+      :repeated(id, repeat, inner) => repeated(id, repeat, with_notes(inner))
+    })
+
+    :question(question) = item else continue
+    note = "{question.id} note"
+    noted.extend([jump_if(:answered(question.id), :past(note)), text(note)])
+  }
+
+  noted
+}
+
+test "asking whether a question was answered never changes its own status" {
+  set_time_limit(120s)
+  style = each<Style?>(:short, :long, :looping, none)
+  for seed in 0..300 {
+    (items, sheet) = asking_sample(seed, style)
+    :report(before) = outcome(Form(items), sheet.answers()) else continue
+    noted = Form(with_notes(items)).check(sheet.answers())
+    for place, status in before.statuses { expect noted.statuses[place] == status }
+
+    // Nor does a jump that ends the form there.
+    for at, item in items {
+      :question(question) = item else continue
+      var ended = copy items
+      ended.insert(at + 1, jump_if(:answered(question.id), :end))
+      expect Form(ended).check(sheet.answers()).status(question.id) == before.status(question.id)
+    }
+  }
 }

@@ -133,6 +133,39 @@ fn Author.condition(edit self) -> Condition {
   }
 }
 
+// Has about half of a form's tests ask whether their question was answered, and makes more of its
+// questions optional.
+pub fn asking_if_answered(items: [Item], edit rng: Rng) -> List<Item> {
+  items.map(item => match item {
+    :question(question) =>
+      Item.question(Question { ..question, is_required: question.is_required and rng.chance(0.6) })
+    :jump(condition, target) => jump_if(reworded(condition, edit rng), target)
+    :section(id, inner) => section(id, asking_if_answered(inner, edit rng))
+    :repeated(id, :until(condition), inner) =>
+      repeated(id, :until(reworded(condition, edit rng)), asking_if_answered(inner, edit rng))
+    :repeated(id, repeat, inner) => repeated(id, repeat, asking_if_answered(inner, edit rng))
+  })
+}
+
+fn reworded(condition: Condition, edit rng: Rng) -> Condition {
+  match condition {
+    :equals(id, _)
+      | :one_of(id, _)
+      | :between(id, _, _)
+      | :at_least(id, _)
+      | :at_most(id, _) => match rng.below(6) {
+        0 | 1 => :answered(id)
+        2 => :none_of([:answered(id)])
+        else => condition
+      }
+    :answered(_) => condition
+    :all_of(parts) => :all_of(parts.map(part => reworded(part, edit rng)))
+    :any_of(parts) => :any_of(parts.map(part => reworded(part, edit rng)))
+    :none_of(parts) => :none_of(parts.map(part => reworded(part, edit rng)))
+    :at_least_rows(roster, least, inner) => :at_least_rows(roster, least, reworded(inner, edit rng))
+  }
+}
+
 // Pays no attention to the jumps, so many answers are off the route.
 pub fn Sheet.fill_in(edit self, edit rng: Rng, items: [Item], style: Style) {
   for item in items {
