@@ -263,11 +263,18 @@ fn unknown_steps(test: Test, layout: Layout, found: [Presence]) -> List<Size> {
       if layout.labels[at] is :row { return [] }
       :question(slot) = layout.labels[at] else panic("only questions are tested")
       :ask(ask) = layout.steps[at] else panic("a question's step asks it")
+      proof paths.answered_unless_skipped_or_blank(layout.steps, at)
       is_open = if test is :answered(_) { ask.may_be_blank } else { slot.reply is not :allowed }
       if slot.listing is not :unlisted and is_unknown(found[at], is_open) { [at] } else { [] }
     }
     :opposite(inner) => unknown_steps(inner, layout, found)
-    :all(parts) | :at_least(_, parts) => parts.flat_map(part => unknown_steps(part, layout, found))
+    :all(parts) | :at_least(_, parts) => {
+      prove every at: Size {
+        is_unknown_to(test, layout, at) == any part in parts { is_unknown_to(part, layout, at) }
+      }
+
+      parts.flat_map(part => unknown_steps(part, layout, found))
+    }
   }
 }
 

@@ -1,6 +1,7 @@
 // Why the moves that are possible between steps say which routes visit a step.
 import ../core/steps {
   Path, Step, can_move, every_route_visits, goes_forward, is_fork, no_route_skips, no_route_visits,
+  only_some_routes_answer,
 }
 
 pub proof fn moves_forward(steps: [Step], path: Path) {
@@ -31,6 +32,7 @@ proof fn completes(steps: [Step], path: Path, left: Int, step: Int) {
   claim completed(steps, path, left).next(steps) >= path.next(steps)
   claim if step < path.next(steps) {
     completed(steps, path, left).visits(step) == path.visits(step)
+      and completed(steps, path, left).answer(step) == path.answer(step)
   }
 
   decreases left
@@ -107,6 +109,64 @@ pub proof fn missed_if_jumped_over(steps: [Step], step: Int) {
     }
   } by {
     completes(steps, path, steps.size, step)
+  }
+}
+
+proof fn answered_only_if_asked(steps: [Step], path: Path, step: Int) {
+  require path.is_possible(steps)
+  claim if path.answer(step) is not none { path.visits(step) }
+  claim if path.visits(step) and steps.get(step) is some(:ask(ask)) and not ask.may_be_blank {
+    path.answer(step) is not none
+  }
+
+  if path is :visit(before, _, _) { answered_only_if_asked(steps, before, step) }
+}
+
+// A route that visits a question could have given it any answer that's open to it.
+proof fn can_answer(steps: [Step], path: Path, step: Int, answer: Int?) {
+  require goes_forward(steps), path.is_possible(steps), path.visits(step)
+  require 0 <= step < steps.size, steps[step] is :ask(_), steps[step].allows(answer)
+  claim any other: Path {
+    other.is_route(steps) and other.next(steps) > step and other.answer(step) == answer
+  }
+
+  if path is :visit(before, at, _) {
+    if at == step {
+      moves_forward(steps, before)
+      nothing_ahead(steps, before, step)
+      completes(steps, :visit(before, at, answer), steps.size, step)
+    } else {
+      can_answer(steps, before, step, answer)
+    }
+  }
+}
+
+pub proof fn answered_unless_skipped_or_blank(steps: [Step], step: Int) {
+  require goes_forward(steps), 0 <= step < steps.size
+  claim if steps[step] is :ask(ask) {
+    only_some_routes_answer(steps, step)
+      == (not no_route_visits(steps, step)
+        and (ask.may_be_blank or not no_route_skips(steps, step)))
+  }
+
+  prove every path: Path {
+    if path.is_route(steps) and not path.visits(step) { path.answer(step) is none }
+  } by {
+    answered_only_if_asked(steps, path, step)
+  }
+
+  if steps[step] is :ask(ask) {
+    prove every path: Path {
+      if path.is_route(steps) and path.visits(step) {
+        (ask.may_be_blank or path.answer(step) is not none)
+          and (any other: Path { other.is_route(steps) and other.answer(step) is not none })
+          and if ask.may_be_blank { only_some_routes_answer(steps, step) }
+      }
+    } by {
+      answered_only_if_asked(steps, path, step)
+      can_answer(steps, path, step, ask.answers.low)
+      if ask.may_be_blank { can_answer(steps, path, step, none) }
+    }
   }
 }
 
