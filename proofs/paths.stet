@@ -203,6 +203,50 @@ pub proof fn stray_answers_never_steer(steps: [Step], changed: [Step], path: Pat
   }
 }
 
+proof fn same_beginnings(steps: [Step], changed: [Step], path: Path, step: Int) {
+  require goes_forward(steps), 0 <= step < steps.size, step < changed.size
+  require every at in 0..=step { changed[at] == steps[at] }
+  require path.is_possible(steps), path.last() <= step
+  claim path.is_possible(changed) and path.next(changed) == path.next(steps)
+
+  if path is :visit(before, _, _) {
+    moves_forward(steps, before)
+    same_beginnings(steps, changed, before, step)
+  }
+}
+
+proof fn same_early_moves(steps: [Step], changed: [Step], step: Int) {
+  require goes_forward(steps), goes_forward(changed), 0 <= step < steps.size, step < changed.size
+  require every at in 0..=step { changed[at] == steps[at] }
+  claim if can_leave(steps, step) { can_leave(changed, step) }
+  claim if can_jump_over(steps, step) { can_jump_over(changed, step) }
+
+  prove every path: Path {
+    if path.is_possible(steps) and path.last() <= step {
+      can_move(changed, path.last(), path.next(steps)) and path.next(steps) <= changed.size
+    }
+  } by {
+    same_beginnings(steps, changed, path, step)
+    moves_forward(changed, path)
+  }
+}
+
+// Nothing that comes after a question changes whether all the routes ask it, or none, or some. So
+// nor does a jump that asks whether it was answered.
+pub proof fn later_steps_never_change_a_status(steps: [Step], changed: [Step], step: Int) {
+  require goes_forward(steps), goes_forward(changed), 0 <= step < steps.size, step < changed.size
+  require every at in 0..=step { changed[at] == steps[at] }
+  claim no_route_visits(changed, step) == no_route_visits(steps, step)
+  claim every_route_visits(changed, step) == every_route_visits(steps, step)
+
+  same_early_moves(steps, changed, step)
+  same_early_moves(changed, steps, step)
+  visited_if_left(steps, step)
+  visited_if_left(changed, step)
+  missed_if_jumped_over(steps, step)
+  missed_if_jumped_over(changed, step)
+}
+
 // Where nothing is a fork, no path jumps over a step that another visits.
 proof fn keep_together(steps: [Step], a: Path, b: Path) {
   require goes_forward(steps), a.is_possible(steps), b.is_possible(steps)
