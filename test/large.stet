@@ -1,7 +1,8 @@
 // Checks forms that are far larger than real ones, most with too many routes to follow one by one.
 import random
 import skiplogic {
-  Answers, Form, Item, Place, Report, Target, jump_if, number, repeated, section, text, yes_no,
+  Answers, Condition, Form, Item, Place, Report, Target, jump_if, number, repeated, section, text,
+  yes_no,
 }
 
 fn if_no(question: Str, target: Str) -> Item { jump_if(:equals(question, "no"), :past(target)) }
@@ -181,6 +182,42 @@ fn full_household(size: Size) {
   confirm(report.places(:wrongly_missing) == [Place { id: "main_earner" }])
 }
 
+// The list ends at its first empty row, which is passed in or else is missing.
+fn medicines(size: Size, has_empty_row: Bool) {
+  is_empty = Condition.none_of([:answered("name")])
+  row = [
+    text("name", is_required: false),
+    jump_if(is_empty, :next_repetition("medicines")),
+    text("dose"),
+  ]
+
+  var answers = Answers()
+  for _ in 0..size {
+    answers.add_repetition("medicines", Answers([("name", "aspirin")]))
+  }
+
+  if has_empty_row { answers.add_repetition("medicines", Answers()) }
+
+  report = timed("medicines", [repeated("medicines", :until(is_empty), row)], answers)
+  confirm(report.places(:wrongly_missing).size == size and report.forks.is_empty() == has_empty_row)
+}
+
+// One person has an allergy, and the rest of the rows that are passed in are empty.
+fn allergies(size: Size, passed_in: Size) {
+  items = [
+    repeated("people", :times(size), [text("allergy", is_required: false)]),
+    jump_if(:none_of([:at_least_rows("people", 2, :answered("allergy"))]), :end),
+    text("plan"),
+  ]
+
+  var answers = Answers()
+  answers.add_repetition("people", Answers([("allergy", "nuts")]))
+  for _ in 1..passed_in { answers.add_repetition("people", Answers()) }
+
+  report = timed("allergies", items, answers)
+  confirm(report.status("plan") == if passed_in < size { :uncertain } else { :rightly_skipped })
+}
+
 fn main() {
   tangle(100_000)
   grid(100)
@@ -193,4 +230,6 @@ fn main() {
   for size in ["", "30"] { blank_household(30, size) }
   blank_household(Size.max_items(), "")
   full_household(1000)
+  for has_empty_row in [true, false] { medicines(100_000, has_empty_row) }
+  for passed_in in [500, 1] { allergies(500, passed_in) }
 }
