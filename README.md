@@ -48,16 +48,46 @@ demo/main.stet is a longer example.
 
 | Item | What it is |
 |-|-|
-| `yes_no(id)`, `choice(id, choices)`, `number(id, low, high)`, `text(id)` | A question. Add `is_required: false` for an optional one. Numbers are whole, and a text can't be tested. |
+| `yes_no(id)`, `choice(id, choices)`, `number(id, low, high)`, `text(id)` | A question. Add `is_required: false` for an optional one. Numbers are whole, and a text can be tested only by `:answered`. |
 | `jump_if(condition, target)`, `jump(target)` | An instruction. Of several in a row, the first that applies wins. |
 | `section(id, items)` | A name for some items. |
 | `repeated(id, repeat, items)` | A section that's filled in several times. These can be nested. |
 
-- **A condition** is `:equals(id, answer)`, `:one_of(id, answers)`, `:between(id, low, high)`, `:at_least(id, n)` or `:at_most(id, n)`, or a tally, `:at_least_rows(roster, n, condition)`, or combines others with `:all_of([...])`, `:any_of([...])` or `:none_of([...])`. It can test any earlier question, and a test of one that the route skipped is false. So "unless they said yes" is `:none_of([:equals(id, "yes")])`.
+- **A condition** is `:equals(id, answer)`, `:one_of(id, answers)`, `:between(id, low, high)`, `:at_least(id, n)`, `:at_most(id, n)` or `:answered(id)`, or a tally, `:at_least_rows(roster, n, condition)`, or combines others with `:all_of([...])`, `:any_of([...])` or `:none_of([...])`. It can test any earlier question, and a test of one that the route skipped is false. So "unless they said yes" is `:none_of([:equals(id, "yes")])`.
 - **A target** is `:to(id)`, `:past(id)`, `:next_repetition(section)` or `:end`.
 - **A repeat** is `:times(n)`, `:counted_by(id)` for an earlier number, `:until(condition)`, which is tested after each repetition, `:at_least(n)`, for as many as were filled in, or `:for_each(roster)`, which makes a follow-up.
 
 An id inside a repeated section means the current repetition, and can't be named from outside that section, except by a follow-up or a tally.
+
+## Asking whether a question was answered
+`:answered(id)` can test any kind of question. This is "if you gave a phone number, may we call you?"
+
+```stet
+form = Form([
+  text("phone", is_required: false),
+  jump_if(:none_of([:answered("phone")]), :to("town")),
+  yes_no("may_call"),
+  text("town"),
+])
+
+answers = Answers([("phone", "555 0100"), ("town", "Ely")])
+for place, status in form.check(answers).statuses { Console.print("{place} {status.name}") }
+```
+```
+phone answered
+may_call wrongly_missing
+town answered
+```
+
+It's false on a route that skipped the question. On one that asks it:
+
+| The question | Required | Optional |
+|-|-|-|
+| Has an allowed answer | True | True |
+| Was left blank, or has a value that isn't allowed | True, since an answer is still owed | False, with no fork |
+| Is in a repetition that wasn't passed in | True | Either, so it can make a fork |
+
+So to end a list at its first empty row, with `:until(:none_of([:answered("name")]))`, pass that row in as `Answers()`. Otherwise the check can't tell that it was left blank. In other tests, a blank optional question may still stand for any answer.
 
 ## Using a roster later
 Any repeated section is a roster, unless it's a follow-up. On each route, its rows are the repetitions that the route begins, even one that it jumps out of. A roster that the route skipped has none.
@@ -122,11 +152,11 @@ If it isn't known how many rows are missing, the report lists one blank one, but
 | None asks it | `wrongly_answered` | `rightly_skipped` | `rightly_skipped` |
 | Only some ask it | `uncertain` | `uncertain` | `rightly_skipped` |
 
-`report.statuses` has them all in order. `report.status("age", [2])` looks one up, `report.places(:wrongly_missing)` lists those of one status, and `report.has_errors()` says whether any is wrongly missing or wrongly answered, or any answer isn't allowed. `report.forks` has each jump that some possible routes take and others don't, with the unknown answers that it tests. It leaves out the jumps and answers of repetitions that aren't listed.
+`report.statuses` has them all in order. `report.status("age", [2])` looks one up, `report.places(:wrongly_missing)` lists those of one status, and `report.has_errors()` says whether any is wrongly missing or wrongly answered, or any answer isn't allowed. `report.forks` has each jump that some possible routes take and others don't, with the unknown answers that it tests. `:answered` makes a question one of those only if the routes differ on whether it was answered. The list leaves out the jumps and answers of repetitions that aren't listed.
 
 An answer that its question doesn't allow, such as "N/A" for a number or "Yes" for "yes", still counts as an answer in the table. But its value is unknown, so the routes, the forks and every other status are what they'd be if it were blank. `report.not_allowed` has the places of all such answers, on the route or off it, in the order of the statuses.
 
-The check fails with an `AnswerError` if an answer belongs to no question or is given twice. Otherwise, it fails with `cannot_be_left` if any possible route enters an `:until` section that it can never leave, even if other routes get through. That's a mistake in the form, such as a jump to the next repetition that should have gone past the section. The error names the section with the repetitions around it, as in `jobs[2]` for the second person's jobs. If routes are stuck in several, it names the one whose end comes first.
+The check fails with an `AnswerError` if an answer belongs to no question or is given twice. Otherwise, it fails with `cannot_be_left` if any possible route enters an `:until` section that it can never leave, even if other routes get through. That's a mistake in the form, such as a jump to the next repetition that should have gone past the section. The error names the section with the repetitions around it, as in `jobs[2]` for the second person's jobs. If routes are stuck in several, it names the one whose end comes first. If a route is stuck in a follow-up's repetition that the report wouldn't list, that repetition's number is only a guide.
 
 ## Size
 Routes are followed together, so 100,000 blank questions with crossing jumps take about a second, and a section with 100,000 repetitions about half that. There are no limits, so keep three things in mind:
@@ -165,12 +195,15 @@ These hold whenever `Form(...)` or `check` returns.
 - Each status is the one in the table above. So a question is wrongly missing only if some route asks it and none gets past it unasked, and uncertain only if one route asks it and another skips it.
 - If there's a report, no route is stuck. For each route that would go round an `:until` section again, some route gets out of that repetition with the same answers to the earlier questions that it tests.
 - A further repetition in the list is reported if some route begins it and it isn't marked as an extra row, and otherwise isn't.
-- The forks are exactly the jumps that some routes take and others don't, in order, leaving out any that skips nothing or is in an extra row. Each names the last reported question before it, and its unknowns are exactly the reported questions that it tests, that some route asks and that have no allowed answer or may be skipped.
-- Changing or removing answers in the list that no route reaches leaves its routes as they were.
+- The forks are exactly the jumps that some routes take and others don't, in order, leaving out any that skips nothing or is in an extra row. Each names the last reported question before it, and has exactly two kinds of reported question as its unknowns. One has its value tested, is asked on some route, and has no allowed answer or may be skipped. The other is tested for having any answer, which one route gives it and another doesn't.
+- Changing or removing answers in the list that no route reaches, with the same jumps, leaves its routes as they were.
+- Nothing that comes after a question in the list, such as a jump that asks whether it was answered, changes whether all the routes ask it, or none, or some.
 
-**The proofs stop at the list's jumps.** It's only tested that its routes are the form's routes. That covers where each jump lands, what it tests and which target a fork names, how many blank repetitions a count or an `:until` calls for, that one of them can stand for the rest, that an answer off the route changes none of those, and that a value that isn't allowed changes them only as a blank would. The tests compare reports, and the sections that can't be left, with a model that reads the form as a respondent would, one route at a time, and tries a second blank repetition of an `:until`. They use about 10,500 random forms, with up to seven filled-in repetitions and counts of up to nine. About 1,500 of those have a route that's stuck, and 2,500 are tried again with values that aren't allowed. There are also 5,040 small cases of a section that may have to be repeated again, alone or inside another.
+**The proofs stop at the list's jumps.** It's only tested that its routes are the form's routes. That covers where each jump lands, what it tests and which target a fork names, how many blank repetitions a count or an `:until` calls for, that one of them can stand for the rest, that an answer off the route never changes the routes by way of those, and that a value that isn't allowed changes them only as a blank would. The tests compare reports, and the sections that can't be left, with a model that reads the form as a respondent would, one route at a time, and tries a second blank repetition of an `:until`. They use about 10,500 random forms, with up to seven filled-in repetitions and counts of up to nine. About 1,500 of those have a route that's stuck, and 2,500 are tried again with values that aren't allowed. There are also 5,040 small cases of a section that may have to be repeated again, alone or inside another.
 
 So it's also only tested that each row is judged by its own answers, that just the rows a route begins are followed up and tallied, once each, which rows are extra, that those are enough to stand for any number, and that a tally or a follow-up leaves the statuses before it alone. The model follows about 2,500 random forms with follow-ups and tallies, with up to five rows. Another 900, with up to twelve, have to get the same statuses when the missing rows are passed in as blanks, and 500 when the form is cut short.
+
+It's only tested, too, that `:answered` follows its table above. In the list, one that names an optional question which was left blank is just a test that never passes. The model follows at least 2,800 random forms that use the condition, and up to 1,200 are checked again with a jump on each question, which has to leave that question's status alone.
 
 **Also only tested:** that good forms and answers are accepted, including values that aren't allowed; that a section is said to have no way out only if a route is stuck in it, and which one is named; the other reasons for refusing a form, and which error is given; telling a blank answer, and matching one to a choice or a number; the helpers such as `yes_no`; the order of the statuses, of `not_allowed` and of a fork's unknowns, and that neither list has a place twice; the report's lookup methods and `has_errors()`; and that a check ends without a panic. Memory is tested on 150 random designs for a blank grid of 20 brands, each of which has to fit in 64 MB, and on 60 for a blank roster with five follow-ups and five tallies, in 128 MB.
 
