@@ -132,7 +132,6 @@ proof fn can_answer(steps: [Step], path: Path, step: Int, answer: Int?) {
 
   if path is :visit(before, at, _) {
     if at == step {
-      moves_forward(steps, before)
       nothing_ahead(steps, before, step)
       completes(steps, :visit(before, at, answer), steps.size, step)
     } else {
@@ -163,7 +162,6 @@ pub proof fn answered_unless_skipped_or_blank(steps: [Step], step: Int) {
           and if ask.may_be_blank { only_some_routes_answer(steps, step) }
       }
     } by {
-      answered_only_if_asked(steps, path, step)
       can_answer(steps, path, step, ask.answers.low)
       if ask.may_be_blank { can_answer(steps, path, step, none) }
     }
@@ -209,10 +207,7 @@ proof fn same_beginnings(steps: [Step], changed: [Step], path: Path, step: Int) 
   require path.is_possible(steps), path.last() <= step
   claim path.is_possible(changed) and path.next(changed) == path.next(steps)
 
-  if path is :visit(before, _, _) {
-    moves_forward(steps, before)
-    same_beginnings(steps, changed, before, step)
-  }
+  if path is :visit(before, _, _) { same_beginnings(steps, changed, before, step) }
 }
 
 proof fn same_early_moves(steps: [Step], changed: [Step], step: Int) {
@@ -227,7 +222,6 @@ proof fn same_early_moves(steps: [Step], changed: [Step], step: Int) {
     }
   } by {
     same_beginnings(steps, changed, path, step)
-    moves_forward(changed, path)
   }
 }
 
@@ -242,9 +236,7 @@ pub proof fn later_steps_never_change_a_status(steps: [Step], changed: [Step], s
   same_early_moves(steps, changed, step)
   same_early_moves(changed, steps, step)
   visited_if_left(steps, step)
-  visited_if_left(changed, step)
   missed_if_jumped_over(steps, step)
-  missed_if_jumped_over(changed, step)
 }
 
 // Where nothing is a fork, no path jumps over a step that another visits.
