@@ -181,7 +181,7 @@ A roster that's tallied or followed up keeps all its rows waiting to be tested, 
 These hold whenever `Form(...)` or `check` returns.
 
 **Of a form:**
-- It has just the questions that you described, with the same allowed answers and required or optional as you said. They're in the same repeated sections, and no two of those share an id.
+- It has just the questions that you described, with the same allowed answers and required or optional as you said. They're in the same repeated sections, and no two questions or repeated sections share an id.
 - Every jump goes forward, and every condition or count reads a question that comes before it's tested.
 - Every tally and follow-up is of a roster, and comes after that roster's end.
 
@@ -191,20 +191,40 @@ These hold whenever `Form(...)` or `check` returns.
 - `not_allowed` has the place of every answer that its question doesn't allow, and no other.
 - Nothing is uncertain unless the report lists a fork. Part of that is checked on every call, as it says below.
 
-**Of the routes.** A check lays the form and the answers out as one list of questions and jumps, with a copy for each repetition, including the extra blank rows that a report doesn't list. A tally becomes a count of tests, one for each row. A possible route obeys every jump in that list, keeps each allowed answer, and gives every other question a single value that it allows, or none if it's optional. There's always at least one. A route that would go round an `:until` section again after its last blank repetition is followed only that far, and has no say in what comes later.
+**Of the routes.** A check first lays the form and the answers out as one list of questions and jumps, with a copy for each repetition. That includes the extra blank rows that a report doesn't list. The rules below are proved of the routes through that list. **That those are the form's own routes is only tested.**
+
+A possible route obeys every jump and keeps each allowed answer. It gives every other question one value that the question allows, or none if it's optional. A route that would go round an `:until` section again after its last blank repetition is followed only that far, and has no say in what comes later.
+- There's always at least one possible route.
 - Each status is the one in the table above. So a question is wrongly missing only if some route asks it and none gets past it unasked, and uncertain only if one route asks it and another skips it.
-- If there's a report, no route is stuck. For each route that would go round an `:until` section again, some route gets out of that repetition with the same answers to the earlier questions that it tests.
-- A further repetition in the list is reported if some route begins it and it isn't marked as an extra row, and otherwise isn't.
-- The forks are exactly the jumps that some routes take and others don't, in order, leaving out any that skips nothing or is in an extra row. Each names the last reported question before it, and has exactly two kinds of reported question as its unknowns. One has its value tested, is asked on some route, and has no allowed answer or may be skipped. The other is tested for having any answer, which one route gives it and another doesn't.
-- Changing or removing answers in the list that no route reaches, with the same jumps, leaves its routes as they were.
-- Nothing that comes after a question in the list, such as a jump that asks whether it was answered, changes whether all the routes ask it, or none, or some.
-
-**The proofs stop at the list's jumps.** It's only tested that its routes are the form's routes. That covers where each jump lands, what it tests and which target a fork names, how many blank repetitions a count or an `:until` calls for, that one of them can stand for the rest, that an answer off the route never changes the routes by way of those, and that a value that isn't allowed changes them only as a blank would. The tests compare reports, and the sections that can't be left, with a model that reads the form as a respondent would, one route at a time, and tries a second blank repetition of an `:until`. They use about 10,500 random forms, with up to seven filled-in repetitions and counts of up to nine. About 1,500 of those have a route that's stuck, and 2,500 are tried again with values that aren't allowed. There are also 5,040 small cases of a section that may have to be repeated again, alone or inside another.
-
-So it's also only tested that each row is judged by its own answers, that just the rows a route begins are followed up and tallied, once each, which rows are extra, that those are enough to stand for any number, and that a tally or a follow-up leaves the statuses before it alone. The model follows about 2,500 random forms with follow-ups and tallies, with up to five rows. Another 900, with up to twelve, have to get the same statuses when the missing rows are passed in as blanks, and 500 when the form is cut short.
-
-It's only tested, too, that `:answered` follows its table above. In the list, one that names an optional question which was left blank is just a test that never passes. The model follows at least 2,800 random forms that use the condition, and up to 1,200 are checked again with a jump on each question, which has to leave that question's status alone.
-
-**Also only tested:** that good forms and answers are accepted, including values that aren't allowed; that a section is said to have no way out only if a route is stuck in it, and which one is named; the other reasons for refusing a form, and which error is given; telling a blank answer, and matching one to a choice or a number; the helpers such as `yes_no`; the order of the statuses, of `not_allowed` and of a fork's unknowns, and that neither list has a place twice; the report's lookup methods and `has_errors()`; and that a check ends without a panic. Memory is tested on 150 random designs for a blank grid of 20 brands, each of which has to fit in 64 MB, and on 60 for a blank roster with five follow-ups and five tallies, in 128 MB.
+- If there's a report, no route is stuck: wherever the list would send a route round again, there's a way out with the same earlier answers.
+- The forks are exactly the jumps that some routes take and others don't, in order, leaving out any that skips nothing or is in an extra row. Each names the last reported question before it.
+- A fork's unknowns are exactly the reported questions that it tests and that may differ between routes. A value may differ if some route asks the question, and either it has no allowed answer or another route skips it. For `:answered`, one route has to give it an answer and another none.
+- An answer that no route reaches can be changed or removed without changing the routes, as long as the list's jumps stay the same.
+- Whether all the routes ask a question, or none, or some, depends only on what comes before it in the list.
 
 **Checked on every call:** that every jump in the list goes forward, and that the first place where the routes part is a fork that the report lists.
+
+## What's only tested
+**That the list is true to the form.** This covers:
+- Where each jump lands, what it tests and which target a fork names.
+- That `:answered` follows its table above, so that a blank optional question is certainly unanswered.
+- That the list sends a route round again at the end of each `:until` section, so that a stuck route is noticed.
+- How many blank repetitions a count or an `:until` calls for, that those are enough to stand for any number, and which of them and of their jumps a report lists.
+- That each row is judged by its own answers, and that just the rows a route begins are followed up and tallied, once each.
+- That an answer off the route never changes the routes by changing the list, and that a value that isn't allowed changes them only as a blank would.
+- That adding a tally or a follow-up to a form leaves the statuses before it alone, and that asking whether a question was answered leaves that question's status alone.
+
+**And also:**
+- That good forms and answers are accepted, including values that aren't allowed, and that a check ends without a panic.
+- That a section is said to have no way out only if a route is stuck in it, and which one is named.
+- The other reasons for refusing a form, and which error is given.
+- Telling a blank answer, and matching one to a choice or a number.
+- The order of the statuses, of `not_allowed` and of a fork's unknowns, and that neither list has a place twice.
+- The helpers such as `yes_no`, the report's lookup methods and `has_errors()`.
+
+The tests compare reports, and the sections that can't be left, with a model that reads the form as a respondent would, one route at a time, and tries a second blank repetition of an `:until`.
+- About 10,500 random forms have up to seven filled-in repetitions and counts of up to nine. About 1,500 of those have a route that's stuck, and 2,500 are tried again with values that aren't allowed. There are also 5,040 small cases of a section that may have to be repeated again, alone or inside another.
+- About 2,500 random forms have follow-ups and tallies, with up to five rows. Without the model, another 900, with up to twelve, have to get the same statuses when the missing rows are passed in as blanks, and 500 when the form is cut short.
+- At least 2,800 random forms use `:answered`, and up to 1,200 are checked again with a jump on each question.
+
+Nothing is proved about time or memory. Memory is tested on 150 random designs for a blank grid of 20 brands, each of which has to fit in 64 MB, and on 60 for a blank roster with five follow-ups and five tallies, in 128 MB. REVIEWS.md has an ordinary form that needs far more, and a very long roster that panics.
