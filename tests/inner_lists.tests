@@ -1,0 +1,52 @@
+// An `:at_least` section inside a repetition that wasn't passed in, where nobody has said how many
+// rows it has.
+import skiplogic { Answers, Condition, Form, Item, Repeat, number, repeated, text }
+import ./helpers { fork_summary, jump_unless, summary, with_column, with_repetitions }
+
+fn people(repeat: Repeat, demanded: Size) -> Item {
+  repeated("people", repeat, [text("name"), repeated("cars", :at_least(demanded), [text("plate")])])
+}
+
+fn has_cars(least: Int) -> Condition { :at_least_rows("cars", least, :all_of([])) }
+
+// Parking is asked only if someone has `least` cars.
+fn parking_form(demanded: Size, least: Int) -> Form {
+  Form([
+    number("size", 1, 9),
+    people(:counted_by("size"), demanded),
+    jump_unless(:at_least_rows("people", 1, has_cars(least)), :end),
+    text("parking"),
+  ])
+}
+
+fn person(plates: [Str]) -> Answers {
+  with_column(Answers([("name", "Ann")]), "cars", "plate", plates)
+}
+
+fn household_of_two(passed_in: [Answers]) -> Answers {
+  with_repetitions(Answers([("size", "2"), ("parking", "street")]), "people", passed_in)
+}
+
+test "a missing person may have a car" {
+  report = parking_form(demanded: 0, least: 1).check(household_of_two([person([])]))
+  expect summary(report) == "size:ok name[1]:ok name[2]:missing plate[2][1]:? parking:?"
+  expect fork_summary(report) == "name[2]: plate[2][1]: plate[2][1]:"
+}
+
+test "a person who was passed in has just the cars that were, even if they're all blank" {
+  report = parking_form(demanded: 0, least: 1).check(household_of_two([person([]), Answers()]))
+  expect summary(report) == "size:ok name[1]:ok name[2]:missing parking:extra"
+  expect report.forks == []
+}
+
+test "a missing person's report has one more car than is demanded, but they may have any number" {
+  report = parking_form(demanded: 1, least: each(3, 40)).check(household_of_two([person(["A1"])]))
+  expect summary(report)
+    == "size:ok name[1]:ok plate[1][1]:ok name[2]:missing "
+      + "plate[2][1]:missing plate[2][2]:? parking:?"
+}
+
+test "a missing person's car can be the way out of a section" {
+  report = Form([people(:until(has_cars(each(1, 40))), demanded: 0)]).check(Answers())
+  expect summary(report) == "name[1]:missing plate[1][1]:?"
+}
