@@ -1,11 +1,12 @@
 // Rosters of which nobody knows how many rows are missing.
+import random { Rng }
 import skiplogic {
   Answers, Condition, Form, Item, Place, Repeat, Status, jump, jump_if, number, repeated, text,
   yes_no,
 }
 import ./helpers { fork_summary, jump_unless, outcome, summary, with_column, with_repetitions }
 import ./roster_samples { roster_sample }
-import ./samples { Sheet }
+import ./samples { Sheet, Style, sample }
 
 // Neither says how many rows a blank roster has.
 fn open_ended() -> Repeat {
@@ -157,6 +158,41 @@ test "passing in the missing rows as blanks changes no status" {
     }
 
     for place, status in report.statuses { expect padded.statuses[place] == status }
+  }
+}
+
+// Leaves out the last repetitions of some sections. It keeps those that are all that says how long
+// an `:at_least` section is.
+fn Sheet.lose_repetitions(edit self, edit rng: Rng, items: [Item]) {
+  for item in items {
+    if item is :section(_, inner) { @lose_repetitions(edit rng, inner) }
+    :repeated(id, repeat, inner) = item else continue
+    edit given = @rows.get(id) else continue
+    if not (repeat is :at_least(demanded) and given.size > demanded) {
+      given.truncate(rng.below(given.size + 1))
+    }
+
+    for edit row in given { row.lose_repetitions(edit rng, inner) }
+  }
+}
+
+// The lost repetitions are one way of filling in the missing ones, so no verdict may rule them out.
+test "nothing is called wrong that would be right once a missing repetition is filled in" {
+  set_time_limit(120s)
+  style = each<Style?>(:short, :looping, none)
+  for seed in 0..3000 {
+    (items, whole) = if style is some(chosen) { sample(seed, chosen) } else { roster_sample(seed) }
+    var rng = random.new(~seed), partial = copy whole
+    partial.lose_repetitions(edit rng, items)
+    form = Form(items)
+    :report(report) = outcome(form, partial.answers()) else continue
+    :report(filled) = outcome(form, whole.answers()) else continue
+    for place, status in report.statuses {
+      if status is :answered | :wrongly_answered { expect filled.statuses[place] == status }
+      if status is :wrongly_missing {
+        expect filled.statuses.get(place) is none | some(:wrongly_missing | :answered)
+      }
+    }
   }
 }
 

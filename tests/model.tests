@@ -7,7 +7,7 @@ import skiplogic {
 }
 import ./helpers { outcome }
 import ./roster_samples { roster_sample }
-import ./samples { Sheet, Style, allowed_answers, asking_if_answered, bad_value, random_items }
+import ./samples { Sheet, Style, allowed_answers, asking_if_answered, bad_value, sample }
 
 // What the model needs to know of a whole form.
 type Glossary {
@@ -96,8 +96,8 @@ fn Reader.decide(edit self, decision: Decision, is_taken: Bool) {
 // Samples that have more routes than this take the model too long.
 const max_readers = 200
 
-// How many rows the model tries of an `until` roster that's used later. Samples pass in at most two
-// rows, and their tallies ask for few.
+// How many rows the model tries of an open-ended roster that's used later. Samples pass in at most
+// two rows, and their tallies ask for few.
 const max_rows = 5
 data TooManyRoutes {}
 
@@ -157,13 +157,26 @@ fn read_item(
   var readers: List<Reader> = match item {
     :section(_, inner) => read_items(inner, sheet, Place { id, repetition: path }, [reader])
     :question(question) if reader.heading is none => ask(question, sheet, path, reader)
-    :repeated(_, repeat, inner) =>
-      read_repetitions(id, repeat, inner, sheet?.rows.get(id) else [], path, reader, done: 0)
+    :repeated(_, repeat, inner) if reader.heading is none => {
+      rows = sheet?.rows.get(id) else []
+      lengths(id, repeat, is_passed_in: sheet is not none, reader.scope)
+        .flat_map(chosen => read_repetitions(id, chosen, inner, rows, path, reader, done: 0))
+    }
     else => [reader]
   }
 
   for edit each_reader in readers { each_reader.arrive(:past(id)) }
   readers
+}
+
+// In a repetition that wasn't passed in, an `:at_least` section may have any number of rows from
+// those that it demands. The model tries two more than that, or `max_rows` if it's used later.
+fn lengths(section: Str, repeat: Repeat, is_passed_in: Bool, scope: Scope) -> List<Repeat> {
+  :at_least(demanded) = repeat else return [repeat]
+  if is_passed_in { return [repeat] }
+
+  most = max(demanded + 2, if scope.glossary.revisited.has(section) { max_rows } else { 0 })
+  List.filled_by(most - demanded + 1, extra => Repeat.times(demanded + extra))
 }
 
 fn Reader.arrive(edit self, here: Target) {
@@ -310,7 +323,7 @@ type Marker {
 fn Marker.mark(
   edit self,
   items: [Item],
-  sheet: Sheet,
+  sheet: read Sheet?,
   within: Place,
   scope: Scope,
   is_listed: Bool,
@@ -324,7 +337,7 @@ fn Marker.mark(
       }
       :section(id, inner) => @mark(inner, sheet, Place { id, repetition: path }, scope, is_listed)
       :repeated(id, repeat, inner) => {
-        rows = sheet.rows.get(id) else []
+        rows = sheet?.rows.get(id) else []
         var done = 0, is_listing = is_listed
         loop {
           repetition = Place { id, repetition: path + [done + 1] }
@@ -340,7 +353,7 @@ fn Marker.mark(
           }
 
           in_row = scope.on_row(roster_of(id, repeat), done + 1)
-          @mark(inner, rows.get(done) else Sheet {}, repetition, in_row, is_listing)
+          @mark(inner, rows.get(done), repetition, in_row, is_listing)
           done += 1
         }
 
@@ -351,10 +364,16 @@ fn Marker.mark(
   }
 }
 
-fn Marker.mark_question(edit self, question: Question, sheet: Sheet, path: [Int], is_listed: Bool) {
+fn Marker.mark_question(
+  edit self,
+  question: Question,
+  sheet: read Sheet?,
+  path: [Int],
+  is_listed: Bool,
+) {
   place = Place { id: question.id, repetition: path }
-  is_given = sheet.values.has(question.id)
-  is_known = sheet.value_of(question) is not none
+  is_given = sheet?.values.get(question.id) is not none
+  is_known = sheet?.value_of(question) is not none
   if question.kind is :number(low, _) { @counts[place] = (low, not is_known) }
   if not is_listed { return }
 
@@ -424,7 +443,8 @@ fn Marker.is_listed(
   if done < given { return true }
   is_begun = @is_begun(repetition)
   match repeat {
-    :times(count) | :at_least(count) => done < count
+    :times(count) => done < count
+    :at_least(count) => done < count or (is_begun and done == count)
     :counted_by(id) => {
       if not is_begun { return false }
       (low, is_unknown) = @counts[scope.place(id)]
@@ -465,13 +485,6 @@ fn Marker.expect_agreement(self, items: [Item], sheet: Sheet) {
   expect report.not_allowed == @not_allowed
   if report.forks.is_empty() { expect report.places(:uncertain) == [] }
   if @readers.size == 1 { expect report.forks == [] }
-}
-
-fn sample(seed: Int, style: Style) -> (List<Item>, Sheet) {
-  var rng = random.new(seed), sheet = Sheet {}
-  items = random_items(edit rng, style)
-  sheet.fill_in(edit rng, items, style)
-  (items, sheet)
 }
 
 // A sample whose conditions also ask whether questions were answered. With no style, it's one of

@@ -36,13 +36,20 @@ pub fn allowed_answers(question: Question) -> List<Text> {
 
 // Ids count up in the form's order, so a later id is a forward jump. Some of those don't exist or
 // are out of reach, so this tries until it has a form that's accepted.
-pub fn random_items(edit rng: Rng, style: Style) -> List<Item> {
+fn random_items(edit rng: Rng, style: Style) -> List<Item> {
   loop {
     var author = Author { rng: random.new(rng.next()), style }
     items = author.items(count: 3 + author.rng.below(6), depth: 0)
     _ = Form(items) catch _ { continue }
     return items
   }
+}
+
+pub fn sample(seed: Int, style: Style) -> (List<Item>, Sheet) {
+  var rng = random.new(seed), sheet = Sheet {}
+  items = random_items(edit rng, style)
+  sheet.fill_in(edit rng, items, style)
+  (items, sheet)
 }
 
 type Author {
