@@ -1,8 +1,7 @@
 # Notes
 
 ## Open questions
-- Was an optional question answered if its value isn't allowed, such as "N/A" for a number? The ticket's "whichever answer was chosen" suggests so, but rule 8 says that such a value changes nothing about other questions that a blank wouldn't. Rule 8 is kept, so `:answered` is false there, though the question's own status is still `answered`.
-- Did the respondent leave an optional question blank if its whole repetition wasn't passed in? It's taken that they didn't: the repetition is still owed, and may be filled in in any way, so `:answered` can make a fork there. Otherwise a section that repeats until an optional question is answered could never be left, against rule 7. Passing in an empty repetition says that it was left blank.
+- What is a fork after, if no question comes before it? That happens when a missing repetition at the start of a form begins with an `:at_least(0)` section. The fork is listed, and `after` is a place with an empty id, so that callers' code needn't change.
 
 ## Rules that must always hold
 1. I'm told that a question is wrongly missing only if it's required, it's blank, and every route that's still possible passes through it.
@@ -18,19 +17,20 @@
 11. A row that a route doesn't begin is never tallied or followed up on that route, and a row that it begins is tallied once at most.
 12. A tally or a follow-up never changes the statuses that come before it in a report, or adds to them.
 13. Asking whether a question was answered never changes that question's own status.
-14. A form that doesn't ask whether a question was answered gets the same reports as before there was such a condition, and as fast.
+14. A form that doesn't ask whether a question was answered gets the same reports as before there was such a condition, and as fast. Rule 15 outranks this one.
+15. If a repetition is missing, a later answer is called wrong only if no way of filling that repetition in would ask for it.
 
 ## Other rules
 - An answer that's empty or only space is no answer, so it's never refused as a second one or for an unknown id. Space around an answer or a choice is ignored, but case isn't.
 - A blank optional question is rightly skipped. If a jump tests its value, it may stand for any answer, or for none, so it can make later questions uncertain.
-- `:answered` holds on a route that asks the question, if it has an allowed answer or is required. It never holds for an optional one that was left blank, whatever value that stands for in other tests.
+- `:answered` holds on a route that asks the question, if it has an allowed answer or is required. It never holds for an optional one that was left blank or has a value that isn't allowed, whatever value that stands for in other tests.
 - In a repetition that wasn't passed in, an optional question is answered on just the routes that give it a value.
 - `:answered` makes a question one of a fork's unknowns only if it holds on one possible route and not on another, which may be one that doesn't come to the fork.
 - A later answer is no evidence of which way a missing one went.
 - An answer that isn't allowed is classified as any other answer is, but is traced as a blank. So on an optional question it may also stand for no answer, and the check still fails if a blank there would leave a possible route stuck.
 - An answer that may be off the route steers only the routes that reach it.
 - A repetition that's passed in counts as filled in, even if it's all blank.
-- An `:at_least` section has no more repetitions than were passed in or are demanded, even inside a repetition that's missing. So a jump in one that demands none is no way out of an `:until` section's missing repetition.
+- Inside a repetition that wasn't passed in, an `:at_least(n)` section is treated as if it had a blank count from n up, with no upper limit. So one of its rows can be the way out of an `:until` section, and whether to go on can be a fork, which has no unknowns. Anywhere else, it has just the repetitions that were passed in or are demanded.
 - A route is stuck in an `:until` section if it gets through the repetitions that were passed in, and no way of filling in another would take it out. Of several such sections, the check names the one whose end comes first as the form is filled in: an inner one before the one around it, and any in an earlier repetition before any in a later one.
 - A report lists each repetition that was passed in, each that `:times` or `:at_least` demands, and each other one that some possible route begins. Of a follow-up, it lists each that was passed in, and each other one that's listed for the roster and that some route begins.
 - If it isn't known how many more repetitions are owed, the report lists one blank one. With a blank count, it comes after those that were passed in and those that the count's lowest value demands. Later statuses, and the finding that a section can't be left, allow for every possible number of rows, each filled in in its own way.

@@ -89,6 +89,8 @@ It's false on a route that skipped the question. On one that asks it:
 
 So to end a list at its first empty row, with `:until(:none_of([:answered("name")]))`, pass that row in as `Answers()`. Otherwise the check can't tell that it was left blank. In other tests, a blank optional question may still stand for any answer.
 
+A misspelled value can end such a list early, so that the rows after it are called wrongly answered. **If `report.not_allowed` has any values, correct them and check again before you act on the statuses after them.**
+
 ## Using a roster later
 Any repeated section is a roster, unless it's a follow-up. On each route, its rows are the repetitions that the route begins, even one that it jumps out of. A roster that the route skipped has none.
 
@@ -143,6 +145,8 @@ In a tally's condition, a question of the roster or of a follow-up that has ende
 
 If it isn't known how many rows are missing, the report lists one blank one, but the later statuses allow for every number of rows that's possible. A follow-up's answers are no evidence of that number.
 
+That goes for an `:at_least(n)` section too, if it's inside a repetition that wasn't passed in: a missing person may have any number of cars. The report lists the `n` that are demanded and one more. To say that the person has no more than `n`, pass them in, even as an empty `Answers()`.
+
 ## Reading a report
 `form.check(answers)` gives each question in each repetition one status.
 
@@ -152,7 +156,7 @@ If it isn't known how many rows are missing, the report lists one blank one, but
 | None asks it | `wrongly_answered` | `rightly_skipped` | `rightly_skipped` |
 | Only some ask it | `uncertain` | `uncertain` | `rightly_skipped` |
 
-`report.statuses` has them all in order. `report.status("age", [2])` looks one up, `report.places(:wrongly_missing)` lists those of one status, and `report.has_errors()` says whether any is wrongly missing or wrongly answered, or any answer isn't allowed. `report.forks` has each jump that some possible routes take and others don't, with the unknown answers that it tests. `:answered` makes a question one of those only if the routes differ on whether it was answered. The list leaves out the jumps and answers of repetitions that aren't listed.
+`report.statuses` has them all in order. `report.status("age", [2])` looks one up, `report.places(:wrongly_missing)` lists those of one status, and `report.has_errors()` says whether any is wrongly missing or wrongly answered, or any answer isn't allowed. `report.forks` has each jump that some possible routes take and others don't, with the question that it's `after` and the unknown answers that it tests. If it comes before every question, `after` has an empty id. `:answered` makes a question one of those only if the routes differ on whether it was answered. The list leaves out the jumps and answers of repetitions that aren't listed.
 
 An answer that its question doesn't allow, such as "N/A" for a number or "Yes" for "yes", still counts as an answer in the table. But its value is unknown, so the routes, the forks and every other status are what they'd be if it were blank. `report.not_allowed` has the places of all such answers, on the route or off it, in the order of the statuses.
 
@@ -197,7 +201,7 @@ A possible route obeys every jump and keeps each allowed answer. It gives every 
 - There's always at least one possible route.
 - Each status is the one in the table above. So a question is wrongly missing only if some route asks it and none gets past it unasked, and uncertain only if one route asks it and another skips it.
 - If there's a report, no route is stuck: wherever the list would send a route round again, there's a way out with the same earlier answers.
-- The forks are exactly the jumps that some routes take and others don't, in order, leaving out any that skips nothing or is in an extra row. Each names the last reported question before it.
+- The forks are exactly the jumps that some routes take and others don't, in order, leaving out any that skips nothing or is in an extra row. Each names the last reported question before it, if there is one.
 - A fork's unknowns are exactly the reported questions that it tests and that may differ between routes. A value may differ if some route asks the question, and either it has no allowed answer or another route skips it. For `:answered`, one route has to give it an answer and another none.
 - An answer that no route reaches can be changed or removed without changing the routes, as long as the list's jumps stay the same.
 - Whether all the routes ask a question, or none, or some, depends only on what comes before it in the list.
@@ -209,7 +213,7 @@ A possible route obeys every jump and keeps each allowed answer. It gives every 
 - Where each jump lands, what it tests and which target a fork names.
 - That `:answered` follows its table above, so that a blank optional question is certainly unanswered.
 - That the list sends a route round again at the end of each `:until` section, so that a stuck route is noticed.
-- How many blank repetitions a count or an `:until` calls for, that those are enough to stand for any number, and which of them and of their jumps a report lists.
+- How many blank repetitions a count, an `:until` or a missing repetition's `:at_least` calls for, that those are enough to stand for any number, and which of them and of their jumps a report lists.
 - That each row is judged by its own answers, and that just the rows a route begins are followed up and tallied, once each.
 - That an answer off the route never changes the routes by changing the list, and that a value that isn't allowed changes them only as a blank would.
 - That adding a tally or a follow-up to a form leaves the statuses before it alone, and that asking whether a question was answered leaves that question's status alone.

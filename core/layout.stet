@@ -40,9 +40,9 @@ pub data Slot {
   answer: ProofOnly<Text?>,
 }
 
-// What a step stands for on the form. A `row` begins a row of a roster that's used later, and an
-// `again` has the place of its section.
-pub type Label = question(Slot) | row | jump(Target) | unlisted_jump | again(Place)
+// What a step stands for on the form. A `hidden` question isn't on it: it marks the start of a row,
+// or says whether there's another. An `again` has the place of its section.
+pub type Label = question(Slot) | hidden | jump(Target) | unlisted_jump | again(Place)
 
 pub data Layout { steps: List<Step>, labels: List<Label> } where steps.size == labels.size
 
@@ -62,7 +62,7 @@ pub spec fn are_labels_of(labels: [Label], steps: [Step], entries: [Entry]) -> B
   labels.size == steps.size and every at, label in labels {
     match label {
       :question(slot) => slot.stands_for(steps[at], entries)
-      :row => steps[at] is :ask(_)
+      :hidden => steps[at] is :ask(_)
       :jump(_) | :unlisted_jump => steps[at] is :jump(_)
       :again(_) => steps[at] is :again(_)
     }
@@ -231,10 +231,11 @@ fn Builder.add_entries(edit self, start: Size, end: Size, answers: Answers, is_p
         @add_question(at, question, unread.take_answer(question.id), is_passed_in)
       :jump(jump, target) => @add_jump(@index.test(jump.when, @context()), jump.to, target)
       :repeated(section) => {
-        followed = @rows_followed(at, answers)
+        (given, followed) = (unread.take_repetitions(section.id), @rows_followed(at, answers))
+        is_open_ended = section.rule is :at_least(_) and not is_passed_in
 
         // allow(may-not-terminate): it goes only as deep as the form's sections are nested.
-        @add_section(at, section, unread.take_repetitions(section.id), followed)
+        @add_section(at, section, given, followed, is_open_ended)
         at = section.close
       }
       :close => panic("a section's close is passed along with the section")
@@ -301,8 +302,16 @@ fn Builder.land_jumps(edit self, entry: Size) {
   }
 }
 
-fn Builder.add_section(edit self, at: Size, section: Section, given: [Answers], followed: Size)
-    fails AnswerError {
+// An `:at_least` section is open-ended if it's in a repetition that wasn't passed in, since nobody
+// has said how many rows it has.
+fn Builder.add_section(
+  edit self,
+  at: Size,
+  section: Section,
+  given: [Answers],
+  followed: Size,
+  is_open_ended: Bool,
+) fails AnswerError {
   proved require @entries.get(at) == some(:repeated(section))
   claim if succeeds { @listing == old @listing }
   claim if succeeds {
@@ -313,7 +322,7 @@ fn Builder.add_section(edit self, at: Size, section: Section, given: [Answers], 
   (outer_listing, outer_rows) = (@listing, @rows.size)
   is_used = @index.uses.rosters.has(at)
   existing = max(given.size, fixed_repetitions(section.rule))
-  (to_list, most) = @repetitions_called_for(section.rule, given.size)
+  (to_list, most) = @repetitions_called_for(section.rule, given.size, is_open_ended)
   listed = max(existing, to_list)
   (to_trace, is_cut_short) = @repetitions_to_trace(at, section.rule, max(listed, followed), most)
   total = max(listed, to_trace)
@@ -326,8 +335,9 @@ fn Builder.add_section(edit self, at: Size, section: Section, given: [Answers], 
     invariant old @steps.size <= latest_start <= @steps.size
       and loops_start_from(@steps, latest_start, @steps.size)
 
-    // The choice of whether to go on is listed if the repetition before it is.
-    if @stop_test(section.rule, done) is some(test) { @add_exit(section, test) }
+    // The choice of whether to go on is listed if the repetition before it is, and is in its row.
+    @add_stop(section, done, is_open_ended)
+    @rows.truncate(outer_rows)
     latest_start = @steps.size
     if done >= listed {
       @listing = :unlisted
@@ -337,16 +347,16 @@ fn Builder.add_section(edit self, at: Size, section: Section, given: [Answers], 
 
     if is_used { roster.starts.push(latest_start) }
     if roster.row(done) is some(row) { @rows.push(row) }
-    if is_used { @begin_row() }
+    if is_used { @add_hidden(begun) }
 
     @repetition.push(done + 1)
     @add_entries(at + 1, section.close, given.get(done) else blank, is_passed_in: done < given.size)
     _ = @repetition.pop()
-    @rows.truncate(outer_rows)
   }
 
   // This is a fork if it isn't known whether there should be more repetitions.
-  if @stop_test(section.rule, total) is some(test) { @add_exit(section, test) }
+  @add_stop(section, total, is_open_ended)
+  @rows.truncate(outer_rows)
   @listing = outer_listing
   if is_used { @index.add_roster(at, @repetition, roster) }
   if is_cut_short { @cuts.push(latest_start) }
@@ -362,9 +372,20 @@ fn Builder.add_section(edit self, at: Size, section: Section, given: [Answers], 
   }
 }
 
-fn Builder.begin_row(edit self) {
-  @labels.push(:row)
-  @steps.push(:ask(Ask { answers: begun, rows: @rows }))
+fn Builder.add_hidden(edit self, answers: Span) {
+  @labels.push(:hidden)
+  @steps.push(:ask(Ask { answers, rows: @rows }))
+}
+
+// Adds the way out for the routes that stop after this many repetitions, if any may.
+fn Builder.add_stop(edit self, section: Section, done: Size, is_open_ended: Bool) {
+  if is_open_ended and done >= fixed_repetitions(section.rule) {
+    is_last = Test.answer_in(@steps.size, Span { low: 0, high: 0 })
+    @add_hidden(Span { low: 0, high: 1 })
+    @add_exit(section, is_last)
+  } else if @stop_test(section.rule, done) is some(test) {
+    @add_exit(section, test)
+  }
 }
 
 fn Builder.add_exit(edit self, section: Section, take when: Test) {
@@ -381,8 +402,14 @@ fn fixed_repetitions(rule: Rule) -> Size {
 
 // Returns how many repetitions a report may have to list, and the most that the routes may call
 // for. Where that isn't known, it lists one blank repetition.
-fn Builder.repetitions_called_for(self, rule: Rule, given: Size) -> (Int, Int) {
+fn Builder.repetitions_called_for(
+  self,
+  rule: Rule,
+  given: Size,
+  is_open_ended: Bool,
+) -> (Int, Int) {
   match rule {
+    :at_least(count) if is_open_ended => (count + 1, Int.max_value())
     :times(count) | :at_least(count) => (count, count)
     :counted_by(question) => {
       step = @index.step(question, @context()) else return (0, 0)

@@ -23,13 +23,16 @@ pub type Status =
 // A place where the route can't be known: some possible routes take a jump, and others carry on.
 // The choice of whether to repeat a section counts as a jump past it.
 pub data Fork {
-  // The last question of the report that comes before the jump.
+  // The last question of the report that comes before the jump. If there's none, its id is empty.
   after: Place,
   target: Target,
   // The listed questions that the jump tests which have no allowed answer, or may be off the route.
   // If it asks only whether one was answered, that's here only if the routes differ on it.
   unknowns: List<Place>,
 }
+
+// Routes can part before any question, over how many rows a missing repetition has.
+fn start_of_form() -> Place { Place { id: "" } }
 
 pub data Report {
   // Every question in every repetition, in the form's order.
@@ -114,7 +117,7 @@ spec fn are_forks(forks: [Fork], layout: Layout, end: Int) -> Bool {
 
 spec fn Fork.describes(self, layout: Layout, at: Int) -> Bool {
   layout.labels.get(at) == some(:jump(@target))
-    and last_listed(layout, at) == some(@after)
+    and @after == (last_listed(layout, at) else start_of_form())
     and layout.steps[at] is :jump(jump)
     and are_unknowns(@unknowns, layout, jump.when)
 }
@@ -204,13 +207,13 @@ pub fn report_on(layout: Layout) -> Report {
         latest = slot.place
       }
       :jump(target) => if exits[at].continues and exits[at].jumps {
-        after = latest else panic("routes can only differ after a question")
+        after = latest else start_of_form()
         forks.push(Fork { after, target, unknowns: unknowns(layout, found, layout.steps[at]) })
       }
       :unlisted_jump => if exits[at].continues and exits[at].jumps and forks.is_empty() {
         panic("rows are unlisted only after a fork over how many there are")
       }
-      :row | :again(_) => {}
+      :hidden | :again(_) => {}
     }
   }
 
@@ -260,7 +263,7 @@ fn unknown_steps(test: Test, layout: Layout, found: [Presence]) -> List<Size> {
 
   match test {
     :answer_in(at, _) | :answered(at) => {
-      if layout.labels[at] is :row { return [] }
+      if layout.labels[at] is :hidden { return [] }
       :question(slot) = layout.labels[at] else panic("only questions are tested")
       :ask(ask) = layout.steps[at] else panic("a question's step asks it")
       proof paths.answered_unless_skipped_or_blank(layout.steps, at)

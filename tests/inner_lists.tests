@@ -50,3 +50,9 @@ test "a missing person's car can be the way out of a section" {
   report = Form([people(:until(has_cars(each(1, 40))), demanded: 0)]).check(Answers())
   expect summary(report) == "name[1]:missing plate[1][1]:?"
 }
+
+test "a fork can come before the first question" {
+  cars = repeated("cars", :at_least(0), [text("plate")])
+  report = Form([repeated("people", :at_least(1), [cars])]).check(Answers())
+  expect summary(report) == "plate[1][1]:?" and fork_summary(report) == ": plate[1][1]:"
+}

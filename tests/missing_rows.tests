@@ -130,6 +130,35 @@ test "a fork in a repetition that was passed in doesn't name a row that isn't li
   expect fork_summary(report) == "more[1]:more[1] more[1]:age[1] job[1]: job[1]: job[2]:"
 }
 
+// Gives each `:at_least` section a count with no upper limit instead.
+fn with_counts(items: [Item]) -> List<Item> {
+  var counted = List<Item>()
+  for item in items {
+    match item {
+      :repeated(id, :at_least(demanded), inner) => counted.extend([
+        number("{id} count", demanded, Int.max_value()),
+        repeated(id, :counted_by("{id} count"), with_counts(inner)),
+      ])
+      :repeated(id, repeat, inner) => counted.push(repeated(id, repeat, with_counts(inner)))
+      else => counted.push(item)
+    }
+  }
+
+  counted
+}
+
+// Answers those counts in the repetitions that were passed in.
+fn Sheet.counted(take self, items: [Item]) -> Sheet {
+  for item in items {
+    :repeated(id, repeat, inner) = item else continue
+    given = (@rows.get(id) else []).map(row => row.counted(inner))
+    if repeat is :at_least(demanded) { @values["{id} count"] = "{max(demanded, given.size)}" }
+    @rows[id] = given
+  }
+
+  self
+}
+
 // Passes in more blank rows of the rosters whose routes don't depend on how many were passed in.
 fn Sheet.padded(take self, items: [Item], count: Size) -> Sheet {
   for item in items {
@@ -143,15 +172,16 @@ fn Sheet.padded(take self, items: [Item], count: Size) -> Sheet {
 }
 
 // These rosters are too long for the model. With enough rows passed in, none has to stand for
-// others.
+// others. An empty row would say that its `:at_least` sections are short, so those get blank
+// counts.
 test "passing in the missing rows as blanks changes no status" {
   set_time_limit(120s)
   part = each(0..3)
   for seed in part * 300..(part + 1) * 300 {
     (items, sheet) = roster_sample(seed, most_rows: 12, most_tallied: 3)
-    form = Form(items)
-    short = outcome(form, sheet.answers())
-    long = outcome(form, sheet.padded(items, 12).answers())
+    short = outcome(Form(items), sheet.answers())
+    counted = with_counts(items)
+    long = outcome(Form(counted), sheet.counted(items).padded(counted, 12).answers())
     (:report(report), :report(padded)) = (short, long) else {
       expect short == long
       continue

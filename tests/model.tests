@@ -391,7 +391,8 @@ fn Marker.mark_fork(edit self, decision: Decision, target: Target, tested: [Plac
   if not @readers.any(reader => reader.not_taken.has(decision)) { return }
 
   unknowns = Set.of(tested).keys().sorted_by(place => @positions[place])
-  @forks.push(Fork { after: @statuses[@statuses.size - 1].0, target, unknowns })
+  after = if @statuses.last() is some((place, _)) { place } else { Place { id: "" } }
+  @forks.push(Fork { after, target, unknowns })
 }
 
 fn among(places: Set<Place>, place: Place) -> List<Place> {

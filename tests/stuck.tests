@@ -45,14 +45,14 @@ test "nobody is stuck in a section that no route enters" {
   expect summary(report) == "adult:ok employed:extra signature:ok"
 }
 
-test "a route that leaves in a repetition that was passed in isn't stuck" {
+test "a route that leaves from an inner repetition isn't stuck, whether it was passed in or not" {
   visits = repeated("visits", :until(:any_of([])), [
     repeated("faults", :at_least(0), [jump_if(:all_of([]), :end)]),
   ])
 
   with_fault = with_repetitions(Answers(), "faults", [Answers()])
   expect stuck_in([visits], with_repetitions(Answers(), "visits", [with_fault])) is none
-  expect stuck_in([visits], Answers()) == Place { id: "visits" }
+  expect stuck_in([visits], Answers()) is none
 }
 
 test "an inner section is named with the repetitions around it" {
