@@ -1,4 +1,5 @@
 import skiplogic { Answers, Condition, Form, Item, Place, Report, Status, Target, jump_if }
+import tasks
 
 table word(status: Status) -> Str {
   :answered         => "ok"
@@ -37,4 +38,23 @@ pub fn with_column(take answers: Answers, section: Str, question: Str, values: [
 
 pub fn jump_unless(take condition: Condition, take target: Target) -> Item {
   jump_if(:none_of([condition]), target)
+}
+
+// Asks a question only if the condition holds.
+pub fn only_if(take condition: Condition, take item: Item) -> List<Item> {
+  :question(question) = item else panic("only a question is asked")
+  [jump_unless(condition, :past(question.id)), item]
+}
+
+// Fails if the check needs more memory than this. Its time grows with its memory.
+pub fn check_within(megabytes: Size, items: [Item], answers: Answers) -> Report {
+  tasks.isolated(limits: tasks.Limits { memory: megabytes << 20 }, () => Form(items).check(answers))
+}
+
+// How many places have each status that any has, as in "ok:3 missing:1".
+pub fn totals(report: Report) -> Text {
+  Status.all
+    .filter(status => not report.places(status).is_empty())
+    .map(status => "{word(status)}:{report.places(status).size}")
+    .join(" ")
 }
