@@ -218,6 +218,27 @@ fn allergies(size: Size, passed_in: Size) {
   confirm(report.status("plan") == if passed_in < size { :uncertain } else { :rightly_skipped })
 }
 
+// A claim is owed if any item is damaged. Only the first one's answer differs from the others'.
+fn inventory(size: Size, first: Str, others: Str) -> Report {
+  items = [
+    repeated("items", :at_least(1), [yes_no("damaged")]),
+    jump_if(:none_of([:at_least_rows("items", 1, :equals("damaged", "yes"))]), :end),
+    text("claim"),
+  ]
+
+  var answers = Answers()
+  for row in 0..size {
+    answers.add_repetition("items", Answers([("damaged", if row == 0 { first } else { others })]))
+  }
+
+  timed("inventory", items, answers)
+}
+
+fn complete_inventory(size: Size) {
+  report = inventory(size, first: "yes", others: "no")
+  confirm(report.places(:answered).size == size and report.status("claim") == :wrongly_missing)
+}
+
 fn main() {
   tangle(100_000)
   grid(100)
@@ -232,4 +253,5 @@ fn main() {
   full_household(1000)
   for has_empty_row in [true, false] { medicines(100_000, has_empty_row) }
   for passed_in in [500, 1] { allergies(500, passed_in) }
+  complete_inventory(300_000)
 }
