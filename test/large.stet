@@ -239,6 +239,12 @@ fn complete_inventory(size: Size) {
   confirm(report.places(:answered).size == size and report.status("claim") == :wrongly_missing)
 }
 
+// No answer settles the tally early, or none settles it at all.
+fn undecided_inventory(size: Size, first: Str, others: Str) {
+  claim_status = inventory(size, first, others).status("claim")
+  confirm(claim_status == if first == "" or others == "" { :uncertain } else { :rightly_skipped })
+}
+
 fn main() {
   tangle(100_000)
   grid(100)
@@ -254,4 +260,7 @@ fn main() {
   for has_empty_row in [true, false] { medicines(100_000, has_empty_row) }
   for passed_in in [500, 1] { allergies(500, passed_in) }
   complete_inventory(300_000)
+  for (first, others) in [("no", "no"), ("", "no"), ("no", "")] {
+    undecided_inventory(300_000, first, others)
+  }
 }

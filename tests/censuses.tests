@@ -1,9 +1,9 @@
-// Forms that keep going back to one roster, and that come back blank. Each row multiplies the
-// routes, but it shouldn't multiply the work.
+// Forms that keep going back to one roster. Each blank row multiplies the routes, but it shouldn't
+// multiply the work.
 import random { Rng }
 import skiplogic { Answers, Condition, Form, Item, Target, jump_if, repeated, yes_no }
 import tasks
-import ./helpers { jump_unless }
+import ./helpers { check_within, jump_unless }
 
 type Designer { rng: Rng, columns: List<Text> = [] }
 
@@ -59,5 +59,34 @@ test "blank censuses of many designs are checked in little memory" {
     form = Form(random_census(seed))
     report = tasks.isolated(limits: tasks.Limits { memory: 128 << 20 }, () => form.check(Answers()))
     expect report.status("signed") == :wrongly_missing
+  }
+}
+
+// Answers every question, so that there's one route, and only the last person says there's no more.
+fn complete(items: [Item], people: Size, edit rng: Rng, is_last: Bool = true) -> Answers {
+  var answers = Answers()
+  for item in items {
+    if item is :question(question) {
+      is_no = if question.id == "more" { is_last } else { rng.chance(0.5) }
+      answers.add(question.id, if is_no { "no" } else { "yes" })
+    }
+
+    :repeated(id, _, inner) = item else continue
+    for row in 1..=people {
+      answers.add_repetition(id, complete(inner, people, edit rng, is_last: row == people))
+    }
+  }
+
+  answers
+}
+
+// Work that grows with the square of the rows would need far more.
+test "complete censuses of many designs need memory only in proportion to their rows" {
+  set_time_limit(120s)
+  for seed in 0..20 {
+    var rng = random.new(seed)
+    items = random_census(seed)
+    report = check_within(128, items, complete(items, people: 2000, edit rng))
+    expect report.forks == [] and report.status("signed") == :answered
   }
 }
