@@ -11,6 +11,9 @@ import ../proofs/shapes as theory {
 // The numbers from low to high, including both. It's empty if low is greater.
 pub data Span { low: Int, high: Int }
 
+// Working with some sets has taken more than was allowed.
+pub data TooCostly {}
+
 // Names a set in a Diagram.
 pub type Id = Size
 

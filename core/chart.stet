@@ -1,0 +1,118 @@
+// Sets of scenarios. A scenario has a number for every variable, and so an answer ready for every
+// question, whether or not its route comes to that question.
+//
+// A set is stored as a decision diagram, which tests just the variables that the set depends on.
+// Nothing here recurses, since a set may depend on every row of a long roster.
+import ./diagram { TooCostly }
+
+// Names a set in a Chart.
+pub type Id = Size
+
+pub const no_scenarios: Id = 0
+pub const all_scenarios: Id = 1
+
+// The scenarios of `high` whose value for `variable` is at least `least`, and the others of `low`.
+// `high` tests only lower variables, and `low` may also test the same one for a lower value.
+data Node { variable: Int, least: Int, high: Id, low: Id }
+
+// The scenarios of `yes` that are in `test`, and those of `no` that aren't.
+data Choice { test: Id, yes: Id, no: Id }
+
+// Each new choice adds this to the allowance. So a chart that stays simple can go on for any length
+// of form, and one that keeps doubling is stopped early.
+const work_per_choice = 24
+
+pub type Chart {
+  nodes: List<Node>,
+  ids: Map<Node, Id> = Map(),
+  // Without these results, a shared node would be visited once for each path to it.
+  chosen: Map<Choice, Id> = Map(),
+  // How many more nodes it may visit.
+  allowance: Int,
+}
+
+pub fn Chart.new(allowance: Int) -> Chart {
+  // Stands for the two constant sets, and is below every variable.
+  leaf = Node { variable: -1, least: 0, high: 0, low: 0 }
+  Chart { nodes: [leaf, leaf], allowance }
+}
+
+// Returns the scenarios whose value for the variable is at least `least`.
+pub fn Chart.at_least(edit self, variable: Size, least: Int) -> Id {
+  @make(Node { variable, least, high: all_scenarios, low: no_scenarios })
+}
+
+// Returns the scenarios of `yes` that are in `test`, and those of `no` that aren't.
+pub fn Chart.choose(edit self, test: Id, yes: Id, no: Id) -> Id fails TooCostly {
+  require test < @nodes.size, yes < @nodes.size, no < @nodes.size
+
+  var choice = Choice { test, yes, no }, waiting = List<Choice>()
+  if @known(choice) is some(set) { return set }
+  @allowance += work_per_choice
+
+  // allow(may-not-terminate): a choice waits only for those of lower nodes, and each is made once.
+  loop {
+    (variable, least) = max(@rank(choice.test), max(@rank(choice.yes), @rank(choice.no)))
+    (test_high, test_low) = @halves(choice.test, variable, least)
+    (yes_high, yes_low) = @halves(choice.yes, variable, least)
+    (no_high, no_low) = @halves(choice.no, variable, least)
+    if_high = Choice { test: test_high, yes: yes_high, no: no_high }
+    if_low = Choice { test: test_low, yes: yes_low, no: no_low }
+    match (@known(if_high), @known(if_low)) {
+      (none, _) => waiting.push(replace(edit choice, if_high))
+      (_, none) => waiting.push(replace(edit choice, if_low))
+      (some(high), some(low)) => {
+        @spend()
+        set = @make(Node { variable, least, high, low })
+        @chosen[choice] = set
+        choice = waiting.pop() else return set
+      }
+    }
+  }
+}
+
+pub fn Chart.union(edit self, a: Id, b: Id) -> Id fails TooCostly { @choose(a, all_scenarios, b) }
+
+pub fn Chart.intersection(edit self, a: Id, b: Id) -> Id fails TooCostly {
+  @choose(a, b, no_scenarios)
+}
+
+// Returns the scenarios of `a` that aren't in `b`.
+pub fn Chart.difference(edit self, a: Id, b: Id) -> Id fails TooCostly {
+  @choose(b, no_scenarios, a)
+}
+
+// Returns a choice's set, if that's plain or has been worked out.
+fn Chart.known(self, choice: Choice) -> Id? {
+  Choice { test, yes, no } = choice
+  if test == all_scenarios or yes == no { return yes }
+  if test == no_scenarios { return no }
+  if (yes == all_scenarios or yes == test) and (no == no_scenarios or no == test) { return test }
+  @chosen.get(choice)
+}
+
+fn Chart.rank(self, set: Id) -> (Int, Int) { (@nodes[set].variable, @nodes[set].least) }
+
+// Returns what a set is if a variable is at least `least`, and what it is otherwise. The set's own
+// test mustn't rank above that one.
+fn Chart.halves(self, set: Id, variable: Int, least: Int) -> (Id, Id) {
+  node = @nodes[set]
+  if node.variable != variable { return (set, set) }
+  (node.high, if node.least == least { node.low } else { set })
+}
+
+fn Chart.spend(edit self) fails TooCostly {
+  if @allowance <= 0 { fail TooCostly {} }
+  @allowance -= 1
+}
+
+// Returns the id of a node's set. Equal sets get the same id, so an empty one is `no_scenarios`.
+fn Chart.make(edit self, node: Node) -> Id {
+  if @halves(node.low, node.variable, node.least).0 == node.high { return node.low }
+  if @ids.get(node) is some(known) { return known }
+
+  id = @nodes.size
+  @nodes.push(node)
+  @ids[node] = id
+  id
+}
