@@ -1,6 +1,8 @@
 import random { Rng }
 import ./diagram { Span }
+import ./scenarios { follow_scenarios }
 import ./steps { Ask, Jump }
+import ./variables { in_printed_order }
 
 const yes = Span { low: 0, high: 0 }
 const no = Span { low: 1, high: 1 }
@@ -12,7 +14,20 @@ fn jump_if(step: Size, span: Span, to: Size) -> Step {
   :jump(Jump { when: :answer_in(step, span), to })
 }
 
-fn presences_of(steps: [Step]) -> List<Presence> { presences(steps, trace(steps)) }
+// Both ways of following the routes have to agree.
+fn presences_of(steps: [Step]) -> List<Presence> {
+  exits = trace(steps)
+  for variables in [in_printed_order(steps), choose_variables(steps, find_last_uses(steps))] {
+    if follow_scenarios(steps, variables, allowance: 100_000) is some(found) {
+      expect found == exits
+    } else {
+      // A long list may be too costly in one order, but a short one never is.
+      expect steps.size > 100
+    }
+  }
+
+  presences(steps, exits)
+}
 
 expect presences_of([]) == []
 

@@ -15,7 +15,15 @@ pub fn choose_variables(steps: [Step], last_uses: [Int]) -> Variables {
 
   var in_order = find_ties(steps, last_uses).grouped().filter(node => node < steps.size)
   gather_rows(edit in_order, steps)
-  var of_step = List<Size>.filled(steps.size, 0)
+  numbered(in_order)
+}
+
+pub fn in_printed_order(steps: [Step]) -> Variables {
+  numbered(List<Size>.filled_by(steps.size, step => step))
+}
+
+fn numbered(take in_order: List<Size>) -> Variables {
+  var of_step = List<Size>.filled(in_order.size, 0)
   for variable, step in in_order { of_step[step] = variable }
   Variables { of_step, steps: in_order }
 }
