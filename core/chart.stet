@@ -101,6 +101,32 @@ fn Chart.halves(self, set: Id, variable: Int, least: Int) -> (Id, Id) {
   (node.high, if node.least == least { node.low } else { set })
 }
 
+// Returns the scenarios that could become one of the set's by changing the answers to the questions
+// at step `start` or later. `asked_at` has the step of each variable.
+pub fn Chart.rewind(edit self, set: Id, asked_at: [Size], start: Size) -> Id fails TooCostly {
+  require set < @nodes.size
+
+  if set == no_scenarios or set == all_scenarios { return set }
+  var known = Map<Id, Id>.of_pairs([(no_scenarios, no_scenarios), (all_scenarios, all_scenarios)])
+  var part = set, waiting = List<Id>()
+
+  // allow(may-not-terminate): a node waits only for those with lower ids, and each is done once.
+  loop {
+    node = @nodes[part]
+    match (known.get(node.high), known.get(node.low)) {
+      (none, _) => waiting.push(replace(edit part, node.high))
+      (_, none) => waiting.push(replace(edit part, node.low))
+      (some(high), some(low)) => {
+        @spend()
+        is_kept = asked_at[node.variable] < start
+        wider = if is_kept { @make(Node { ..node, high, low }) } else { @union(high, low) }
+        known[part] = wider
+        part = waiting.pop() else return wider
+      }
+    }
+  }
+}
+
 fn Chart.spend(edit self) fails TooCostly {
   if @allowance <= 0 { fail TooCostly {} }
   @allowance -= 1

@@ -51,6 +51,20 @@ test "a set has one id, however it was built" (moves: List<Move>) {
   expect Set.of(sets.map(set => chart.members(set))).size == sets.size
 }
 
+test "rewinding lets the later answers be anything" (moves: List<Move>, start: Variable) {
+  asked_at: List<Size> = [1, 2, 0]
+  var chart = Chart(allowance: 1_000_000)
+  for set in chart.play(moves).last_items(3) {
+    members = chart.members(set)
+    expected = all_values().filter(values => members.any(member => {
+      every at in 0..3 { asked_at[at] >= start or member[at] == values[at] }
+    }))
+
+    wider = chart.rewind(set, asked_at, start)
+    expect chart.members(wider) == expected
+  }
+}
+
 // Returns the scenarios in which some variable below `count` is positive, as is the one that's
 // `apart` above it.
 fn Chart.any_pair(edit self, count: Size, apart: Size) -> Id {
@@ -66,6 +80,9 @@ test "a set may depend on more variables than there's room for calls" {
   var chart = Chart(allowance: 0)
   set = chart.any_pair(400_000, apart: 0)
   expect chart.union(chart.difference(all_scenarios, set), set) == all_scenarios
+
+  chart.allowance = 1_000_000
+  expect chart.rewind(set, List<Size>.filled(400_000, 0), start: 0) == all_scenarios
 }
 
 test "a chart that keeps doubling gives up" {

@@ -153,13 +153,7 @@ pub fn lay_out(entries: [Entry], answers: Answers, row_limit: Int = 32) -> Layou
     }
   }
 
-  var builder = Builder {
-    entries,
-    index: Index(find_uses(entries), entries.size),
-    open_jumps: List.filled(entries.size + 1, []),
-    row_limit,
-  }
-
+  var builder = Builder(entries, row_limit)
   builder.add_entries(0, entries.size, answers, is_passed_in: true)
 
   // allow(may-not-terminate): the limit grows until it cuts no roster short.
@@ -210,6 +204,17 @@ type Builder {
       and (old @labels).is_prefix_of(@labels)
       and loops_start_from(@steps, old @steps.size, @steps.size)
   }
+
+fn Builder.new(entries: [Entry], row_limit: Int) -> Builder {
+  proved require is_well_formed(entries)
+
+  Builder {
+    entries,
+    index: Index(find_uses(entries), entries.size),
+    open_jumps: List.filled(entries.size + 1, []),
+    row_limit,
+  }
+}
 
 fn Builder.context(self) -> Context { Context { repetition: @repetition } }
 

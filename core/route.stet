@@ -18,6 +18,9 @@ import ./variables { Variables, choose_variables }
 // Whether some possible route goes from a step to the next one, and whether some jumps further.
 pub data Exits { continues: Bool, jumps: Bool }
 
+// The exits of each step, and the first `again` at which a route is trapped.
+pub data Findings { exits: List<Exits>, trap: Size? }
+
 // Whether every possible route passes through a step, or none does, or only some.
 pub type Presence = on_route | off_route | unknown
 
@@ -127,7 +130,7 @@ fn Tracer.advance(edit self, at: Size, step: Step) -> Exits {
 }
 
 // Returns the position of the last jump that tests each step, or -1 if none does.
-fn find_last_uses(steps: [Step]) -> List<Int> {
+pub fn find_last_uses(steps: [Step]) -> List<Int> {
   claim result.size == steps.size and covers_tests(result, steps)
 
   var found = List.filled(steps.size, -1)

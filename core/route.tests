@@ -19,7 +19,7 @@ fn presences_of(steps: [Step]) -> List<Presence> {
   exits = trace(steps)
   for variables in [in_printed_order(steps), choose_variables(steps, find_last_uses(steps))] {
     if follow_scenarios(steps, variables, allowance: 100_000) is some(found) {
-      expect found == exits
+      expect found.exits == exits
     } else {
       // A long list may be too costly in one order, but a short one never is.
       expect steps.size > 100
@@ -95,6 +95,7 @@ test "a loop whose own answer is tested later traps only the routes that can't l
   ]
 
   expect find_trap(steps) == expected
+  expect follow_scenarios(steps, in_printed_order(steps), allowance: 100)?.trap == expected
 }
 
 // Follows each route by itself. A route has the steps that it visited, with their answers.

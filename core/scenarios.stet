@@ -6,33 +6,42 @@
 // that it parted have met again.
 import ./chart { Chart, Id, all_scenarios, no_scenarios }
 import ./diagram { Span, TooCostly }
-import ./route { Exits }
+import ./route { Exits, Findings }
 import ./steps { Step, Test, any_answer }
 import ./variables { Variables }
 
 // Returns none if it would take more work than the allowance.
-pub fn follow_scenarios(steps: [Step], variables: Variables, allowance: Int) -> List<Exits>? {
+pub fn follow_scenarios(steps: [Step], variables: Variables, allowance: Int) -> Findings? {
   explore(steps, variables, allowance) catch TooCostly {} { return none }
 }
 
-fn explore(steps: [Step], variables: Variables, allowance: Int) -> List<Exits> fails TooCostly {
-  var explorer = Explorer(steps, variables, allowance), exits = List<Exits>()
-  for at in 0..steps.size { exits.push(explorer.advance(at)) }
-  exits
+fn explore(steps: [Step], variables: Variables, allowance: Int) -> Findings fails TooCostly {
+  var explorer = Explorer(steps, variables, allowance), found = Findings { exits: [], trap: none }
+  for at, step in steps {
+    if found.trap is none and step is :again(start) and not explorer.can_all_escape(start, at) {
+      found.trap = at
+    }
+
+    found.exits.push(explorer.advance(at))
+  }
+
+  found
 }
 
 type Explorer {
   steps: [Step],
-  variables: [Size],
+  variables: read Variables,
   chart: Chart,
   // For each step, and for the end, the scenarios whose routes have been sent there.
   arrivals: List<Id>,
+  // For each step so far, the scenarios that jump from it.
+  jumpers: List<Id> = [],
 }
 
 fn Explorer.new(steps: [Step], variables: Variables, allowance: Int) -> Explorer {
   var arrivals = List.filled(steps.size + 1, no_scenarios)
   arrivals[0] = all_scenarios
-  Explorer { steps, variables: variables.of_step, chart: Chart(allowance), arrivals }
+  Explorer { steps, variables, chart: Chart(allowance), arrivals }
 }
 
 // Takes the routes that have arrived at a step on to their next ones.
@@ -47,6 +56,7 @@ fn Explorer.advance(edit self, at: Size) -> Exits fails TooCostly {
   }
 
   @arrivals[at + 1] = @chart.union(continuing, @arrivals[at + 1])
+  @jumpers.push(jumping)
   Exits { continues: continuing != no_scenarios, jumps: jumping != no_scenarios }
 }
 
@@ -93,11 +103,26 @@ fn Explorer.answering(edit self, step: Size, span: Span, now: Size) -> Id fails 
   (low, high) = (max(span.low, ask.answers.low), min(span.high, ask.answers.high))
   if low > high { return no_scenarios }
 
+  variable = @variables.of_step[step]
   var giving = all_scenarios
-  if low > ask.answers.low or ask.may_be_blank { giving = @chart.at_least(@variables[step], low) }
+  if low > ask.answers.low or ask.may_be_blank { giving = @chart.at_least(variable, low) }
   if high < ask.answers.high {
-    giving = @chart.difference(giving, @chart.at_least(@variables[step], high + 1))
+    giving = @chart.difference(giving, @chart.at_least(variable, high + 1))
   }
 
   @chart.intersection(giving, @arrivals[step])
+}
+
+// Whether each scenario that comes to the `again` at `end` could have left the repetition that
+// begins at `start`, with other answers from there on.
+fn Explorer.can_all_escape(edit self, start: Size, end: Size) -> Bool fails TooCostly {
+  if @arrivals[end] == no_scenarios { return true }
+
+  var escapes = no_scenarios
+  for at in start..end {
+    if @steps[at] is :jump(jump) and jump.to > end { escapes = @chart.union(@jumpers[at], escapes) }
+  }
+
+  could_escape = @chart.rewind(escapes, @variables.steps, start)
+  @chart.difference(@arrivals[end], could_escape) == no_scenarios
 }

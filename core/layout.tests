@@ -1,0 +1,39 @@
+// A check uses whichever way of following the routes finishes first, so on small forms the model
+// only meets one of them. This compares the others with that one.
+import random
+import ../tests/roster_samples { roster_sample }
+import ../tests/samples { Style, asking_if_answered, sample }
+import ./items { Item }
+import ./outline { outline }
+import ./route { Findings, find_last_uses }
+import ./scenarios { follow_scenarios }
+import ./variables { choose_variables, in_printed_order }
+
+// Unlike `lay_out`, it has steps even if a route is stuck.
+fn steps_of(items: [Item], answers: Answers) -> List<Step> {
+  entries = outline(items)
+  var builder = Builder(entries, row_limit: 32)
+  builder.add_entries(0, entries.size, answers, is_passed_in: true)
+  builder.steps
+}
+
+test "histories and scenarios find the same exits and the same trap, in any order" {
+  set_time_limit(120s)
+  style = each<Style?>(:short, :looping, none)
+  var trapped = 0
+  for seed in 0..1000 {
+    (items, sheet) = if style is some(chosen) { sample(seed, chosen) } else { roster_sample(seed) }
+    var rng = random.new(~seed)
+    steps = steps_of(
+      if seed % 2 == 0 { items } else { asking_if_answered(items, edit rng) },
+      sheet.answers(),
+    )
+    expected = Findings { exits: trace(steps), trap: find_trap(steps) }
+    if expected.trap is not none { trapped += 1 }
+    for variables in [in_printed_order(steps), choose_variables(steps, find_last_uses(steps))] {
+      expect follow_scenarios(steps, variables, allowance: 10_000_000) == expected
+    }
+  }
+
+  expect trapped > 20
+}
