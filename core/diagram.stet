@@ -107,6 +107,11 @@ pub fn Diagram.new(take last_uses: List<Int>) -> Diagram {
   }
 }
 
+// How many results it has worked out so far.
+pub fn Diagram.work(self) -> Int {
+  @extensions.size + @unions.size + @splits.size + @forgotten.size
+}
+
 // Adds each answer in the span to each history in the set. None of them may have that variable yet.
 pub fn Diagram.extend(edit self, set: Id, variable: Size, span: Span) -> Id {
   require set < @nodes.size

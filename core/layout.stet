@@ -10,8 +10,11 @@ import ./items { Question, Target }
 import ./outline { Entry, Rule, Section, is_well_formed, sections_close_before }
 import ./places { Reach, has_place, is_not_allowed, section_has_place }
 import ./rosters { find_uses }
-import ./route { find_trap, trace }
-import ./steps { Ask, Jump, RowId, Step, Test, are_nested, has_no_traps, loops_start_from }
+import ./race { follow_routes }
+import ./route { Exits, are_exits }
+import ./steps {
+  Ask, Jump, RowId, Step, Test, are_nested, goes_forward, has_no_traps, loops_start_from,
+}
 
 // What was passed in for a question. Only an allowed answer has a value that routes can go by.
 pub table Reply | is_given: Bool {
@@ -44,7 +47,9 @@ pub data Slot {
 // or says whether there's another. An `again` has the place of its section.
 pub type Label = question(Slot) | hidden | jump(Target) | unlisted_jump | again(Place)
 
-pub data Layout { steps: List<Step>, labels: List<Label> } where steps.size == labels.size
+// `exits` has the ways out of each step that some route takes.
+pub data Layout { steps: List<Step>, labels: List<Label>, exits: List<Exits> }
+  where steps.size == labels.size
 
 // No two questions share a place, so neither's status can replace the other's.
 pub spec fn have_own_places(labels: [Label], from: Int) -> Bool {
@@ -144,6 +149,10 @@ pub fn lay_out(entries: [Entry], answers: Answers, row_limit: Int = 32) -> Layou
   claim if succeeds { are_labels_of(result.labels, result.steps, entries) }
   claim if succeeds { has_no_traps(result.steps) }
   claim if succeeds {
+    goes_forward(result.steps) and are_exits(result.exits, result.steps)
+  }
+
+  claim if succeeds {
     have_own_places(result.labels, 0) and covers(result.labels, entries, answers)
   }
 
@@ -155,11 +164,14 @@ pub fn lay_out(entries: [Entry], answers: Answers, row_limit: Int = 32) -> Layou
 
   var builder = Builder(entries, row_limit)
   builder.add_entries(0, entries.size, answers, is_passed_in: true)
+  found = follow_routes(builder.steps)
 
   // allow(may-not-terminate): the limit grows until it cuts no roster short.
-  if is_any_reached(builder.steps, builder.cuts) { return lay_out(entries, answers, row_limit * 8) }
+  if builder.cuts.any(at => found.exits[at].continues) {
+    return lay_out(entries, answers, row_limit * 8)
+  }
 
-  if find_trap(builder.steps) is some(at) {
+  if found.trap is some(at) {
     :again(section) = builder.labels[at] else panic("a trap is an `again`")
     fail AnswerError.cannot_be_left(section)
   }
@@ -169,13 +181,7 @@ pub fn lay_out(entries: [Entry], answers: Answers, row_limit: Int = 32) -> Layou
     has_bad_value(builder.labels, place) == is_not_allowed(entries, answers, place)
   }
 
-  Layout { steps: take builder.steps, labels: take builder.labels }
-}
-
-fn is_any_reached(steps: [Step], questions: [Size]) -> Bool {
-  if questions.is_empty() { return false }
-  exits = trace(steps)
-  questions.any(at => exits[at].continues)
+  Layout { steps: take builder.steps, labels: take builder.labels, exits: found.exits }
 }
 
 type Builder {

@@ -5,7 +5,7 @@ import ../tests/roster_samples { roster_sample }
 import ../tests/samples { Style, asking_if_answered, sample }
 import ./items { Item }
 import ./outline { outline }
-import ./route { Findings, find_last_uses }
+import ./route { find_last_uses, follow_histories }
 import ./scenarios { follow_scenarios }
 import ./variables { choose_variables, in_printed_order }
 
@@ -28,9 +28,10 @@ test "histories and scenarios find the same exits and the same trap, in any orde
       if seed % 2 == 0 { items } else { asking_if_answered(items, edit rng) },
       sheet.answers(),
     )
-    expected = Findings { exits: trace(steps), trap: find_trap(steps) }
+    tuned = choose_variables(steps, find_last_uses(steps))
+    expected = follow_histories(steps, tuned, allowance: 10_000_000) else panic("too costly")
     if expected.trap is not none { trapped += 1 }
-    for variables in [in_printed_order(steps), choose_variables(steps, find_last_uses(steps))] {
+    for variables in [in_printed_order(steps), tuned] {
       expect follow_scenarios(steps, variables, allowance: 10_000_000) == expected
     }
   }

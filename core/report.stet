@@ -3,7 +3,7 @@ import ../proofs/paths
 import ./answers { Place }
 import ./items { Target }
 import ./layout { Label, Layout, Slot, has_bad_value, have_own_places }
-import ./route { Presence, presences, trace }
+import ./route { Presence, are_exits, presences }
 import ./steps {
   Step, Test, every_route_visits, goes_forward, is_fork, no_route_visits, only_some_routes_answer,
 }
@@ -169,6 +169,7 @@ pub fn report_on(layout: Layout) -> Report {
   }
 
   proved require have_own_places(layout.labels, 0)
+  proved require goes_forward(layout.steps) and are_exits(layout.exits, layout.steps)
   claim is_report_on(result, layout)
   claim every place: Place {
     result.not_allowed.has(place) == has_bad_value(layout.labels, place)
@@ -179,7 +180,7 @@ pub fn report_on(layout: Layout) -> Report {
     every _, status in result.statuses { status != :uncertain }
   }
 
-  exits = trace(layout.steps)
+  exits = layout.exits
   found = presences(layout.steps, exits)
   var statuses = Map<Place, Status>(), forks = List<Fork>(), latest: read Place? = none
   for at, label in layout.labels {

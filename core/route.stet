@@ -1,4 +1,4 @@
-// Follows every possible route through a list of questions and forward jumps.
+// Follows every possible route through a list of questions and forward jumps, by their histories.
 //
 // All the routes are followed together, in one pass. Each step has the set of histories that arrive
 // at it, so a missing answer that's tested twice is taken the same way both times.
@@ -8,12 +8,12 @@ import ../proofs/histories { History, is_needed }
 import ../proofs/memory { Plan }
 import ../proofs/paths
 import ../proofs/shapes { Shape }
-import ./diagram { Diagram, Id, empty_history, no_histories }
+import ./diagram { Diagram, Id, TooCostly, empty_history, no_histories }
 import ./steps {
   Step, Test, any_answer, are_nested, can_move, every_route_visits, goes_forward, has_no_traps,
   no_route_visits, traps_no_route,
 }
-import ./variables { Variables, choose_variables }
+import ./variables { Variables }
 
 // Whether some possible route goes from a step to the next one, and whether some jumps further.
 pub data Exits { continues: Bool, jumps: Bool }
@@ -37,16 +37,31 @@ pub spec fn Exits.describe(self, steps: [Step], at: Int) -> Bool {
   }
 }
 
-// Returns the ways out of each step that some route takes. A jump has to go to a later step, or to
-// `steps.size`, which is the end.
-pub fn trace(steps: [Step]) -> List<Exits> {
-  require every at, step in steps {
-    if step is :jump(jump) { at < jump.to <= steps.size }
-  }
+pub spec fn are_exits(exits: [Exits], steps: [Step]) -> Bool {
+  exits.size == steps.size and every at, ways in exits { ways.describe(steps, at) }
+}
 
-  claim result.size == steps.size and every at, exits in result { exits.describe(steps, at) }
+pub spec fn Findings.describe(self, steps: [Step]) -> Bool {
+  are_exits(@exits, steps)
+    and if @trap is some(at) { steps.get(at) is some(:again(_)) } else { has_no_traps(steps) }
+}
 
-  var tracer = Tracer(steps, find_last_uses(steps)), found = List<Exits>()
+// Returns none if it would take more work than the allowance.
+pub fn follow_histories(steps: [Step], variables: Variables, allowance: Int) -> Findings? {
+  proved require goes_forward(steps) and are_nested(steps) and variables.of_step.size == steps.size
+  claim if result is some(found) { found.describe(steps) }
+
+  trap = find_trap(steps, variables, allowance) catch TooCostly {} { return none }
+  exits = trace(steps, variables, allowance) catch TooCostly {} { return none }
+  Findings { exits, trap }
+}
+
+// Returns the ways out of each step that some route takes.
+fn trace(steps: [Step], variables: Variables, allowance: Int) -> List<Exits> {
+  proved require goes_forward(steps) and variables.of_step.size == steps.size
+  claim if succeeds { are_exits(result, steps) }
+
+  var tracer = Tracer(steps, find_last_uses(steps), variables, allowance), found = List<Exits>()
   for at, step in steps {
     // Every path that has got this far is waiting at its next step.
     invariant tracer.plan.steps == steps and tracer.has_traced(at)
@@ -64,6 +79,8 @@ type Tracer {
   diagram: Diagram,
   // For each step, and for the end, the histories of the routes that have been sent there.
   arrivals: List<Id>,
+  // The most work that the diagram may do.
+  allowance: Int,
   plan: ProofOnly<Plan>,
 }
   claim @plan.is_sound() and @plan.last_uses == @last_uses and @plan.variables == @variables.of_step
@@ -84,12 +101,16 @@ spec fn Tracer.has_traced(self, done: Int) -> Bool {
   every to in done..@arrivals.size { @plan.has_arrived(@arrived(to), done, to) }
 }
 
-fn Tracer.new(steps: [Step], take last_uses: List<Int>) -> Tracer {
-  proved require goes_forward(steps)
+fn Tracer.new(
+  steps: [Step],
+  take last_uses: List<Int>,
+  take variables: Variables,
+  allowance: Int,
+) -> Tracer {
+  proved require goes_forward(steps) and variables.of_step.size == steps.size
   proved require last_uses.size == steps.size and covers_tests(last_uses, steps)
   claim result.plan.steps == steps and result.last_uses == old last_uses and result.has_traced(0)
 
-  variables = choose_variables(steps, last_uses)
   diagram = Diagram.new(variables.steps.map(step => last_uses[step]))
   var arrivals = List.filled(steps.size + 1, no_histories)
   arrivals[0] = empty_history
@@ -105,13 +126,13 @@ fn Tracer.new(steps: [Step], take last_uses: List<Int>) -> Tracer {
     memory.starts(plan, to)
   }
 
-  Tracer { last_uses, variables, diagram, arrivals, plan: proof_only(plan) }
+  Tracer { last_uses, variables, diagram, arrivals, allowance, plan: proof_only(plan) }
 }
 
 // Takes the routes that have arrived at a step on to their next ones.
 fn Tracer.advance(edit self, at: Size, step: Step) -> Exits {
   proved require @plan.steps.get(at) == some(step) and @has_traced(at)
-  claim @has_traced(at + 1) and result.describe(@plan.steps, at)
+  claim if succeeds { @has_traced(at + 1) and result.describe(@plan.steps, at) }
 
   spec before = self
   (continuing, jumping) = @depart(at, step)
@@ -167,12 +188,17 @@ fn Tracer.send(edit self, set: Id, from: Size, to: Size) {
 // Returns the histories that go on to the next step, and those that jump further.
 fn Tracer.depart(edit self, at: Size, step: Step) -> (Id, Id) {
   proved require @plan.steps.get(at) == some(step) and @plan.has_arrived(@arrived(at), at, at)
-  claim @arrivals == old @arrivals and @is_set(result.0) and @is_set(result.1)
-  claim @plan.has_left(@shape(result.0), at, at + 1, at)
-  claim if step is :jump(jump) and jump.to > at + 1 {
-    @plan.has_left(@shape(result.1), at, jump.to, at)
-  } else {
-    result.1 == no_histories
+  claim if succeeds {
+    @arrivals == old @arrivals and @is_set(result.0) and @is_set(result.1)
+  }
+
+  claim if succeeds { @plan.has_left(@shape(result.0), at, at + 1, at) }
+  claim if succeeds {
+    if step is :jump(jump) and jump.to > at + 1 {
+      @plan.has_left(@shape(result.1), at, jump.to, at)
+    } else {
+      result.1 == no_histories
+    }
   }
 
   arrived = @arrivals[at]
@@ -212,10 +238,16 @@ fn Tracer.depart(edit self, at: Size, step: Step) -> (Id, Id) {
 // Returns the histories that pass a test, and those that don't.
 fn Tracer.split(edit self, set: Id, test: Test) -> (Id, Id) {
   proved require @is_set(set)
-  claim @arrivals == old @arrivals and @is_set(result.0) and @is_set(result.1)
-  claim memory.is_division(@shape(result.0), @shape(result.1), @shape(set), test, @plan.variables)
+  claim if succeeds {
+    @arrivals == old @arrivals and @is_set(result.0) and @is_set(result.1)
+  }
+
+  claim if succeeds {
+    memory.is_division(@shape(result.0), @shape(result.1), @shape(set), test, @plan.variables)
+  }
 
   if set == no_histories { return (set, set) }
+  if @diagram.work() > @allowance { fail TooCostly {} }
 
   match test {
     :answer_in(step, span) => @diagram.split(set, @variables.of_step[step], span)
@@ -253,11 +285,16 @@ fn Tracer.split(edit self, set: Id, test: Test) -> (Id, Id) {
 // Returns the histories that pass at least `least` of the parts, and the others.
 fn Tracer.split_by_count(edit self, set: Id, least: Int, parts: [Test]) -> (Id, Id) {
   proved require @is_set(set)
-  claim @arrivals == old @arrivals and @is_set(result.0) and @is_set(result.1)
-  claim every history: History {
-    is_enough = memory.passed(history, parts, @plan.variables) >= least
-    @shape(result.0).has(history) == (@shape(set).has(history) and is_enough)
-      and @shape(result.1).has(history) == (@shape(set).has(history) and not is_enough)
+  claim if succeeds {
+    @arrivals == old @arrivals and @is_set(result.0) and @is_set(result.1)
+  }
+
+  claim if succeeds {
+    every history: History {
+      is_enough = memory.passed(history, parts, @plan.variables) >= least
+      @shape(result.0).has(history) == (@shape(set).has(history) and is_enough)
+        and @shape(result.1).has(history) == (@shape(set).has(history) and not is_enough)
+    }
   }
 
   if least <= 0 { return (set, no_histories) }
@@ -296,8 +333,10 @@ fn Tracer.split_by_count(edit self, set: Id, least: Int, parts: [Test]) -> (Id, 
 // Moves each history that passes a test to the next set, unless it's in the last.
 fn Tracer.count_part(edit self, by_count: [Id], part: Test) -> List<Id> {
   proved require by_count.size > 0 and every set in by_count { @is_set(set) }
-  claim @arrivals == old @arrivals and result.size == by_count.size
-  claim every count, set in result { @is_counted(set, by_count, count, part) }
+  claim if succeeds { @arrivals == old @arrivals and result.size == by_count.size }
+  claim if succeeds {
+    every count, set in result { @is_counted(set, by_count, count, part) }
+  }
 
   var counted = List<Id>(), moving = no_histories
   for count in 0..by_count.size - 1 {

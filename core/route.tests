@@ -2,7 +2,7 @@ import random { Rng }
 import ./diagram { Span }
 import ./scenarios { follow_scenarios }
 import ./steps { Ask, Jump }
-import ./variables { in_printed_order }
+import ./variables { choose_variables, in_printed_order }
 
 const yes = Span { low: 0, high: 0 }
 const no = Span { low: 1, high: 1 }
@@ -16,8 +16,9 @@ fn jump_if(step: Size, span: Span, to: Size) -> Step {
 
 // Both ways of following the routes have to agree.
 fn presences_of(steps: [Step]) -> List<Presence> {
-  exits = trace(steps)
-  for variables in [in_printed_order(steps), choose_variables(steps, find_last_uses(steps))] {
+  tuned = choose_variables(steps, find_last_uses(steps))
+  exits = trace(steps, tuned, allowance: 10_000_000)
+  for variables in [in_printed_order(steps), tuned] {
     if follow_scenarios(steps, variables, allowance: 100_000) is some(found) {
       expect found.exits == exits
     } else {
@@ -94,8 +95,15 @@ test "a loop whose own answer is tested later traps only the routes that can't l
     ask(either),
   ]
 
-  expect find_trap(steps) == expected
+  expect find_trap(steps, in_printed_order(steps), allowance: 100) == expected
   expect follow_scenarios(steps, in_printed_order(steps), allowance: 100)?.trap == expected
+}
+
+test "following histories gives up, even partway through a test, once it has used its allowance" {
+  pairs = List.filled_by(40, step => Test.all([:answer_in(step, yes), :answer_in(step + 40, yes)]))
+  steps = List.filled(80, ask(either))
+    + [Step.jump(Jump { when: :at_least(1, pairs), to: 82 }), ask(either)]
+  expect follow_histories(steps, in_printed_order(steps), allowance: 1000) is none
 }
 
 // Follows each route by itself. A route has the steps that it visited, with their answers.

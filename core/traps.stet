@@ -7,19 +7,20 @@ data Loop { start: Size, end: Size }
 
 // Returns the first `again` at which a route is trapped. A history that comes to one is trapped if
 // no route with the same answers from before the loop has left it.
-pub fn find_trap(steps: [Step]) -> Size? {
-  require every at, step in steps {
-    if step is :jump(jump) { at < jump.to <= steps.size }
+fn find_trap(steps: [Step], variables: Variables, allowance: Int) -> Size? {
+  proved require goes_forward(steps) and are_nested(steps) and variables.of_step.size == steps.size
+  claim if succeeds {
+    if result is some(at) { steps.get(at) is some(:again(_)) }
   }
 
-  proved require are_nested(steps)
-  claim if result is some(at) { steps.get(at) is some(:again(_)) }
-  claim if result is none { has_no_traps(steps) }
+  claim if succeeds {
+    if result is none { has_no_traps(steps) }
+  }
 
   if not steps.any(step => step is :again(_)) { return none }
 
   loops = find_loops(steps)
-  var tracer = Tracer(steps, find_last_uses_in_loops(steps, loops))
+  var tracer = Tracer(steps, find_last_uses_in_loops(steps, loops), variables, allowance)
   var escapes = List.filled(steps.size, no_histories)
   for at, step in steps {
     invariant tracer.plan.steps == steps and tracer.has_traced(at) and tracer.has_escapes(escapes)
@@ -109,10 +110,12 @@ fn find_last_uses_in_loops(steps: [Step], loops: [Loop?]) -> List<Int> {
 fn Tracer.with_jumpers(edit self, set: Id, at: Size, step: Step, now: Size) -> Id {
   proved require @plan.steps.get(at) == some(step) and @has_traced(at)
   proved require step is :jump(jump) and at < now < jump.to and @is_set(set)
-  claim @has_traced(at) and @is_set(result)
-  claim every start in 0..=at {
-    if @plan.are_escapes((old self).shape(set), start, now) {
-      @plan.are_escapes(@shape(result), start, now)
+  claim if succeeds { @has_traced(at) and @is_set(result) }
+  claim if succeeds {
+    every start in 0..=at {
+      if @plan.are_escapes((old self).shape(set), start, now) {
+        @plan.are_escapes(@shape(result), start, now)
+      }
     }
   }
 
