@@ -19,6 +19,8 @@
 13. Asking whether a question was answered never changes that question's own status.
 14. A form that doesn't ask whether a question was answered gets the same reports as before there was such a condition, and as fast. Rule 15 outranks this one.
 15. If a repetition is missing, a later answer is called wrong only if no way of filling that repetition in would ask for it.
+16. Speed never costs accuracy. A costly form gets the same report as any other, and later statuses allow for every possible number of rows.
+17. An ordinary form that's quick stays quick.
 
 ## Other rules
 - An answer that's empty or only space is no answer, so it's never refused as a second one or for an unknown id. Space around an answer or a choice is ignored, but case isn't.
@@ -41,6 +43,5 @@
 - A fork's unknowns include the questions that its tallies test, but not the roster's count. One from outside the roster counts as tested even if there are no rows. A follow-up's choice of whether to repeat has none.
 - On a route that skipped a count's question, or left an optional one blank, its section has no repetitions.
 - A count has no limit but its question's range.
-- Time and memory may grow with the square of the number of answers that wait to be tested.
 - A jump is no fork if it passes over nothing: no question, no other jump, and no start or end of a repeated section. Any other jump that only some routes take is one, even if the branches meet before the next question. Forks are listed in the form's order.
 - A form is also refused for a repeated id, a question with no possible answer, a blank or repeated choice, a single test that no allowed answer passes, a count that could be negative, a follow-up or a tally that names anything but a roster that it may use from there, or a tally of fewer than 1 row.

@@ -7,7 +7,7 @@ import ./items { Item }
 import ./outline { outline }
 import ./route { find_last_uses, follow_histories }
 import ./scenarios { follow_scenarios }
-import ./variables { choose_variables, in_printed_order }
+import ./variables { choose_orders, in_printed_order }
 
 // Unlike `lay_out`, it has steps even if a route is stuck.
 fn steps_of(items: [Item], answers: Answers) -> List<Step> {
@@ -28,10 +28,10 @@ test "histories and scenarios find the same exits and the same trap, in any orde
       if seed % 2 == 0 { items } else { asking_if_answered(items, edit rng) },
       sheet.answers(),
     )
-    tuned = choose_variables(steps, find_last_uses(steps))
-    expected = follow_histories(steps, tuned, allowance: 10_000_000) else panic("too costly")
+    orders = choose_orders(steps, find_last_uses(steps))
+    expected = follow_histories(steps, orders[0], allowance: 10_000_000) else panic("too costly")
     if expected.trap is not none { trapped += 1 }
-    for variables in [in_printed_order(steps), tuned] {
+    for variables in orders + [in_printed_order(steps)] {
       expect follow_scenarios(steps, variables, allowance: 10_000_000) == expected
     }
   }

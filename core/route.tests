@@ -2,7 +2,7 @@ import random { Rng }
 import ./diagram { Span }
 import ./scenarios { follow_scenarios }
 import ./steps { Ask, Jump }
-import ./variables { choose_variables, in_printed_order }
+import ./variables { choose_orders, in_printed_order }
 
 const yes = Span { low: 0, high: 0 }
 const no = Span { low: 1, high: 1 }
@@ -16,7 +16,7 @@ fn jump_if(step: Size, span: Span, to: Size) -> Step {
 
 // Both ways of following the routes have to agree.
 fn presences_of(steps: [Step]) -> List<Presence> {
-  tuned = choose_variables(steps, find_last_uses(steps))
+  tuned = choose_orders(steps, find_last_uses(steps))[0]
   exits = trace(steps, tuned, allowance: 10_000_000)
   for variables in [in_printed_order(steps), tuned] {
     if follow_scenarios(steps, variables, allowance: 100_000) is some(found) {

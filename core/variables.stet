@@ -1,4 +1,4 @@
-// Decides where each step's answer goes in the diagram. Any order gives the same routes, but in a
+// Decides where each step's answer goes in a diagram. Any order gives the same routes, but in a
 // bad one the diagram grows exponentially.
 //
 // A diagram is small if answers that depend on each other are close together. The form's own order
@@ -10,12 +10,14 @@ import ./steps { Step, Test }
 pub data Variables { of_step: List<Size>, steps: List<Size> }
   where every step, variable in of_step { variable < steps.size and steps[variable] == step }
 
-pub fn choose_variables(steps: [Step], last_uses: [Int]) -> Variables {
-  claim result.of_step.size == steps.size
+// Returns the orders that are worth trying, likeliest first. If there are rosters, the first keeps
+// each row together, and the second goes by the ties alone, which may keep each topic together.
+pub fn choose_orders(steps: [Step], last_uses: [Int]) -> List<Variables> {
+  by_ties = find_ties(steps, last_uses).grouped().filter(node => node < steps.size)
+  has_rows = steps.any(step => step is :ask(ask) and not ask.rows.is_empty())
+  if not has_rows { return [numbered(by_ties)] }
 
-  var in_order = find_ties(steps, last_uses).grouped().filter(node => node < steps.size)
-  gather_rows(edit in_order, steps)
-  numbered(in_order)
+  [numbered(with_rows_gathered(by_ties, steps)), numbered(by_ties)]
 }
 
 pub fn in_printed_order(steps: [Step]) -> Variables {
@@ -31,9 +33,7 @@ fn numbered(take in_order: List<Size>) -> Variables {
 // Moves each roster's steps up to its first, row by row, so that a row's answers in the roster and
 // in its follow-ups stay together. The ties alone may split the rows, and then each one would
 // multiply the diagram's size.
-fn gather_rows(edit in_order: List<Size>, steps: [Step]) {
-  if not steps.any(step => step is :ask(ask) and not ask.rows.is_empty()) { return }
-
+fn with_rows_gathered(take in_order: List<Size>, steps: [Step]) -> List<Size> {
   var roster_ranks = Map<Size, Size>(), keys = List<List<Size>>.filled(steps.size, [])
   for rank, step in in_order {
     if steps[step] is :ask(ask) {
@@ -46,6 +46,7 @@ fn gather_rows(edit in_order: List<Size>, steps: [Step]) {
   }
 
   in_order.sort_with((a, b) => keys[a] < keys[b])
+  in_order
 }
 
 // A graph, as the neighbors of each node. The first nodes are the steps, and the others stand for

@@ -1,7 +1,7 @@
 // Forms that keep going back to one roster. Each blank row multiplies the routes, but it shouldn't
 // multiply the work.
 import random { Rng }
-import skiplogic { Answers, Condition, Form, Item, Target, jump_if, repeated, yes_no }
+import skiplogic { Answers, Condition, Form, Item, Repeat, Target, jump_if, repeated, yes_no }
 import tasks
 import ./helpers { check_within, jump_unless }
 
@@ -37,10 +37,10 @@ fn Designer.row(edit self, section: Str) -> List<Item> {
   items
 }
 
-fn random_census(seed: Int) -> List<Item> {
+fn random_census(seed: Int, repeat: Repeat = :until(:equals("more", "no"))) -> List<Item> {
   var designer = Designer { rng: random.new(seed) }
   person = designer.row("people") + [yes_no("more")]
-  var items: List<Item> = [repeated("people", :until(:equals("more", "no")), person)]
+  var items: List<Item> = [repeated("people", repeat, person)]
   for part in 0..5 {
     tally = Condition.at_least_rows("people", 1 + designer.rng.below(2), designer.condition())
     items.extend([
@@ -62,18 +62,17 @@ test "blank censuses of many designs are checked in little memory" {
   }
 }
 
-// Answers every question, so that there's one route, and only the last person says there's no more.
-fn complete(items: [Item], people: Size, edit rng: Rng, is_last: Bool = true) -> Answers {
+// Answers every question, so that there's one route.
+fn complete(items: [Item], people: Size, edit rng: Rng) -> Answers {
   var answers = Answers()
   for item in items {
     if item is :question(question) {
-      is_no = if question.id == "more" { is_last } else { rng.chance(0.5) }
-      answers.add(question.id, if is_no { "no" } else { "yes" })
+      answers.add(question.id, if rng.chance(0.5) { "no" } else { "yes" })
     }
 
     :repeated(id, _, inner) = item else continue
-    for row in 1..=people {
-      answers.add_repetition(id, complete(inner, people, edit rng, is_last: row == people))
+    for _ in 0..people {
+      answers.add_repetition(id, complete(inner, people, edit rng))
     }
   }
 
@@ -85,7 +84,7 @@ test "complete censuses of many designs need memory only in proportion to their 
   set_time_limit(120s)
   for seed in 0..20 {
     var rng = random.new(seed)
-    items = random_census(seed)
+    items = random_census(seed, :at_least(1))
     report = check_within(128, items, complete(items, people: 2000, edit rng))
     expect report.forks == [] and report.status("signed") == :answered
   }

@@ -14,9 +14,9 @@ fn first_pages(is_required: Bool) -> List<Item> {
   kinds().map(kind => yes_no("has{kind}", is_required)) + [repeated("people", :at_least(1), person)]
 }
 
-fn amounts() -> Item {
+fn amounts(last: [Item] = []) -> Item {
   person = kinds().flat_map(kind => only_if(gets(kind), text("amount{kind}")))
-  repeated("amounts", :for_each("people"), person)
+  repeated("amounts", :for_each("people"), person + last)
 }
 
 // Each has the first amount.
@@ -48,4 +48,10 @@ test "each amount is asked once, if anyone gets it" {
   answers = with_repetitions(Answers(), "people", [Answers(), Answers()])
   report = check_within(32, first_pages(is_required: true) + once, answers)
   expect totals(report) == "missing:30 ?:90"
+}
+
+test "each person may be asked one more question, if they get any kind" {
+  bank = only_if(:any_of(kinds().map(kind => gets(kind))), text("bank"))
+  items = first_pages(is_required: true) + [amounts(bank)]
+  expect totals(check_within(32, items, ten_people(Answers(), Answers()))) == "missing:30 ?:610"
 }

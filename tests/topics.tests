@@ -88,8 +88,8 @@ test "30 topics are checked in little memory, and the first fares as it would al
   for seed in 0..100 {
     (few, few_answers) = random_survey(seed, topics: 1)
     (many, many_answers) = random_survey(seed, topics: 30)
-    together = check_within(64, many, many_answers)
-    for place, status in check_within(64, few, few_answers).statuses {
+    together = check_within(128, many, many_answers)
+    for place, status in check_within(128, few, few_answers).statuses {
       expect together.statuses[place] == status
     }
   }

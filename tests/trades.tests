@@ -39,10 +39,10 @@ test "only the count is blank" {
   expect totals(report) == "ok:3 missing:1 ?:59" and report.status("size") == :wrongly_missing
 }
 
-// The discount is asked only if the first four trades are insured.
-fn discount(items: [Item]) -> Status? {
-  last = only_if(:all_of(trades(4).map(trade => is_insured(trade))), text("discount"))
-  check_within(32, items + last, one_person()).status("discount")
+// The discount is asked only if the first few trades are insured.
+fn discount(items: [Item], needed: Size = 4, megabytes: Size = 32) -> Status? {
+  last = only_if(:all_of(trades(needed).map(trade => is_insured(trade))), text("discount"))
+  check_within(megabytes, items + last, one_person()).status("discount")
 }
 
 test "a question may need several more people, if the count leaves room for them" {
@@ -50,4 +50,10 @@ test "a question may need several more people, if the count leaves room for them
   expect discount(open_ended(count)) == :uncertain
   expect discount(counted(count, most: 4)) == :uncertain
   expect discount(counted(count, most: 3)) == :rightly_skipped
+}
+
+// These take more than the first allowance of work.
+test "a question that needs very many more people is still judged exactly" {
+  (most, expected) = each((12, Status.uncertain), (11, Status.rightly_skipped))
+  expect discount(counted(30, most), needed: 12, megabytes: 128) == expected
 }
