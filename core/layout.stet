@@ -456,7 +456,10 @@ fn Builder.repetitions_to_trace(
   // end in the same ways.
   use = @index.uses.rosters.get(at) else return (0, false)
   needed = min(use.blank_rows_needed(most), most - distinct)
-  (distinct + min(needed, @row_limit), needed > @row_limit)
+
+  // An open-ended section is inside blank rows, which it multiplies, so its limit is a try behind.
+  limit = if rule is :at_least(_) { @row_limit / 8 } else { @row_limit }
+  (distinct + min(needed, limit), needed > limit)
 }
 
 // The most repetitions that were passed in for a follow-up of the section at a position.

@@ -1,7 +1,9 @@
 // An `:at_least` section inside a repetition that wasn't passed in, where nobody has said how many
 // rows it has.
-import skiplogic { Answers, Condition, Form, Item, Repeat, number, repeated, text }
-import ./helpers { fork_summary, jump_unless, summary, with_column, with_repetitions }
+import skiplogic { Answers, Condition, Form, Item, Repeat, choice, number, repeated, text, yes_no }
+import ./helpers {
+  check_within, fork_summary, jump_unless, only_if, summary, totals, with_column, with_repetitions,
+}
 
 fn people(repeat: Repeat, demanded: Size) -> Item {
   repeated("people", repeat, [text("name"), repeated("cars", :at_least(demanded), [text("plate")])])
@@ -55,4 +57,19 @@ test "a fork can come before the first question" {
   cars = repeated("cars", :at_least(0), [text("plate")])
   report = Form([repeated("people", :at_least(1), [cars])]).check(Answers())
   expect summary(report) == "plate[1][1]:?" and fork_summary(report) == ": plate[1][1]:"
+}
+
+// Each tally calls for a blank row at each level, and the rows multiply.
+test "a complete form pays little for the missing rows that no route begins" {
+  makes = List.filled_by(30, n => "make{n}")
+  cars = repeated("cars", :at_least(0), [choice("make", makes)])
+  home = [repeated("people", :at_least(0), [cars]), yes_no("more")]
+  notes = makes.flat_map(make => {
+    owns_one = Condition.at_least_rows("cars", 1, :equals("make", make))
+    only_if(:at_least_rows("homes", 1, :at_least_rows("people", 1, owns_one)), text(make))
+  })
+
+  items = [repeated("homes", :until(:equals("more", "no")), home)] + notes
+  report = check_within(32, items, with_column(Answers(), "homes", "more", ["no"]))
+  expect totals(report) == "ok:1 skipped:30"
 }
