@@ -13,19 +13,21 @@ pub data Variables { of_step: List<Size>, steps: List<Size> }
 // Returns the orders that are worth trying, likeliest first. If there are rosters, the first keeps
 // each row together, and the second goes by the ties alone, which may keep each topic together.
 pub fn choose_orders(steps: [Step], last_uses: [Int]) -> List<Variables> {
+  claim result.size > 0 and every order in result { order.of_step.size == steps.size }
+
   by_ties = find_ties(steps, last_uses).grouped().filter(node => node < steps.size)
   has_rows = steps.any(step => step is :ask(ask) and not ask.rows.is_empty())
-  if not has_rows { return [numbered(by_ties)] }
+  if not has_rows { return [numbered(by_ties, steps.size)] }
 
-  [numbered(with_rows_gathered(by_ties, steps)), numbered(by_ties)]
+  [numbered(with_rows_gathered(by_ties, steps), steps.size), numbered(by_ties, steps.size)]
 }
 
 pub fn in_printed_order(steps: [Step]) -> Variables {
-  numbered(List<Size>.filled_by(steps.size, step => step))
+  numbered(List<Size>.filled_by(steps.size, step => step), steps.size)
 }
 
-fn numbered(take in_order: List<Size>) -> Variables {
-  var of_step = List<Size>.filled(in_order.size, 0)
+fn numbered(take in_order: List<Size>, step_count: Size) -> Variables {
+  var of_step = List<Size>.filled(step_count, 0)
   for variable, step in in_order { of_step[step] = variable }
   Variables { of_step, steps: in_order }
 }
