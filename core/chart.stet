@@ -109,7 +109,6 @@ pub fn Chart.choose(edit self, test: Id, yes: Id, no: Id) -> Id fails TooCostly 
 
   // allow(may-not-terminate): a choice waits only for those of lower nodes, and each is made once.
   loop {
-    invariant (old @meanings).is_prefix_of(@meanings)
     invariant (waiting.first() else choice) == Choice { test, yes, no }
     invariant choice.is_open(@meanings.size)
       and every other in waiting { other.is_open(@meanings.size) }

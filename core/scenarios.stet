@@ -26,6 +26,7 @@ fn explore(steps: [Step], variables: Variables, allowance: Int) -> Findings fail
 
   var explorer = Explorer(steps, variables, allowance), found = Findings { exits: [], trap: none }
   for at, step in steps {
+    // Every scenario whose route has got this far is waiting at its next step.
     invariant explorer.course.steps == steps and explorer.has_explored(at)
     invariant found.exits.size == at
       and every done, exits in found.exits { exits.describe(steps, done) }

@@ -97,10 +97,8 @@ proof fn retraces(course: Course, path: Path, done: Int) {
   decreases done
 
   if done > path.last() + 1 {
-    moves_forward(course.steps, path)
     retraces(course, path, done - 1)
   } else if path is :visit(before, at, _) {
-    moves_forward(course.steps, before)
     retraces(course, before, at)
     same_walks(course, course.scenario_of(before), course.scenario_of(path), at)
   }
@@ -115,7 +113,6 @@ pub proof fn moves_if_any_does(course: Course, set: Decision, from: Int, to: Int
     if set.has(scenario) { can_move(course.steps, from, to) }
   } by {
     walk_is_possible(course, scenario, from + 1)
-    prove course.walk(scenario, from + 1).last() == from
   }
 
   prove every path: Path {
@@ -143,14 +140,6 @@ proof fn finds_way_out(course: Course, own: Scenario, other: Scenario, start: In
 
   claim course.walk(own, end).has_way_out(course.steps, start, end)
 
-  prove every at in 0..course.steps.size {
-    if at < start {
-      own.value(course.variable(at)) == other.value(course.variable(at))
-    }
-  } by {
-    prove is_early(course.variable(at), course.asked_at, start)
-  }
-
   prove every from in start..end {
     every to: Int {
       if from >= 0 and to > end and course.moves(other, from, to) {
@@ -160,12 +149,10 @@ proof fn finds_way_out(course: Course, own: Scenario, other: Scenario, start: In
   } by {
     way_out = course.walk(other, from + 1)
     walk_is_possible(course, other, from + 1)
-    prove way_out.gets_out(course.steps, start, end)
     prove every tested in 0..start {
       way_out.answer(tested) == course.walk(own, end).answer(tested)
     } by {
       walk_has_answer(course, other, from + 1, tested)
-      walk_has_answer(course, own, end, tested)
       same_walks(course, own, other, tested)
     }
   }
@@ -190,10 +177,7 @@ pub proof fn all_escape(course: Course, escapes: Decision, start: Int, end: Int)
     }
   } by {
     own = course.scenario_of(path)
-    moves_forward(course.steps, path)
     retraces(course, path, end)
-    prove course.sends(own, end, end)
-    prove escapes.can_have(own, course.asked_at, start)
     has_example(escapes, own, course.asked_at, start)
     finds_way_out(course, own, escapes.example(own, course.asked_at, start), start, end)
   }
