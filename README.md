@@ -163,23 +163,29 @@ An answer that its question doesn't allow, such as "N/A" for a number or "Yes" f
 The check fails with an `AnswerError` if an answer belongs to no question or is given twice. Otherwise, it fails with `cannot_be_left` if any possible route enters an `:until` section that it can never leave, even if other routes get through. That's a mistake in the form, such as a jump to the next repetition that should have gone past the section. The error names the section with the repetitions around it, as in `jobs[2]` for the second person's jobs. If routes are stuck in several, it names the one whose end comes first. If a route is stuck in a follow-up's repetition that the report wouldn't list, that repetition's number is only a guide.
 
 ## Size
-Routes are followed together, so 100,000 blank questions with crossing jumps take about a second, and a section with 100,000 repetitions about half that. There are no limits, so keep three things in mind:
-- A count is laid out in full, even if it's off the route. A million repetitions of one question take about 700 MB, so give the count's question a realistic range.
-- Time and memory grow with the square of the number of answers that are waiting to be tested, even if none is blank. If 2,000 screening questions all come before their modules, a check takes one or two seconds and up to 1 GB. The same goes for a `:one_of` with thousands of answers, on a blank question.
-- With conditions on earlier answers, the problem is NP-hard. A form whose conditions tie dozens of blank answers together like a puzzle can take exponential time and memory. Grids, which ask the same questions about many things, seldom do. Of 1,500 random designs for a blank grid of 30 brands, three needed more than 256 MB, and the rest took 20 ms on average. So before you use a complicated form, check it once with no answers.
+A check never gives up accuracy to save time, and sets no limits. It has two exact ways of following all the routes together, and uses whichever finishes first.
 
-A roster that's tallied or followed up keeps all its rows waiting to be tested, so its cost grows with the square of its rows. These are for the household form above:
+A complete form costs in proportion to its length, unless one of the first two limits below applies. Blanks usually add little, and topics that have nothing to do with each other don't multiply each other's cost.
 
-| Rows | All answered | All blank |
+| Form | Time | Memory |
 |-|-|-|
-| 30 | 1 ms | 4 ms |
-| 300 | 0.1 s and 50 MB | 0.5 s and 230 MB |
-| 1,000 | 2 s and 420 MB | 8 s and 2.4 GB |
+| 30 kinds of income for ten people, with the first page blank | 1 ms | 2 MB |
+| A tally for each of 30 trades, with "any more?" blank | 5 ms | 4 MB |
+| The household form above with 1,000 rows, all blank | 70 ms | 30 MB |
+| The same with 100,000 rows, all answered | 0.5 s | 200 MB |
+| The same with 100,000 rows, all blank | 13 s | 1.9 GB |
+| 20,000 blank screening questions, all before their modules | 0.4 s | 130 MB |
+| 100,000 blank questions with crossing jumps | 2 s | 230 MB |
 
-- A tally inside a follow-up is worked out again for each row, as is one inside another tally. On 30 blank rows, each can add half a second and 150 MB.
-- If rows may be missing, the check traces extra blank ones: about `n` for each tally and one for each follow-up, but no more than the count's range allows. So a wide range costs nothing, but a large `n` does: 30 takes 0.1 s, 100 a few seconds and 500 MB, and 1,000 is out of reach. If no route can have that many rows, any `n` is cheap.
-- A tally's share of those extra rows can double with each test in it that reads some other repetition, as in "anyone who's allergic to this pet", and grows faster still if those tests are in an inner tally. A count with a realistic range keeps that in check, and an `:until` doesn't.
-- Tallies of blank rows multiply each other's cost when later jumps depend on several of them. Of 300 random designs with a dozen rosters, follow-ups and tallies, the slowest took about a second with no answers.
+Some forms are still costly. Before you use a complicated one, check it with no answers, and again with a few rows filled in and its first page blank.
+- **A count is laid out in full,** even if it's off the route. A million repetitions of one question take about 450 MB, so give the count's question a realistic range.
+- **A tally inside a follow-up or another tally is worked out again for each row,** so it grows with the square of the rows, even on a complete form. 400 rows take 20 MB, 1,000 take 120 MB, and 3,000 take 2 s and 1 GB.
+- **If rows may be missing, the check traces extra blank ones:** about `n` for each tally and one for each follow-up, but no more than the count's range allows. So a wide range costs nothing, but a large `n` does: 300 takes 0.1 s, and 1,000 a second and 230 MB. If no route can have that many rows, any `n` is cheap.
+- **Those extra rows multiply in nested rosters,** including an `:at_least` section in a missing repetition. With an unknown number of people, tallies of their cars take about a second and 200 MB if there are 30 of them, and two that each ask for 100 cars take gigabytes. Three rosters deep, 10 tallies take half a second, and 30 take gigabytes.
+- **A tally's extra rows can double with each test in it that reads some other repetition,** as in "anyone who's allergic to this pet". With a blank `:until`, 8 kinds of pet take half a second, and 10 take more than ten seconds. A count with a realistic range keeps that in check.
+- **One condition that depends on many tallies of blank rows takes exponential time and memory.** "If any trade is uninsured" takes half a second for 10 trades, and is out of reach for 16.
+- **So can any form whose conditions tie dozens of blank answers together like a puzzle,** since the problem is NP-hard. Grids, which ask the same questions about many things, seldom do. Of 1,500 random designs for a blank grid of 30 brands, the slowest took half a second and 150 MB. Of 1,000 for a survey of 30 topics with a roster, ten needed more than 120 MB, and the slowest took 5 s and 900 MB.
+- **A long run of crossing jumps on blank answers is quick only by the way that holds all the waiting answers together.** In a form that has one, the cost grows with the square of those answers, or faster, even if they aren't blank, and unrelated topics can multiply it. With more than about 200,000 of them, the check panics with `Depth`.
 
 ## What's proved
 These hold whenever `Form(...)` or `check` returns.
@@ -195,7 +201,7 @@ These hold whenever `Form(...)` or `check` returns.
 - `not_allowed` has the place of every answer that its question doesn't allow, and no other.
 - Nothing is uncertain unless the report lists a fork. Part of that is checked on every call, as it says below.
 
-**Of the routes.** A check first lays the form and the answers out as one list of questions and jumps, with a copy for each repetition. That includes the extra blank rows that a report doesn't list. The rules below are proved of the routes through that list. **That those are the form's own routes is only tested.**
+**Of the routes.** A check first lays the form and the answers out as one list of questions and jumps, with a copy for each repetition. That includes the extra blank rows that a report doesn't list. The rules below are proved of the routes through that list, whichever way of following them finishes first. **That those are the form's own routes is only tested.**
 
 A possible route obeys every jump and keeps each allowed answer. It gives every other question one value that the question allows, or none if it's optional. A route that would go round an `:until` section again after its last blank repetition is followed only that far, and has no say in what comes later.
 - There's always at least one possible route.
@@ -214,6 +220,7 @@ A possible route obeys every jump and keeps each allowed answer. It gives every 
 - That `:answered` follows its table above, so that a blank optional question is certainly unanswered.
 - That the list sends a route round again at the end of each `:until` section, so that a stuck route is noticed.
 - How many blank repetitions a count, an `:until` or a missing repetition's `:at_least` calls for, that those are enough to stand for any number, and which of them and of their jumps a report lists.
+- That nothing is called wrong that would be right once a missing repetition is filled in.
 - That each row is judged by its own answers, and that just the rows a route begins are followed up and tallied, once each.
 - That an answer off the route never changes the routes by changing the list, and that a value that isn't allowed changes them only as a blank would.
 - That adding a tally or a follow-up to a form leaves the statuses before it alone, and that asking whether a question was answered leaves that question's status alone.
@@ -227,8 +234,14 @@ A possible route obeys every jump and keeps each allowed answer. It gives every 
 - The helpers such as `yes_no`, the report's lookup methods and `has_errors()`.
 
 The tests compare reports, and the sections that can't be left, with a model that reads the form as a respondent would, one route at a time, and tries a second blank repetition of an `:until`.
-- About 10,500 random forms have up to seven filled-in repetitions and counts of up to nine. About 1,500 of those have a route that's stuck, and 2,500 are tried again with values that aren't allowed. There are also 5,040 small cases of a section that may have to be repeated again, alone or inside another.
-- About 2,500 random forms have follow-ups and tallies, with up to five rows. Without the model, another 900, with up to twelve, have to get the same statuses when the missing rows are passed in as blanks, and 500 when the form is cut short.
+- About 10,300 random forms have up to seven filled-in repetitions and counts of up to nine. About 1,400 of those have a route that's stuck, and 2,500 are tried again with values that aren't allowed. There are also 5,040 small cases of a section that may have to be repeated again, alone or inside another.
+- About 2,500 random forms have follow-ups and tallies, with up to five rows. Without the model, another 900, with up to twelve, have to get the same statuses when the missing rows are passed in as blanks and each `:at_least` is given a count, and 500 when the form is cut short.
+- Up to 9,000 are checked again with some repetitions left out. On 3,000, the two ways of following the routes have to agree, including on where a route is stuck.
 - At least 2,800 random forms use `:answered`, and up to 1,200 are checked again with a jump on each question.
 
-Nothing is proved about time or memory. Memory is tested on 150 random designs for a blank grid of 20 brands, each of which has to fit in 64 MB, and on 60 for a blank roster with five follow-ups and five tallies, in 128 MB. REVIEWS.md has an ordinary form that needs far more, and a very long roster that panics.
+Nothing is proved about time or memory. These random designs have to fit in a limit on memory:
+- 150 for a blank grid of 20 brands, in 64 MB.
+- 60 for a blank roster with five follow-ups and five tallies, and 20 for a complete one of 2,000 rows, in 128 MB.
+- 100 for a survey of 30 topics with a roster, partly blank, in 128 MB.
+
+test/large.stet checks far larger forms, including tallied rosters of 300,000 rows.

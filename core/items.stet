@@ -15,7 +15,8 @@ pub type Kind = choice(List<Text>) | number(Int, Int) | text
 // How often a section is repeated.
 pub type Repeat =
   | times(Size)
-  // Once for each repetition in the answers, but at least this often.
+  // Once for each repetition in the answers, but at least this often. Inside a repetition that
+  // wasn't passed in, it may be any number from there up.
   | at_least(Size)
   // As often as the answer to an earlier number question. On a route that skipped it, that's 0.
   | counted_by(Text)
