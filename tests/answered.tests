@@ -78,10 +78,10 @@ test "a tally can count the rows in which a question was answered" {
   expect report.status("plan") == expected and report.forks == []
 }
 
-fn medicines_form() -> Form {
+fn medicines_form(take name: Item = text("name", is_required: false)) -> Form {
   Form([
     repeated("medicines", :until(:none_of([:answered("name")])), [
-      text("name", is_required: false),
+      name,
       jump_unless(:answered("name"), :next_repetition("medicines")),
       text("dose"),
     ]),
@@ -96,6 +96,22 @@ test "a list can end at its first empty row" {
   expect summary(report)
     == "name[1]:ok dose[1]:ok name[2]:skipped dose[2]:skipped name[3]:extra dose[3]:skipped"
   expect report.forks == []
+}
+
+test "a misspelled value ends such a list early" {
+  form = medicines_form(choice("name", ["aspirin", "insulin"], is_required: false))
+  later = [Answers([("name", "insulin"), ("dose", "10 units")]), Answers()]
+
+  misspelled = Answers([("name", "asprin"), ("dose", "75 mg")])
+  report = form.check(with_repetitions(Answers(), "medicines", [misspelled] + later))
+  expect summary(report)
+    == "name[1]:ok dose[1]:extra name[2]:extra dose[2]:extra name[3]:skipped dose[3]:skipped"
+  expect report.not_allowed == [Place { id: "name", repetition: [1] }] and report.forks == []
+
+  corrected = form.check(with_repetitions(Answers(), "medicines", [aspirin()] + later))
+  expect summary(corrected)
+    == "name[1]:ok dose[1]:ok name[2]:ok dose[2]:ok name[3]:skipped dose[3]:skipped"
+  expect not corrected.has_errors()
 }
 
 test "it names a question by the same rules as any test, and a text's value still can't be tested" {

@@ -1,6 +1,6 @@
 // The places where the route can't be known.
 import skiplogic { Answers, Fork, Form, Place, Repeat, jump_if, number, repeated, text, yes_no }
-import ./helpers { with_repetitions }
+import ./helpers { summary, with_repetitions }
 
 fn at(id: Str, repetition: [Int] = []) -> Place { Place { id, repetition } }
 
@@ -43,6 +43,15 @@ test "a missing count makes a fork wherever the section could end" {
   expect forks.map(fork => fork.after) == [at("name", [1]), at("name", [2])]
   expect forks.all(fork => fork.target == :past("pets") and fork.unknowns == [at("count")])
   expect form.check(Answers([("count", "2")])).forks == []
+}
+
+test "a blank optional count may also call for no repetitions, whatever its lowest value" {
+  count = number("count", 1, 3, is_required: false)
+  report = Form([count, repeated("pets", :counted_by("count"), [text("name")])]).check(Answers())
+  expect summary(report) == "count:skipped name[1]:? name[2]:?" and not report.has_errors()
+  expect report.forks == [at("count"), at("name", [1]), at("name", [2])].map(after => {
+    Fork { after, target: :past("pets"), unknowns: [at("count")] }
+  })
 }
 
 test "nobody knows whether a missing repetition was the last" {

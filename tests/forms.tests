@@ -1,5 +1,6 @@
 // Which descriptions of a form are refused.
 import skiplogic { Condition, Form, choice, jump, jump_if, number, repeated, section, text, yes_no }
+import ./helpers { form_error }
 
 test "a form may be empty, or have an empty section" {
   _ = Form([])
@@ -74,4 +75,11 @@ test "a count is an earlier number that can't be negative" {
   expect Form([
     repeated("people", :counted_by("size"), [number("size", 0, 9)]),
   ]) fails :inside_another_repetition("size")
+}
+
+test "a refusal's message says what's wrong, and with which id" {
+  expect form_error([text("a"), jump(:to("a"))]) == "a jump to a doesn't go forward"
+  expect form_error([text("a"), text("a")]) == "the id a is used twice"
+  expect form_error([yes_no("a"), jump_if(:equals("a", "No"), :end)])
+    == "a is tested for an answer that it can't have, or is free text"
 }

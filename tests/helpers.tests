@@ -58,3 +58,15 @@ pub fn totals(report: Report) -> Text {
     .map(status => "{word(status)}:{report.places(status).size}")
     .join(" ")
 }
+
+// The message that a form is refused with, if it is.
+pub fn form_error(items: [Item]) -> Text? {
+  _ = Form(items) catch e { return "{e}" }
+  none
+}
+
+// The message that a check fails with, if it does.
+pub fn answer_error(form: Form, answers: Answers) -> Text? {
+  _ = form.check(answers) catch e { return "{e}" }
+  none
+}

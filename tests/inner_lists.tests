@@ -59,6 +59,32 @@ test "a fork can come before the first question" {
   expect summary(report) == "plate[1][1]:?" and fork_summary(report) == ": plate[1][1]:"
 }
 
+test "a follow-up of a missing person's cars has forks of its own" {
+  cars = repeated("cars", :at_least(0), [text("plate")])
+  tax = repeated("tax", :for_each("cars"), [text("paid")])
+  report = Form([repeated("people", :times(1), [cars, tax])]).check(Answers())
+  expect summary(report) == "plate[1][1]:? paid[1][1]:?"
+  expect fork_summary(report) == ": plate[1][1]: plate[1][1]: paid[1][1]:"
+  expect report.forks.map(fork => fork.target)
+    == [:past("cars"), :past("cars"), :past("tax"), :past("tax")]
+}
+
+test "a follow-up's missing repetition may have rows, but one that's passed in empty has none" {
+  has_trips = Condition.at_least_rows("trips", 1, :all_of([]))
+  form = Form([
+    repeated("people", :at_least(1), [text("name")]),
+    repeated("travel", :for_each("people"), [repeated("trips", :at_least(0), [text("town")])]),
+    jump_unless(:at_least_rows("people", 1, has_trips), :end),
+    text("fare"),
+  ])
+
+  answers = with_column(Answers([("fare", "12")]), "people", "name", ["Ann"])
+  expect summary(form.check(answers)) == "name[1]:ok town[1][1]:? fare:?"
+
+  report = form.check(with_repetitions(answers, "travel", [Answers()]))
+  expect summary(report) == "name[1]:ok fare:extra" and report.forks == []
+}
+
 // Each tally calls for a blank row at each level, and the rows multiply.
 test "a complete form pays little for the missing rows that no route begins" {
   makes = List.filled_by(30, n => "make{n}")

@@ -2,7 +2,7 @@
 import skiplogic {
   Answers, Condition, Form, Item, Place, choice, jump, jump_if, number, section, text, yes_no,
 }
-import ./helpers { summary }
+import ./helpers { answer_error, summary, with_repetitions }
 
 fn if_no(question: Str, target: Str) -> Item { jump_if(:equals(question, "no"), :to(target)) }
 
@@ -179,4 +179,18 @@ test "any kind of question can be optional" {
   ])
 
   expect summary(form.check(Answers())) == "a:skipped b:skipped c:skipped d:skipped"
+}
+
+test "a form with no items has an empty report, and takes no answers" {
+  form = Form([])
+  report = form.check(Answers())
+  expect report.statuses.is_empty() and report.forks == [] and not report.has_errors()
+  expect answer_error(form, Answers([("age", "9")])) == "the form has no question age"
+  expect answer_error(form, with_repetitions(Answers(), "pets", [Answers()]))
+    == "the form has no repeated section pets"
+}
+
+test "a character with no width is an answer, although it looks blank" {
+  answers = Answers([("works", "no"), ("doctor", each("\u{200b}", "\u{feff}"))])
+  expect work_form().check(answers).status("doctor") == :answered
 }

@@ -1,6 +1,6 @@
 // Answers that their questions don't allow.
 import skiplogic { Answers, Fork, Form, Place, jump_if, number, repeated, text, yes_no }
-import ./helpers { summary, with_repetitions }
+import ./helpers { fork_summary, jump_unless, summary, with_column, with_repetitions }
 
 fn at(id: Str, repetition: [Int] = []) -> Place { Place { id, repetition } }
 
@@ -63,6 +63,24 @@ test "on an optional question it's still an answer, and may take any branch or n
   ])
 
   expect summary(form.check(Answers([("consent", "maybe")]))) == "consent:ok why_not_say:?"
+}
+
+test "it leaves a tally open only if its row is on the route" {
+  form = Form([
+    number("size", 1, 9),
+    repeated("people", :counted_by("size"), [number("age", 0, 120)]),
+    jump_unless(:at_least_rows("people", 1, :at_most("age", 17)), :end),
+    yes_no("childcare"),
+  ])
+
+  (size, statuses, forks) = each(
+    ("1", "size:ok age[1]:ok age[2]:extra childcare:skipped", ""),
+    ("2", "size:ok age[1]:ok age[2]:ok childcare:?", "age[2]:age[2]"),
+  )
+
+  report = form.check(with_column(Answers([("size", size)]), "people", "age", ["40", "nine"]))
+  expect summary(report) == statuses and fork_summary(report) == forks
+  expect report.not_allowed == [at("age", [2])]
 }
 
 test "it's still refused as a second answer, or under an unknown id" {
