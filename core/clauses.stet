@@ -1,6 +1,6 @@
 // A form's conditions, once their ids have been looked up. They're turned into tests of steps for
 // each repetition that they're in.
-import ./diagram { Span }
+import ./spans { Span }
 
 pub type Clause =
   | answer_in(Name, Span)

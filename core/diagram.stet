@@ -7,12 +7,7 @@
 import ../proofs/shapes as theory {
   Shape, is_extension, is_forgetting, is_rewinding, is_split, is_union,
 }
-
-// The numbers from low to high, including both. It's empty if low is greater.
-pub data Span { low: Int, high: Int }
-
-// Working with some sets has taken more than was allowed.
-pub data TooCostly {}
+import ./spans { Span }
 
 // Names a set in a Diagram.
 pub type Id = Size

@@ -1,7 +1,7 @@
 // Remembers where questions and rows were laid out, and so says which step a name means.
 import ./clauses { Clause, Name }
-import ./diagram { Span }
 import ./rosters { Uses }
+import ./spans { Span }
 import ./steps { RowId, Test }
 
 // A row's first step is a question that isn't on the form, and has this as its only answer. So a

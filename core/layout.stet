@@ -4,14 +4,14 @@ part coverage
 
 import ./answers { AnswerError, Answers, Place, Unread, rows_give }
 import ./clauses { Clause }
-import ./diagram { Span }
+import ./findings { Exits, are_exits }
 import ./index { Context, Index, Roster, begun }
 import ./items { Question, Target }
 import ./outline { Entry, Rule, Section, is_well_formed, sections_close_before }
 import ./places { Reach, has_place, is_not_allowed, section_has_place }
-import ./rosters { find_uses }
 import ./race { follow_routes }
-import ./route { Exits, are_exits }
+import ./rosters { find_uses }
+import ./spans { Span }
 import ./steps {
   Ask, Jump, RowId, Step, Test, are_nested, goes_forward, has_no_traps, loops_start_from,
 }

@@ -4,8 +4,9 @@ import random
 import ../tests/roster_samples { roster_sample }
 import ../tests/samples { Style, asking_if_answered, sample }
 import ./items { Item }
+import ./last_uses { find_last_uses }
 import ./outline { outline }
-import ./route { find_last_uses, follow_histories }
+import ./route { follow_histories }
 import ./scenarios { follow_scenarios }
 import ./variables { choose_orders, in_printed_order }
 

@@ -1,8 +1,8 @@
 // Checks a form's items, and turns them into a flat list in which positions take the place of ids.
 import unicode
 import ./clauses { Clause, Name, Row }
-import ./diagram { Span }
 import ./items { Condition, Item, Mark, Question, Repeat, Target, is_blank, marks_of }
+import ./spans { Span }
 
 // A repeated section's entries lie between a `repeated` and a `close`. A jump that lands on the
 // `close` ends one repetition.

@@ -4,7 +4,9 @@
 // Scenarios deal with each condition by itself, so unrelated topics never multiply each other's
 // cost. But they forget nothing, so a long run of crossing jumps on blank answers defeats them.
 // Histories forget an answer after its last test, but have to hold all the waiting ones together.
-import ./route { Findings, find_last_uses, follow_histories }
+import ./findings { Findings }
+import ./last_uses { find_last_uses }
+import ./route { follow_histories }
 import ./scenarios { follow_scenarios }
 import ./steps { Step, are_nested }
 import ./variables { Variables, choose_orders, in_printed_order }

@@ -1,9 +1,9 @@
 // Classifies each question by whether it's on the route, and whether it was answered.
 import ../proofs/paths
 import ./answers { Place }
+import ./findings { Presence, are_exits, presences }
 import ./items { Target }
 import ./layout { Label, Layout, Slot, has_bad_value, have_own_places }
-import ./route { Presence, are_exits, presences }
 import ./steps {
   Step, Test, every_route_visits, goes_forward, is_fork, no_route_visits, only_some_routes_answer,
 }

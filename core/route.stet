@@ -4,47 +4,15 @@
 // at it, so a missing answer that's tested twice is taken the same way both times.
 part loops, traps
 
-import ../proofs/histories { History, is_needed }
+import ../proofs/histories { History }
 import ../proofs/memory { Plan }
-import ../proofs/paths
 import ../proofs/shapes { Shape }
-import ./diagram { Diagram, Id, TooCostly, empty_history, no_histories }
-import ./steps {
-  Step, Test, any_answer, are_nested, can_move, every_route_visits, goes_forward, has_no_traps,
-  no_route_visits, traps_no_route,
-}
+import ./diagram { Diagram, Id, empty_history, no_histories }
+import ./findings { Exits, Findings, are_exits }
+import ./last_uses { covers_tests, find_last_uses, is_needed }
+import ./steps { Step, Test, any_answer, are_nested, goes_forward, has_no_traps, traps_no_route }
 import ./variables { Variables }
-
-// Whether some possible route goes from a step to the next one, and whether some jumps further.
-pub data Exits { continues: Bool, jumps: Bool }
-
-// The exits of each step, and the first `again` at which a route is trapped.
-pub data Findings { exits: List<Exits>, trap: Size? }
-
-// Whether every possible route passes through a step, or none does, or only some.
-pub type Presence = on_route | off_route | unknown
-
-pub spec fn Presence.describes(self, steps: [Step], at: Int) -> Bool {
-  (self is :on_route) == every_route_visits(steps, at)
-    and (self is :off_route) == no_route_visits(steps, at)
-}
-
-// Whether these are just the moves that possible paths make from a step.
-pub spec fn Exits.describe(self, steps: [Step], at: Int) -> Bool {
-  landing = if steps.get(at) is some(:jump(jump)) { Int(jump.to) } else { at + 1 }
-  (if @jumps { landing > at + 1 }) and every to in at + 1..=steps.size {
-    can_move(steps, at, to) == if to == at + 1 { @continues } else { to == landing and @jumps }
-  }
-}
-
-pub spec fn are_exits(exits: [Exits], steps: [Step]) -> Bool {
-  exits.size == steps.size and every at, ways in exits { ways.describe(steps, at) }
-}
-
-pub spec fn Findings.describe(self, steps: [Step]) -> Bool {
-  are_exits(@exits, steps)
-    and if @trap is some(at) { steps.get(at) is some(:again(_)) } else { has_no_traps(steps) }
-}
+import ./work { TooCostly }
 
 // Returns none if it would take more work than the allowance.
 pub fn follow_histories(steps: [Step], variables: Variables, allowance: Int) -> Findings? {
@@ -148,26 +116,6 @@ fn Tracer.advance(edit self, at: Size, step: Step) -> Exits {
   }
 
   Exits { continues: continuing != no_histories, jumps: jumping != no_histories }
-}
-
-// Returns the position of the last jump that tests each step, or -1 if none does.
-pub fn find_last_uses(steps: [Step]) -> List<Int> {
-  claim result.size == steps.size and covers_tests(result, steps)
-
-  var found = List.filled(steps.size, -1)
-  for at, step in steps {
-    if step is :jump(jump) {
-      for tested in jump.when.tested_steps() { found[tested] = at }
-    }
-  }
-
-  found
-}
-
-spec fn covers_tests(last_uses: [Int], steps: [Step]) -> Bool {
-  every at, step in steps {
-    if step is :jump(jump) { memory.can_test(last_uses, jump.when, at) }
-  }
 }
 
 // Forgetting is what lets routes merge once their differences no longer matter.
@@ -373,42 +321,4 @@ spec fn Tracer.is_counted(self, set: Id, by_count: [Id], count: Int, part: Test)
     stays = @shape(by_count[count]).has(history) and not @moves_up(history, by_count, count, part)
     @shape(set).has(history) == (stays or @moves_up(history, by_count, count - 1, part))
   }
-}
-
-// A route that misses a step has to jump over it, so the exits are enough to tell.
-pub fn presences(steps: [Step], exits: [Exits]) -> List<Presence> {
-  proved require goes_forward(steps) and exits.size == steps.size
-  proved require every at, ways in exits { ways.describe(steps, at) }
-  claim result.size == steps.size and every at, found in result { found.describes(steps, at) }
-
-  var found = List<Presence>(), furthest_landing = 0
-  for at, step in steps {
-    invariant every from in 0..at {
-      every to in at + 1..=steps.size {
-        if can_move(steps, from, to) { to <= furthest_landing }
-      }
-    }
-
-    invariant furthest_landing == 0
-      or (furthest_landing <= steps.size
-        and any from in 0..at { can_move(steps, from, furthest_landing) })
-
-    is_reached = exits[at].continues or exits[at].jumps
-    proof {
-      paths.visited_if_left(steps, at)
-      paths.missed_if_jumped_over(steps, at)
-      prove if step is :jump(jump) and exits[at].jumps { can_move(steps, at, jump.to) }
-    }
-
-    found.push(presence(is_reached, is_jumped_over: furthest_landing > at))
-    if step is :jump(jump) and exits[at].jumps { furthest_landing = max(furthest_landing, jump.to) }
-  }
-
-  found
-}
-
-table presence(is_reached: Bool, is_jumped_over: Bool) -> Presence {
-  false | _     => :off_route
-  true  | false => :on_route
-  true  | true  => :unknown
 }

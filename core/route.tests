@@ -1,6 +1,7 @@
 import random { Rng }
-import ./diagram { Span }
+import ./findings { Presence, presences }
 import ./scenarios { follow_scenarios }
+import ./spans { Span }
 import ./steps { Ask, Jump }
 import ./variables { choose_orders, in_printed_order }
 

@@ -7,10 +7,11 @@
 import ../proofs/decisions { Decision, Scenario }
 import ../proofs/walks { Course }
 import ./chart { Chart, Id, all_scenarios, no_scenarios }
-import ./diagram { Span, TooCostly }
-import ./route { Exits, Findings }
+import ./findings { Exits, Findings }
+import ./spans { Span }
 import ./steps { Step, Test, any_answer, goes_forward, traps_no_route }
 import ./variables { Variables }
+import ./work { TooCostly }
 
 // Returns none if it would take more work than the allowance.
 pub fn follow_scenarios(steps: [Step], variables: Variables, allowance: Int) -> Findings? {

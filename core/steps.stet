@@ -1,5 +1,5 @@
 // What routes are traced through: a list of questions and forward jumps, with no repetition.
-import ./diagram { Span }
+import ./spans { Span }
 
 // A route takes any one of the answers that a question is open to. If it was answered, there's only
 // one. `rows` has the rows that it's about, outermost first, of the rosters that are used later.

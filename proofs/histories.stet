@@ -1,5 +1,6 @@
 // Histories as the proofs see them. Nothing here is compiled.
-import ../core/diagram { Span }
+import ../core/last_uses { is_needed }
+import ../core/spans { Span }
 
 // A variable, its answer, and the rest of the history, which has only lower variables.
 pub spec type History = empty | entry(Int, Int, History)
@@ -36,10 +37,6 @@ pub spec fn History.removing(self, removed: Int) -> History {
   if variable < removed { return self }
   if variable == removed { return rest }
   :entry(variable, answer, rest.removing(removed))
-}
-
-pub spec fn is_needed(last_uses: [Int], index: Int, now: Int) -> Bool {
-  0 <= index < last_uses.size and last_uses[index] >= now
 }
 
 // Just the answers that are needed from step `now` on.

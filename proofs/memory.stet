@@ -1,8 +1,9 @@
 // Why the sets that a Tracer keeps are exactly the histories of the possible paths.
+import ../core/last_uses { can_test, is_needed }
 import ../core/steps {
   Path, Step, Test, any_answer, can_move, goes_forward, is_tested_in, traps_no_route,
 }
-import ./histories { History, is_needed }
+import ./histories { History }
 import ./paths { moves_forward, nothing_ahead }
 import ./shapes { Shape, is_extension, is_forgetting, is_union, reversed_times }
 
@@ -29,13 +30,6 @@ pub spec fn Plan.is_sound(self) -> Bool {
     and every at, step in @steps {
       if step is :jump(jump) { can_test(@last_uses, jump.when, at) }
     }
-}
-
-// Every answer that a test reads is still needed at step `now`.
-pub spec fn can_test(last_uses: [Int], test: Test, now: Int) -> Bool {
-  every step: Size {
-    if test.mentions(step) { is_needed(last_uses, step, now) }
-  }
 }
 
 // The answers on a path that are needed from step `now` on.

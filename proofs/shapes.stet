@@ -1,6 +1,7 @@
 // What a diagram's nodes mean, and why each operation on them is right. Nothing here is compiled.
-import ../core/diagram { Span }
-import ./histories { History, is_needed }
+import ../core/last_uses { is_needed }
+import ../core/spans { Span }
+import ./histories { History }
 
 // A set of histories as a tree, with no ids or sharing. A node's parts are the same as a Node's.
 pub spec type Shape = nothing | just_empty | node(Int, Span, Shape, Shape)
