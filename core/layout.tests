@@ -3,11 +3,11 @@
 import random
 import ../tests/roster_samples { roster_sample }
 import ../tests/samples { Style, asking_if_answered, sample }
+import ./histories/tracer { follow_histories }
 import ./items { Item }
 import ./last_uses { find_last_uses }
 import ./outline { outline }
-import ./route { follow_histories }
-import ./scenarios { follow_scenarios }
+import ./scenarios/explorer { follow_scenarios }
 import ./variables { choose_orders, in_printed_order }
 
 // Unlike `lay_out`, it has steps even if a route is stuck.

@@ -5,9 +5,9 @@
 // cost. But they forget nothing, so a long run of crossing jumps on blank answers defeats them.
 // Histories forget an answer after its last test, but have to hold all the waiting ones together.
 import ./findings { Findings }
+import ./histories/tracer { follow_histories }
 import ./last_uses { find_last_uses }
-import ./route { follow_histories }
-import ./scenarios { follow_scenarios }
+import ./scenarios/explorer { follow_scenarios }
 import ./steps { Step, are_nested }
 import ./variables { Variables, choose_orders, in_printed_order }
 

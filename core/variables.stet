@@ -1,9 +1,10 @@
-// Decides where each step's answer goes in a diagram. Any order gives the same routes, but in a
-// bad one the diagram grows exponentially.
+// Puts the steps' answers in order, for both ways of following the routes. The scenarios' chart and
+// the histories' diagram each store sets of answers as a graph, with a variable for each step. Any
+// order of the variables gives the same routes, but in a bad one the graph grows exponentially.
 //
-// A diagram is small if answers that depend on each other are close together. The form's own order
-// doesn't do that in a grid, which asks "Do you know it?" of twenty brands, and only then "Have you
-// tried it?" of those that are known. So the steps are grouped by what they're tied to.
+// Either graph is small if answers that depend on each other are close together. The form's own
+// order doesn't do that in a grid, which asks "Do you know it?" of twenty brands, and only then
+// "Have you tried it?" of those that are known. So the steps are grouped by what they're tied to.
 import ./steps { Step, Test }
 
 // Each step has a variable of its own.
@@ -34,7 +35,7 @@ fn numbered(take in_order: List<Size>, step_count: Size) -> Variables {
 
 // Moves each roster's steps up to its first, row by row, so that a row's answers in the roster and
 // in its follow-ups stay together. The ties alone may split the rows, and then each one would
-// multiply the diagram's size.
+// multiply the size of the chart or the diagram.
 fn with_rows_gathered(take in_order: List<Size>, steps: [Step]) -> List<Size> {
   var roster_ranks = Map<Size, Size>(), keys = List<List<Size>>.filled(steps.size, [])
   for rank, step in in_order {
@@ -67,7 +68,7 @@ fn find_ties(steps: [Step], last_uses: [Int]) -> Ties {
     while ahead.peek() is some(passed) and passed <= at { ahead.pop(is_less) }
     nearest = ahead.peek().map(to => landings[to])
 
-    // A question that nothing tests is never in the diagram.
+    // A question that nothing tests is never in the chart or the diagram.
     if last_uses[at] > at and nearest is some(over) { ties.add(at, over.latest_jump) }
 
     :jump(jump) = step else continue

@@ -4,10 +4,10 @@
 // Thirty missing yes-or-no answers make a billion histories, so a set is stored as a decision
 // diagram: histories that are partly alike share nodes, and one node covers a whole span of
 // answers.
-import ../proofs/shapes as theory {
+import ../../proofs/histories/shapes as theory {
   Shape, is_extension, is_forgetting, is_rewinding, is_split, is_union,
 }
-import ./spans { Span }
+import ../spans { Span }
 
 // Names a set in a Diagram.
 pub type Id = Size

@@ -4,14 +4,14 @@
 // along the way: a test of an answer becomes the set of scenarios that come to that question and
 // give it that answer. So a known answer costs nothing, and nor does a blank one once the routes
 // that it parted have met again.
-import ../proofs/decisions { Decision, Scenario }
-import ../proofs/walks { Course }
+import ../../proofs/scenarios/decisions { Decision, Scenario }
+import ../../proofs/scenarios/walks { Course }
+import ../findings { Exits, Findings }
+import ../spans { Span }
+import ../steps { Step, Test, any_answer, goes_forward, traps_no_route }
+import ../variables { Variables }
+import ../work { TooCostly }
 import ./chart { Chart, Id, all_scenarios, no_scenarios }
-import ./findings { Exits, Findings }
-import ./spans { Span }
-import ./steps { Step, Test, any_answer, goes_forward, traps_no_route }
-import ./variables { Variables }
-import ./work { TooCostly }
 
 // Returns none if it would take more work than the allowance.
 pub fn follow_scenarios(steps: [Step], variables: Variables, allowance: Int) -> Findings? {

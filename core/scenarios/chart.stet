@@ -3,8 +3,8 @@
 //
 // A set is stored as a decision diagram, which tests just the variables that the set depends on.
 // Nothing here recurses, since a set may depend on every row of a long roster.
-import ../proofs/decisions { Decision, Scenario, is_choice, is_rewinding }
-import ./work { TooCostly }
+import ../../proofs/scenarios/decisions { Decision, Scenario, is_choice, is_rewinding }
+import ../work { TooCostly }
 
 // Names a set in a Chart.
 pub type Id = Size

@@ -1,6 +1,6 @@
 // Histories as the proofs see them. Nothing here is compiled.
-import ../core/last_uses { is_needed }
-import ../core/spans { Span }
+import ../../core/last_uses { is_needed }
+import ../../core/spans { Span }
 
 // A variable, its answer, and the rest of the history, which has only lower variables.
 pub spec type History = empty | entry(Int, Int, History)

@@ -1,10 +1,10 @@
 // Why the sets that a Tracer keeps are exactly the histories of the possible paths.
-import ../core/last_uses { can_test, is_needed }
-import ../core/steps {
+import ../../core/last_uses { can_test, is_needed }
+import ../../core/steps {
   Path, Step, Test, any_answer, can_move, goes_forward, is_tested_in, traps_no_route,
 }
+import ../paths { moves_forward, nothing_ahead }
 import ./histories { History }
-import ./paths { moves_forward, nothing_ahead }
 import ./shapes { Shape, is_extension, is_forgetting, is_union, reversed_times }
 
 // What a Tracer works out before it starts.

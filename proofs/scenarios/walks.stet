@@ -1,7 +1,7 @@
 // Why the routes of the scenarios are exactly the possible routes. Nothing here is compiled.
-import ../core/steps { Path, Step, can_move, goes_forward, traps_no_route }
+import ../../core/steps { Path, Step, can_move, goes_forward, traps_no_route }
+import ../paths { moves_forward }
 import ./decisions { Decision, Scenario, has_example, is_early, only_nothing_is_empty }
-import ./paths { moves_forward }
 
 // Some steps, with the variable of each step and the step of each variable.
 pub spec data Course { steps: List<Step>, variables: List<Int>, asked_at: List<Int> }

@@ -1,5 +1,5 @@
 // What the search for traps knows of the loops, as the proofs see it. Nothing here is compiled.
-part of route
+part of tracer
 
 spec fn Loop.is_around(self, steps: [Step], at: Int) -> Bool {
   steps.get(@end) is some(:again(start)) and start == @start and @start <= at < @end

@@ -1,6 +1,6 @@
 // What a diagram's nodes mean, and why each operation on them is right. Nothing here is compiled.
-import ../core/last_uses { is_needed }
-import ../core/spans { Span }
+import ../../core/last_uses { is_needed }
+import ../../core/spans { Span }
 import ./histories { History }
 
 // A set of histories as a tree, with no ids or sharing. A node's parts are the same as a Node's.

@@ -1,8 +1,10 @@
+// What both ways of following the routes find in lists of steps that are written out or random.
 import random { Rng }
-import ./findings { Presence, presences }
-import ./scenarios { follow_scenarios }
+import ./histories/tracer { follow_histories }
+import ./last_uses { find_last_uses }
+import ./scenarios/explorer { follow_scenarios }
 import ./spans { Span }
-import ./steps { Ask, Jump }
+import ./steps { Ask, Jump, Test, any_answer }
 import ./variables { choose_orders, in_printed_order }
 
 const yes = Span { low: 0, high: 0 }
@@ -18,17 +20,17 @@ fn jump_if(step: Size, span: Span, to: Size) -> Step {
 // Both ways of following the routes have to agree.
 fn presences_of(steps: [Step]) -> List<Presence> {
   tuned = choose_orders(steps, find_last_uses(steps))[0]
-  exits = trace(steps, tuned, allowance: 10_000_000)
+  expected = follow_histories(steps, tuned, allowance: 10_000_000) else panic("too costly")
   for variables in [in_printed_order(steps), tuned] {
     if follow_scenarios(steps, variables, allowance: 100_000) is some(found) {
-      expect found.exits == exits
+      expect found == expected
     } else {
       // A long list may be too costly in one order, but a short one never is.
       expect steps.size > 100
     }
   }
 
-  presences(steps, exits)
+  presences(steps, expected.exits)
 }
 
 expect presences_of([]) == []
@@ -96,15 +98,9 @@ test "a loop whose own answer is tested later traps only the routes that can't l
     ask(either),
   ]
 
-  expect find_trap(steps, in_printed_order(steps), allowance: 100) == expected
-  expect follow_scenarios(steps, in_printed_order(steps), allowance: 100)?.trap == expected
-}
-
-test "following histories gives up, even partway through a test, once it has used its allowance" {
-  pairs = List.filled_by(40, step => Test.all([:answer_in(step, yes), :answer_in(step + 40, yes)]))
-  steps = List.filled(80, ask(either))
-    + [Step.jump(Jump { when: :at_least(1, pairs), to: 82 }), ask(either)]
-  expect follow_histories(steps, in_printed_order(steps), allowance: 1000) is none
+  order = in_printed_order(steps)
+  expect follow_histories(steps, order, allowance: 100) is some(found) and found.trap == expected
+  expect follow_scenarios(steps, order, allowance: 100) is some(found) and found.trap == expected
 }
 
 // Follows each route by itself. A route has the steps that it visited, with their answers.

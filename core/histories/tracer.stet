@@ -4,15 +4,15 @@
 // at it, so a missing answer that's tested twice is taken the same way both times.
 part loops, traps
 
-import ../proofs/histories { History }
-import ../proofs/memory { Plan }
-import ../proofs/shapes { Shape }
+import ../../proofs/histories/histories { History }
+import ../../proofs/histories/memory { Plan }
+import ../../proofs/histories/shapes { Shape }
+import ../findings { Exits, Findings, are_exits }
+import ../last_uses { covers_tests, find_last_uses, is_needed }
+import ../steps { Step, Test, any_answer, are_nested, goes_forward, has_no_traps, traps_no_route }
+import ../variables { Variables }
+import ../work { TooCostly }
 import ./diagram { Diagram, Id, empty_history, no_histories }
-import ./findings { Exits, Findings, are_exits }
-import ./last_uses { covers_tests, find_last_uses, is_needed }
-import ./steps { Step, Test, any_answer, are_nested, goes_forward, has_no_traps, traps_no_route }
-import ./variables { Variables }
-import ./work { TooCostly }
 
 // Returns none if it would take more work than the allowance.
 pub fn follow_histories(steps: [Step], variables: Variables, allowance: Int) -> Findings? {

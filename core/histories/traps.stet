@@ -1,6 +1,6 @@
 // Finds the repetitions that a route can never get out of, such as one whose `until` waits for an
 // answer that the route always skips.
-part of route
+part of tracer
 
 // The steps of a repetition that may be gone through again, and its `again`, which is at `end`.
 data Loop { start: Size, end: Size }
