@@ -20,9 +20,9 @@ fn jump_if(step: Size, span: Span, to: Size) -> Step {
 // Both ways of following the routes have to agree.
 fn presences_of(steps: [Step]) -> List<Presence> {
   tuned = choose_orders(steps, find_last_uses(steps))[0]
-  expected = follow_histories(steps, tuned, allowance: 10_000_000) else panic("too costly")
+  expected = follow_histories(steps, tuned, work_limit: 10_000_000) else panic("too costly")
   for variables in [in_printed_order(steps), tuned] {
-    if follow_scenarios(steps, variables, allowance: 100_000) is some(found) {
+    if follow_scenarios(steps, variables, credit: 100_000) is some(found) {
       expect found == expected
     } else {
       // A long list may be too costly in one order, but a short one never is.
@@ -99,8 +99,8 @@ test "a loop whose own answer is tested later traps only the routes that can't l
   ]
 
   order = in_printed_order(steps)
-  expect follow_histories(steps, order, allowance: 100) is some(found) and found.trap == expected
-  expect follow_scenarios(steps, order, allowance: 100) is some(found) and found.trap == expected
+  expect follow_histories(steps, order, work_limit: 100) is some(found) and found.trap == expected
+  expect follow_scenarios(steps, order, credit: 100) is some(found) and found.trap == expected
 }
 
 // Follows each route by itself. A route has the steps that it visited, with their answers.

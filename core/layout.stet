@@ -9,12 +9,12 @@ import ./index { Context, Index, Roster, begun }
 import ./items { Question, Target }
 import ./outline { Entry, Rule, Section, is_well_formed, sections_close_before }
 import ./places { Reach, has_place, is_not_allowed, section_has_place }
-import ./race { follow_routes }
 import ./rosters { find_uses }
 import ./spans { Span }
 import ./steps {
   Ask, Jump, RowId, Step, Test, are_nested, goes_forward, has_no_traps, loops_start_from,
 }
+import ./turns { follow_routes }
 
 // What was passed in for a question. Only an allowed answer has a value that routes can go by.
 pub table Reply | is_given: Bool {

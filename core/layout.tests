@@ -1,5 +1,5 @@
-// A check uses whichever way of following the routes finishes first, so on small forms the model
-// only meets one of them. This compares the others with that one.
+// A check stops at the first turn that finishes, so on small forms the model only meets one way of
+// following the routes. This compares the others with that one.
 import random
 import ../tests/roster_samples { roster_sample }
 import ../tests/samples { Style, asking_if_answered, sample }
@@ -30,10 +30,10 @@ test "histories and scenarios find the same exits and the same trap, in any orde
       sheet.answers(),
     )
     orders = choose_orders(steps, find_last_uses(steps))
-    expected = follow_histories(steps, orders[0], allowance: 10_000_000) else panic("too costly")
+    expected = follow_histories(steps, orders[0], work_limit: 10_000_000) else panic("too costly")
     if expected.trap is not none { trapped += 1 }
     for variables in orders + [in_printed_order(steps)] {
-      expect follow_scenarios(steps, variables, allowance: 10_000_000) == expected
+      expect follow_scenarios(steps, variables, credit: 10_000_000) == expected
     }
   }
 

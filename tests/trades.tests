@@ -52,7 +52,7 @@ test "a question may need several more people, if the count leaves room for them
   expect discount(counted(count, most: 3)) == :rightly_skipped
 }
 
-// These take more than the first allowance of work.
+// These take more than the first round of turns.
 test "a question that needs very many more people is still judged exactly" {
   (most, expected) = each((12, Status.uncertain), (11, Status.rightly_skipped))
   expect discount(counted(30, most), needed: 12, megabytes: 128) == expected

@@ -102,7 +102,7 @@ pub fn Diagram.new(take last_uses: List<Int>) -> Diagram {
   }
 }
 
-// How many results it has worked out so far.
+// How many units of work it has done. Each is a result that it has worked out and kept.
 pub fn Diagram.work(self) -> Int {
   @extensions.size + @unions.size + @splits.size + @forgotten.size
 }

@@ -14,22 +14,23 @@ import ../variables { Variables }
 import ../work { TooCostly }
 import ./diagram { Diagram, Id, empty_history, no_histories }
 
-// Returns none if it would take more work than the allowance.
-pub fn follow_histories(steps: [Step], variables: Variables, allowance: Int) -> Findings? {
+// Returns none if it passes the work limit. The search for a trap and the search for the exits each
+// have the whole limit.
+pub fn follow_histories(steps: [Step], variables: Variables, work_limit: Int) -> Findings? {
   proved require goes_forward(steps) and are_nested(steps) and variables.of_step.size == steps.size
   claim if result is some(found) { found.describe(steps) }
 
-  trap = find_trap(steps, variables, allowance) catch TooCostly {} { return none }
-  exits = trace(steps, variables, allowance) catch TooCostly {} { return none }
+  trap = find_trap(steps, variables, work_limit) catch TooCostly {} { return none }
+  exits = trace(steps, variables, work_limit) catch TooCostly {} { return none }
   Findings { exits, trap }
 }
 
 // Returns the ways out of each step that some route takes.
-fn trace(steps: [Step], variables: Variables, allowance: Int) -> List<Exits> {
+fn trace(steps: [Step], variables: Variables, work_limit: Int) -> List<Exits> {
   proved require goes_forward(steps) and variables.of_step.size == steps.size
   claim if succeeds { are_exits(result, steps) }
 
-  var tracer = Tracer(steps, find_last_uses(steps), variables, allowance), found = List<Exits>()
+  var tracer = Tracer(steps, find_last_uses(steps), variables, work_limit), found = List<Exits>()
   for at, step in steps {
     // Every path that has got this far is waiting at its next step.
     invariant tracer.plan.steps == steps and tracer.has_traced(at)
@@ -47,8 +48,8 @@ type Tracer {
   diagram: Diagram,
   // For each step, and for the end, the histories of the routes that have been sent there.
   arrivals: List<Id>,
-  // The most work that the diagram may do.
-  allowance: Int,
+  // It gives up at the next test once the diagram has done more units of work than this.
+  work_limit: Int,
   plan: ProofOnly<Plan>,
 }
   claim @plan.is_sound() and @plan.last_uses == @last_uses and @plan.variables == @variables.of_step
@@ -73,7 +74,7 @@ fn Tracer.new(
   steps: [Step],
   take last_uses: List<Int>,
   take variables: Variables,
-  allowance: Int,
+  work_limit: Int,
 ) -> Tracer {
   proved require goes_forward(steps) and variables.of_step.size == steps.size
   proved require last_uses.size == steps.size and covers_tests(last_uses, steps)
@@ -94,7 +95,7 @@ fn Tracer.new(
     memory.starts(plan, to)
   }
 
-  Tracer { last_uses, variables, diagram, arrivals, allowance, plan: proof_only(plan) }
+  Tracer { last_uses, variables, diagram, arrivals, work_limit, plan: proof_only(plan) }
 }
 
 // Takes the routes that have arrived at a step on to their next ones.
@@ -195,7 +196,7 @@ fn Tracer.split(edit self, set: Id, test: Test) -> (Id, Id) {
   }
 
   if set == no_histories { return (set, set) }
-  if @diagram.work() > @allowance { fail TooCostly {} }
+  if @diagram.work() > @work_limit { fail TooCostly {} }
 
   match test {
     :answer_in(step, span) => @diagram.split(set, @variables.of_step[step], span)

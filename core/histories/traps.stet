@@ -7,7 +7,7 @@ data Loop { start: Size, end: Size }
 
 // Returns the first `again` at which a route is trapped. A history that comes to one is trapped if
 // no route with the same answers from before the loop has left it.
-fn find_trap(steps: [Step], variables: Variables, allowance: Int) -> Size? {
+fn find_trap(steps: [Step], variables: Variables, work_limit: Int) -> Size? {
   proved require goes_forward(steps) and are_nested(steps) and variables.of_step.size == steps.size
   claim if succeeds {
     if result is some(at) { steps.get(at) is some(:again(_)) }
@@ -20,7 +20,7 @@ fn find_trap(steps: [Step], variables: Variables, allowance: Int) -> Size? {
   if not steps.any(step => step is :again(_)) { return none }
 
   loops = find_loops(steps)
-  var tracer = Tracer(steps, find_last_uses_in_loops(steps, loops), variables, allowance)
+  var tracer = Tracer(steps, find_last_uses_in_loops(steps, loops), variables, work_limit)
   var escapes = List.filled(steps.size, no_histories)
   for at, step in steps {
     invariant tracer.plan.steps == steps and tracer.has_traced(at) and tracer.has_escapes(escapes)

@@ -19,9 +19,10 @@ data Node { variable: Int, least: Int, high: Id, low: Id }
 // The scenarios of `yes` that are in `test`, and those of `no` that aren't.
 data Choice { test: Id, yes: Id, no: Id }
 
-// Each new choice adds this to the allowance. So a chart that stays simple can go on for any length
-// of form, and one that keeps doubling is stopped early.
-const work_per_choice = 24
+// The credit that a chart earns for each new choice that it's asked to make. So one that stays
+// simple can go on for any length of form, and one that keeps doubling is stopped early. With less,
+// a long and simple form could run out. With more, a hopeless turn would go on for longer.
+const credit_per_choice = 24
 
 pub type Chart {
   nodes: List<Node>,
@@ -30,8 +31,8 @@ pub type Chart {
   ids: Map<Node, Id> = Map(),
   // Without these results, a shared node would be visited once for each path to it.
   chosen: Map<Choice, Id> = Map(),
-  // How many more nodes it may visit.
-  allowance: Int,
+  // How many more units of work it may do. It spends one on each node that it works out.
+  credit: Int,
 }
   claim @meanings.size == @nodes.size and @nodes.size >= 2
   claim @meanings[0] is :nothing and @meanings[1] is :everything
@@ -83,10 +84,10 @@ spec fn Chart.is_set_of(self, set: Id, node: Node) -> Bool {
     }
 }
 
-pub fn Chart.new(allowance: Int) -> Chart {
+pub fn Chart.new(credit: Int) -> Chart {
   // Stands for the two constant sets, and is below every variable.
   leaf = Node { variable: -1, least: 0, high: 0, low: 0 }
-  Chart { nodes: [leaf, leaf], meanings: proof_only([:nothing, :everything]), allowance }
+  Chart { nodes: [leaf, leaf], meanings: proof_only([:nothing, :everything]), credit }
 }
 
 // Returns the scenarios whose value for the variable is at least `least`.
@@ -105,7 +106,7 @@ pub fn Chart.choose(edit self, test: Id, yes: Id, no: Id) -> Id fails TooCostly 
 
   var choice = Choice { test, yes, no }, waiting = List<Choice>()
   if @known(choice) is some(set) { return set }
-  @allowance += work_per_choice
+  @credit += credit_per_choice
 
   // allow(may-not-terminate): a choice waits only for those of lower nodes, and each is made once.
   loop {
@@ -209,8 +210,8 @@ pub fn Chart.rewind(edit self, set: Id, asked_at: [Size], start: Size) -> Id fai
 }
 
 fn Chart.spend(edit self) fails TooCostly {
-  if @allowance <= 0 { fail TooCostly {} }
-  @allowance -= 1
+  if @credit <= 0 { fail TooCostly {} }
+  @credit -= 1
 }
 
 // Returns the id of a node's set. Equal sets get the same id, so an empty one is `no_scenarios`.

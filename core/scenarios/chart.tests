@@ -30,7 +30,7 @@ fn Chart.play(edit self, moves: [Move]) -> List<Id> {
 }
 
 test "each set has the scenarios that it was asked for" (moves: List<Move>) {
-  var chart = Chart(allowance: 1_000_000)
+  var chart = Chart(credit: 1_000_000)
   sets = chart.play(moves)
   for done, move in moves {
     expected = all_values().filter(values => match move {
@@ -46,14 +46,14 @@ test "each set has the scenarios that it was asked for" (moves: List<Move>) {
 }
 
 test "a set has one id, however it was built" (moves: List<Move>) {
-  var chart = Chart(allowance: 1_000_000)
+  var chart = Chart(credit: 1_000_000)
   sets = Set.of(chart.play(moves)).keys()
   expect Set.of(sets.map(set => chart.members(set))).size == sets.size
 }
 
 test "rewinding lets the later answers be anything" (moves: List<Move>, start: Variable) {
   asked_at: List<Size> = [1, 2, 0]
-  var chart = Chart(allowance: 1_000_000)
+  var chart = Chart(credit: 1_000_000)
   for set in chart.play(moves).last_items(3) {
     members = chart.members(set)
     expected = all_values().filter(values => members.any(member => {
@@ -77,15 +77,15 @@ fn Chart.any_pair(edit self, count: Size, apart: Size) -> Id {
 }
 
 test "a set may depend on more variables than there's room for calls" {
-  var chart = Chart(allowance: 0)
+  var chart = Chart(credit: 0)
   set = chart.any_pair(400_000, apart: 0)
   expect chart.union(chart.difference(all_scenarios, set), set) == all_scenarios
 
-  chart.allowance = 1_000_000
+  chart.credit = 1_000_000
   expect chart.rewind(set, List<Size>.filled(400_000, 0), start: 0) == all_scenarios
 }
 
 test "a chart that keeps doubling gives up" {
-  var chart = Chart(allowance: 1000)
+  var chart = Chart(credit: 1000)
   expect chart.any_pair(40, apart: 40) fails TooCostly {}
 }

@@ -13,19 +13,19 @@ import ../variables { Variables }
 import ../work { TooCostly }
 import ./chart { Chart, Id, all_scenarios, no_scenarios }
 
-// Returns none if it would take more work than the allowance.
-pub fn follow_scenarios(steps: [Step], variables: Variables, allowance: Int) -> Findings? {
+// Returns none if the chart, which starts with this much credit, runs out of it.
+pub fn follow_scenarios(steps: [Step], variables: Variables, credit: Int) -> Findings? {
   proved require goes_forward(steps) and variables.of_step.size == steps.size
   claim if result is some(found) { found.describe(steps) }
 
-  explore(steps, variables, allowance) catch TooCostly {} { return none }
+  explore(steps, variables, credit) catch TooCostly {} { return none }
 }
 
-fn explore(steps: [Step], variables: Variables, allowance: Int) -> Findings fails TooCostly {
+fn explore(steps: [Step], variables: Variables, credit: Int) -> Findings fails TooCostly {
   proved require goes_forward(steps) and variables.of_step.size == steps.size
   claim if succeeds { result.describe(steps) }
 
-  var explorer = Explorer(steps, variables, allowance), found = Findings { exits: [], trap: none }
+  var explorer = Explorer(steps, variables, credit), found = Findings { exits: [], trap: none }
   for at, step in steps {
     // Every scenario whose route has got this far is waiting at its next step.
     invariant explorer.course.steps == steps and explorer.has_explored(at)
@@ -105,14 +105,14 @@ spec fn Explorer.is_counting(self, set: Id, least: Int, parts: [Test], now: Int)
   }
 }
 
-fn Explorer.new(steps: [Step], variables: Variables, allowance: Int) -> Explorer {
+fn Explorer.new(steps: [Step], variables: Variables, credit: Int) -> Explorer {
   proved require goes_forward(steps) and variables.of_step.size == steps.size
   claim result.course.steps == steps and result.has_explored(0)
 
   var arrivals = List.filled(steps.size + 1, no_scenarios)
   arrivals[0] = all_scenarios
   spec course = Course { steps, variables: variables.of_step, asked_at: variables.steps }
-  Explorer { steps, variables, chart: Chart(allowance), arrivals, course: proof_only(course) }
+  Explorer { steps, variables, chart: Chart(credit), arrivals, course: proof_only(course) }
 }
 
 // Takes the routes that have arrived at a step on to their next ones.
