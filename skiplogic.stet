@@ -4,10 +4,10 @@ pub module
 
 import ./core/answers
 import ./core/items
-import ./core/layout
 import ./core/outline
 import ./core/places
 import ./core/report
+import ./core/routing
 import ./core/steps
 
 pub type Item = items.Item
@@ -52,12 +52,12 @@ spec fn Form.has_place(self, completed: Answers, place: Place, reach: places.Rea
 pub fn Form.check(self, completed: Answers) -> Report fails AnswerError {
   // The statuses and forks are exactly those that the routes call for.
   claim if succeeds {
-    report.is_report_on(result, layout.lay_out(@entries, completed))
+    report.is_report_on(result, routing.find_routes(@entries, completed).layout)
   }
 
   // There's no report unless every route that would repeat a section again has a way out of it.
   claim if succeeds {
-    steps.has_no_traps(layout.lay_out(@entries, completed).steps)
+    steps.has_no_traps(routing.find_routes(@entries, completed).layout.steps)
   }
 
   // Each question has a status in each repetition that was passed in or is demanded.
@@ -106,7 +106,8 @@ pub fn Form.check(self, completed: Answers) -> Report fails AnswerError {
     every _, status in result.statuses { status != :uncertain }
   }
 
-  report.report_on(layout.lay_out(@entries, completed))
+  routes = routing.find_routes(@entries, completed)
+  report.report_on(routes.layout, routes.exits)
 }
 
 // A question whose answer is "yes" or "no".

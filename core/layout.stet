@@ -4,17 +4,13 @@ part coverage
 
 import ./answers { AnswerError, Answers, Place, Unread, rows_give }
 import ./clauses { Clause }
-import ./findings { Exits, are_exits }
 import ./index { Context, Index, Roster, begun }
 import ./items { Question, Target }
 import ./outline { Entry, Rule, Section, is_well_formed, sections_close_before }
 import ./places { Reach, has_place, is_not_allowed, section_has_place }
 import ./rosters { find_uses }
 import ./spans { Span }
-import ./steps {
-  Ask, Jump, RowId, Step, Test, are_nested, goes_forward, has_no_traps, loops_start_from,
-}
-import ./turns { follow_routes }
+import ./steps { Ask, Jump, RowId, Step, Test, are_nested, loops_start_from }
 
 // What was passed in for a question. Only an allowed answer has a value that routes can go by.
 pub table Reply | is_given: Bool {
@@ -47,9 +43,15 @@ pub data Slot {
 // or says whether there's another. An `again` has the place of its section.
 pub type Label = question(Slot) | hidden | jump(Target) | unlisted_jump | again(Place)
 
-// `exits` has the ways out of each step that some route takes.
-pub data Layout { steps: List<Step>, labels: List<Label>, exits: List<Exits> }
+// `cuts` has the start of the last row of each roster that a row limit has cut short. If a route
+// gets to one of those, the layout may be too short for it.
+pub data Layout { steps: List<Step>, labels: List<Label>, cuts: List<Size> }
   where steps.size == labels.size
+
+// The most blank rows that are laid out for a roster, only for the sake of its tallies and
+// follow-ups. An open-ended section is itself inside blank rows, which multiply its own, so it has
+// a lower limit.
+pub data RowLimits { ordinary: Int = 32, open_ended: Int = 4 }
 
 // No two questions share a place, so neither's status can replace the other's.
 pub spec fn have_own_places(labels: [Label], from: Int) -> Bool {
@@ -140,16 +142,11 @@ pub spec fn covers(labels: [Label], entries: [Entry], answers: Answers) -> Bool 
     }
 }
 
-// A tally may call for a great many blank rows that no route begins, as it does if the roster is
-// complete. So at first it lays out no more than `row_limit` for a roster, and tries again with
-// more only if some route gets to the last of them.
-pub fn lay_out(entries: [Entry], answers: Answers, row_limit: Int = 32) -> Layout
-    fails AnswerError {
+// Fails if an answer belongs to no question, or is given twice.
+pub fn lay_out(entries: [Entry], answers: Answers, limits: RowLimits) -> Layout fails AnswerError {
   proved require is_well_formed(entries)
-  claim if succeeds { are_labels_of(result.labels, result.steps, entries) }
-  claim if succeeds { has_no_traps(result.steps) }
   claim if succeeds {
-    goes_forward(result.steps) and are_exits(result.exits, result.steps)
+    are_labels_of(result.labels, result.steps, entries) and are_nested(result.steps)
   }
 
   claim if succeeds {
@@ -162,26 +159,15 @@ pub fn lay_out(entries: [Entry], answers: Answers, row_limit: Int = 32) -> Layou
     }
   }
 
-  var builder = Builder(entries, row_limit)
+  var builder = Builder(entries, limits)
   builder.add_entries(0, entries.size, answers, is_passed_in: true)
-  found = follow_routes(builder.steps)
-
-  // allow(may-not-terminate): the limit grows until it cuts no roster short.
-  if builder.cuts.any(at => found.exits[at].continues) {
-    return lay_out(entries, answers, row_limit * 8)
-  }
-
-  if found.trap is some(at) {
-    :again(section) = builder.labels[at] else panic("a trap is an `again`")
-    fail AnswerError.cannot_be_left(section)
-  }
 
   // Ids are distinct, so the question that an answer was judged by is the one that its place names.
   prove every place: Place {
     has_bad_value(builder.labels, place) == is_not_allowed(entries, answers, place)
   }
 
-  Layout { steps: take builder.steps, labels: take builder.labels, exits: found.exits }
+  Layout { steps: take builder.steps, labels: take builder.labels, cuts: take builder.cuts }
 }
 
 type Builder {
@@ -189,8 +175,7 @@ type Builder {
   index: Index,
   // For each entry, the jumps that will land on its next step.
   open_jumps: List<List<Size>>,
-  row_limit: Int,
-  // The start of the last row of each roster that the limit has cut short.
+  limits: RowLimits,
   cuts: List<Size> = [],
   repetition: List<Int> = [],
   rows: List<RowId> = [],
@@ -211,14 +196,14 @@ type Builder {
       and loops_start_from(@steps, old @steps.size, @steps.size)
   }
 
-fn Builder.new(entries: [Entry], row_limit: Int) -> Builder {
+fn Builder.new(entries: [Entry], limits: RowLimits) -> Builder {
   proved require is_well_formed(entries)
 
   Builder {
     entries,
     index: Index(find_uses(entries), entries.size),
     open_jumps: List.filled(entries.size + 1, []),
-    row_limit,
+    limits,
   }
 }
 
@@ -456,9 +441,7 @@ fn Builder.repetitions_to_trace(
   // end in the same ways.
   use = @index.uses.rosters.get(at) else return (0, false)
   needed = min(use.blank_rows_needed(most), most - distinct)
-
-  // An open-ended section is inside blank rows, which it multiplies, so its limit is a try behind.
-  limit = if rule is :at_least(_) { @row_limit / 8 } else { @row_limit }
+  limit = if rule is :at_least(_) { @limits.open_ended } else { @limits.ordinary }
   (distinct + min(needed, limit), needed > limit)
 }
 

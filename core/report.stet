@@ -1,7 +1,7 @@
 // Classifies each question by whether it's on the route, and whether it was answered.
 import ../proofs/paths
 import ./answers { Place }
-import ./findings { Presence, are_exits, presences }
+import ./findings { Exits, Presence, are_exits, presences }
 import ./items { Target }
 import ./layout { Label, Layout, Slot, has_bad_value, have_own_places }
 import ./steps {
@@ -163,13 +163,13 @@ pub spec fn is_report_on(report: Report, layout: Layout) -> Bool {
     and are_forks(report.forks, layout, layout.steps.size)
 }
 
-pub fn report_on(layout: Layout) -> Report {
+pub fn report_on(layout: Layout, exits: [Exits]) -> Report {
   proved require every at, step in layout.steps {
     if step is :jump(_) { layout.labels[at] is :jump(_) | :unlisted_jump }
   }
 
   proved require have_own_places(layout.labels, 0)
-  proved require goes_forward(layout.steps) and are_exits(layout.exits, layout.steps)
+  proved require goes_forward(layout.steps) and are_exits(exits, layout.steps)
   claim is_report_on(result, layout)
   claim every place: Place {
     result.not_allowed.has(place) == has_bad_value(layout.labels, place)
@@ -180,7 +180,6 @@ pub fn report_on(layout: Layout) -> Report {
     every _, status in result.statuses { status != :uncertain }
   }
 
-  exits = layout.exits
   found = presences(layout.steps, exits)
   var statuses = Map<Place, Status>(), forks = List<Fork>(), latest: read Place? = none
   for at, label in layout.labels {

@@ -3,20 +3,8 @@
 import random
 import ../tests/roster_samples { roster_sample }
 import ../tests/samples { Style, asking_if_answered, sample }
-import ./histories/tracer { follow_histories }
-import ./items { Item }
-import ./last_uses { find_last_uses }
+import ./layout { RowLimits, lay_out }
 import ./outline { outline }
-import ./scenarios/explorer { follow_scenarios }
-import ./variables { choose_orders, in_printed_order }
-
-// Unlike `lay_out`, it has steps even if a route is stuck.
-fn steps_of(items: [Item], answers: Answers) -> List<Step> {
-  entries = outline(items)
-  var builder = Builder(entries, row_limit: 32)
-  builder.add_entries(0, entries.size, answers, is_passed_in: true)
-  builder.steps
-}
 
 test "histories and scenarios find the same exits and the same trap, in any order" {
   set_time_limit(120s)
@@ -25,10 +13,8 @@ test "histories and scenarios find the same exits and the same trap, in any orde
   for seed in 0..1000 {
     (items, sheet) = if style is some(chosen) { sample(seed, chosen) } else { roster_sample(seed) }
     var rng = random.new(~seed)
-    steps = steps_of(
-      if seed % 2 == 0 { items } else { asking_if_answered(items, edit rng) },
-      sheet.answers(),
-    )
+    entries = outline(if seed % 2 == 0 { items } else { asking_if_answered(items, edit rng) })
+    steps = lay_out(entries, sheet.answers(), RowLimits {}).steps
     orders = choose_orders(steps, find_last_uses(steps))
     expected = follow_histories(steps, orders[0], work_limit: 10_000_000) else panic("too costly")
     if expected.trap is not none { trapped += 1 }
