@@ -1,9 +1,9 @@
 // Combines a form with one set of answers, into the steps that routes are traced through. Each
 // repetition of a section gets its own copy of the section's steps.
-part coverage
+part counts, coverage
 
 import ./answers { AnswerError, Answers, Place, Unread, rows_give }
-import ./clauses { Clause }
+import ./clauses { Clause, Name }
 import ./index { Context, Index, Roster, begun }
 import ./items { Question, Target }
 import ./outline { Entry, Rule, Section, is_well_formed, sections_close_before }
@@ -47,11 +47,6 @@ pub type Label = question(Slot) | hidden | jump(Target) | unlisted_jump | again(
 // gets to one of those, the layout may be too short for it.
 pub data Layout { steps: List<Step>, labels: List<Label>, cuts: List<Size> }
   where steps.size == labels.size
-
-// The most blank rows that are laid out for a roster, only for the sake of its tallies and
-// follow-ups. An open-ended section is itself inside blank rows, which multiply its own, so it has
-// a lower limit.
-pub data RowLimits { ordinary: Int = 32, open_ended: Int = 4 }
 
 // No two questions share a place, so neither's status can replace the other's.
 pub spec fn have_own_places(labels: [Label], from: Int) -> Bool {
@@ -227,11 +222,12 @@ fn Builder.add_entries(edit self, start: Size, end: Size, answers: Answers, is_p
         @add_question(at, question, unread.take_answer(question.id), is_passed_in)
       :jump(jump, target) => @add_jump(@index.test(jump.when, @context()), jump.to, target)
       :repeated(section) => {
-        (given, followed) = (unread.take_repetitions(section.id), @rows_followed(at, answers))
-        is_open_ended = section.rule is :at_least(_) and not is_passed_in
+        given = unread.take_repetitions(section.id)
+        ending = ending_of(section.rule, is_passed_in)
+        counts = @count_repetitions(at, ending, given.size, answers)
 
         // allow(may-not-terminate): it goes only as deep as the form's sections are nested.
-        @add_section(at, section, given, followed, is_open_ended)
+        @add_section(at, section, given, ending, counts)
         at = section.close
       }
       :close => panic("a section's close is passed along with the section")
@@ -298,17 +294,17 @@ fn Builder.land_jumps(edit self, entry: Size) {
   }
 }
 
-// An `:at_least` section is open-ended if it's in a repetition that wasn't passed in, since nobody
-// has said how many rows it has.
+// Adds a section's repetitions, and the ways out between them.
 fn Builder.add_section(
   edit self,
   at: Size,
   section: Section,
   given: [Answers],
-  followed: Size,
-  is_open_ended: Bool,
+  ending: Ending,
+  counts: Counts,
 ) fails AnswerError {
   proved require @entries.get(at) == some(:repeated(section))
+  proved require counts.certain == max(given.size, section.rule.demanded())
   claim if succeeds { @listing == old @listing }
   claim if succeeds {
     @has_added_repetitions(old self, at, section, given, done: none)
@@ -317,29 +313,25 @@ fn Builder.add_section(
   blank = Answers()
   (outer_listing, outer_rows) = (@listing, @rows.size)
   is_used = @index.uses.rosters.has(at)
-  existing = max(given.size, fixed_repetitions(section.rule))
-  (to_list, most) = @repetitions_called_for(section.rule, given.size, is_open_ended)
-  listed = max(existing, to_list)
-  (to_trace, is_cut_short) = @repetitions_to_trace(at, section.rule, max(listed, followed), most)
-  total = max(listed, to_trace)
-  var roster = @followed_roster(section.rule) else Roster { listed }
+  var roster = @followed_roster(ending) else Roster { listed: counts.listed }
   var latest_start = @steps.size
-  for done in 0..total {
-    invariant if done <= existing { @listing == outer_listing } else { @listing is not :always }
+  for done in 0..counts.total {
+    invariant if done <= counts.certain {
+      @listing == outer_listing
+    } else {
+      @listing is not :always
+    }
+
     invariant @has_added_repetitions(old self, at, section, given, done)
     invariant loops_start_from(@steps, old @steps.size, @steps.size)
     invariant old @steps.size <= latest_start <= @steps.size
       and loops_start_from(@steps, latest_start, @steps.size)
 
     // The choice of whether to go on is listed if the repetition before it is, and is in its row.
-    @add_stop(section, done, is_open_ended)
+    @add_stop(section, ending, done)
     @rows.truncate(outer_rows)
     latest_start = @steps.size
-    if done >= listed {
-      @listing = :unlisted
-    } else if done >= existing and @listing is not :unlisted {
-      @listing = :if_begun(latest_start)
-    }
+    @listing = counts.listing(done, latest_start, previous: @listing)
 
     if is_used { roster.starts.push(latest_start) }
     if roster.row(done) is some(row) { @rows.push(row) }
@@ -351,21 +343,25 @@ fn Builder.add_section(
   }
 
   // This is a fork if it isn't known whether there should be more repetitions.
-  @add_stop(section, total, is_open_ended)
+  @add_stop(section, ending, counts.total)
   @rows.truncate(outer_rows)
   @listing = outer_listing
   if is_used { @index.add_roster(at, @repetition, roster) }
-  if is_cut_short { @cuts.push(latest_start) }
+  if counts.is_cut_short { @cuts.push(latest_start) }
 
   // A route that owes more of a count can fill them in as it did an earlier one, and so get to the
   // end of the section. That wouldn't end an `until`. Every section has this last step, so that a
   // jump over its end can be a fork even if it has no repetitions.
-  if section.rule is :until(_) {
+  if ending is :until(_) {
     @labels.push(:again(Place { id: section.id, repetition: @repetition }))
     @steps.push(:again(latest_start))
   } else {
     @add_exit(section, :all([]))
   }
+}
+
+fn Builder.followed_roster(self, ending: Ending) -> Roster? {
+  if ending is :for_each(name) { @index.roster(name, @context()) } else { none }
 }
 
 fn Builder.add_hidden(edit self, answers: Span) {
@@ -374,96 +370,27 @@ fn Builder.add_hidden(edit self, answers: Span) {
 }
 
 // Adds the way out for the routes that stop after this many repetitions, if any may.
-fn Builder.add_stop(edit self, section: Section, done: Size, is_open_ended: Bool) {
-  if is_open_ended and done >= fixed_repetitions(section.rule) {
-    is_last = Test.answer_in(@steps.size, Span { low: 0, high: 0 })
-    @add_hidden(Span { low: 0, high: 1 })
-    @add_exit(section, is_last)
-  } else if @stop_test(section.rule, done) is some(test) {
-    @add_exit(section, test)
+fn Builder.add_stop(edit self, section: Section, ending: Ending, done: Size) {
+  match ending {
+    :times(count) => if done == count { @add_exit(section, :all([])) }
+    :as_passed_in(_) => {}
+    :open_ended(least) => if done >= least {
+      // Nothing on the form says whether there's another row, so a hidden question does.
+      is_last = Test.answer_in(@steps.size, Span { low: 0, high: 0 })
+      @add_hidden(Span { low: 0, high: 1 })
+      @add_exit(section, is_last)
+    }
+    :counted_by(count) => {
+      is_more = Clause.answer_in(count, Span { low: done + 1, high: Int.max_value() })
+      @add_exit(section, :opposite(@index.test(is_more, @context())))
+    }
+    :until(clause) => if done > 0 {
+      @add_exit(section, @index.test(clause, Context { repetition: @repetition + [done] }))
+    }
+    :for_each(roster) => @add_exit(section, :opposite(@index.has_row(roster, @context(), done)))
   }
 }
 
 fn Builder.add_exit(edit self, section: Section, take when: Test) {
   @add_jump(when, section.close + 1, :past(section.id))
-}
-
-// How many repetitions the form has, whatever the answers are.
-fn fixed_repetitions(rule: Rule) -> Size {
-  match rule {
-    :times(count) | :at_least(count) => count
-    :counted_by(_) | :until(_) | :for_each(_) => 0
-  }
-}
-
-// Returns how many repetitions a report may have to list, and the most that the routes may call
-// for. Where that isn't known, it lists one blank repetition.
-fn Builder.repetitions_called_for(
-  self,
-  rule: Rule,
-  given: Size,
-  is_open_ended: Bool,
-) -> (Int, Int) {
-  match rule {
-    :at_least(count) if is_open_ended => (count + 1, Int.max_value())
-    :times(count) | :at_least(count) => (count, count)
-    :counted_by(question) => {
-      step = @index.step(question, @context()) else return (0, 0)
-      :ask(count) = @steps[step] else panic("a count is a question")
-      (low, high) = (count.answers.low, count.answers.high)
-      known = max(given, low)
-      (if known < high { known + 1 } else { high }, high)
-    }
-    :until(_) => (given + 1, Int.max_value())
-    :for_each(_) => {
-      roster = @followed_roster(rule) else return (0, 0)
-      (roster.listed, roster.starts.size)
-    }
-  }
-}
-
-fn Builder.followed_roster(self, rule: Rule) -> Roster? {
-  if rule is :for_each(name) { @index.roster(name, @context()) } else { none }
-}
-
-// Returns how many repetitions to trace, listed or not, and whether the row limit leaves out any.
-// All after the first `distinct` are blank, and so are their follow-ups.
-fn Builder.repetitions_to_trace(
-  self,
-  at: Size,
-  rule: Rule,
-  distinct: Int,
-  most: Int,
-) -> (Int, Bool) {
-  if rule is :for_each(_) { return (most, false) }
-
-  // If nothing looks back at them, the listed blank one stands for any number, since they could all
-  // end in the same ways.
-  use = @index.uses.rosters.get(at) else return (0, false)
-  needed = min(use.blank_rows_needed(most), most - distinct)
-  limit = if rule is :at_least(_) { @limits.open_ended } else { @limits.ordinary }
-  (distinct + min(needed, limit), needed > limit)
-}
-
-// The most repetitions that were passed in for a follow-up of the section at a position.
-fn Builder.rows_followed(self, at: Size, answers: Answers) -> Size {
-  use = @index.uses.rosters.get(at) else return 0
-  use.follow_ups.map(id => answers.repetition_count(id)).max() else 0
-}
-
-// When a route that has done this many repetitions leaves the section. It's none if no route does.
-fn Builder.stop_test(self, rule: Rule, done: Size) -> Test? {
-  match rule {
-    :times(count) => if done == count { Test.all([]) } else { none }
-    :at_least(_) => none
-    :counted_by(count) => {
-      is_more = Clause.answer_in(count, Span { low: done + 1, high: Int.max_value() })
-      :opposite(@index.test(is_more, @context()))
-    }
-    :until(clause) => {
-      if done == 0 { return none }
-      @index.test(clause, Context { repetition: @repetition + [done] })
-    }
-    :for_each(roster) => :opposite(@index.has_row(roster, @context(), done))
-  }
 }
