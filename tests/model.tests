@@ -1,13 +1,7 @@
-// Compares the package with a slow model, which reads a form the way that a respondent would, once
-// for each way of filling in the blanks.
-import random { Rng }
-import skiplogic {
-  Answers, Condition, Fork, Form, Item, Place, Question, Repeat, Status, Target, jump_if, number,
-  repeated, text, yes_no,
-}
-import ./helpers { outcome }
-import ./roster_samples { roster_sample }
-import ./samples { Sheet, Style, allowed_answers, asking_if_answered, bad_value, sample }
+// A slow model of a check, which reads a form the way that a respondent would, once for each way of
+// filling in the blanks. It shares no code with the package.
+import skiplogic { Condition, Fork, Item, Place, Question, Repeat, Status, Target }
+import ./samples { Sheet, allowed_answers }
 
 // What the model needs to know of a whole form.
 type Glossary {
@@ -65,7 +59,7 @@ fn Scope.on_row(take self, roster: Str, number: Int) -> Scope {
 }
 
 // One respondent partway through the form.
-type Reader {
+pub data Reader {
   scope: Scope,
   // The questions that they were asked, and the repetitions that they began.
   seen: Set<Place> = Set(),
@@ -99,7 +93,7 @@ const max_readers = 200
 // How many rows the model tries of an open-ended roster that's used later. Samples pass in at most
 // two rows, and their tallies ask for few.
 const max_rows = 5
-data TooManyRoutes {}
+pub data TooManyRoutes {}
 
 fn advance(readers: [Reader], step: fn(Reader) -> List<Reader> fails TooManyRoutes) -> List<Reader>
     fails TooManyRoutes {
@@ -300,7 +294,7 @@ fn Reader.meets(self, condition: Condition, scope: Scope) -> Bool {
 }
 
 // Lists what a check should say, given everyone who got to the end of the form or got stuck.
-type Marker {
+pub data Marker {
   readers: List<Reader>,
   statuses: List<(Place, Status)> = [],
   forks: List<Fork> = [],
@@ -463,337 +457,11 @@ fn Marker.status(self, asked: Int, is_given: Bool, is_required: Bool) -> Status 
   if is_given { :answered } else { :wrongly_missing }
 }
 
-fn run_model(items: [Item], sheet: Sheet) -> Marker fails TooManyRoutes {
+pub fn run_model(items: [Item], sheet: Sheet) -> Marker fails TooManyRoutes {
   var glossary = Glossary {}
   glossary.add(items, owner: "")
   (whole_form, scope) = (Place { id: "" }, Scope { glossary: Frozen.of(glossary) })
   var marker = Marker { readers: read_items(items, sheet, whole_form, [Reader { scope }]) }
   marker.mark(items, sheet, whole_form, scope, is_listed: true)
   marker
-}
-
-// There's a report just if nobody is stuck, and it says what the model does.
-fn Marker.expect_agreement(self, items: [Item], sheet: Sheet) {
-  form = Form(items)
-  report = form.check(sheet.answers()) catch :cannot_be_left(section) {
-    expect @stuck_in.first() == section
-    return
-  }
-
-  expect @readers.filter_map(reader => reader.stuck_in) == []
-  expect report.statuses.map((place, status) => (place, status)) == @statuses
-  expect report.forks == @forks
-  expect report.not_allowed == @not_allowed
-  if report.forks.is_empty() { expect report.places(:uncertain) == [] }
-  if @readers.size == 1 { expect report.forks == [] }
-}
-
-// A sample whose conditions also ask whether questions were answered. With no style, it's one of
-// follow-ups and tallies.
-fn asking_sample(seed: Int, style: Style?) -> (List<Item>, Sheet) {
-  (items, sheet) = if style is some(chosen) { sample(seed, chosen) } else { roster_sample(seed) }
-  var rng = random.new(~seed)
-  (asking_if_answered(items, edit rng), sheet)
-}
-
-test "a check gives the model's statuses and forks in order, or names where the model is stuck" {
-  set_time_limit(120s)
-  style = each(Style.all)
-  var compared = 0, tally = Map<Status, Int>(), many_forks = 0, many_repetitions = 0
-  var partly_stuck = 0, stuck_inside = 0, stuck_in_several = 0, too_large = 0
-  for seed in 0..4000 {
-    (items, sheet) = sample(seed, style)
-    marker = run_model(items, sheet) catch TooManyRoutes {} {
-      too_large += 1
-      continue
-    }
-
-    marker.expect_agreement(items, sheet)
-
-    if marker.stuck_in.first() is some(section) {
-      if marker.readers.any(reader => reader.stuck_in is none) { partly_stuck += 1 }
-      if not section.repetition.is_empty() { stuck_inside += 1 }
-      if marker.stuck_in.size > 1 { stuck_in_several += 1 }
-      continue
-    }
-
-    compared += 1
-    for (_, status) in marker.statuses { tally.increment(status) }
-    if marker.forks.size > 2 { many_forks += 1 }
-    if marker.statuses.any(((place, _)) => place.repetition.has(6)) { many_repetitions += 1 }
-  }
-
-  // The samples have to reach every status, and few may be too large for the model.
-  (least_compared, least_tally) = if style == :short { (2700, 1000) } else { (2400, 500) }
-  expect compared > least_compared and Status.all.all(status => tally[status] > least_tally)
-  expect too_large < if style == :short { 400 } else { 800 }
-
-  // They also have to reach the cases that a small form seldom has.
-  expect many_forks > 40
-  if style == :long { expect many_repetitions > 400 }
-  if style == :looping {
-    expect partly_stuck > 300 and stuck_inside > 100 and stuck_in_several > 50
-  }
-}
-
-test "the model agrees when some values aren't allowed" {
-  set_time_limit(120s)
-  style = each(Style.all)
-  var tally = Map<Status, Int>()
-  for seed in 0..1000 {
-    (items, clean) = sample(seed, style)
-    sheet = clean.overwritten(seed, bad_value(seed))
-    marker = run_model(items, sheet) catch TooManyRoutes {} { continue }
-    marker.expect_agreement(items, sheet)
-    if not marker.stuck_in.is_empty() { continue }
-
-    for (place, status) in marker.statuses {
-      if marker.not_allowed.has(place) { tally.increment(status) }
-    }
-  }
-
-  expect tally.size == 3
-  expect [Status.answered, :wrongly_answered, :uncertain].all(status => tally[status] > 20)
-}
-
-// Each has `more`, with or without a jump before it and after it.
-fn small_sections() -> List<List<Item>> {
-  var before: List<List<Item>> = [[]], after: List<List<Item>> = [[]]
-  for target in [Target.next_repetition("rows"), :past("rows"), :to("z"), :end] {
-    before.push([jump_if(:equals("n", "1"), target)])
-    for answer in ["yes", "no"] {
-      after.push([jump_if(:equals("more", answer), target), text("why")])
-    }
-  }
-
-  before.flat_map(first => after.map(last => first + [yes_no("more")] + last))
-}
-
-fn sheet_of(id: Str, answer: Str) -> Sheet {
-  var sheet = Sheet {}
-  if answer != "" { sheet.values[id] = answer }
-  sheet
-}
-
-test "the model agrees on every small section that may have to be repeated again" {
-  set_time_limit(120s)
-  repeat = each(
-    Repeat.until(:equals("more", "no")),
-    Repeat.until(:equals("n", "2")),
-    Repeat.until(:all_of([:at_least("n", 1), :equals("more", "no")])),
-    Repeat.until(:any_of([])),
-    Repeat.counted_by("n"),
-  )
-
-  (n, more) = (each("", "0", "1", "2"), each(none, some(""), some("yes"), some("no")))
-  var sheet = sheet_of("n", n)
-  if more is some(answer) { sheet.rows["rows"] = [sheet_of("more", answer)] }
-
-  for inner in small_sections() {
-    items = [
-      number("n", 0, 3),
-      repeated("rows", repeat, inner),
-      yes_no("y"),
-      jump_if(:equals("y", "yes"), :end),
-      text("z"),
-    ]
-
-    run_model(items, sheet).expect_agreement(items, sheet)
-  }
-}
-
-test "the model agrees on every small section inside another, where either may have no way out" {
-  set_time_limit(120s)
-  outer = each(
-    Repeat.until(:equals("last", "yes")),
-    Repeat.until(:equals("n", "2")),
-    Repeat.until(:any_of([])),
-    Repeat.counted_by("n"),
-  )
-
-  var sheet = sheet_of("n", each("", "0", "1", "2"))
-  if each(false, true) { sheet.rows["days"] = [sheet_of("last", "no")] }
-
-  for inner in small_sections() {
-    rows = repeated("rows", :until(:equals("more", "no")), inner)
-    items = [
-      number("n", 0, 2),
-      repeated("days", outer, [rows, yes_no("last"), text("z")]),
-      text("signed"),
-    ]
-
-    run_model(items, sheet).expect_agreement(items, sheet)
-  }
-}
-
-// Gives another answer, or none, to each question that was wrongly answered.
-fn Sheet.change_strays(edit self, edit rng: Rng, strays: [Place], path: [Int]) {
-  for id in @values.keys() {
-    if not strays.has(Place { id, repetition: path }) { continue }
-    others: List<Text> = if @values[id].to_int() is none {
-      ["", "yes", "no"]
-    } else {
-      ["", "1", "2", "3"]
-    }
-
-    @values[id] = others[rng.below(others.size)]
-  }
-
-  for id in @rows.keys() {
-    for at, edit row in @rows[id] { row.change_strays(edit rng, strays, path + [at + 1]) }
-  }
-}
-
-test "changing the answers that are off the route changes nothing else" {
-  set_time_limit(120s)
-  (style, is_asking) = (each(Style.all), each(false, true))
-  for seed in 0..4000 {
-    (items, sheet) = if is_asking { asking_sample(seed, style) } else { sample(seed, style) }
-    form = Form(items)
-
-    // Without a report, nothing says which answers are off the route. The model covers those.
-    :report(before) = outcome(form, sheet.answers()) else continue
-    strays = before.places(:wrongly_answered)
-
-    var rng = random.new(seed), changed = copy sheet
-    changed.change_strays(edit rng, strays, [])
-    after = form.check(changed.answers())
-
-    expect after.statuses.keys() == before.statuses.keys() and after.forks == before.forks
-    for place, status in after.statuses {
-      expect status == before.statuses[place] or (strays.has(place) and status == :rightly_skipped)
-    }
-  }
-}
-
-test "a value that isn't allowed changes nothing about other questions that a blank wouldn't" {
-  set_time_limit(120s)
-  (style, is_asking) = (each(Style.all), each(false, true))
-  for seed in 0..1000 {
-    (items, sheet) = if is_asking { asking_sample(seed, style) } else { sample(seed, style) }
-    form = Form(items)
-    with_blanks = outcome(form, sheet.overwritten(seed, "").answers())
-    with_values = outcome(form, sheet.overwritten(seed, bad_value(seed)).answers())
-    (:report(expected), :report(report)) = (with_blanks, with_values) else {
-      expect with_values == with_blanks
-      continue
-    }
-
-    expect report.statuses.keys() == expected.statuses.keys() and report.forks == expected.forks
-    expect report.has_errors() == (expected.has_errors() or not report.not_allowed.is_empty())
-
-    for place, status in report.statuses {
-      if not report.not_allowed.has(place) { expect status == expected.statuses[place] }
-    }
-  }
-}
-
-// Puts blanks before and after the answers, under ids that may be answered, unanswered or unknown.
-fn Sheet.with_blanks(self, edit rng: Rng) -> Answers {
-  var values = @values.map((id, value) => (id, value))
-  for _ in 0..rng.below(4) {
-    blanks: List<Text> = ["", " ", "\t\n", "\u{a0}"]
-    values.insert(rng.below(values.size + 1), ("q{rng.below(12)}", blanks[rng.below(blanks.size)]))
-  }
-
-  var answers = Answers(values)
-  for id, rows in @rows {
-    for row in rows { answers.add_repetition(id, row.with_blanks(edit rng)) }
-  }
-
-  answers
-}
-
-test "passing in blanks changes nothing" {
-  style = each(Style.all)
-  for seed in 0..300 {
-    (items, sheet) = sample(seed, style)
-    var rng = random.new(seed)
-    form = Form(items)
-    expect outcome(form, sheet.with_blanks(edit rng)) == outcome(form, sheet.answers())
-  }
-}
-
-test "the model agrees on forms with follow-ups and tallies" {
-  set_time_limit(120s)
-  part = each(0..3)
-  var compared = 0, tally = Map<Status, Int>(), with_unlisted_rows = 0, stuck = 0
-  for seed in part * 1000..(part + 1) * 1000 {
-    (items, sheet) = roster_sample(seed)
-    marker = run_model(items, sheet) catch TooManyRoutes {} { continue }
-    marker.expect_agreement(items, sheet)
-    if not marker.stuck_in.is_empty() {
-      stuck += 1
-      continue
-    }
-
-    compared += 1
-    for (_, status) in marker.statuses { tally.increment(status) }
-    if marker.readers.any(
-      reader => reader.known.any((place, _) => not marker.positions.has(place))
-    ) {
-      with_unlisted_rows += 1
-    }
-  }
-
-  expect compared > 750 and Status.all.all(status => tally[status] > 500)
-  expect with_unlisted_rows > 150 and stuck > 15
-}
-
-test "the model agrees on forms that ask whether questions were answered" {
-  set_time_limit(120s)
-  style = each<Style?>(:short, :long, :looping, none)
-  var compared = 0, tally = Map<Status, Int>(), stuck = 0
-  for seed in 0..1200 {
-    (items, clean) = asking_sample(seed, style)
-    sheet = if seed % 5 == 0 { clean.overwritten(seed, bad_value(seed)) } else { clean }
-    marker = run_model(items, sheet) catch TooManyRoutes {} { continue }
-    marker.expect_agreement(items, sheet)
-    if not marker.stuck_in.is_empty() {
-      stuck += 1
-      continue
-    }
-
-    compared += 1
-    for (_, status) in marker.statuses { tally.increment(status) }
-  }
-
-  expect compared > 700 and stuck > 15 and Status.all.all(status => tally[status] > 100)
-}
-
-// Follows each question with a note, which is asked only if the question wasn't answered.
-fn with_notes(items: [Item]) -> List<Item> {
-  var noted = List<Item>()
-  for item in items {
-    noted.push(match item {
-      :question(_) | :jump(_, _) => item
-      :section(id, inner) => :section(id, with_notes(inner))
-      :repeated(id, repeat, inner) => repeated(id, repeat, with_notes(inner))
-    })
-
-    :question(question) = item else continue
-    note = "{question.id} note"
-    noted.extend([jump_if(:answered(question.id), :past(note)), text(note)])
-  }
-
-  noted
-}
-
-test "asking whether a question was answered never changes its own status" {
-  set_time_limit(120s)
-  style = each<Style?>(:short, :long, :looping, none)
-  for seed in 0..300 {
-    (items, sheet) = asking_sample(seed, style)
-    :report(before) = outcome(Form(items), sheet.answers()) else continue
-    noted = Form(with_notes(items)).check(sheet.answers())
-    for place, status in before.statuses { expect noted.statuses[place] == status }
-
-    // Nor does a jump that ends the form there.
-    for at, item in items {
-      :question(question) = item else continue
-      var ended = copy items
-      ended.insert(at + 1, jump_if(:answered(question.id), :end))
-      expect Form(ended).check(sheet.answers()).status(question.id) == before.status(question.id)
-    }
-  }
 }
