@@ -1,8 +1,9 @@
 // Compares the package with the slow model, on random forms and on every small one of some kinds.
 import skiplogic { Form, Item, Repeat, Status, Target, jump_if, number, repeated, text, yes_no }
+import ./families { all_families, asking_sample }
 import ./model { Marker, TooManyRoutes, run_model }
 import ./roster_samples { roster_sample }
-import ./samples { Sheet, Style, asking_sample, bad_value, sample }
+import ./samples { Sheet, Style, bad_value, plain_sample }
 
 // There's a report just if nobody is stuck, and it says what the model does.
 fn Marker.expect_agreement(self, items: [Item], sheet: Sheet) {
@@ -20,64 +21,116 @@ fn Marker.expect_agreement(self, items: [Item], sheet: Sheet) {
   if @readers.size == 1 { expect report.forks == [] }
 }
 
-test "a check gives the model's statuses and forks in order, or names where the model is stuck" {
-  set_time_limit(120s)
-  style = each(Style.all)
-  var compared = 0, tally = Map<Status, Int>(), many_forks = 0, many_repetitions = 0
-  var partly_stuck = 0, stuck_inside = 0, stuck_in_several = 0, too_large = 0
-  for seed in 0..4000 {
-    (items, sheet) = sample(seed, style)
+// What some samples have reached, so that a test can tell whether they were varied enough.
+type Reached {
+  // The samples that have too many routes for the model.
+  too_large: Int = 0,
+  // Those in which a route is stuck, and some kinds of them.
+  stuck: Int = 0,
+  partly_stuck: Int = 0,
+  stuck_inside: Int = 0,
+  stuck_in_several: Int = 0,
+  // Those that have a report, and some kinds of them.
+  reports: Int = 0,
+  many_forks: Int = 0,
+  many_repetitions: Int = 0,
+  with_unlisted_rows: Int = 0,
+  // How often the reports have each status, and how often for a value that isn't allowed.
+  statuses: Map<Status, Int> = Map(),
+  not_allowed: Map<Status, Int> = Map(),
+}
+
+fn Reached.add(edit self, marker: Marker) {
+  if marker.stuck_in.first() is some(section) {
+    @stuck += 1
+    if marker.readers.any(reader => reader.stuck_in is none) { @partly_stuck += 1 }
+    if not section.repetition.is_empty() { @stuck_inside += 1 }
+    if marker.stuck_in.size > 1 { @stuck_in_several += 1 }
+    return
+  }
+
+  @reports += 1
+  if marker.forks.size > 2 { @many_forks += 1 }
+  if marker.statuses.any(((place, _)) => place.repetition.has(6)) { @many_repetitions += 1 }
+  if marker.readers.any(reader => reader.known.any((place, _) => not marker.positions.has(place))) {
+    @with_unlisted_rows += 1
+  }
+
+  for (place, status) in marker.statuses {
+    @statuses.increment(status)
+    if marker.not_allowed.has(place) { @not_allowed.increment(status) }
+  }
+}
+
+fn Reached.has_each_status(self, more_than: Int) -> Bool {
+  Status.all.all(status => @statuses[status] > more_than)
+}
+
+// Draws a sample for each seed in `start..end`, and expects the package to agree with the model.
+fn compare(start: Int, end: Int, draw: fn(Int) -> (List<Item>, Sheet)) -> Reached {
+  var reached = Reached {}
+  for seed in start..end {
+    (items, sheet) = draw(seed)
     marker = run_model(items, sheet) catch TooManyRoutes {} {
-      too_large += 1
+      reached.too_large += 1
       continue
     }
 
     marker.expect_agreement(items, sheet)
-
-    if marker.stuck_in.first() is some(section) {
-      if marker.readers.any(reader => reader.stuck_in is none) { partly_stuck += 1 }
-      if not section.repetition.is_empty() { stuck_inside += 1 }
-      if marker.stuck_in.size > 1 { stuck_in_several += 1 }
-      continue
-    }
-
-    compared += 1
-    for (_, status) in marker.statuses { tally.increment(status) }
-    if marker.forks.size > 2 { many_forks += 1 }
-    if marker.statuses.any(((place, _)) => place.repetition.has(6)) { many_repetitions += 1 }
+    reached.add(marker)
   }
 
+  reached
+}
+
+test "a check gives the model's statuses and forks in order, or names where the model is stuck" {
+  set_time_limit(120s)
+  style = each(Style.all)
+  reached = compare(0, 4000, seed => plain_sample(seed, style))
+
   // The samples have to reach every status, and few may be too large for the model.
-  (least_compared, least_tally) = if style == :short { (2700, 1000) } else { (2400, 500) }
-  expect compared > least_compared and Status.all.all(status => tally[status] > least_tally)
-  expect too_large < if style == :short { 400 } else { 800 }
+  (least_reports, least_statuses) = if style == :short { (2700, 1000) } else { (2400, 500) }
+  expect reached.reports > least_reports and reached.has_each_status(more_than: least_statuses)
+  expect reached.too_large < if style == :short { 400 } else { 800 }
 
   // They also have to reach the cases that a small form seldom has.
-  expect many_forks > 40
-  if style == :long { expect many_repetitions > 400 }
+  expect reached.many_forks > 40
+  if style == :long { expect reached.many_repetitions > 400 }
   if style == :looping {
-    expect partly_stuck > 300 and stuck_inside > 100 and stuck_in_several > 50
+    expect reached.partly_stuck > 300 and reached.stuck_inside > 100
+    expect reached.stuck_in_several > 50
   }
 }
 
 test "the model agrees when some values aren't allowed" {
   set_time_limit(120s)
   style = each(Style.all)
-  var tally = Map<Status, Int>()
-  for seed in 0..1000 {
-    (items, clean) = sample(seed, style)
-    sheet = clean.overwritten(seed, bad_value(seed))
-    marker = run_model(items, sheet) catch TooManyRoutes {} { continue }
-    marker.expect_agreement(items, sheet)
-    if not marker.stuck_in.is_empty() { continue }
+  reached = compare(0, 1000, seed => {
+    (items, clean) = plain_sample(seed, style)
+    (items, clean.overwritten(seed, bad_value(seed)))
+  })
 
-    for (place, status) in marker.statuses {
-      if marker.not_allowed.has(place) { tally.increment(status) }
-    }
-  }
+  expected = [Status.answered, :wrongly_answered, :uncertain]
+  expect reached.not_allowed.size == 3 and expected.all(status => reached.not_allowed[status] > 20)
+}
 
-  expect tally.size == 3
-  expect [Status.answered, :wrongly_answered, :uncertain].all(status => tally[status] > 20)
+test "the model agrees on forms with follow-ups and tallies" {
+  set_time_limit(120s)
+  part = each(0..3)
+  reached = compare(part * 1000, (part + 1) * 1000, seed => roster_sample(seed))
+  expect reached.reports > 750 and reached.has_each_status(more_than: 500)
+  expect reached.with_unlisted_rows > 150 and reached.stuck > 15
+}
+
+test "the model agrees on forms that ask whether questions were answered" {
+  set_time_limit(120s)
+  family = each(all_families())
+  reached = compare(0, 1200, seed => {
+    (items, clean) = asking_sample(seed, family)
+    (items, if seed % 5 == 0 { clean.overwritten(seed, bad_value(seed)) } else { clean })
+  })
+
+  expect reached.reports > 700 and reached.stuck > 15 and reached.has_each_status(more_than: 100)
 }
 
 // Each has `more`, with or without a jump before it and after it.
@@ -148,51 +201,4 @@ test "the model agrees on every small section inside another, where either may h
 
     run_model(items, sheet).expect_agreement(items, sheet)
   }
-}
-
-test "the model agrees on forms with follow-ups and tallies" {
-  set_time_limit(120s)
-  part = each(0..3)
-  var compared = 0, tally = Map<Status, Int>(), with_unlisted_rows = 0, stuck = 0
-  for seed in part * 1000..(part + 1) * 1000 {
-    (items, sheet) = roster_sample(seed)
-    marker = run_model(items, sheet) catch TooManyRoutes {} { continue }
-    marker.expect_agreement(items, sheet)
-    if not marker.stuck_in.is_empty() {
-      stuck += 1
-      continue
-    }
-
-    compared += 1
-    for (_, status) in marker.statuses { tally.increment(status) }
-    if marker.readers.any(
-      reader => reader.known.any((place, _) => not marker.positions.has(place))
-    ) {
-      with_unlisted_rows += 1
-    }
-  }
-
-  expect compared > 750 and Status.all.all(status => tally[status] > 500)
-  expect with_unlisted_rows > 150 and stuck > 15
-}
-
-test "the model agrees on forms that ask whether questions were answered" {
-  set_time_limit(120s)
-  style = each<Style?>(:short, :long, :looping, none)
-  var compared = 0, tally = Map<Status, Int>(), stuck = 0
-  for seed in 0..1200 {
-    (items, clean) = asking_sample(seed, style)
-    sheet = if seed % 5 == 0 { clean.overwritten(seed, bad_value(seed)) } else { clean }
-    marker = run_model(items, sheet) catch TooManyRoutes {} { continue }
-    marker.expect_agreement(items, sheet)
-    if not marker.stuck_in.is_empty() {
-      stuck += 1
-      continue
-    }
-
-    compared += 1
-    for (_, status) in marker.statuses { tally.increment(status) }
-  }
-
-  expect compared > 700 and stuck > 15 and Status.all.all(status => tally[status] > 100)
 }

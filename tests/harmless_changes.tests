@@ -2,8 +2,9 @@
 // two checks with each other, so it needs no model.
 import random { Rng }
 import skiplogic { Answers, Form, Item, Place, jump_if, repeated, text }
+import ./families { Family, all_families, asking_sample, sample }
 import ./helpers { outcome }
-import ./samples { Sheet, Style, asking_sample, bad_value, sample }
+import ./samples { Sheet, Style, bad_value, plain_sample }
 
 // Gives another answer, or none, to each question that was wrongly answered.
 fn Sheet.change_strays(edit self, edit rng: Rng, strays: [Place], path: [Int]) {
@@ -25,9 +26,9 @@ fn Sheet.change_strays(edit self, edit rng: Rng, strays: [Place], path: [Int]) {
 
 test "changing the answers that are off the route changes nothing else" {
   set_time_limit(120s)
-  (style, is_asking) = (each(Style.all), each(false, true))
+  (family, is_asking) = (Family.plain(each(Style.all)), each(false, true))
   for seed in 0..4000 {
-    (items, sheet) = if is_asking { asking_sample(seed, style) } else { sample(seed, style) }
+    (items, sheet) = if is_asking { asking_sample(seed, family) } else { sample(seed, family) }
     form = Form(items)
 
     // Without a report, nothing says which answers are off the route. The model covers those.
@@ -47,9 +48,9 @@ test "changing the answers that are off the route changes nothing else" {
 
 test "a value that isn't allowed changes nothing about other questions that a blank wouldn't" {
   set_time_limit(120s)
-  (style, is_asking) = (each(Style.all), each(false, true))
+  (family, is_asking) = (Family.plain(each(Style.all)), each(false, true))
   for seed in 0..1000 {
-    (items, sheet) = if is_asking { asking_sample(seed, style) } else { sample(seed, style) }
+    (items, sheet) = if is_asking { asking_sample(seed, family) } else { sample(seed, family) }
     form = Form(items)
     with_blanks = outcome(form, sheet.overwritten(seed, "").answers())
     with_values = outcome(form, sheet.overwritten(seed, bad_value(seed)).answers())
@@ -86,7 +87,7 @@ fn Sheet.with_blanks(self, edit rng: Rng) -> Answers {
 test "passing in blanks changes nothing" {
   style = each(Style.all)
   for seed in 0..300 {
-    (items, sheet) = sample(seed, style)
+    (items, sheet) = plain_sample(seed, style)
     var rng = random.new(seed)
     form = Form(items)
     expect outcome(form, sheet.with_blanks(edit rng)) == outcome(form, sheet.answers())
@@ -113,9 +114,9 @@ fn with_notes(items: [Item]) -> List<Item> {
 
 test "asking whether a question was answered never changes its own status" {
   set_time_limit(120s)
-  style = each<Style?>(:short, :long, :looping, none)
+  family = each(all_families())
   for seed in 0..300 {
-    (items, sheet) = asking_sample(seed, style)
+    (items, sheet) = asking_sample(seed, family)
     :report(before) = outcome(Form(items), sheet.answers()) else continue
     noted = Form(with_notes(items)).check(sheet.answers())
     for place, status in before.statuses { expect noted.statuses[place] == status }

@@ -4,9 +4,10 @@ import skiplogic {
   Answers, Condition, Form, Item, Place, Repeat, Status, jump, jump_if, number, repeated, text,
   yes_no,
 }
+import ./families { Family, sample }
 import ./helpers { fork_summary, jump_unless, outcome, summary, with_column, with_repetitions }
 import ./roster_samples { roster_sample }
-import ./samples { Sheet, Style, sample }
+import ./samples { Sheet }
 
 // Neither says how many rows a blank roster has.
 fn open_ended() -> Repeat {
@@ -209,9 +210,9 @@ fn Sheet.lose_repetitions(edit self, edit rng: Rng, items: [Item]) {
 // The lost repetitions are one way of filling in the missing ones, so no verdict may rule them out.
 test "nothing is called wrong that would be right once a missing repetition is filled in" {
   set_time_limit(120s)
-  style = each<Style?>(:short, :looping, none)
+  family = each<Family>(:plain(:short), :plain(:looping), :rosters)
   for seed in 0..3000 {
-    (items, whole) = if style is some(chosen) { sample(seed, chosen) } else { roster_sample(seed) }
+    (items, whole) = sample(seed, family)
     var rng = random.new(~seed), partial = copy whole
     partial.lose_repetitions(edit rng, items)
     form = Form(items)

@@ -4,7 +4,6 @@ import skiplogic {
   Answers, Condition, Form, Item, Question, Repeat, Target, jump_if, number, repeated, section,
   yes_no,
 }
-import ./roster_samples { roster_sample }
 
 // The same as Answers, but open to the model.
 pub data Sheet { values: Map<Text, Text> = Map(), rows: Map<Text, List<Sheet>> = Map() }
@@ -46,19 +45,12 @@ fn random_items(edit rng: Rng, style: Style) -> List<Item> {
   }
 }
 
-pub fn sample(seed: Int, style: Style) -> (List<Item>, Sheet) {
+// A form with no follow-ups or tallies.
+pub fn plain_sample(seed: Int, style: Style) -> (List<Item>, Sheet) {
   var rng = random.new(seed), sheet = Sheet {}
   items = random_items(edit rng, style)
   sheet.fill_in(edit rng, items, style)
   (items, sheet)
-}
-
-// A sample whose conditions also ask whether questions were answered. With no style, it's one of
-// follow-ups and tallies.
-pub fn asking_sample(seed: Int, style: Style?) -> (List<Item>, Sheet) {
-  (items, sheet) = if style is some(chosen) { sample(seed, chosen) } else { roster_sample(seed) }
-  var rng = random.new(~seed)
-  (asking_if_answered(items, edit rng), sheet)
 }
 
 type Author {
