@@ -1,9 +1,8 @@
 // Forms that keep going back to one roster. Each blank row multiplies the routes, but it shouldn't
 // multiply the work.
 import random { Rng }
-import skiplogic { Answers, Condition, Form, Item, Repeat, Target, jump_if, repeated, yes_no }
-import tasks
-import ./helpers { check_within, jump_unless }
+import skiplogic { Answers, Condition, Item, Repeat, Target, jump_if, repeated, yes_no }
+import ./helpers { check_within, only_if }
 
 type Designer { rng: Rng, columns: List<Text> = [] }
 
@@ -43,11 +42,8 @@ fn random_census(seed: Int, repeat: Repeat = :until(:equals("more", "no"))) -> L
   var items: List<Item> = [repeated("people", repeat, person)]
   for part in 0..5 {
     tally = Condition.at_least_rows("people", 1 + designer.rng.below(2), designer.condition())
-    items.extend([
-      jump_unless(tally, :past("note{part}")),
-      yes_no("note{part}"),
-      repeated("part{part}", :for_each("people"), designer.row("part{part}")),
-    ])
+    items.append(only_if(tally, yes_no("note{part}")))
+    items.push(repeated("part{part}", :for_each("people"), designer.row("part{part}")))
   }
 
   items + [yes_no("signed")]
@@ -56,8 +52,7 @@ fn random_census(seed: Int, repeat: Repeat = :until(:equals("more", "no"))) -> L
 test "blank censuses of many designs are checked in little memory" {
   set_time_limit(120s)
   for seed in 0..60 {
-    form = Form(random_census(seed))
-    report = tasks.isolated(limits: tasks.Limits { memory: 128 << 20 }, () => form.check(Answers()))
+    report = check_within(128, random_census(seed), Answers())
     expect report.status("signed") == :wrongly_missing
   }
 }

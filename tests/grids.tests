@@ -1,15 +1,11 @@
 // Forms that ask the same questions about many brands, and that come back blank. Each brand
 // multiplies the routes, but it should only add to the work.
 import random { Rng }
-import skiplogic {
-  Answers, Condition, Form, Item, Report, Target, jump_if, repeated, section, text, yes_no,
-}
-import tasks
+import skiplogic { Answers, Condition, Item, Target, jump_if, repeated, section, text, yes_no }
+import ./helpers { check_within, only_if }
 
 // Work that doubles with each brand soon needs more memory than this, and then the check fails.
-fn check_blank(items: [Item]) -> Report {
-  tasks.isolated(limits: tasks.Limits { memory: 64 << 20 }, () => Form(items).check(Answers()))
-}
+const megabytes = 64
 
 const brands = 30
 
@@ -19,18 +15,14 @@ fn for_each_brand(items_of: fn(Int) -> List<Item>) -> List<Item> {
 
 fn yes(id: Str) -> Condition { :equals(id, "yes") }
 
-fn ask_if(condition: Condition, id: Str) -> List<Item> {
-  [jump_if(:none_of([condition]), :past(id)), yes_no(id)]
-}
-
 test "a brand's answers may depend on each other through one that isn't tested again" {
   items = for_each_brand(n => [yes_no("knows{n}")])
-    + for_each_brand(n => ask_if(yes("knows{n}"), "tried{n}"))
-    + for_each_brand(n => ask_if(yes("tried{n}"), "buys{n}"))
-    + for_each_brand(n => ask_if(yes("knows{n}"), "saw_ad{n}"))
-    + for_each_brand(n => ask_if(yes("buys{n}"), "often{n}"))
+    + for_each_brand(n => only_if(yes("knows{n}"), yes_no("tried{n}")))
+    + for_each_brand(n => only_if(yes("tried{n}"), yes_no("buys{n}")))
+    + for_each_brand(n => only_if(yes("knows{n}"), yes_no("saw_ad{n}")))
+    + for_each_brand(n => only_if(yes("buys{n}"), yes_no("often{n}")))
 
-  report = check_blank(items)
+  report = check_within(megabytes, items, Answers())
   expect report.places(:wrongly_missing).size == brands
   expect report.places(:uncertain).size == 4 * brands
 }
@@ -42,14 +34,15 @@ fn two_blocks() -> List<Item> {
 fn regrets(brand: Int) -> Condition { :all_of([yes("owns{brand}"), yes("dislikes{brand}")]) }
 
 test "one condition may ask whether any brand has two answers" {
-  items = two_blocks() + ask_if(:any_of(List.filled_by(brands, n => regrets(n))), "complain")
-  expect check_blank(items).status("complain") == :uncertain
+  items =
+    two_blocks() + only_if(:any_of(List.filled_by(brands, n => regrets(n))), yes_no("complain"))
+  expect check_within(megabytes, items, Answers()).status("complain") == :uncertain
 }
 
 test "an `until` section may have an exit for each brand" {
   inner = for_each_brand(n => [jump_if(regrets(n), :end)]) + [yes_no("last")]
-  report =
-    check_blank(two_blocks() + [repeated("visits", :until(yes("last")), inner), text("signed")])
+  items = two_blocks() + [repeated("visits", :until(yes("last")), inner), text("signed")]
+  report = check_within(megabytes, items, Answers())
   expect report.status("signed") == :uncertain and report.forks.size == brands + 1
 }
 
@@ -71,7 +64,7 @@ fn random_grid(seed: Int, count: Size) -> List<Item> {
   for column in designer.columns {
     if designer.rng.chance(0.5) { continue }
     for n in 0..count {
-      items.append(ask_if(yes("{column}_{n}"), "why_{column}_{n}"))
+      items.append(only_if(yes("{column}_{n}"), yes_no("why_{column}_{n}")))
     }
   }
 
@@ -100,7 +93,7 @@ fn Designer.block(edit self, id: Str) -> List<Item> {
       @condition(edit rng, n)
     })
 
-    inner.append(ask_if(:any_of(parts), "{id}_any"))
+    inner.append(only_if(:any_of(parts), yes_no("{id}_any")))
   }
 
   items + [section(id, inner)]
@@ -122,7 +115,7 @@ fn Designer.cell(self, take rng: Rng, block: Str, brand: Int) -> List<Item> {
 
   items.push(yes_no(id, is_required: rng.chance(0.8)))
   for detail in 0..if rng.chance(0.2) { rng.below(12) } else { 0 } {
-    items.append(ask_if(yes(id), "detail{detail}_{id}"))
+    items.append(only_if(yes(id), yes_no("detail{detail}_{id}")))
   }
 
   [section("cell_{id}", items)]
@@ -148,8 +141,8 @@ fn Designer.condition(self, edit rng: Rng, brand: Int) -> Condition {
 test "blank grids of many designs are checked in little memory, and agree with smaller ones" {
   set_time_limit(120s)
   for seed in 0..150 {
-    small = check_blank(random_grid(seed, 4))
-    large = check_blank(random_grid(seed, 20))
+    small = check_within(megabytes, random_grid(seed, 4), Answers())
+    large = check_within(megabytes, random_grid(seed, 20), Answers())
     for place, status in small.statuses {
       if not place.id.ends_with("_3") { expect large.statuses[place] == status }
     }

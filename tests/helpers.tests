@@ -9,6 +9,8 @@ table word(status: Status) -> Str {
   :uncertain        => "?"
 }
 
+pub fn at(id: Str, repetition: [Int] = []) -> Place { Place { id, repetition } }
+
 // A whole report on one line, as in "works:ok hours:missing".
 pub fn summary(report: Report) -> Text {
   report.statuses.map((place, status) => "{place}:{word(status)}").join(" ")

@@ -5,7 +5,9 @@ import skiplogic {
   yes_no,
 }
 import ./families { Family, sample }
-import ./helpers { fork_summary, jump_unless, outcome, summary, with_column, with_repetitions }
+import ./helpers {
+  fork_summary, jump_unless, only_if, outcome, summary, with_column, with_repetitions,
+}
 import ./roster_samples { roster_sample }
 import ./samples { Sheet }
 
@@ -26,7 +28,7 @@ fn aged(least: Int, age: Int) -> Condition { rows(least, :between("age", age, ag
 
 // The status of a last question, which is asked only if the condition holds.
 fn status_if(items: [Item], take condition: Condition, answers: Answers = Answers()) -> Status? {
-  Form(items + [jump_unless(condition, :past("note")), text("note")]).check(answers).status("note")
+  Form(items + only_if(condition, text("note"))).check(answers).status("note")
 }
 
 test "each missing row is filled in in its own way" {

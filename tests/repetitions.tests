@@ -1,6 +1,6 @@
 // How questions are classified in repeated sections.
 import skiplogic { Answers, Form, Place, Repeat, Target, jump_if, number, repeated, text, yes_no }
-import ./helpers { outcome, summary, with_repetitions }
+import ./helpers { answer_error, outcome, summary, with_repetitions }
 
 // Each room that isn't safe takes the jump.
 fn inspection(repeat: Repeat, if_unsafe: Target) -> Form {
@@ -134,9 +134,7 @@ test "a section repeats until its condition holds" {
 test "an error's message says which repetition is at fault, and leaves out the answer" {
   twice = Answers([("age", "secret"), ("age", "secret")])
   answers = with_repetitions(Answers(), "people", [person("9", []), twice])
-  var message = ""
-  _ = household().check(answers) catch e { message = "{e}" }
-  expect message == "age[2] has two answers"
+  expect answer_error(household(), answers) == "age[2] has two answers"
 }
 
 test "an `until` section whose condition can't hold lets no route past" {

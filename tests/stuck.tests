@@ -1,6 +1,6 @@
 // Forms in which a route can enter an `until` section and never leave it.
 import skiplogic { Answers, Form, Item, Place, jump_if, repeated, text, yes_no }
-import ./helpers { outcome, summary, with_repetitions }
+import ./helpers { answer_error, outcome, summary, with_repetitions }
 
 // Its jump should have gone past the section, so whoever gives `question` a "no" is stuck.
 fn faulty_list(id: Str, question: Str) -> Item {
@@ -61,9 +61,8 @@ test "an inner section is named with the repetitions around it" {
   homes = [Answers(), with_repetitions(Answers(), "people", rows)]
   form = Form([repeated("homes", :at_least(0), [people])])
 
-  var message = ""
-  _ = form.check(with_repetitions(Answers(), "homes", homes)) catch e { message = "{e}" }
-  expect message == "a possible route can never leave the section jobs[2][3]"
+  expect answer_error(form, with_repetitions(Answers(), "homes", homes))
+    == "a possible route can never leave the section jobs[2][3]"
 }
 
 test "of several sections that can't be left, the one that ends first is named" {
