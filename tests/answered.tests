@@ -1,7 +1,6 @@
 // Conditions that ask whether a question was answered. The owner's cases come first.
 import skiplogic {
-  Answers, Condition, Form, Item, Place, Repeat, Status, choice, jump_if, number, repeated, text,
-  yes_no,
+  Answers, Condition, Form, Item, Place, Status, choice, jump_if, number, repeated, text, yes_no,
 }
 import ./helpers { fork_summary, jump_unless, outcome, summary, with_column, with_repetitions }
 

@@ -1,18 +1,7 @@
 // Sections that are repeated once for each row of a roster.
-import skiplogic {
-  Answers, Form, Item, Repeat, Target, jump, jump_if, number, repeated, section, text, yes_no,
-}
+import skiplogic { Answers, Form, jump, jump_if, number, repeated, section, text, yes_no }
 import ./helpers { fork_summary, summary, with_column, with_repetitions }
-
-fn people(repeat: Repeat) -> Item { repeated("people", repeat, [number("age", 0, 120)]) }
-
-// Each child takes the jump.
-fn work(if_child: Target = :next_repetition("work")) -> Item {
-  repeated("work", :for_each("people"), [
-    jump_if(:at_most("age", 14), if_child),
-    yes_no("employed"),
-  ])
-}
+import ./household { people, work }
 
 fn household(ages: [Str], employed: [Str], take answers: Answers = Answers()) -> Answers {
   with_column(with_column(answers, "people", "age", ages), "work", "employed", employed)
@@ -88,49 +77,4 @@ test "a follow-up inside a repeated section is about that repetition's rows" {
   expect summary(form.check(with_repetitions(Answers(), "homes", homes)))
     == "age[1][1]:ok age[1][2]:ok employed[1][1]:missing employed[1][2]:skipped "
       + "age[2][1]:ok employed[2][1]:skipped"
-}
-
-test "a follow-up has to name a roster that has ended" {
-  roster = people(:times(2))
-  (items, id) = each<(List<Item>, Text)>(
-    ([number("size", 1, 30)], "size"),
-    ([section("intro", [])], "intro"),
-    ([roster, work()], "work"),
-    ([], "again"),
-  )
-
-  expect Form(items + [repeated("again", :for_each(id), [])]) fails :not_an_earlier_roster(named)
-    and named == id
-  expect Form([work()]) fails :unknown_id("people")
-  expect Form([work(), roster]) fails :not_an_earlier_roster("people")
-  expect Form([repeated("people", :times(2), [work()])]) fails :not_an_earlier_roster("people")
-}
-
-test "a follow-up has to be in the same repeated sections as its roster" {
-  roster = people(:times(2))
-  homes = repeated("homes", :times(2), [roster])
-  _ = Form([section("first", [roster]), section("second", [work()])])
-  expect Form([homes, work()]) fails :inside_another_repetition("people")
-  expect Form([roster, repeated("days", :times(2), [work()])]) fails :not_beside_its_follow_up(
-    "people"
-  )
-  expect Form([
-    homes,
-    repeated("visits", :for_each("homes"), [work()]),
-  ]) fails :not_beside_its_follow_up("people")
-}
-
-test "a follow-up can't test a later follow-up or another roster, or jump into its roster" {
-  roster = people(:times(2))
-  early = repeated("early", :for_each("people"), [jump_if(:equals("employed", "no"), :end)])
-  feeding = repeated("feeding", :for_each("pets"), [jump_if(:at_most("age", 14), :end)])
-  expect Form([roster, early, work()]) fails :inside_another_repetition("employed")
-  expect Form([roster, repeated("pets", :times(2), []), feeding]) fails :inside_another_repetition(
-    "age"
-  )
-  expect Form([roster, work(if_child: :past("age"))]) fails :inside_another_repetition("age")
-  expect Form([
-    roster,
-    work(if_child: :next_repetition("people")),
-  ]) fails :not_an_enclosing_repetition("people")
 }

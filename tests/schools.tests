@@ -1,5 +1,5 @@
 // The owner's form of pupils: if anyone is ill, each one who isn't vaccinated gets advice.
-import skiplogic { Answers, Condition, Target, jump_if, repeated, text, yes_no }
+import skiplogic { Answers, Target, jump_if, repeated, text, yes_no }
 import ./helpers { check_within, jump_unless, totals, with_column }
 
 test "a complete form has a tally in a follow-up, before a jump on the row's own answer" {

@@ -1,14 +1,9 @@
 // Conditions on how many rows of a roster meet another.
-import skiplogic { Answers, Condition, Form, Item, Repeat, jump_if, number, repeated, text, yes_no }
+import skiplogic { Answers, Condition, Form, Item, jump_if, number, repeated, text, yes_no }
 import ./helpers { fork_summary, only_if, summary, with_column, with_repetitions }
-
-fn people(repeat: Repeat = :at_least(0)) -> Item {
-  repeated("people", repeat, [number("age", 0, 120)])
-}
+import ./household { children, people }
 
 fn ages(values: [Str]) -> Answers { with_column(Answers(), "people", "age", values) }
-
-fn children(least: Int) -> Condition { :at_least_rows("people", least, :at_most("age", 17)) }
 
 // The statuses of `note`, in each of its repetitions.
 fn notes(items: [Item], answers: Answers) -> Text {
@@ -16,12 +11,12 @@ fn notes(items: [Item], answers: Answers) -> Text {
 }
 
 test "a tally that the roster can't reach is false" {
-  items = [people()] + only_if(children(each(3, 31, Int.max_value())), text("note"))
+  items = [people(:at_least(0))] + only_if(children(each(3, 31, Int.max_value())), text("note"))
   expect notes(items, ages(["9", ""])) == "note:skipped"
 }
 
 test "everybody meets a condition if there are no rows" {
-  items = [people()] + only_if(
+  items = [people(:at_least(0))] + only_if(
     :none_of([:at_least_rows("people", 1, :none_of([:at_least("age", 65)]))]),
     text("note"),
   )
@@ -42,7 +37,7 @@ test "a row that's jumped out of is tallied, and those after it aren't" {
 
 test "inside a follow-up, a tally reads the row that it's on, and other tests the follow-up's" {
   asked = only_if(:all_of([children(2), :at_least("age", 18)]), text("note"))
-  items = [people(), repeated("care", :for_each("people"), asked)]
+  items = [people(:at_least(0)), repeated("care", :for_each("people"), asked)]
   expect notes(items, ages(["9", "40"])) == "note[1]:skipped note[2]:skipped"
   expect notes(items, ages(["9", "40", "7"])) == "note[1]:skipped note[2]:missing note[3]:skipped"
 }
@@ -52,14 +47,14 @@ test "a question of another section means what it does outside the tally" {
     :at_least_rows("people", 1, :all_of([:at_most("age", 17), :equals("big", "yes")])),
     text("note"),
   )
-  items = [people(), repeated("dogs", :at_least(0), [yes_no("big")] + asked)]
+  items = [people(:at_least(0)), repeated("dogs", :at_least(0), [yes_no("big")] + asked)]
   expect notes(items, with_column(ages(["40", "9"]), "dogs", "big", ["no", "yes"]))
     == "note[1]:skipped note[2]:missing"
 }
 
 test "a tally inside another of the same roster has its own row" {
   has_elder = Condition.at_least_rows("people", 1, :at_least("age", 65))
-  items = [people()]
+  items = [people(:at_least(0))]
     + only_if(:at_least_rows("people", 2, :all_of([has_elder, :at_most("age", 17)])), text("note"))
   expect notes(items, ages(["9", "70", "7"])) == "note:missing"
   expect notes(items, ages(["9", "70", "40"])) == "note:skipped"
@@ -67,10 +62,10 @@ test "a tally inside another of the same roster has its own row" {
 
 test "an inner roster can be tallied in its own row, or in a follow-up of that" {
   items: List<Item> = if each(false, true) {
-    [repeated("homes", :at_least(0), [people()] + only_if(children(1), text("note")))]
+    [repeated("homes", :at_least(0), [people(:at_least(0))] + only_if(children(1), text("note")))]
   } else {
     [
-      repeated("homes", :at_least(0), [people()]),
+      repeated("homes", :at_least(0), [people(:at_least(0))]),
       repeated("visits", :for_each("homes"), only_if(children(1), text("note"))),
     ]
   }
@@ -92,25 +87,14 @@ test "a fork's unknowns are in the form's order, and not the tally's" {
   work = repeated("work", :for_each("people"), [yes_no("employed")])
   tally =
     Condition.at_least_rows("people", 1, :all_of([:equals("employed", "yes"), :at_most("age", 17)]))
-  report = Form([people(), work] + only_if(tally, text("note"))).check(ages(["", "40", ""]))
+  report =
+    Form([people(:at_least(0)), work] + only_if(tally, text("note"))).check(ages(["", "40", ""]))
   expect fork_summary(report) == "employed[3]:age[1],age[3],employed[1],employed[2],employed[3]"
 }
 
 test "a question from outside the roster is one of a tally's unknowns, even with no rows" {
   tally = Condition.at_least_rows("people", 1, :equals("rents", "yes"))
-  items = [yes_no("rents"), yes_no("moved"), people()]
+  items = [yes_no("rents"), yes_no("moved"), people(:at_least(0))]
     + only_if(:any_of([tally, :equals("moved", "yes")]), text("note"))
   expect fork_summary(Form(items).check(Answers())) == "moved:rents,moved"
-}
-
-test "a tally can't be in its roster's own condition, or name an inner roster from outside" {
-  homes = repeated("homes", :times(2), [people()])
-  expect Form([people(:until(children(1)))]) fails :not_an_earlier_roster("people")
-  expect Form([homes] + only_if(children(1), text("note"))) fails :inside_another_repetition(
-    "people"
-  )
-  expect Form(
-    [homes] + only_if(:at_least_rows("homes", 1, :at_most("age", 17)), text("note"))
-  ) fails :inside_another_repetition("age")
-  expect Form(only_if(children(1), text("note"))) fails :unknown_id("people")
 }

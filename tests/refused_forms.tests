@@ -1,4 +1,4 @@
-// Which descriptions of a form are refused.
+// Which descriptions of a form are refused. Follow-ups and tallies are in refused_rosters.tests.
 import skiplogic { Condition, Form, choice, jump, jump_if, number, repeated, section, text, yes_no }
 import ./helpers { form_error }
 

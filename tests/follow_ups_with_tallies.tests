@@ -1,33 +1,7 @@
-// The owner's three forms with follow-ups and tallies, and the cases that came with them.
-import skiplogic {
-  Answers, Condition, Form, Item, Status, choice, jump_if, number, repeated, text, yes_no,
-}
+// Whole forms that use follow-ups and tallies together.
+import skiplogic { Answers, Condition, Form, Status, choice, number, repeated, text, yes_no }
 import ./helpers { fork_summary, jump_unless, summary, with_column, with_repetitions }
-
-fn has_child() -> Condition { :at_least_rows("people", 1, :at_most("age", 17)) }
-
-fn has_earners() -> Condition { :at_least_rows("people", 2, :equals("employed", "yes")) }
-
-fn people(extra: [Item] = []) -> Item {
-  repeated("people", :counted_by("size"), [number("age", 0, 120)] + extra)
-}
-
-fn work(extra: [Item] = []) -> Item {
-  items = [jump_if(:at_most("age", 14), :next_repetition("work")), yes_no("employed")]
-  repeated("work", :for_each("people"), items + extra)
-}
-
-fn household_items(most: Int = 30) -> List<Item> {
-  [
-    number("size", 1, most),
-    people(),
-    jump_unless(has_child(), :to("work")),
-    yes_no("childcare"),
-    work(),
-    jump_unless(has_earners(), :end),
-    text("main_earner"),
-  ]
-}
+import ./household { household_items }
 
 fn household(size: Str, ages: [Str], childcare: Str, employed: [Str]) -> Answers {
   answers = Answers([("size", size), ("childcare", childcare)])
@@ -138,68 +112,4 @@ test "a roster inside another is tallied for each outer row" {
 
   report = adults().check(with_column(Answers(), "adults", "car_count", [first, second]))
   expect report.status("garage") == garage
-}
-
-// The household form, with one more item at a position.
-fn household_with(at: Size, take item: Item) -> Form {
-  var items = household_items()
-  items.insert(at, item)
-  Form(items)
-}
-
-test "a tally or a follow-up of anything but a roster that has ended is refused" {
-  var inside = household_items()
-  inside[1] = people([jump_if(has_child(), :end)])
-  expect Form(inside) fails :not_an_earlier_roster("people")
-  expect household_with(
-    5,
-    jump_if(:at_least_rows("work", 1, :all_of([])), :end),
-  ) fails :not_an_earlier_roster("work")
-  expect household_with(5, repeated("more", :for_each("work"), [])) fails :not_an_earlier_roster(
-    "work"
-  )
-  expect household_with(5, repeated("more", :for_each("size"), [])) fails :not_an_earlier_roster(
-    "size"
-  )
-}
-
-test "a tally of fewer than one row is refused" {
-  tally = Condition.at_least_rows("people", each(0, -1, Int.min_value()), :at_most("age", 17))
-  expect household_with(2, jump_if(tally, :end)) fails :tally_below_one("people")
-}
-
-test "a tally can't test a follow-up that hasn't ended" {
-  stop = jump_if(has_earners(), :end)
-  var inside = household_items()
-  inside[4] = work([stop])
-  expect Form(inside) fails :in_an_unfinished_follow_up("employed")
-  expect household_with(4, stop) fails :in_an_unfinished_follow_up("employed")
-}
-
-test "a row's question can't be tested outside a tally or a follow-up" {
-  expect household_with(3, jump_if(:at_most("age", 17), :end)) fails :inside_another_repetition(
-    "age"
-  )
-}
-
-test "a refusal's message names the id at fault" {
-  (item, expected) = each(
-    (
-      repeated("more", :for_each("size"), []),
-      "size is used as a roster, but isn't one that has ended",
-    ),
-    (
-      repeated("days", :times(2), [repeated("more", :for_each("people"), [])]),
-      "people isn't in the same repeated sections as its follow-up",
-    ),
-    (jump_if(has_earners(), :end), "a tally names employed before its follow-up has ended"),
-    (
-      jump_if(:at_least_rows("people", 0, :all_of([])), :end),
-      "a tally of people has to ask for at least 1 row",
-    ),
-  )
-
-  var message = ""
-  _ = household_with(2, item) catch e { message = "{e}" }
-  expect message == expected
 }
