@@ -1,6 +1,6 @@
 // A check stops at the first turn that finishes, so on small forms the model only meets one way of
 // following the routes. This compares the others with that one.
-import ../tests/families { Family, asking_sample, sample }
+import ../tests/support/families { Family, asking_sample, sample }
 import ./layout { RowLimits, lay_out }
 import ./outline { outline }
 

@@ -164,7 +164,7 @@ fn household_form(most: Size) -> List<Item> {
   ]
 }
 
-// The owner asked for these to take under a second.
+// A blank household has to take under a second, however wide the range of its size.
 fn blank_household(most: Size, size: Str) {
   start = Clock.monotonic()
   report = timed("blank household", household_form(most), Answers([("size", size)]))

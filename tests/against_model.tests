@@ -1,9 +1,9 @@
 // Compares the package with the slow model, on random forms and on every small one of some kinds.
 import skiplogic { Form, Item, Repeat, Status, Target, jump_if, number, repeated, text, yes_no }
-import ./families { all_families, asking_sample }
-import ./model { Marker, TooManyRoutes, run_model }
-import ./roster_samples { roster_sample }
-import ./samples { Sheet, Style, bad_value, plain_sample }
+import ./support/families { all_families, asking_sample }
+import ./support/model { Marker, TooManyRoutes, run_model }
+import ./support/roster_samples { roster_sample }
+import ./support/samples { Sheet, Style, bad_value, plain_sample }
 
 // There's a report just if nobody is stuck, and it says what the model does.
 fn Marker.expect_agreement(self, items: [Item], sheet: Sheet) {

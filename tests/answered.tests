@@ -1,8 +1,10 @@
-// Conditions that ask whether a question was answered. The owner's cases come first.
+// Conditions that ask whether a question was answered.
 import skiplogic {
   Answers, Condition, Form, Item, Place, Status, choice, jump_if, number, repeated, text, yes_no,
 }
-import ./helpers { fork_summary, jump_unless, outcome, summary, with_column, with_repetitions }
+import ./support/helpers {
+  fork_summary, jump_unless, outcome, summary, with_column, with_repetitions,
+}
 
 fn phone_items(is_required: Bool = false, take gate: Condition = :answered("phone")) -> List<Item> {
   [text("phone", is_required), jump_unless(gate, :to("town")), yes_no("may_call"), text("town")]

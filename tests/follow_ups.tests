@@ -1,7 +1,7 @@
 // Sections that are repeated once for each row of a roster.
 import skiplogic { Answers, Form, jump, jump_if, number, repeated, section, text, yes_no }
-import ./helpers { fork_summary, summary, with_column, with_repetitions }
-import ./household { people, work }
+import ./support/helpers { fork_summary, summary, with_column, with_repetitions }
+import ./support/household { people, work }
 
 fn household(ages: [Str], employed: [Str], take answers: Answers = Answers()) -> Answers {
   with_column(with_column(answers, "people", "age", ages), "work", "employed", employed)

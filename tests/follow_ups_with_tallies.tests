@@ -1,7 +1,7 @@
 // Whole forms that use follow-ups and tallies together.
 import skiplogic { Answers, Condition, Form, Status, choice, number, repeated, text, yes_no }
-import ./helpers { fork_summary, jump_unless, summary, with_column, with_repetitions }
-import ./household { household_items }
+import ./support/helpers { fork_summary, jump_unless, summary, with_column, with_repetitions }
+import ./support/household { household_items }
 
 fn household(size: Str, ages: [Str], childcare: Str, employed: [Str]) -> Answers {
   answers = Answers([("size", size), ("childcare", childcare)])

@@ -1,6 +1,6 @@
 // The places where the route can't be known.
 import skiplogic { Answers, Fork, Form, Repeat, jump_if, number, repeated, text, yes_no }
-import ./helpers { at, summary, with_repetitions }
+import ./support/helpers { at, summary, with_repetitions }
 
 fn work_form() -> Form {
   Form([

@@ -2,9 +2,9 @@
 // two checks with each other, so it needs no model.
 import random { Rng }
 import skiplogic { Answers, Form, Item, Place, jump_if, repeated, text }
-import ./families { Family, all_families, asking_sample, sample }
-import ./helpers { outcome }
-import ./samples { Sheet, Style, bad_value, plain_sample }
+import ./support/families { Family, all_families, asking_sample, sample }
+import ./support/helpers { outcome }
+import ./support/samples { Sheet, Style, bad_value, plain_sample }
 
 // Gives another answer, or none, to each question that was wrongly answered.
 fn Sheet.change_strays(edit self, edit rng: Rng, strays: [Place], path: [Int]) {

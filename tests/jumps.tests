@@ -2,7 +2,7 @@
 import skiplogic {
   Answers, Condition, Form, Item, Place, choice, jump, jump_if, number, section, text, yes_no,
 }
-import ./helpers { answer_error, summary, with_repetitions }
+import ./support/helpers { answer_error, summary, with_repetitions }
 
 fn if_no(question: Str, target: Str) -> Item { jump_if(:equals(question, "no"), :to(target)) }
 

@@ -4,12 +4,12 @@ import skiplogic {
   Answers, Condition, Form, Item, Place, Repeat, Status, jump, jump_if, number, repeated, text,
   yes_no,
 }
-import ./families { Family, sample }
-import ./helpers {
+import ./support/families { Family, sample }
+import ./support/helpers {
   fork_summary, jump_unless, only_if, outcome, summary, with_column, with_repetitions,
 }
-import ./roster_samples { roster_sample }
-import ./samples { Sheet }
+import ./support/roster_samples { roster_sample }
+import ./support/samples { Sheet }
 
 // Neither says how many rows a blank roster has.
 fn open_ended() -> Repeat {

@@ -1,6 +1,6 @@
 // Which descriptions of a form are refused. Follow-ups and tallies are in refused_rosters.tests.
 import skiplogic { Condition, Form, choice, jump, jump_if, number, repeated, section, text, yes_no }
-import ./helpers { form_error }
+import ./support/helpers { form_error }
 
 test "a form may be empty, or have an empty section" {
   _ = Form([])

@@ -1,7 +1,7 @@
 // Which follow-ups and tallies are refused when the form is described.
 import skiplogic { Condition, Form, Item, jump_if, number, repeated, section, text }
-import ./helpers { form_error, only_if }
-import ./household { children, has_earners, household_items, people, work }
+import ./support/helpers { form_error, only_if }
+import ./support/household { children, has_earners, household_items, people, work }
 
 // The household form, with one more item at a position.
 fn household_with(at: Size, take item: Item) -> List<Item> {

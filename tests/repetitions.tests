@@ -1,6 +1,6 @@
 // How questions are classified in repeated sections.
 import skiplogic { Answers, Form, Place, Repeat, Target, jump_if, number, repeated, text, yes_no }
-import ./helpers { answer_error, outcome, summary, with_repetitions }
+import ./support/helpers { answer_error, outcome, summary, with_repetitions }
 
 // Each room that isn't safe takes the jump.
 fn inspection(repeat: Repeat, if_unsafe: Target) -> Form {

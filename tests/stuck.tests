@@ -1,6 +1,6 @@
 // Forms in which a route can enter an `until` section and never leave it.
 import skiplogic { Answers, Form, Item, Place, jump_if, repeated, text, yes_no }
-import ./helpers { answer_error, outcome, summary, with_repetitions }
+import ./support/helpers { answer_error, outcome, summary, with_repetitions }
 
 // Its jump should have gone past the section, so whoever gives `question` a "no" is stuck.
 fn faulty_list(id: Str, question: Str) -> Item {

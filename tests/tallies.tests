@@ -1,7 +1,7 @@
 // Conditions on how many rows of a roster meet another.
 import skiplogic { Answers, Condition, Form, Item, jump_if, number, repeated, text, yes_no }
-import ./helpers { fork_summary, only_if, summary, with_column, with_repetitions }
-import ./household { children, people }
+import ./support/helpers { fork_summary, only_if, summary, with_column, with_repetitions }
+import ./support/household { children, people }
 
 fn ages(values: [Str]) -> Answers { with_column(Answers(), "people", "age", values) }
 

@@ -1,6 +1,6 @@
 // Answers that their questions don't allow.
 import skiplogic { Answers, Fork, Form, Place, jump_if, number, repeated, text, yes_no }
-import ./helpers { at, fork_summary, jump_unless, summary, with_column, with_repetitions }
+import ./support/helpers { at, fork_summary, jump_unless, summary, with_column, with_repetitions }
 
 fn work_form() -> Form {
   Form([

@@ -1,8 +1,28 @@
-// Forms that keep going back to one roster. Each blank row multiplies the routes, but it shouldn't
-// multiply the work.
+// The cost of forms that keep going back to one roster. Each blank row multiplies the routes, but
+// it shouldn't multiply the work.
 import random { Rng }
-import skiplogic { Answers, Condition, Item, Repeat, Target, jump_if, repeated, yes_no }
-import ./helpers { check_within, only_if }
+import skiplogic { Answers, Condition, Item, Repeat, Target, jump_if, repeated, text, yes_no }
+import ../support/helpers { check_within, jump_unless, only_if, totals, with_column }
+
+// If anyone is ill, each pupil who isn't vaccinated gets advice.
+test "a complete form has a tally in a follow-up, before a jump on the row's own answer" {
+  (last_is_ill, expected) = each(("no", "ok:800 skipped:400"), ("yes", "ok:800 missing:400"))
+  next = Target.next_repetition("contacts")
+  items = [
+    repeated("pupils", :at_least(1), [yes_no("ill")]),
+    repeated("contacts", :for_each("pupils"), [
+      yes_no("vaccinated"),
+      jump_unless(:at_least_rows("pupils", 1, :equals("ill", "yes")), next),
+      jump_if(:equals("vaccinated", "yes"), next),
+      text("advice"),
+    ]),
+  ]
+
+  ill = with_column(Answers(), "pupils", "ill", List<Str>.filled(399, "no") + [last_is_ill])
+  answers = with_column(ill, "contacts", "vaccinated", List<Str>.filled(400, "no"))
+  report = check_within(256, items, answers)
+  expect totals(report) == expected and report.forks == []
+}
 
 type Designer { rng: Rng, columns: List<Text> = [] }
 

@@ -1,3 +1,4 @@
+// What many tests use to write forms and answers, and to read reports.
 import skiplogic { Answers, Condition, Form, Item, Place, Report, Status, Target, jump_if }
 import tasks
 

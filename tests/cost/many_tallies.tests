@@ -1,11 +1,13 @@
-// The owner's form of staff: their trades, which of those are insured, and then the policies.
+// The cost of forms that have many tallies of a roster whose length may be unknown. Each tally
+// calls for more blank rows, but shouldn't multiply the work.
 import skiplogic { Answers, Condition, Item, Status, choice, number, repeated, text, yes_no }
-import ./helpers { check_within, only_if, totals, with_column }
+import ../support/helpers { check_within, only_if, totals, with_column }
 
 fn trades(count: Size) -> List<Text> { List.filled_by(count, n => "trade{n}") }
 
 fn is_insured(trade: Str) -> Condition { :equals("insured_{trade}", "yes") }
 
+// The pages after a list of staff: which of their trades are insured, and then the policies.
 fn insurance(count: Size) -> List<Item> {
   insured = trades(count).flat_map(trade => {
     only_if(:at_least_rows("staff", 1, :equals("trade", trade)), yes_no("insured_{trade}"))
@@ -56,4 +58,19 @@ test "a question may need several more people, if the count leaves room for them
 test "a question that needs very many more people is still judged exactly" {
   (most, expected) = each((12, Status.uncertain), (11, Status.rightly_skipped))
   expect discount(counted(30, most), needed: 12, megabytes: 128) == expected
+}
+
+// Each tally calls for a blank row at each level, and the rows multiply.
+test "a complete form pays little for the missing rows that no route begins" {
+  makes = List.filled_by(30, n => "make{n}")
+  cars = repeated("cars", :at_least(0), [choice("make", makes)])
+  home = [repeated("people", :at_least(0), [cars]), yes_no("more")]
+  notes = makes.flat_map(make => {
+    owns_one = Condition.at_least_rows("cars", 1, :equals("make", make))
+    only_if(:at_least_rows("homes", 1, :at_least_rows("people", 1, owns_one)), text(make))
+  })
+
+  items = [repeated("homes", :until(:equals("more", "no")), home)] + notes
+  report = check_within(32, items, with_column(Answers(), "homes", "more", ["no"]))
+  expect totals(report) == "ok:1 skipped:30"
 }

@@ -1,8 +1,8 @@
-// Forms that ask the same questions about many brands, and that come back blank. Each brand
-// multiplies the routes, but it should only add to the work.
+// The cost of forms that ask the same questions about many brands, and that come back blank. Each
+// brand multiplies the routes, but it should only add to the work.
 import random { Rng }
 import skiplogic { Answers, Condition, Item, Target, jump_if, repeated, section, text, yes_no }
-import ./helpers { check_within, only_if }
+import ../support/helpers { check_within, only_if }
 
 // Work that doubles with each brand soon needs more memory than this, and then the check fails.
 const megabytes = 64

@@ -1,9 +1,7 @@
-// An `:at_least` section inside a repetition that wasn't passed in, where nobody has said how many
-// rows it has.
-import skiplogic { Answers, Condition, Form, Item, Repeat, choice, number, repeated, text, yes_no }
-import ./helpers {
-  check_within, fork_summary, jump_unless, only_if, summary, totals, with_column, with_repetitions,
-}
+// An `:at_least` section is open-ended inside a repetition that wasn't passed in, since nobody has
+// said how many rows it has.
+import skiplogic { Answers, Condition, Form, Item, Repeat, number, repeated, text }
+import ./support/helpers { fork_summary, jump_unless, summary, with_column, with_repetitions }
 
 fn people(repeat: Repeat, demanded: Size) -> Item {
   repeated("people", repeat, [text("name"), repeated("cars", :at_least(demanded), [text("plate")])])
@@ -83,19 +81,4 @@ test "a follow-up's missing repetition may have rows, but one that's passed in e
 
   report = form.check(with_repetitions(answers, "travel", [Answers()]))
   expect summary(report) == "name[1]:ok fare:extra" and report.forks == []
-}
-
-// Each tally calls for a blank row at each level, and the rows multiply.
-test "a complete form pays little for the missing rows that no route begins" {
-  makes = List.filled_by(30, n => "make{n}")
-  cars = repeated("cars", :at_least(0), [choice("make", makes)])
-  home = [repeated("people", :at_least(0), [cars]), yes_no("more")]
-  notes = makes.flat_map(make => {
-    owns_one = Condition.at_least_rows("cars", 1, :equals("make", make))
-    only_if(:at_least_rows("homes", 1, :at_least_rows("people", 1, owns_one)), text(make))
-  })
-
-  items = [repeated("homes", :until(:equals("more", "no")), home)] + notes
-  report = check_within(32, items, with_column(Answers(), "homes", "more", ["no"]))
-  expect totals(report) == "ok:1 skipped:30"
 }
