@@ -108,6 +108,7 @@ fn Tracer.advance(edit self, at: Size, step: Step) -> Exits {
   proof memory.moves_if_left(@plan, @shape(continuing), at, at + 1, at)
   @send(continuing, at, at + 1)
   if step is :jump(jump) and jump.to > at + 1 {
+    // As with going on, some path makes this jump just if some history does.
     proof memory.moves_if_left(@plan, @shape(jumping), at, jump.to, at)
     @send(jumping, at, jump.to)
   }
